@@ -1,0 +1,3 @@
+# backport
+
+Rewrites new bytecode for older order terminals.

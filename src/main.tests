@@ -1,0 +1,19 @@
+// These tests run the real main on a simulated machine.
+import server/scenarios { CommandResult, run_command, write_file }
+
+fn with_tool(scene: fn()) { scenarios.run(main, autostart: false, scene) }
+
+fn failure(exit_code: u8, message: Str) -> CommandResult {
+  CommandResult { exit_code, stderr: "backport: {message}\n" }
+}
+
+test "show prints a program, or says what's wrong with it" with scenarios {
+  with_tool(() => {
+    write_file("loop.asm", "routine main\nagain: jmp again")
+    write_file("bad.asm", "routine main\njmp away")
+    expect run_command("show loop.asm")
+      == CommandResult { stdout: "routine main\nat0:\n  jmp at0\n" }
+    expect run_command("show bad.asm") == failure(2, "bad.asm:2: there's no label 'away'")
+    expect run_command("show gone.asm") == failure(2, "gone.asm: no such file or folder")
+  })
+}
