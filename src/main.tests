@@ -17,3 +17,13 @@ test "show prints a program, or says what's wrong with it" with scenarios {
     expect run_command("show gone.asm") == failure(2, "gone.asm: no such file or folder")
   })
 }
+
+test "run prints a program's output, and says if it didn't finish" with scenarios {
+  with_tool(() => {
+    write_file("div.asm", "routine main\ninput r0\ninput r1\ndiv r0 r0 r1\noutput r0")
+    expect run_command("run div.asm -12 4") == CommandResult { stdout: "-3\n" }
+    expect run_command("run div.asm 1 0") == failure(1, "the program didn't handle error 1")
+    expect run_command("run div.asm 1 1 --steps 2")
+      == failure(1, "the program was still running after 2 steps")
+  })
+}

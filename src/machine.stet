@@ -1,0 +1,177 @@
+// The reference terminal, which understands every instruction and so defines what each one means.
+import ./bytecode { Instruction, Program, Routine, register_count }
+
+const memory_words = 65_536
+
+// The errors that instructions raise by themselves.
+table Fault     | code: i32 {
+  zero_divisor  | 1
+  overflow      | 2
+  out_of_range  | 3
+  no_more_input | 4
+  empty_stack   | 5
+}
+
+pub type Ending = finished | uncaught(i32) | out_of_steps
+
+pub data Outcome { output: List<i32>, ending: Ending }
+
+// Each call has its own registers and its own stack.
+type Frame {
+  routine: Size,
+  at: Size = 0,
+  registers: [i32; register_count] = [0; register_count],
+  stack: List<i32> = [],
+}
+
+type Machine {
+  frame: Frame,
+  callers: List<Frame> = [],
+  memory: List<i32>,
+  input: [i32],
+  output: List<i32> = [],
+  last_error: i32 = 0,
+}
+
+// What an instruction does to the flow of control.
+type Effect = next | value(i32) | jump_if(Bool) | call | leave(i32) | raise(i32) | halt
+
+pub fn run(program: Program, input: [i32], max_steps: Size) -> Outcome {
+  var machine = Machine { frame: Frame { routine: 0 }, memory: List.filled(memory_words, 0), input }
+  for _ in 0..max_steps {
+    if machine.step(program) is some(ending) { return Outcome { output: machine.output, ending } }
+  }
+
+  Outcome { output: machine.output, ending: :out_of_steps }
+}
+
+fn Machine.step(edit self, program: Program) -> Ending? {
+  // Reaching the end of a routine returns 0.
+  instruction = program.routines[@frame.routine].code.get(@frame.at) else return @leave(program, 0)
+
+  match @execute(instruction) {
+    :next => @frame.at += 1
+    :value(value) => @frame.finish(instruction, value)
+    :jump_if(is_taken) => @frame.at = if is_taken { instruction.target } else { @frame.at + 1 }
+    :call => @enter(instruction)
+    :leave(value) => return @leave(program, value)
+    :raise(code) => return @raise(program, code)
+    :halt => return :finished
+  }
+
+  none
+}
+
+// An instruction that raises an error changes nothing else.
+fn Machine.execute(edit self, instruction: Instruction) -> Effect {
+  first = Int(instruction.op.has_result)
+  a = @frame.registers[instruction.registers[first]]
+  b = @frame.registers[instruction.registers[first + 1]]
+  c = @frame.registers[instruction.registers[first + 2]]
+  number = instruction.number
+  match instruction.op {
+    :nop => :next
+    :halt => :halt
+    :ret => :leave(a)
+    :call1 | :call2 | :call3 => :call
+    :throw => :raise(a)
+    :caught => :value(@last_error)
+    :check => if 0 <= a < b { :next } else { :raise(Fault.out_of_range.code) }
+    :push => {
+      @frame.stack.push(a)
+      :next
+    }
+    :pop => value_or(@frame.stack.pop(), :empty_stack)
+    :input => {
+      value = @input.first() else return :raise(Fault.no_more_input.code)
+      @input = @input[1..]
+      :value(value)
+    }
+    :output => {
+      @output.push(a)
+      :next
+    }
+    :load => value_or(@memory.get(a), :out_of_range)
+    :store => {
+      if not 0 <= a < memory_words { return :raise(Fault.out_of_range.code) }
+      @memory[a] = b
+      :next
+    }
+    :li => :value(number)
+    :clear => :value(0)
+    :mov => :value(a)
+    :add => :value(a +% b)
+    :addi => :value(a +% number)
+    :addc => value_or(a.checked_add(b), :overflow)
+    :sub => :value(a -% b)
+    :neg => :value(i32(0) -% a)
+    :abs => :value(i32.wrap(a.abs()))
+    :mul => :value(a *% b)
+    :muli => :value(a *% number)
+    :madd => :value(a *% b +% c)
+    :div => if b == 0 { :raise(Fault.zero_divisor.code) } else { :value(i32.wrap(Int(a) / b)) }
+    :rem => if b == 0 { :raise(Fault.zero_divisor.code) } else { :value(i32(Int(a) % b)) }
+    :percent => :value((a *% b +% 50) / 100)
+    :band => :value(a & b)
+    :bor => :value(a | b)
+    :bxor => :value(a ^ b)
+    :bnot => :value(~a)
+    :shl => :value(i32.wrap(u32.wrap(a) <<% (b & 31)))
+    :shr => :value(i32.wrap(u32.wrap(a) >> (b & 31)))
+    :lt => :value(if a < b { 1 } else { 0 })
+    :eq => :value(if a == b { 1 } else { 0 })
+    :min => :value(min(a, b))
+    :max => :value(max(a, b))
+    :clamp => :value(min(max(a, b), c))
+    :select => :value(if a != 0 { b } else { c })
+    :jmp => :jump_if(true)
+    :jz => :jump_if(a == 0)
+    :jnz => :jump_if(a != 0)
+    :jlt => :jump_if(a < b)
+    :jge => :jump_if(a >= b)
+    :jeq => :jump_if(a == b)
+    :jeqi => :jump_if(a == number)
+  }
+}
+
+fn value_or(value: i32?, fault: Fault) -> Effect {
+  if value is some(found) { :value(found) } else { :raise(fault.code) }
+}
+
+fn Frame.finish(edit self, instruction: Instruction, value: i32) {
+  @registers[instruction.registers[0]] = value
+  @at += 1
+}
+
+// The arguments arrive in r0, r1 and r2, and the other registers start at 0.
+fn Machine.enter(edit self, call: Instruction) {
+  var callee = Frame { routine: call.number }
+  for i in 0..Int(call.op.inputs) {
+    callee.registers[i] = @frame.registers[call.registers[i + 1]]
+  }
+
+  @callers.push(replace(edit @frame, callee))
+}
+
+fn Machine.leave(edit self, program: Program, value: i32) -> Ending? {
+  @frame = @callers.pop() else return :finished
+  @frame.finish(program.routines[@frame.routine].code[@frame.at], value)
+  none
+}
+
+// An error that a routine doesn't handle is raised again at the call of that routine.
+fn Machine.raise(edit self, program: Program, code: i32) -> Ending? {
+  @last_error = code
+  loop {
+    if handler_target(program.routines[@frame.routine], @frame.at) is some(target) {
+      @frame.at = target
+      return none
+    }
+
+    @frame = @callers.pop() else return :uncaught(code)
+  }
+}
+
+fn handler_target(routine: Routine, at: Size) -> u32? {
+  routine.handlers.first_where(handler => handler.start <= at < handler.end)?.target
+}

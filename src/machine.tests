@@ -1,0 +1,51 @@
+import ./assembly
+
+fn outcome_of(source: Str, input: [i32] = []) -> Outcome {
+  run(assembly.parse("routine main\n{source.replace(";", "\n")}"), input, 1000)
+}
+
+// Runs one instruction on inputs in r1, r2 and r3, and describes r0 or the error.
+fn answer(instruction: Str, a: i32, b: i32, c: i32) -> Text {
+  outcome = outcome_of("input r1; input r2; input r3; {instruction}; output r0", [a, b, c])
+  if outcome.ending is :uncaught(code) { "error {code}" } else { "{outcome.output[0]}" }
+}
+
+test answer {
+  "add r0 r1 r2", 2147483647, 1, 0            => "-2147483648"
+  "addc r0 r1 r2", 2147483647, 1, 0           => "error 2"
+  "div r0 r1 r2", -7, 2, 0                    => "-3"
+  "div r0 r1 r2", -2147483648, -1, 0          => "-2147483648"
+  "div r0 r1 r2", 1, 0, 0                     => "error 1"
+  "rem r0 r1 r2", -7, 2, 0                    => "-1"
+  "abs r0 r1", -2147483648, 0, 0              => "-2147483648"
+  "madd r0 r1 r2 r3", 3, 4, 5                 => "17"
+  "percent r0 r1 r2", 1250, 7, 0              => "88"
+  "shl r0 r1 r2", 3, 33, 0                    => "6"
+  "shr r0 r1 r2", -1, 31, 0                   => "1"
+  "clamp r0 r1 r2 r3", 9, 1, 5                => "5"
+  "select r0 r1 r2 r3", 0, 1, 5               => "5"
+  "check r1 r2", 3, 3, 0                      => "error 3"
+  "store r1 r2; load r0 r1", 65535, 9, 0      => "9"
+  "load r0 r1", 65536, 0, 0                   => "error 3"
+  "store r1 r2", -1, 0, 0                     => "error 3"
+  "input r0", 0, 0, 0                         => "error 4"
+  "push r1; push r2; pop r3; pop r0", 1, 2, 0 => "1"
+  "jlt r1 r2 less; li r0 1; less:", -1, 0, 0  => "0"
+}
+
+test "a call has its own registers and stack" {
+  source = "li r5 7; push r5; call1 r0 r5 f; output r0; output r5; call1 r0 r0 g"
+    + "; routine f; output r5; addi r5 r0 1; ret r5; routine g; pop r0"
+  expect outcome_of(source) == Outcome { output: [0, 8, 7], ending: :uncaught(5) }
+}
+
+test "an error goes to the first handler that covers the call, and writes no result" {
+  source = "handle b c wrong; handle a b right; handle a c wrong; li r0 9; a: call1 r0 r0 f"
+    + "; b: nop; c: wrong: halt; right: output r0; caught r0; output r0"
+    + "; routine f; addi r0 r0 1; throw r0"
+  expect outcome_of(source) == Outcome { output: [9, 10], ending: :finished }
+}
+
+test "an endless loop runs out of steps" {
+  expect outcome_of("again: jmp again").ending == :out_of_steps
+}
