@@ -4,6 +4,7 @@ import io
 import system
 import ./assembly
 import ./bytecode { Program }
+import ./image
 import ./machine
 import ./syntax
 
@@ -22,10 +23,21 @@ RunOptions is cli.Cli
 // Something wrong with a file's contents. The message names the file.
 type BadInput { message: Text }
 
+// The file may be bytecode or assembly.
 fn read_program(path: Path) -> Program {
-  assembly.parse(io.read_text(path)) catch syntax.SyntaxError(e) {
-    fail BadInput { message: "{path}:{e.line}: {e.message}" }
+  bytes = io.read(path)
+  if image.is_image(bytes) {
+    return image.decode(bytes) catch e {
+      fail BadInput { message: "{path}: damaged at byte {e.offset}: {e.problem.message}" }
+    }
   }
+
+  source = bytes.utf8() else fail BadInput { message: "{path}: it's neither bytecode nor text" }
+  assembly.parse(source) catch e { fail located(path, e) }
+}
+
+fn located(path: Path, error: syntax.SyntaxError) -> BadInput {
+  BadInput { message: "{path}:{error.line}: {error.message}" }
 }
 
 fn report(exit_code: u8, message: Str) -> u8 {

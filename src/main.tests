@@ -27,3 +27,15 @@ test "run prints a program's output, and says if it didn't finish" with scenario
       == failure(1, "the program was still running after 2 steps")
   })
 }
+
+test "a program may be bytecode" with scenarios {
+  with_tool(() => {
+    write_file("halt.tbc", [0xb7, 'T', 'B', 'C', 1, 1, 1, 0])
+    write_file("short.tbc", [0xb7, 'T', 'B', 'C', 1, 1, 1])
+    write_file("noise", [0xff])
+    expect run_command("show halt.tbc") == CommandResult { stdout: "routine main\n  halt\n" }
+    expect run_command("show short.tbc")
+      == failure(2, "short.tbc: damaged at byte 7: it's cut short")
+    expect run_command("show noise") == failure(2, "noise: it's neither bytecode nor text")
+  })
+}
