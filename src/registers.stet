@@ -1,0 +1,42 @@
+// Sets of registers, a bit for each.
+import ./bytecode { Instruction, Register }
+
+pub data Registers { bits: u16 = 0 }
+
+pub const no_registers = Registers {}
+
+pub fn only(register: Register) -> Registers { Registers { bits: u16(1) << register } }
+
+pub fn Registers.has(self, register: Register) -> Bool { (@bits >> register) & 1 == 1 }
+
+pub fn Registers.is_empty(self) -> Bool { @bits == 0 }
+
+pub fn Registers.add(edit self, register: Register) { @bits |= only(register).bits }
+
+pub fn Registers.union(self, other: Registers) -> Registers {
+  Registers { bits: @bits | other.bits }
+}
+
+pub fn Registers.without(self, other: Registers) -> Registers {
+  Registers { bits: @bits & ~other.bits }
+}
+
+pub fn Registers.overlaps(self, other: Registers) -> Bool { @bits & other.bits != 0 }
+
+pub fn written_by(instruction: Instruction) -> Registers {
+  if instruction.op.has_result { only(instruction.registers[0]) } else { no_registers }
+}
+
+// The registers whose values matter to the instruction.
+pub fn read_by(instruction: Instruction) -> Registers {
+  op = instruction.op
+
+  // These give 0 whatever the register holds, so a recipe may use them on one that it hasn't set.
+  if op is :sub | :bxor and instruction.registers[1] == instruction.registers[2] {
+    return no_registers
+  }
+
+  var inputs = no_registers
+  for i in Int(op.has_result)..op.registers() { inputs.add(instruction.registers[i]) }
+  inputs
+}
