@@ -73,6 +73,13 @@ pub table Op | has_result: Bool | inputs: u8 | number: Number | flow: Flow | can
 // How many registers the instruction names, including its result's.
 pub fn Op.registers(self) -> Int { Int(@has_result) + Int(@inputs) }
 
+// A set of instructions, a bit for each.
+pub data Ops { bits: u64 = 0 }
+
+pub fn Ops.has(self, op: Op) -> Bool { (@bits >> Int(op)) & 1 == 1 }
+
+pub fn Ops.add(edit self, op: Op) { @bits |= u64(1) << Int(op) }
+
 // Operands that `op` doesn't have are 0.
 pub data Instruction {
   op: Op,
