@@ -88,6 +88,15 @@ pub data Instruction {
   target: u32 = 0,  // A position in the routine's code, which may be its end.
 }
 
+// For each register, the one that takes its place.
+pub type Renaming = [Register; register_count]
+
+pub fn Instruction.renamed(self, renaming: Renaming) -> Instruction {
+  var renamed = self
+  for i in 0..@op.registers() { renamed.registers[i] = renaming[@registers[i]] }
+  renamed
+}
+
 // An error in `code[start..end]` goes to `target`. All three are positions in a routine's code.
 pub data Handler { start: u32, end: u32, target: u32 } where start < end
 
