@@ -2,11 +2,11 @@
 
 generation gen1
   halt ret call3 throw caught push pop input output load store
-  li add sub band shr lt jz
+  li add sub band shr lt jmp jz
 
 generation gen2
   gen1
-  call2 mov addi bor bxor shl jmp jnz
+  call2 mov addi bor bxor shl jnz
 
 generation gen3
   gen2
@@ -219,10 +219,6 @@ recipe select d, test, a, b
 done:
 
 # Jumps
-
-recipe jmp to
-  clear zero
-  jz zero, to
 
 recipe jnz a, to
   jz a, done

@@ -1,0 +1,83 @@
+import random { Rng }
+import ./machine
+import ./samples { catalog_of, edge_values, example_catalog, program_of }
+
+// Returns the build as a terminal would load it, having checked that it can.
+fn built(program: Program, supported: Ops, recipes: [Recipe]) -> Program {
+  loaded = image.decode(make(program, supported, recipes).bytes)
+  for routine in loaded.routines {
+    expect routine.code.all(instruction => supported.has(instruction.op))
+  }
+
+  loaded
+}
+
+fn built_for_table(source: Str, lines: Str) -> Program {
+  parsed = catalog_of(lines)
+  built(program_of(source), parsed.generations[0].supported, parsed.recipes)
+}
+
+fn expect_same_runs(edit rng: Rng, original: Program, rebuilt: Program) {
+  for _ in 0..4 {
+    input = List.filled_by(60, _ => samples.random_value(edit rng))
+    expected = machine.run(original, input, 400)
+    if expected.ending is :out_of_steps { continue }
+    expect machine.run(rebuilt, input, 2_000_000) == expected
+  }
+}
+
+test "jumps and handlers follow the code that they belong to" {
+  source = "handle a b b; top: nop; a: neg r0 r1; input r2; b: jz r0 top"
+  recipes = "generation g; li sub input jz; recipe nop; recipe neg d a; li t 0; sub d t a"
+  expect built_for_table(source, recipes)
+    == program_of("handle a b b; a: li r2 0; sub r0 r2 r1; input r2; b: jz r0 a")
+}
+
+test "a handler is dropped if its instructions expand to nothing" {
+  expect built_for_table(
+    "handle a b b; a: check r0 r1; b: halt",
+    "generation g; halt; recipe check a b",
+  ) == program_of("halt")
+}
+
+test "a generation that understands everything gets the program unchanged" (seed: u32) {
+  var rng = random.new(seed)
+  program = samples.random_program(edit rng, Op.all)
+  example = example_catalog()
+  expect make(program, example.generations[3].supported, example.recipes).bytes
+    == image.encode(program)
+}
+
+test "each of the example's instructions gives the same answers on the oldest terminal" {
+  example = example_catalog()
+  op = each(Op.all.filter(op => op.number is :absent and op.inputs > 0))
+  var operands = List.filled_by(op.registers(), i => "r{i + 1 - Int(op.has_result)}")
+  if op.flow.jumps { operands.push("skip") }
+  original = program_of(
+    "handle top skip failed; top: input r1; input r2; input r3; li r0 5"
+      + "; {op} {operands.join(" ")}; output r0; skip: output r1; jmp top"
+      + "; failed: caught r0; output r0; jeqi r0 4 end; jmp top; end:"
+  )
+
+  var input = List<i32>()
+  for i, a in edge_values {
+    for j, b in edge_values {
+      input.extend([a, b, edge_values[(i + 2 * j) % edge_values.size]])
+    }
+  }
+
+  expected = machine.run(original, input, 10_000)
+  expect expected.ending == :finished
+  rebuilt = built(original, example.generations[0].supported, example.recipes)
+  expect machine.run(rebuilt, input, 1_000_000) == expected
+}
+
+test "a build of any program does what the program does" (seed: u32) {
+  var rng = random.new(seed)
+  example = example_catalog()
+  for _ in 0..5 {
+    original = samples.random_program(edit rng, Op.all)
+    supported = samples.random_support(edit rng, example.generations[0].supported)
+    expect_same_runs(edit rng, original, built(original, supported, example.recipes))
+  }
+}

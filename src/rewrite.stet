@@ -1,0 +1,118 @@
+// Writes a routine out with its missing instructions expanded, and its jumps and handlers repaired.
+import arrays
+import ./bytecode { Handler, Instruction, Routine }
+import ./chains { Choice, Graph, Placement }
+import ./liveness { FlowGraph }
+import ./registers { no_registers }
+
+// What has to be known about a routine before its expansions are chosen.
+pub data Survey {
+  placements: List<Placement>,  // One for each instruction that the generation lacks, in order.
+  error_targets: List<u32?>,
+}
+
+pub fn survey(edit graph: Graph, routine: Routine) -> Survey {
+  error_targets = liveness.error_targets(routine)
+  flow = FlowGraph { code: routine.code, error_targets }
+  live = flow.live([no_registers])
+  var placements = List<Placement>()
+  for at, instruction in routine.code {
+    if graph.supported.has(instruction.op) { continue }
+    placements.push(graph.add(instruction, flow.needs(live, at)))
+  }
+
+  Survey { placements, error_targets }
+}
+
+// Until the end, targets are labels. The first labels are the original routine's positions.
+type Writer {
+  graph: read Graph,
+  choices: [Choice?],
+  code: List<Instruction> = [],
+  cleanups: List<Handler> = [],
+  positions: List<u32>,  // Where each label is in `code`.
+}
+
+// Every placement has to have a choice.
+pub fn expand(routine: Routine, surveyed: Survey, graph: Graph, choices: [Choice?]) -> Routine {
+  var writer = Writer { graph, choices, positions: List.filled(routine.code.size + 1, 0) }
+  var replaced = 0
+  for at, instruction in routine.code {
+    writer.mark(at)
+    if graph.supported.has(instruction.op) {
+      writer.code.push(instruction)
+    } else {
+      writer.replace(instruction, surveyed.placements[replaced], surveyed.error_targets[at])
+      replaced += 1
+    }
+  }
+
+  writer.mark(routine.code.size)
+  Writer { code, cleanups, positions, .. } = take writer
+  var repaired = code
+  for edit instruction in repaired {
+    if instruction.op.flow.jumps { instruction.target = positions[instruction.target] }
+  }
+
+  // Cleanups go first, innermost first, since the first handler that covers an error takes it.
+  handlers = (cleanups + routine.handlers).filter_map(handler => moved(handler, positions))
+  Routine { name: routine.name, code: repaired, handlers }
+}
+
+// Returns none if all that the handler covered has expanded to nothing.
+fn moved(handler: Handler, positions: [u32]) -> Handler? {
+  start = positions[handler.start]
+  end = positions[handler.end]
+  if start < end { Handler { start, end, target: positions[handler.target] } } else { none }
+}
+
+fn Writer.mark(edit self, label: Size) { @positions[label] = u32(@code.size) }
+
+// `on_error` is the label where the instruction's errors go.
+fn Writer.replace(edit self, instruction: Instruction, placement: Placement, on_error: u32?) {
+  choice = @choices[placement.node] else panic("a chosen expansion's parts have choices too")
+  if choice.size == 0 { return }  // There can be exponentially many empty steps.
+
+  expansion = @graph.nodes[placement.node].expansions[choice.expansion]
+  first_label = u32(@positions.size)
+  step_count = expansion.steps.size
+  @positions.grow_by(step_count + 1, 0)
+
+  for at, step in expansion.steps {
+    @mark(first_label + at)
+    var real = step.instruction.renamed(placement.registers)
+    if step.number is :inherited { real.number = instruction.number }
+    if real.op.flow.jumps {
+      real.target = if real.target <= step_count {
+        first_label + real.target
+      } else if real.target == step_count + 1 {
+        instruction.target
+      } else {
+        on_error else panic("only an instruction with a handler gets a cleanup")
+      }
+    }
+
+    if @graph.supported.has(real.op) {
+      @code.push(real)
+      continue
+    }
+
+    part = step.placement else panic("a step that the generation lacks has a placement")
+    registers = arrays.map(part.registers, register => placement.registers[register])
+    var step_on_error = on_error
+    if expansion.cleanup is some(cleanup) and cleanup.start <= at < cleanup.end {
+      step_on_error = first_label + cleanup.target
+    }
+
+    @replace(real, Placement { node: part.node, registers }, step_on_error)
+  }
+
+  @mark(first_label + step_count)
+  if expansion.cleanup is some(Handler { start, end, target }) {
+    @cleanups.push(Handler {
+      start: first_label + start,
+      end: first_label + end,
+      target: first_label + target,
+    })
+  }
+}

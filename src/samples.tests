@@ -1,0 +1,92 @@
+// Tables and programs for other modules' tests.
+import random { Rng }
+import ./assembly
+import ./bytecode { Handler, Instruction, Op, Ops, Program, Routine, register_count }
+import ./catalog { Catalog }
+
+const example_table: [u8] = embed "../examples/terminals.table"
+
+pub fn example_catalog() -> Catalog { catalog.parse(example_table.utf8_lossy()) }
+
+// These two take lines that are separated by semicolons.
+pub fn catalog_of(source: Str) -> Catalog { catalog.parse(source.replace(";", "\n")) }
+
+pub fn program_of(source: Str) -> Program {
+  assembly.parse("routine main\n{source.replace(";", "\n")}")
+}
+
+pub const edge_values: [i32] = [0, 1, -1, 2, 7, -100, 33, 2147483647, -2147483648]
+
+pub fn random_value(edit rng: Rng) -> i32 {
+  if rng.chance(0.7) { edge_values[rng.below(edge_values.size)] } else { i32.wrap(rng.next()) }
+}
+
+// The oldest generation's instructions, and some others.
+pub fn random_support(edit rng: Rng, oldest: Ops) -> Ops {
+  var supported = oldest
+  share = rng.float() * rng.float()
+  for op in Op.all {
+    if rng.chance(share) { supported.add(op) }
+  }
+
+  supported
+}
+
+pub fn random_program(edit rng: Rng, ops: [Op]) -> Program {
+  count = 1 + rng.below(2)
+  Program { routines: List.filled_by(count, index => random_routine(edit rng, ops, index, count)) }
+}
+
+// Reads every register, runs random code, and prints some registers. Often it prints all of them,
+// which leaves none for scratch. Its handlers print others, or resume somewhere in the code.
+fn random_routine(edit rng: Rng, ops: [Op], index: Size, routine_count: Size) -> Routine {
+  var code = List.filled_by(register_count, register => on_register(:input, register))
+  start = code.size
+  end = start + 1 + rng.below(14)
+  registers_used = if rng.chance(0.5) { 3 } else { register_count }
+  while code.size < end {
+    var instruction = Instruction { op: ops[rng.below(ops.size)] }
+    for i in 0..instruction.op.registers() {
+      instruction.registers[i] = u8(rng.below(registers_used))
+    }
+
+    if instruction.op.number is :constant { instruction.number = random_value(edit rng) }
+    if instruction.op.number is :routine {
+      if index + 1 == routine_count { continue }
+      instruction.number = i32(index + 1)
+    }
+
+    if instruction.op.flow.jumps {
+      earliest = if rng.chance(0.2) { start } else { code.size + 1 }
+      instruction.target = u32(earliest + rng.below(end + 1 - earliest))
+    }
+
+    code.push(instruction)
+  }
+
+  add_ending(edit rng, edit code)
+  var handlers = List<Handler>()
+  for _ in 0..rng.below(4) {
+    first = start + rng.below(end - start) * rng.below(2)
+    last = first + rng.below(end - first)
+    target = if rng.chance(0.3) { last + 1 } else { code.size }
+    handlers.push(Handler { start: u32(first), end: u32(last + 1), target: u32(target) })
+    code.push(on_register(:caught, rng.below(register_count)))
+    add_ending(edit rng, edit code)
+  }
+
+  Routine { name: "f{index}", code, handlers }
+}
+
+fn add_ending(edit rng: Rng, edit code: List<Instruction>) {
+  share = [1.0, 1.0, 0.85, 0.3][rng.below(4)]
+  for register in 0..register_count {
+    if rng.chance(share) { code.push(on_register(:output, register)) }
+  }
+
+  code.push(on_register(:ret, rng.below(register_count)))
+}
+
+fn on_register(op: Op, register: Int) -> Instruction {
+  Instruction { op, registers: [u8(register), 0, 0, 0] }
+}
