@@ -4,7 +4,7 @@
 // lacks leads to another site. Circular recipes only make this graph circular, and it's finite
 // since there are only so many sites.
 import ./bytecode { Handler, Instruction, Op, Ops, Renaming }
-import ./draft
+import ./draft { Draft }
 import ./layout
 import ./liveness { Needs }
 import ./recipe { NumberSource, Recipe }
@@ -63,15 +63,20 @@ fn Graph.place(edit self, instruction: Instruction, number_size: Size, needs: Ne
 
 fn Graph.explore(edit self, node: Size) {
   found = @nodes[node].site
+  Site { instruction, needs, .. } = found
+  var drafts = List<Draft>()
   for candidate in @recipes {
-    if candidate.op != found.instruction.op { continue }
-    expansion = @expand(found, candidate)
+    if candidate.op == instruction.op { drafts.push(draft.fit(candidate, instruction, needs)) }
+  }
+
+  if draft.make_room(instruction, needs) is some(roomier) { drafts.push(roomier) }
+  for fitted in drafts {
+    expansion = @expand(found, fitted)
     @nodes[node].expansions.push(expansion)
   }
 }
 
-fn Graph.expand(edit self, parent: Site, used: Recipe) -> Expansion {
-  fitted = draft.fit(used, parent.instruction, parent.needs)
+fn Graph.expand(edit self, parent: Site, fitted: Draft) -> Expansion {
   own_size = if fitted.cleanup is none { 0 } else { shortest_handler }
   var expansion = Expansion { steps: [], cleanup: fitted.cleanup, own_size, parts: [] }
   for step in fitted.steps {

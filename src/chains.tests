@@ -36,6 +36,13 @@ test "a recipe with no scratch wins when a register would have to be borrowed" {
   expect smallest(source, :neg, [0, 0, 0, 0], Needs { next: Registers { bits: 0xffff } }) == 8
 }
 
+test "steps that each need scratch share one borrowed register" {
+  source = "generation g; push pop sub clear"
+    + "; recipe neg d a; clear t; sub d t a; recipe abs d a; neg d a; neg d d; neg d d"
+  expect smallest(source, :abs, [0, 0, 0, 0], Needs { next: Registers { bits: 0xffff } })
+    == 2 + 3 * 5 + 2
+}
+
 test "a circle is no use, but a way out of it is" {
   circle = "generation g; add; recipe mul d a b; div d a b; recipe div d a b; mul d a b"
   expect smallest(circle, :mul) is none

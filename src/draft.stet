@@ -1,10 +1,10 @@
 // A recipe fitted to one place: its steps on real registers, with the moves, pushes and pops that
 // keep needed values safe. A step may still be one that the generation lacks.
-import ./bytecode { Handler, Instruction, Register }
+import ./bytecode { Handler, Instruction, Register, Renaming, register_count }
 import ./liveness { FlowGraph, Needs }
 import ./recipe { NumberSource, Recipe }
-import ./registers { no_registers }
-import ./scratch
+import ./registers { no_registers, only }
+import ./scratch { Assignment }
 
 // As in a recipe, `steps.size` is the next instruction and `steps.size + 1` the jump's target.
 // `steps.size + 2` is the handler of the instruction that's being replaced.
@@ -15,6 +15,25 @@ pub data Draft {
 
 pub data Step { instruction: Instruction, number: NumberSource, needs: Needs }
 
+pub fn fit(recipe: Recipe, instruction: Instruction, needs: Needs) -> Draft {
+  wrap(recipe.code, recipe.numbers, scratch.assign(recipe, instruction, needs), instruction, needs)
+}
+
+// Borrows one more register around the instruction itself. Doing that once can be smaller than
+// having each step of its recipe borrow its own. Returns none if there's nothing left to borrow.
+pub fn make_room(instruction: Instruction, needs: Needs) -> Draft? {
+  op = instruction.op
+  var homes: Renaming = [0; register_count], candidates = needs.anywhere()
+  for operand, register in instruction.registers[..op.registers()] {
+    homes[operand] = register
+    candidates = candidates.without(only(register))
+  }
+
+  assignment = Assignment { homes, borrowed: [try candidates.lowest()] }
+  itself = Instruction { op, registers: [0, 1, 2, 3], target: if op.flow.jumps { 2 } else { 0 } }
+  wrap([itself], [:inherited], assignment, instruction, needs)
+}
+
 // In full, a draft has these parts. Without borrowed registers it needs only the body and the move.
 //
 //     push …                  each borrowed register
@@ -23,18 +42,23 @@ pub data Step { instruction: Instruction, number: NumberSource, needs: Needs }
 //     pop …, jmp next
 //     pop …, jmp target       where the body's jumps out go instead
 //     pop …, jmp handler      where the body's errors go instead
-pub fn fit(recipe: Recipe, instruction: Instruction, needs: Needs) -> Draft {
+fn wrap(
+  body: [Instruction],
+  body_numbers: [NumberSource],
+  assignment: Assignment,
+  instruction: Instruction,
+  needs: Needs,
+) -> Draft {
   op = instruction.op
-  scratch.Assignment { homes, borrowed } = scratch.assign(recipe, instruction, needs)
+  Assignment { homes, borrowed } = assignment
   moves_result = op.has_result and homes[0] != instruction.registers[0]
   has_jump_out = op.flow.jumps and not borrowed.is_empty()
-  has_cleanup = needs.error is not none
-    and not borrowed.is_empty()
-    and recipe.code.any(step => step.op.can_fail)
+  has_cleanup =
+    needs.error is not none and not borrowed.is_empty() and body.any(step => step.op.can_fail)
   skips_ways_out = op.flow.continues and (has_jump_out or has_cleanup)
 
   body_start = u32(borrowed.size)
-  body_end = body_start + u32(recipe.code.size)
+  body_end = body_start + u32(body.size)
   way_out_size = u32(borrowed.size + 1)
   tail_size = if op.flow.continues {
     body_start + u32(moves_result) + u32(skips_ways_out)
@@ -47,10 +71,10 @@ pub fn fit(recipe: Recipe, instruction: Instruction, needs: Needs) -> Draft {
   end = cleanup + if has_cleanup { way_out_size } else { 0 }
 
   var code = borrowed.map(register => Instruction { op: :push, registers: [register, 0, 0, 0] })
-  for step in recipe.code {
+  for step in body {
     var placed = step.renamed(homes)
     if step.op.flow.jumps {
-      placed.target = if step.target <= recipe.code.size {
+      placed.target = if step.target <= body.size {
         body_start + step.target
       } else if has_jump_out {
         jump_out
@@ -74,7 +98,7 @@ pub fn fit(recipe: Recipe, instruction: Instruction, needs: Needs) -> Draft {
   if has_cleanup { add_way_out(edit code, borrowed, end + 2) }
 
   var numbers = List.filled(code.size, NumberSource.own)
-  numbers[body_start..body_end].copy_from(recipe.numbers)
+  numbers[body_start..body_end].copy_from(body_numbers)
   var error_targets = List<u32?>.filled(code.size, none)
   if needs.error is not none {
     error_targets[body_start..body_end].fill(if has_cleanup { cleanup } else { end + 2 })

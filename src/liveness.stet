@@ -9,6 +9,8 @@ pub data Needs {
   error: Registers? = none,  // This is none if no handler in the routine can get an error from it.
 }
 
+pub fn Needs.anywhere(self) -> Registers { @next.union(@jump).union(@error else no_registers) }
+
 // Code, and where each instruction's errors go. A position of `code.size` or more is an exit.
 pub data FlowGraph { code: [Instruction], error_targets: [u32?] }
 

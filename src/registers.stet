@@ -11,6 +11,8 @@ pub fn Registers.has(self, register: Register) -> Bool { (@bits >> register) & 1
 
 pub fn Registers.is_empty(self) -> Bool { @bits == 0 }
 
+pub fn Registers.lowest(self) -> Register? { Register.of(@bits.trailing_zeros()) }
+
 pub fn Registers.add(edit self, register: Register) { @bits |= only(register).bits }
 
 pub fn Registers.union(self, other: Registers) -> Registers {

@@ -21,7 +21,7 @@ pub fn of(instruction: Instruction, number_size: Size, needs: Needs) -> (Site, R
   }
 
   operand_count = count
-  in_use = needs.next.union(needs.jump).union(needs.error else no_registers).without(operands)
+  in_use = needs.anywhere().without(operands)
   add_members(Registers { bits: ~in_use.union(operands).bits }, edit real, edit count)
   others = Registers { bits: u16.wrap(0xffff << count) }
   add_members(in_use, edit real, edit count)
