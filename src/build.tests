@@ -81,3 +81,42 @@ test "a build of any program does what the program does" (seed: u32) {
     expect_same_runs(edit rng, original, built(original, supported, example.recipes))
   }
 }
+
+test "each instruction that can't be built is named once, at its first place" {
+  source = "add r0 r0 r0; mul r0 r0 r0; mul r1 r1 r1; routine other; neg r0 r0"
+  expect built_for_table(source, "generation g; add; recipe neg d a; neg d a") fails :unbuildable([
+    Obstacle { op: :mul, routine: "main", at: 1, reason: :missing([:mul]) },
+    Obstacle { op: :neg, routine: "other", at: 0, reason: :circular([:neg, :neg]) },
+  ])
+}
+
+test "bad recipes don't matter if the program doesn't need them" {
+  expect built_for_table("halt", "generation g; halt; recipe neg d a; neg d a")
+    == program_of("halt")
+}
+
+test "a build is refused rather than overwrite a value" {
+  lines = "generation g; li sub output; recipe neg d a; li t 0; sub d t a"
+  outputs = List.filled_by(16, register => "output r{register}")
+  expect built_for_table("neg r0 r0; {outputs[..15].join(";")}", lines) succeeds
+  expect built_for_table("neg r0 r0; {outputs.join(";")}", lines) fails :unbuildable([
+    Obstacle { op: :neg, reason: :no_room(_), .. },
+  ])
+}
+
+// Recipes in which each instruction takes 30 of the next.
+fn tower(ops: [Op], operands: Str) -> Text {
+  var lines = ""
+  for i in 1..ops.size {
+    lines.add("; recipe {ops[i - 1]} {operands}")
+    lines.add("; {ops[i]} {operands}".repeat(30))
+  }
+
+  lines
+}
+
+test "an expansion that no terminal could hold is refused before it's written out" {
+  lines = tower([:addi, :muli], "d a k").replace("muli d a k", "mul d a a")
+    + tower([:mul, :band, :bor, :shl, :shr, :lt, :eq, :min, :add], "d a b")
+  expect built_for_table("addi r0 r1 5", "generation g; add{lines}") fails :too_large
+}

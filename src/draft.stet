@@ -24,13 +24,14 @@ pub fn fit(recipe: Recipe, instruction: Instruction, needs: Needs) -> Draft {
 pub fn make_room(instruction: Instruction, needs: Needs) -> Draft? {
   op = instruction.op
   var homes: Renaming = [0; register_count], candidates = needs.anywhere()
+  var itself = Instruction { op, target: if op.flow.jumps { 2 } else { 0 } }
   for operand, register in instruction.registers[..op.registers()] {
+    itself.registers[operand] = u8(operand)
     homes[operand] = register
     candidates = candidates.without(only(register))
   }
 
   assignment = Assignment { homes, borrowed: [try candidates.lowest()] }
-  itself = Instruction { op, registers: [0, 1, 2, 3], target: if op.flow.jumps { 2 } else { 0 } }
   wrap([itself], [:inherited], assignment, instruction, needs)
 }
 

@@ -7,21 +7,23 @@ import ./registers { no_registers }
 
 // What has to be known about a routine before its expansions are chosen.
 pub data Survey {
-  placements: List<Placement>,  // One for each instruction that the generation lacks, in order.
+  places: List<Place>,  // One for each instruction that the generation lacks, in order.
   error_targets: List<u32?>,
 }
+
+pub data Place { at: u32, placement: Placement }
 
 pub fn survey(edit graph: Graph, routine: Routine) -> Survey {
   error_targets = liveness.error_targets(routine)
   flow = FlowGraph { code: routine.code, error_targets }
   live = flow.live([no_registers])
-  var placements = List<Placement>()
+  var places = List<Place>()
   for at, instruction in routine.code {
     if graph.supported.has(instruction.op) { continue }
-    placements.push(graph.add(instruction, flow.needs(live, at)))
+    places.push(Place { at: u32(at), placement: graph.add(instruction, flow.needs(live, at)) })
   }
 
-  Survey { placements, error_targets }
+  Survey { places, error_targets }
 }
 
 // Until the end, targets are labels. The first labels are the original routine's positions.
@@ -33,7 +35,7 @@ type Writer {
   positions: List<u32>,  // Where each label is in `code`.
 }
 
-// Every placement has to have a choice.
+// Every place has to have a choice.
 pub fn expand(routine: Routine, surveyed: Survey, graph: Graph, choices: [Choice?]) -> Routine {
   var writer = Writer { graph, choices, positions: List.filled(routine.code.size + 1, 0) }
   var replaced = 0
@@ -42,7 +44,7 @@ pub fn expand(routine: Routine, surveyed: Survey, graph: Graph, choices: [Choice
     if graph.supported.has(instruction.op) {
       writer.code.push(instruction)
     } else {
-      writer.replace(instruction, surveyed.placements[replaced], surveyed.error_targets[at])
+      writer.replace(instruction, surveyed.places[replaced].placement, surveyed.error_targets[at])
       replaced += 1
     }
   }
