@@ -45,3 +45,17 @@ pub fn make(program: Program, supported: Ops, recipes: [Recipe]) -> Build fails 
   if bytes.size > max_bytes { fail :too_large }
   Build { bytes, replaced: surveys.sum(survey => survey.places.size) }
 }
+
+pub fn Build.summary(self) -> Text {
+  "{@bytes.size.with_noun("byte", "bytes")}, {@replaced.with_noun("instruction", "instructions")} replaced"
+}
+
+pub fn Refusal.lines(self) -> List<Text> {
+  match self {
+    :too_large => ["the build would be larger than {max_bytes >> 20} MiB"]
+    :unbuildable(obstacles) => obstacles.map(obstacle => {
+      Obstacle { op, routine, at, reason } = obstacle
+      "can't build {op} (instruction {at + 1} of {routine}): {reason.message()}"
+    })
+  }
+}

@@ -1,26 +1,36 @@
 // The command line. This is the only module that reads or writes anything.
 import cli
 import io
+import parallel
 import system
 import ./assembly
+import ./build { Build, Refusal }
 import ./bytecode { Program }
+import ./catalog { Catalog, Generation }
 import ./image
 import ./machine
 import ./syntax
 
 // Rewrites bytecode for older terminals.
 type Command =
-  | show(program: cli.File)                               // print a program as assembly
+  | build(program: cli.File, recipes: cli.File, BuildOptions)  // write a build for each generation
+  | show(program: cli.File)  // print a program as assembly
   | run(program: cli.File, input: List<i32>, RunOptions)  // run a program, and print its output
+
+data BuildOptions {
+  out: cli.File,          // the folder that gets GENERATION.tbc for each generation
+  only: List<Text> = [],  // build just this generation (may be repeated)
+}
 
 data RunOptions {
   steps: Size = 10_000_000,  // give up after this many instructions
 }
 
 Command is cli.Cli
+BuildOptions is cli.Cli { out as "-o --out FOLDER", only as "--only GENERATION" }
 RunOptions is cli.Cli
 
-// Something wrong with a file's contents. The message names the file.
+// Something that's wrong with what the user gave.
 type BadInput { message: Text }
 
 // The file may be bytecode or assembly.
@@ -36,6 +46,11 @@ fn read_program(path: Path) -> Program {
   assembly.parse(source) catch e { fail located(path, e) }
 }
 
+fn read_catalog(path: Path) -> Catalog {
+  source = io.read_text(path)
+  catalog.parse(source) catch e { fail located(path, e) }
+}
+
 fn located(path: Path, error: syntax.SyntaxError) -> BadInput {
   BadInput { message: "{path}:{error.line}: {error.message}" }
 }
@@ -43,6 +58,62 @@ fn located(path: Path, error: syntax.SyntaxError) -> BadInput {
 fn report(exit_code: u8, message: Str) -> u8 {
   io.report(exit_code, "backport: {system.unquoted_line(message)}")
 }
+
+type Attempt = built(Build) | refused(Refusal)
+
+fn attempt(program: Program, generation: Generation, known: Catalog) -> Attempt {
+  :built(build.make(program, generation.supported, known.recipes) catch e { return :refused(e) })
+}
+
+// Returns the generations with these names, or all of them if there are no names.
+fn chosen_generations(known: Catalog, names: [Text]) -> List<Generation> {
+  if names.first_where(name => known.generation(name) is none) is some(name) {
+    fail BadInput { message: "the table has no generation '{name}'" }
+  }
+
+  known.generations.filter(generation => names.is_empty() or names.has(generation.name))
+}
+
+fn build_all(program_path: Path, table_path: Path, options: BuildOptions) -> u8 {
+  program = read_program(program_path)
+  known = read_catalog(table_path)
+  generations = chosen_generations(known, options.only)
+  attempts = parallel.map(generations, generation => attempt(program, generation, known))
+
+  var builds = List<Build>()
+  for i, outcome in take attempts {
+    match outcome {
+      :built(made) => builds.push(made)
+      :refused(refusal) => for line in refusal.lines() {
+        _ = report(1, "{generations[i].name}: {line}")
+      }
+    }
+  }
+
+  // One refusal stops them all, so that the folder never has new builds beside a stale one.
+  if builds.size < generations.size { return 1 }
+
+  save_all(options.out.path(), generations, builds, [program_path, table_path])
+  io.with_stdout(add => {
+    for i, made in builds { add("{generations[i].name}: {made.summary()}\n") }
+  })
+
+  0
+}
+
+fn save_all(folder: Path, generations: [Generation], builds: [Build], inputs: [Path]) {
+  for generation in generations {
+    path = build_path(folder, generation)
+    if io.exists(path) and inputs.any(input => io.is_same_file(input, path)) {
+      fail BadInput { message: "{path}: a build would overwrite this input" }
+    }
+  }
+
+  io.make_folders(folder)
+  for i, made in builds { io.save(build_path(folder, generations[i]), made.bytes) }
+}
+
+fn build_path(folder: Path, generation: Generation) -> Path { "{folder}/{generation.name}.tbc" }
 
 fn show(path: Path) -> u8 {
   text = assembly.print(read_program(path))
@@ -65,6 +136,7 @@ fn run(path: Path, input: [i32], max_steps: Size) -> u8 {
 
 fn perform(command: Command) -> u8 {
   match command {
+    :build(program, recipes, options) => build_all(program.path(), recipes.path(), options)
     :show(program) => show(program.path())
     :run(program, input, options) => run(program.path(), input, options.steps)
   }

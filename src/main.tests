@@ -1,5 +1,5 @@
 // These tests run the real main on a simulated machine.
-import server/scenarios { CommandResult, run_command, write_file }
+import server/scenarios { CommandResult, read_file_bytes, run_command, write_file }
 
 fn with_tool(scene: fn()) { scenarios.run(main, autostart: false, scene) }
 
@@ -37,5 +37,52 @@ test "a program may be bytecode" with scenarios {
     expect run_command("show short.tbc")
       == failure(2, "short.tbc: damaged at byte 7: it's cut short")
     expect run_command("show noise") == failure(2, "noise: it's neither bytecode nor text")
+  })
+}
+
+const bill: [u8] = embed "../examples/bill.asm"
+const terminals: [u8] = embed "../examples/terminals.table"
+
+test "every generation's build of the example prints the same bills" with scenarios {
+  with_tool(() => {
+    write_file("bill.asm", bill)
+    write_file("terminals.table", terminals)
+    expect run_command("build bill.asm terminals.table -o out").exit_code == 0
+    for name in ["bill.asm", "out/gen1.tbc", "out/gen2.tbc", "out/gen3.tbc", "out/gen4.tbc"] {
+      expect run_command("run {name} 4 1250 3 475 2").stdout == "3450\n345\n248\n3353\n838\n1\n"
+      expect run_command("run {name} 4 1250 100").stdout == "-3\n"
+      expect run_command("run {name} 0 1000 1").stdout == "1000\n100\n72\n972\n-1\n"
+    }
+  })
+}
+
+fn write_small_inputs() {
+  write_file("p.asm", "routine main\nhalt\nneg r0, r1")
+  write_file("t", "generation old\nhalt\ngeneration new\nold neg\nrecipe neg d, a\nabs d, a")
+}
+
+test "one refused generation stops the others, unless it's left out" with scenarios {
+  with_tool(() => {
+    write_small_inputs()
+    expect run_command("build p.asm t -o out")
+      == failure(1, "old: can't build neg (instruction 2 of main): abs has no recipe (neg -> abs)")
+    expect read_file_bytes("out/new.tbc") is none
+
+    expect run_command("build p.asm t -o out --only new")
+      == CommandResult { stdout: "new: 10 bytes, 0 instructions replaced\n" }
+    expect read_file_bytes("out/new.tbc") is not none and read_file_bytes("out/old.tbc") is none
+  })
+}
+
+test "mistakes in a build's arguments" with scenarios {
+  with_tool(() => {
+    write_small_inputs()
+    expect run_command("build p.asm t -o out --only newer")
+      == failure(2, "the table has no generation 'newer'")
+    expect run_command("build p.asm p.asm -o out")
+      == failure(2, "p.asm:1: expected 'generation' or 'recipe'")
+    expect run_command("build p.asm t -o out --only new").exit_code == 0
+    expect run_command("build out/new.tbc t -o out --only new")
+      == failure(2, "out/new.tbc: a build would overwrite this input")
   })
 }
