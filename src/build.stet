@@ -1,15 +1,14 @@
 // Makes one generation's build of a program.
 import ./bytecode { Op, Ops, Program }
-import ./chains { Graph }
 import ./image
+import ./plan { Plan, Planner }
 import ./recipe { Recipe }
 import ./refusal { Reason }
-import ./rewrite
 
 // Terminals have 24-bit addresses.
 pub const max_bytes = 1 << 24
 
-pub data Build { bytes: List<u8>, replaced: Size }
+pub data Build { bytes: List<u8>, replaced: Size, helpers: Ops }
 
 pub type Refusal = unbuildable(List<Obstacle>) | too_large
 
@@ -17,37 +16,107 @@ pub type Refusal = unbuildable(List<Obstacle>) | too_large
 pub data Obstacle { op: Op, routine: Text, at: Size, reason: Reason }
 
 pub fn make(program: Program, supported: Ops, recipes: [Recipe]) -> Build fails Refusal {
-  var graph = Graph(supported, recipes)
-  surveys = program.routines.map(routine => rewrite.survey(edit graph, routine))
-  choices = graph.solve()
+  planner = Planner(program, supported, recipes)
+  var every_helper = Ops {}
+  for candidate in planner.candidates { every_helper.add(candidate.op) }
 
-  var obstacles = List<Obstacle>(), expanded_bytes = 0
+  // If this plan can't build an instruction, no plan can.
+  generous = planner.plan(every_helper)
+  if generous.least_size is none {
+    fail :unbuildable(obstacles(program, planner, generous, supported, recipes))
+  }
+
+  // Helpers that call each other may only pay together, or only apart, so search from both ends.
+  from_all = improve(planner, generous)
+  from_none = improve(planner, planner.plan(Ops {}))
+  best = if is_smaller(from_all, from_none) { from_all } else { from_none }
+  if not could_fit(best, max_bytes) { fail :too_large }
+
+  made = drop_idle_helpers(planner, write(planner, best))
+  if made.bytes.size > max_bytes { fail :too_large }
+  made
+}
+
+fn obstacles(
+  program: Program,
+  planner: Planner,
+  failed: Plan,
+  supported: Ops,
+  recipes: [Recipe],
+) -> List<Obstacle> {
+  var found = List<Obstacle>()
   for i, routine in program.routines {
-    for place in surveys[i].places {
+    for place in planner.surveys[i].places {
       op = routine.code[place.at].op
-      if choices[place.placement.node] is some(choice) {
-        expanded_bytes += choice.size
-      } else if not obstacles.any(known => known.op == op) {
+      if failed.choices[place.placement.node] is none and not found.any(known => known.op == op) {
         reason = refusal.explain(op, supported, recipes)
-        obstacles.push(Obstacle { op, routine: routine.name, at: place.at, reason })
+        found.push(Obstacle { op, routine: routine.name, at: place.at, reason })
       }
     }
   }
 
-  if not obstacles.is_empty() { fail :unbuildable(obstacles) }
-  if expanded_bytes > max_bytes { fail :too_large }
+  found
+}
 
-  routines = List.filled_by(surveys.size, i => {
-    rewrite.expand(program.routines[i], surveys[i], graph, choices)
-  })
+fn is_smaller(first: Plan, second: Plan) -> Bool {
+  size = first.least_size else return false
+  not could_fit(second, size)
+}
 
-  bytes = image.encode(Program { routines })
-  if bytes.size > max_bytes { fail :too_large }
-  Build { bytes, replaced: surveys.sum(survey => survey.places.size) }
+fn could_fit(planned: Plan, bytes: Size) -> Bool {
+  planned.least_size is some(size) and size <= bytes
+}
+
+// Adds or removes one helper at a time, for as long as that lowers the plan's size.
+fn improve(planner: Planner, take start: Plan) -> Plan {
+  var best = start
+  loop {
+    before = best.helpers
+    for candidate in planner.candidates {
+      other = planner.plan(best.helpers.toggled(candidate.op))
+      if is_smaller(other, best) { best = other }
+    }
+
+    if best.helpers == before { return best }
+  }
+}
+
+// A plan's size leaves out long jumps, so it's the real files that settle whether a helper stays.
+// The result is smaller than a build without any one of its helpers, and than one without them all.
+fn drop_idle_helpers(planner: Planner, take start: Build) -> Build {
+  var best = start
+  while with_fewer_helpers(planner, best) is some(leaner) { best = leaner }
+  best
+}
+
+// Returns a build with fewer helpers that's no larger, if it finds one.
+fn with_fewer_helpers(planner: Planner, current: Build) -> Build? {
+  var subsets = Op.all.filter(op => current.helpers.has(op)).map(op => current.helpers.toggled(op))
+  if subsets.size > 1 { subsets.push(Ops {}) }
+  for subset in subsets {
+    leaner = planner.plan(subset)
+    if not could_fit(leaner, current.bytes.size) { continue }
+    made = write(planner, leaner)
+    if made.bytes.size <= current.bytes.size { return made }
+  }
+
+  none
+}
+
+fn write(planner: Planner, chosen: Plan) -> Build {
+  Build {
+    bytes: image.encode(planner.carry_out(chosen)),
+    replaced: planner.surveys.sum(survey => survey.places.size),
+    helpers: chosen.helpers,
+  }
 }
 
 pub fn Build.summary(self) -> Text {
-  "{@bytes.size.with_noun("byte", "bytes")}, {@replaced.with_noun("instruction", "instructions")} replaced"
+  size = @bytes.size.with_noun("byte", "bytes")
+  replaced = @replaced.with_noun("instruction", "instructions")
+  names = Op.all.filter(op => @helpers.has(op)).map(op => op.name)
+  helpers = if names.is_empty() { "no helpers" } else { "helpers for {names.join(" ")}" }
+  "{size}, {replaced} replaced, {helpers}"
 }
 
 pub fn Refusal.lines(self) -> List<Text> {

@@ -120,3 +120,58 @@ test "an expansion that no terminal could hold is refused before it's written ou
     + tower([:mul, :band, :bor, :shl, :shr, :lt, :eq, :min, :add], "d a b")
   expect built_for_table("addi r0 r1 5", "generation g; add{lines}") fails :too_large
 }
+
+fn helpers_used(source: Str, lines: Str) -> Text {
+  parsed = catalog_of(lines)
+  made = make(program_of(source), parsed.generations[0].supported, parsed.recipes)
+  Op.all.filter(op => made.helpers.has(op)).map(op => op.name).join(" ")
+}
+
+// In place this takes 6 bytes. A call takes 4, and the helper 6 + 2 for its ret + 2 for its header.
+const short_mul = "generation g; add ret call2; recipe mul d a b; add d a b; add d d d"
+
+test "a helper is used from the first place where it saves a byte, and not for a tie" {
+  expect helpers_used("mul r0 r1 r2;".repeat(5), short_mul) == ""
+  expect helpers_used("mul r0 r1 r2;".repeat(6), short_mul) == "mul"
+}
+
+test "a helper that seems to pay is dropped if its real position makes calls longer" {
+  lines = "{short_mul}; recipe bor d a b; add d a b; add d d d"
+  source = "mul r0 r1 r2; bor r0 r1 r2;".repeat(6)
+  others = List.filled_by(126, i => "routine other{i}").join(";")
+  expect helpers_used(source, lines) == "mul bor"
+  expect helpers_used("{source}; {others}", lines).words().count() == 1
+}
+
+test "a generation that can't call or can't return gets no helpers" {
+  expect helpers_used("mul r0 r1 r2;".repeat(50), short_mul.replace(each("ret", "call2"), "")) == ""
+}
+
+test "helpers that call helpers bring an enormous expansion down to size" {
+  lines = tower([:min, :eq, :lt, :shr, :shl, :bor, :band, :mul, :add], "d a b")
+  program = built_for_table("min r0 r1 r2", "generation g; add ret call2{lines}")
+  expect image.encode(program).size < 1100
+}
+
+test "helpers never call each other in a circle" {
+  lines = "generation g; add ret call2 li output"
+    + "; recipe mul d a b; bor d a b; recipe bor d a b; mul d a b"
+    + "; recipe bor d a b; add d a b{"; add d d d".repeat(9)}"
+  source = "li r1 1; {"mul r0 r1 r1; bor r2 r1 r0;".repeat(9)} output r2"
+  expect machine.run(built_for_table(source, lines), [], 1000).output == [1025 * 512]
+}
+
+test "each helper makes the file smaller, and so do all of them together" (seed: u32) {
+  var rng = random.new(seed)
+  example = example_catalog()
+  program = samples.random_program(edit rng, Op.all)
+  supported = samples.random_support(edit rng, example.generations[0].supported)
+  made = make(program, supported, example.recipes)
+  planner = Planner(program, supported, example.recipes)
+  expect could_fit(planner.plan(made.helpers), made.bytes.size)
+  for op in Op.all.filter(op => made.helpers.has(op)) {
+    for fewer in [made.helpers.toggled(op), Ops {}] {
+      expect image.encode(planner.carry_out(planner.plan(fewer))).size > made.bytes.size
+    }
+  }
+}

@@ -80,6 +80,8 @@ pub fn Ops.has(self, op: Op) -> Bool { (@bits >> Int(op)) & 1 == 1 }
 
 pub fn Ops.add(edit self, op: Op) { @bits |= u64(1) << Int(op) }
 
+pub fn Ops.toggled(self, op: Op) -> Ops { Ops { bits: @bits ^ (u64(1) << Int(op)) } }
+
 // Operands that `op` doesn't have are 0.
 pub data Instruction {
   op: Op,

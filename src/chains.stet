@@ -5,6 +5,7 @@
 // since there are only so many sites.
 import ./bytecode { Handler, Instruction, Op, Ops, Renaming }
 import ./draft { Draft }
+import ./helper
 import ./layout
 import ./liveness { Needs }
 import ./recipe { NumberSource, Recipe }
@@ -14,6 +15,7 @@ pub type Graph {
   pub readonly supported: Ops,
   pub readonly nodes: List<Node> = [],
   recipes: [Recipe],
+  first_helper: i32,  // The position that the first helper would have among the routines.
   ids: Map<Site, u32> = Map(),
 }
 
@@ -27,6 +29,7 @@ pub data Expansion {
   cleanup: Handler?,
   own_size: Size,    // The bytes of its supported steps and its cleanup's handler.
   parts: List<u32>,  // The nodes of its other steps.
+  calls_helper: Bool = false,
 }
 
 // A step has a placement if the generation lacks it.
@@ -40,7 +43,9 @@ pub const enormous = 1 << 30
 
 const shortest_handler = 3
 
-pub fn Graph.new(supported: Ops, recipes: [Recipe]) -> Graph { Graph { supported, recipes } }
+pub fn Graph.new(supported: Ops, recipes: [Recipe], routine_count: Size) -> Graph {
+  Graph { supported, recipes, first_helper: i32(routine_count) }
+}
 
 // Adds the site of an instruction that the generation lacks, and all that it leads to.
 pub fn Graph.add(edit self, instruction: Instruction, needs: Needs) -> Placement {
@@ -70,6 +75,10 @@ fn Graph.explore(edit self, node: Size) {
   }
 
   if draft.make_room(instruction, needs) is some(roomier) { drafts.push(roomier) }
+  if helper.call_recipe(instruction.op, @supported) is some(call) {
+    drafts.push(draft.fit(call, instruction, needs))
+  }
+
   for fitted in drafts {
     expansion = @expand(found, fitted)
     @nodes[node].expansions.push(expansion)
@@ -84,8 +93,10 @@ fn Graph.expand(edit self, parent: Site, fitted: Draft) -> Expansion {
     number_size = match number {
       :own => layout.number_size(instruction.op, instruction.number)
       :inherited => Int(parent.number_size)
+      :helper => layout.number_size(instruction.op, @first_helper)
     }
 
+    if number is :helper { expansion.calls_helper = true }
     var placement: Placement? = none
     if @supported.has(instruction.op) {
       expansion.own_size += layout.shortest_size(instruction.op, number_size)
@@ -101,9 +112,9 @@ fn Graph.expand(edit self, parent: Site, fitted: Draft) -> Expansion {
   expansion
 }
 
-// Returns a choice for each node that can be built at all. A choice is only ever replaced by a
-// smaller one, so following choices never leads in a circle.
-pub fn Graph.solve(self) -> List<Choice?> {
+// Returns a choice for each node that can be built with these helpers. A choice is only ever
+// replaced by a smaller one, so following choices never leads in a circle.
+pub fn Graph.solve(self, helpers: Ops) -> List<Choice?> {
   var choices = List<Choice?>.filled(@nodes.size, none), has_improved = true
   while has_improved {
     has_improved = false
@@ -111,6 +122,7 @@ pub fn Graph.solve(self) -> List<Choice?> {
     // A node's parts were mostly found after it.
     for id, node in reverse @nodes {
       for index, expansion in node.expansions {
+        if expansion.calls_helper and not helpers.has(node.site.instruction.op) { continue }
         size = expansion.size(choices) else continue
         if choices[id] is some(best) and best.size <= size { continue }
         choices[id] = Choice { expansion: index, size }

@@ -11,9 +11,9 @@ fn smallest(
   needs: Needs = Needs {},
 ) -> Int? {
   parsed = catalog.parse(source.replace(";", "\n"))
-  var graph = Graph(parsed.generations[0].supported, parsed.recipes)
+  var graph = Graph(parsed.generations[0].supported, parsed.recipes, 1)
   placement = graph.add(Instruction { op, registers }, needs)
-  graph.solve()[placement.node]?.size
+  graph.solve(Ops {})[placement.node]?.size
 }
 
 test "a longer chain wins if it's fewer bytes" {

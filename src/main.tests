@@ -69,7 +69,7 @@ test "one refused generation stops the others, unless it's left out" with scenar
     expect read_file_bytes("out/new.tbc") is none
 
     expect run_command("build p.asm t -o out --only new")
-      == CommandResult { stdout: "new: 10 bytes, 0 instructions replaced\n" }
+      == CommandResult { stdout: "new: 10 bytes, 0 instructions replaced, no helpers\n" }
     expect read_file_bytes("out/new.tbc") is not none and read_file_bytes("out/old.tbc") is none
   })
 }

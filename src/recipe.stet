@@ -3,8 +3,9 @@ import ./bytecode { Instruction, Op, Register, register_count }
 import ./liveness { FlowGraph }
 import ./registers { Registers, no_registers, only }
 
-// Where a step's number comes from: the step itself, or the instruction that's being replaced.
-pub type NumberSource = own | inherited
+// A step's number is its own, that of the instruction that's being replaced, or the position of
+// that instruction's helper.
+pub type NumberSource = own | inherited | helper
 
 // The registers in `code` stand for variables: the instruction's own operands in order, and then
 // scratch. A target of `code.size` is the next instruction, and `code.size + 1` the jump's target.

@@ -30,14 +30,21 @@ pub fn survey(edit graph: Graph, routine: Routine) -> Survey {
 type Writer {
   graph: read Graph,
   choices: [Choice?],
+  helpers: [i32?],
   code: List<Instruction> = [],
   cleanups: List<Handler> = [],
   positions: List<u32>,  // Where each label is in `code`.
 }
 
-// Every place has to have a choice.
-pub fn expand(routine: Routine, surveyed: Survey, graph: Graph, choices: [Choice?]) -> Routine {
-  var writer = Writer { graph, choices, positions: List.filled(routine.code.size + 1, 0) }
+// Every place has to have a choice. `helpers` has the position of each opcode's helper, if any.
+pub fn expand(
+  routine: Routine,
+  surveyed: Survey,
+  graph: Graph,
+  choices: [Choice?],
+  helpers: [i32?],
+) -> Routine {
+  var writer = Writer { graph, choices, helpers, positions: List.filled(routine.code.size + 1, 0) }
   var replaced = 0
   for at, instruction in routine.code {
     writer.mark(at)
@@ -83,7 +90,13 @@ fn Writer.replace(edit self, instruction: Instruction, placement: Placement, on_
   for at, step in expansion.steps {
     @mark(first_label + at)
     var real = step.instruction.renamed(placement.registers)
-    if step.number is :inherited { real.number = instruction.number }
+    match step.number {
+      :own => {}
+      :inherited => real.number = instruction.number
+      :helper =>
+        real.number = @helpers[Int(instruction.op)] else panic("only planned helpers are chosen")
+    }
+
     if real.op.flow.jumps {
       real.target = if real.target <= step_count {
         first_label + real.target

@@ -1,0 +1,137 @@
+// What a program's build would be with a given set of helpers.
+import ./bytecode { Op, Ops, Program, Routine }
+import ./chains { Choice, Graph }
+import ./helper
+import ./layout
+import ./recipe { Recipe }
+import ./rewrite { Survey }
+
+// All that doesn't depend on which helpers there are.
+pub type Planner {
+  program: read Program,
+  pub readonly surveys: List<Survey>,
+  graph: Graph,
+  places_by_node: List<Size>,
+  kept_bytes: Size,  // Those of the instructions that the generation has, with short jumps.
+
+  // A helper may only call those before it, so helpers never call each other in a circle.
+  pub readonly candidates: List<Candidate>,
+  helper_graph: Graph,  // This is far smaller than `graph`, and is solved far more often.
+}
+
+pub data Candidate { op: Op, routine: Routine, survey: Survey }
+
+pub data Plan {
+  helpers: Ops,
+  choices: List<Choice?>,
+  bodies: List<Body>,
+
+  // The build has at least this many bytes. It's none if some instruction can't be built.
+  least_size: Size?,
+}
+
+pub data Body { candidate: Size, choices: List<Choice?> }
+
+// A routine's size and its number of handlers take at least a byte each.
+const routine_overhead = 2
+
+pub fn Planner.new(program: Program, supported: Ops, recipes: [Recipe]) -> Planner {
+  var graph = Graph(supported, recipes, program.routines.size)
+  surveys = program.routines.map(routine => rewrite.survey(edit graph, routine))
+  var places_by_node = List<Size>.filled(graph.nodes.size, 0)
+  for survey in surveys {
+    for place in survey.places { places_by_node[place.placement.node] += 1 }
+  }
+
+  var helper_graph = Graph(supported, recipes, program.routines.size)
+  candidates = find_candidates(graph, edit helper_graph)
+  kept_bytes = program.routines.sum(routine => bytes_kept(routine, supported))
+  Planner { program, surveys, graph, places_by_node, kept_bytes, candidates, helper_graph }
+}
+
+// Takes the helper with the smallest body each time, which puts it before those that would use it.
+fn find_candidates(graph: Graph, edit helper_graph: Graph) -> List<Candidate> {
+  var needed = Ops {}
+  for node in graph.nodes { needed.add(node.site.instruction.op) }
+
+  var waiting = List<Candidate>(), ordered = List<Candidate>(), earlier = Ops {}
+  for op in Op.all {
+    if not needed.has(op) or helper.call_recipe(op, graph.supported) is none { continue }
+    routine = helper.routine(op)
+    waiting.push(Candidate { op, routine, survey: rewrite.survey(edit helper_graph, routine) })
+  }
+
+  loop {
+    choices = helper_graph.solve(earlier)
+    sizes = waiting.map(candidate => candidate.size(graph.supported, choices))
+    smallest = sizes.filter_map(size => size).min() else return ordered
+    next = waiting.remove(sizes.find(smallest) else panic("the smallest size is one of them"))
+    earlier.add(next.op)
+    ordered.push(next)
+  }
+}
+
+fn bytes_kept(routine: Routine, supported: Ops) -> Size {
+  routine_overhead + routine.code.sum(instruction => {
+    op = instruction.op
+    if supported.has(op) {
+      layout.shortest_size(op, layout.number_size(op, instruction.number))
+    } else {
+      0
+    }
+  })
+}
+
+fn Candidate.size(self, supported: Ops, choices: [Choice?]) -> Size? {
+  var size = bytes_kept(@routine, supported)
+  for place in @survey.places { size += (try choices[place.placement.node]).size }
+  size
+}
+
+// A wanted helper is left out if it can't be built without one that isn't wanted.
+pub fn Planner.plan(self, wanted: Ops) -> Plan {
+  var helpers = Ops {}, bodies = List<Body>(), helper_bytes = 0
+  for index, candidate in @candidates {
+    if not wanted.has(candidate.op) { continue }
+    choices = @helper_graph.solve(helpers)
+    size = candidate.size(@graph.supported, choices) else continue
+    helper_bytes += size
+    helpers.add(candidate.op)
+    bodies.push(Body { candidate: index, choices })
+  }
+
+  choices = @graph.solve(helpers)
+  least_size = @expanded_bytes(choices).map(expanded => @kept_bytes + expanded + helper_bytes)
+  Plan { helpers, choices, bodies, least_size }
+}
+
+fn Planner.expanded_bytes(self, choices: [Choice?]) -> Size? {
+  var total = 0
+  for node, places in @places_by_node {
+    if places > 0 { total += places * (try choices[node]).size }
+  }
+
+  total
+}
+
+// The helpers come after the program's own routines, so its calls stay as they are.
+pub fn Planner.carry_out(self, plan: Plan) -> Program {
+  require plan.least_size is not none
+
+  var positions = List<i32?>.filled(Op.all.size, none)
+  for i, body in plan.bodies {
+    positions[Int(@candidates[body.candidate].op)] = i32(@program.routines.size + i)
+  }
+
+  var routines = List<Routine>()
+  for i, routine in @program.routines {
+    routines.push(rewrite.expand(routine, @surveys[i], @graph, plan.choices, positions))
+  }
+
+  for body in plan.bodies {
+    Candidate { routine, survey, .. } = @candidates[body.candidate]
+    routines.push(rewrite.expand(routine, survey, @helper_graph, body.choices, positions))
+  }
+
+  Program { routines }
+}
