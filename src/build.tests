@@ -33,6 +33,13 @@ test "jumps and handlers follow the code that they belong to" {
     == program_of("handle a b b; a: li r2 0; sub r0 r2 r1; input r2; b: jz r0 a")
 }
 
+test "an input that isn't needed again is worked on where it is, with no move" {
+  lines = "generation g; add mov output; recipe neg d a; mov t a; add t t t; add d t t"
+  expect built_for_table("neg r0 r1", lines) == program_of("add r1 r1 r1; add r0 r1 r1")
+  expect built_for_table("neg r0 r1; output r1", lines)
+    == program_of("mov r2 r1; add r2 r2 r2; add r0 r2 r2; output r1")
+}
+
 test "a handler is dropped if its instructions expand to nothing" {
   expect built_for_table(
     "handle a b b; a: check r0 r1; b: halt",

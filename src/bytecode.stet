@@ -90,6 +90,8 @@ pub data Instruction {
   target: u32 = 0,  // A position in the routine's code, which may be its end.
 }
 
+pub fn Instruction.is_idle_move(self) -> Bool { @op is :mov and @registers[0] == @registers[1] }
+
 // For each register, the one that takes its place.
 pub type Renaming = [Register; register_count]
 

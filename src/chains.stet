@@ -98,7 +98,9 @@ fn Graph.expand(edit self, parent: Site, fitted: Draft) -> Expansion {
 
     if number is :helper { expansion.calls_helper = true }
     var placement: Placement? = none
-    if @supported.has(instruction.op) {
+    if instruction.is_idle_move() {
+      // This is never written out, but stays so that the steps keep their positions.
+    } else if @supported.has(instruction.op) {
       expansion.own_size += layout.shortest_size(instruction.op, number_size)
     } else {
       part = @place(instruction, number_size, needs)

@@ -26,7 +26,8 @@ test "which recipe is smallest depends on the place" {
   source = "generation g; mov jge"
     + "; recipe min d a b; mov d a; jge b d done; mov d b; done:"
     + "; recipe min d a b; mov d b; jge a d done; mov d a; done:"
-  expect smallest(source, :min, each([0, 0, 1, 0], [0, 1, 0, 0], [0, 1, 2, 0])) == 7
+  expect smallest(source, :min, each([0, 0, 1, 0], [0, 1, 0, 0])) == 5
+  expect smallest(source, :min, [0, 1, 2, 0]) == 7
 }
 
 test "a recipe with no scratch wins when a register would have to be borrowed" {

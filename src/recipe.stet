@@ -55,4 +55,16 @@ pub fn Recipe.new(
   Recipe { op, code, numbers, variable_count, conflicts, needed_at_start }
 }
 
+// The variables that some step copies to this one, or from it.
+pub fn Recipe.move_partners(self, variable: Register) -> Registers {
+  var partners = no_registers
+  for step in @code {
+    if step.op is not :mov { continue }
+    if step.registers[0] == variable { partners.add(step.registers[1]) }
+    if step.registers[1] == variable { partners.add(step.registers[0]) }
+  }
+
+  partners
+}
+
 pub fn is_input(op: Op, variable: Int) -> Bool { Int(op.has_result) <= variable < op.registers() }

@@ -89,6 +89,7 @@ fn Writer.replace(edit self, instruction: Instruction, placement: Placement, on_
 
   for at, step in expansion.steps {
     @mark(first_label + at)
+    if step.instruction.is_idle_move() { continue }
     var real = step.instruction.renamed(placement.registers)
     match step.number {
       :own => {}

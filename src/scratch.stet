@@ -26,7 +26,7 @@ pub fn assign(recipe: Recipe, instruction: Instruction, needs: Needs) -> Assignm
   if op.has_result and not allocator.try_place(recipe, 0, homes[0]) { homeless.push(0) }
   for variable in op.registers()..recipe.variable_count { homeless.push(u8(variable)) }
 
-  // Sharing a register can cost a step's own expansion a move, so it's only done to save room.
+  // Sharing a register can cost a step's own expansion a move, so it's avoided if there's room.
   must_share = allocator.unused_count() < homeless.size
   for variable in homeless {
     homes[variable] = allocator.place(recipe, variable, must_share)
@@ -75,6 +75,14 @@ fn Allocator.try_place(edit self, recipe: Recipe, variable: Register, register: 
 }
 
 fn Allocator.place(edit self, recipe: Recipe, variable: Register, must_share: Bool) -> Register {
+  // A move between two variables disappears if they have the same register.
+  partners = recipe.move_partners(variable)
+  for register in u8(0)..register_count {
+    if @occupants[register].overlaps(partners) and @try_place(recipe, variable, register) {
+      return register
+    }
+  }
+
   for wants_occupied in [must_share, not must_share] {
     for register in u8(0)..register_count {
       if @occupants[register].is_empty() == wants_occupied { continue }
