@@ -53,6 +53,14 @@ test "a result isn't written early if the handler needs its old value" {
     == "mov r3 r1; div r4 r1 r2; mul r4 r4 r2; sub r3 r3 r4; mov r0 r3"
 }
 
+test "a step's own expansion is told what the jump's target needs" {
+  recipes = catalog.parse("generation g\nrecipe jge a b to\nlt t a b\njz t to").recipes
+  branch = Instruction { op: :jge, registers: [0, 1, 0, 0] }
+  draft = fit(recipes[0], branch, Needs { next: set_of([2]), jump: set_of([3]) })
+  expect draft.steps.map(step => step.needs)
+    == [Needs { next: set_of([2, 3, 4]) }, Needs { next: set_of([2]), jump: set_of([3]) }]
+}
+
 test "a borrowed register is restored on both sides of a branch" {
   expect fitted("jge a b to; lt t a b; jz t to", "jge r0 r1 to", Needs { jump: everything })
     == "push r2; lt r2 r0 r1; jz r2 5; pop r2; jmp 7; pop r2; jmp 8"

@@ -38,7 +38,7 @@ pub fn random_program(edit rng: Rng, ops: [Op]) -> Program {
 }
 
 // Reads every register, runs random code, and prints some registers. Often it prints all of them,
-// which leaves none for scratch. Its handlers print others, or resume somewhere in the code.
+// which leaves none for scratch. Its jumps and handlers print others, or resume in the code.
 fn random_routine(edit rng: Rng, ops: [Op], index: Size, routine_count: Size) -> Routine {
   var code = List.filled_by(register_count, register => on_register(:input, register))
   start = code.size
@@ -65,6 +65,12 @@ fn random_routine(edit rng: Rng, ops: [Op], index: Size, routine_count: Size) ->
   }
 
   add_ending(edit rng, edit code)
+  for at in start..end {
+    if not code[at].op.flow.jumps or rng.chance(0.5) { continue }
+    code[at].target = u32(code.size)
+    add_ending(edit rng, edit code)
+  }
+
   var handlers = List<Handler>()
   for _ in 0..rng.below(4) {
     first = start + rng.below(end - start) * rng.below(2)
