@@ -1,12 +1,9 @@
 // Makes one generation's build of a program.
-import ./bytecode { Op, Ops, Program }
-import ./image
+import ./bytecode { Op, Ops, Program, uses_only }
+import ./image { max_bytes }
 import ./plan { Plan, Planner }
 import ./recipe { Recipe }
 import ./refusal { Reason }
-
-// Terminals have 24-bit addresses.
-pub const max_bytes = 1 << 24
 
 pub data Build { bytes: List<u8>, replaced: Size, helpers: Ops }
 
@@ -16,6 +13,11 @@ pub type Refusal = unbuildable(List<Obstacle>) | too_large
 pub data Obstacle { op: Op, routine: Text, at: Size, reason: Reason }
 
 pub fn make(program: Program, supported: Ops, recipes: [Recipe]) -> Build fails Refusal {
+  // A terminal is never given an instruction that it doesn't understand.
+  claim before image.encode(built) {
+    every routine in built.routines { uses_only(routine.code, supported) }
+  }
+
   planner = Planner(program, supported, recipes)
   var every_helper = Ops {}
   for candidate in planner.candidates { every_helper.add(candidate.op) }

@@ -109,3 +109,7 @@ pub data Routine { name: Text, code: List<Instruction>, handlers: List<Handler> 
 
 // A run starts in the first routine.
 pub data Program { routines: List<Routine> }
+
+pub spec fn uses_only(code: [Instruction], supported: Ops) -> Bool {
+  every instruction in code { supported.has(instruction.op) }
+}

@@ -10,10 +10,14 @@ import leb128
 import ./bytecode { Handler, Instruction, Op, Program, Routine }
 import ./layout
 
+// Terminals have 24-bit addresses.
+pub const max_bytes = 1 << 24
+
 const magic: [u8; 4] = [0xb7, 'T', 'B', 'C']
 
 pub table Problem | message: Str {
   not_bytecode    | "it isn't bytecode"
+  too_large       | "it's larger than a terminal can hold"
   truncated       | "it's cut short"
   no_routines     | "it has no routines"
   bad_opcode      | "there's no such instruction"
@@ -68,7 +72,10 @@ fn put_instruction(edit out: List<u8>, instruction: Instruction, distance: Int) 
 
 // The file has no names, so its routines are called main, f1, f2 and so on.
 pub fn decode(bytes: [u8]) -> Program fails Damage {
+  claim never panics
+
   if not is_image(bytes) { fail Damage { offset: 0, problem: :not_bytecode } }
+  if bytes.size > max_bytes { fail Damage { offset: max_bytes, problem: :too_large } }
   var input = cursor.new(bytes)
   read_program(edit input) catch cursor.Error(e) {
     fail Damage {
@@ -107,6 +114,9 @@ fn read_routine(edit input: Cursor, take name: Text, routine_count: Size) -> Rou
   var positions = List<u32?>.filled(size + 1, none)
   var code = List<Instruction>(), jumps = List<OpenJump>()
   while input.position() < start + size {
+    invariant code.size <= input.position() - start
+    invariant every jump in jumps { jump.at < code.size }
+
     file_offset = input.position()
     offset = file_offset - start
     instruction = read_instruction(edit input, routine_count)

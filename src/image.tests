@@ -68,3 +68,10 @@ test damage_from {
 }
 
 expect decode(concat([sample_bytes, "x"])) fails Damage { offset: 24, problem: :trailing_bytes }
+
+test "a file that no terminal could hold is refused" {
+  expect decode(concat([sample_bytes, List.filled(max_bytes, u8(0))])) fails Damage {
+    problem: :too_large,
+    ..,
+  }
+}

@@ -1,5 +1,5 @@
 // What a program's build would be with a given set of helpers.
-import ./bytecode { Op, Ops, Program, Routine }
+import ./bytecode { Op, Ops, Program, Routine, uses_only }
 import ./chains { Choice, Graph }
 import ./helper
 import ./layout
@@ -18,6 +18,9 @@ pub type Planner {
   pub readonly candidates: List<Candidate>,
   helper_graph: Graph,  // This is far smaller than `graph`, and is solved far more often.
 }
+  claim @helper_graph.supported == @graph.supported
+
+pub fn Planner.supported(self) -> Ops { @graph.supported }
 
 pub data Candidate { op: Op, routine: Routine, survey: Survey }
 
@@ -36,6 +39,8 @@ pub data Body { candidate: Size, choices: List<Choice?> }
 const routine_overhead = 2
 
 pub fn Planner.new(program: Program, supported: Ops, recipes: [Recipe]) -> Planner {
+  claim result.supported() == supported
+
   var graph = Graph(supported, recipes, program.routines.size)
   surveys = program.routines.map(routine => rewrite.survey(edit graph, routine))
   var places_by_node = List<Size>.filled(graph.nodes.size, 0)
@@ -117,6 +122,7 @@ fn Planner.expanded_bytes(self, choices: [Choice?]) -> Size? {
 // The helpers come after the program's own routines, so its calls stay as they are.
 pub fn Planner.carry_out(self, plan: Plan) -> Program {
   require plan.least_size is not none
+  claim every routine in result.routines { uses_only(routine.code, @supported()) }
 
   var positions = List<i32?>.filled(Op.all.size, none)
   for i, body in plan.bodies {

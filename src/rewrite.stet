@@ -1,6 +1,6 @@
 // Writes a routine out with its missing instructions expanded, and its jumps and handlers repaired.
 import arrays
-import ./bytecode { Handler, Instruction, Routine }
+import ./bytecode { Handler, Instruction, Routine, uses_only }
 import ./chains { Choice, Graph, Placement }
 import ./liveness { FlowGraph }
 import ./registers { no_registers }
@@ -44,6 +44,8 @@ pub fn expand(
   choices: [Choice?],
   helpers: [i32?],
 ) -> Routine {
+  claim uses_only(result.code, graph.supported)
+
   var writer = Writer { graph, choices, helpers, positions: List.filled(routine.code.size + 1, 0) }
   var replaced = 0
   for at, instruction in routine.code {
@@ -79,6 +81,9 @@ fn Writer.mark(edit self, label: Size) { @positions[label] = u32(@code.size) }
 
 // `on_error` is the label where the instruction's errors go.
 fn Writer.replace(edit self, instruction: Instruction, placement: Placement, on_error: u32?) {
+  claim @graph.supported == old @graph.supported
+  claim if uses_only(old @code, @graph.supported) { uses_only(@code, @graph.supported) }
+
   choice = @choices[placement.node] else panic("a chosen expansion's parts have choices too")
   if choice.size == 0 { return }  // There can be exponentially many empty steps.
 
