@@ -19,23 +19,48 @@ type Allocator {
 // The result's home is the instruction's own result register, unless writing there early would
 // lose an input or a value that a handler needs.
 pub fn assign(recipe: Recipe, instruction: Instruction, needs: Needs) -> Assignment {
+  // A recipe only writes to a register whose value is needed afterward if it has borrowed it.
+  claim every variable in 0..min(recipe.variable_count, register_count) {
+    if not is_input(instruction.op, variable) {
+      home = result.homes[variable]
+      not outlasts(instruction, needs, home) or result.borrowed.has(home)
+    }
+  }
+
   op = instruction.op
   var allocator = Allocator(instruction, needs)
-  var homes: Renaming = [0; register_count], homeless = List<Register>()
+  var homes: Renaming = [0; register_count]
   for operand in 0..op.registers() { homes[operand] = instruction.registers[operand] }
-  if op.has_result and not allocator.try_place(recipe, 0, homes[0]) { homeless.push(0) }
-  for variable in op.registers()..recipe.variable_count { homeless.push(u8(variable)) }
+  result_needs_home = op.has_result and not allocator.try_place(recipe, 0, homes[0])
 
   // Sharing a register can cost a step's own expansion a move, so it's avoided if there's room.
-  must_share = allocator.unused_count() < homeless.size
-  for variable in homeless {
-    homes[variable] = allocator.place(recipe, variable, must_share)
+  first_scratch = op.registers()
+  homeless = Int(result_needs_home) + recipe.variable_count - first_scratch
+  must_share = allocator.unused_count() < homeless
+  if result_needs_home { homes[0] = allocator.place(recipe, 0, must_share) }
+  spec reserved = allocator.reserved
+  for variable in first_scratch..recipe.variable_count {
+    invariant allocator.reserved == reserved
+    invariant if op.has_result { allocator.may_write(homes[0]) }
+    invariant every placed in first_scratch..variable { allocator.may_write(homes[placed]) }
+
+    homes[variable] = allocator.place(recipe, u8(variable), must_share)
   }
 
   Assignment { homes, borrowed: allocator.borrowed }
 }
 
+// Whether the value that's in a register before the instruction is still needed after it.
+spec fn outlasts(instruction: Instruction, needs: Needs, register: Register) -> Bool {
+  is_result = instruction.op.has_result and instruction.registers[0] == register
+  needs.jump.has(register) or (needs.next.has(register) and not is_result)
+}
+
 fn Allocator.new(instruction: Instruction, needs: Needs) -> Allocator {
+  claim every register: Register {
+    result.reserved.has(register) == outlasts(instruction, needs, register)
+  }
+
   op = instruction.op
   var allocator = Allocator {
     reserved: needs.next.without(written_by(instruction)).union(needs.jump),
@@ -59,14 +84,21 @@ fn Allocator.new(instruction: Instruction, needs: Needs) -> Allocator {
 fn Allocator.unused_count(self) -> Int {
   var count = 0
   for register in u8(0)..register_count {
-    count += Int(@occupants[register].is_empty() and not @reserved.has(register))
+    count += Int(@occupants[register].is_empty() and @may_write(register))
   }
 
   count
 }
 
+fn Allocator.may_write(self, register: Register) -> Bool {
+  not @reserved.has(register) or @borrowed.has(register)
+}
+
 fn Allocator.try_place(edit self, recipe: Recipe, variable: Register, register: Register) -> Bool {
-  if @reserved.has(register) or @occupants[register].overlaps(recipe.conflicts[variable]) {
+  claim if result { @may_write(register) }
+  claim @reserved == old @reserved and @borrowed == old @borrowed
+
+  if not @may_write(register) or @occupants[register].overlaps(recipe.conflicts[variable]) {
     return false
   }
 
@@ -75,6 +107,9 @@ fn Allocator.try_place(edit self, recipe: Recipe, variable: Register, register: 
 }
 
 fn Allocator.place(edit self, recipe: Recipe, variable: Register, must_share: Bool) -> Register {
+  claim @may_write(result) and @reserved == old @reserved
+  claim every register in old @borrowed { @borrowed.has(register) }
+
   // A move between two variables disappears if they have the same register.
   partners = recipe.move_partners(variable)
   for register in u8(0)..register_count {
@@ -94,7 +129,6 @@ fn Allocator.place(edit self, recipe: Recipe, variable: Register, must_share: Bo
     holds_variables = not @occupants[register].without(only(kept_for_handler)).is_empty()
     if holds_variables or @operands.has(register) { continue }
     @borrowed.push(register)
-    @reserved = @reserved.without(only(register))
     @occupants[register] = only(variable)
     return register
   }
