@@ -19,7 +19,7 @@ type Command =
 
 data BuildOptions {
   out: cli.File,          // the folder that gets GENERATION.tbc for each generation
-  only: List<Text> = [],  // build just this generation (may be repeated)
+  only: List<Text> = [],  // build just this generation
 }
 
 data RunOptions {
