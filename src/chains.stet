@@ -14,22 +14,27 @@ import ./site { Site }
 pub type Graph {
   pub readonly supported: Ops,
   pub readonly nodes: List<Node> = [],
+  pub readonly expansions: List<Expansion> = [],
+  tallies: List<Tally> = [],  // One for each expansion.
   recipes: [Recipe],
   first_helper: i32,  // The position that the first helper would have among the routines.
   ids: Map<Site, u32> = Map(),
 }
 
-pub data Node { site: Site, expansions: List<Expansion> = [] }
+// `users` has an expansion once for each of its steps that is this site.
+pub data Node { site: Site, users: List<u32> = [] }
 
 // A site's node, and the real register for each of the site's own.
 pub data Placement { node: u32, registers: Renaming }
 
-pub data Expansion {
-  steps: List<Step>,
-  cleanup: Handler?,
-  own_size: Size,    // The bytes of its supported steps and its cleanup's handler.
-  parts: List<u32>,  // The nodes of its other steps.
-  calls_helper: Bool = false,
+pub data Expansion { steps: List<Step>, cleanup: Handler? }
+
+// What `solve` needs to know of an expansion. Its parts are the steps that the generation lacks.
+type Tally {
+  node: u32,
+  unsized_parts: u32 = 0,
+  size: Size,  // The bytes of its cleanup's handler, its supported steps and its sized parts.
+  helper: Op? = none,
 }
 
 // A step has a placement if the generation lacks it.
@@ -67,8 +72,7 @@ fn Graph.place(edit self, instruction: Instruction, number_size: Size, needs: Ne
 }
 
 fn Graph.explore(edit self, node: Size) {
-  found = @nodes[node].site
-  Site { instruction, needs, .. } = found
+  Site { instruction, needs, .. } = @nodes[node].site
   var drafts = List<Draft>()
   for candidate in @recipes {
     if candidate.op == instruction.op { drafts.push(draft.fit(candidate, instruction, needs)) }
@@ -79,15 +83,17 @@ fn Graph.explore(edit self, node: Size) {
     drafts.push(draft.fit(call, instruction, needs))
   }
 
-  for fitted in drafts {
-    expansion = @expand(found, fitted)
-    @nodes[node].expansions.push(expansion)
-  }
+  for fitted in drafts { @add_expansion(node, fitted) }
 }
 
-fn Graph.expand(edit self, parent: Site, fitted: Draft) -> Expansion {
-  own_size = if fitted.cleanup is none { 0 } else { shortest_handler }
-  var expansion = Expansion { steps: [], cleanup: fitted.cleanup, own_size, parts: [] }
+fn Graph.add_expansion(edit self, node: Size, fitted: Draft) {
+  parent = @nodes[node].site
+  var tally = Tally {
+    node: u32(node),
+    size: if fitted.cleanup is none { 0 } else { shortest_handler },
+  }
+
+  var steps = List<Step>()
   for step in fitted.steps {
     draft.Step { instruction, number, needs } = step
     number_size = match number {
@@ -96,48 +102,54 @@ fn Graph.expand(edit self, parent: Site, fitted: Draft) -> Expansion {
       :helper => layout.number_size(instruction.op, @first_helper)
     }
 
-    if number is :helper { expansion.calls_helper = true }
+    if number is :helper { tally.helper = parent.instruction.op }
     var placement: Placement? = none
     if instruction.is_idle_move() {
       // This is never written out, but stays so that the steps keep their positions.
     } else if @supported.has(instruction.op) {
-      expansion.own_size += layout.shortest_size(instruction.op, number_size)
+      tally.size += layout.shortest_size(instruction.op, number_size)
     } else {
       part = @place(instruction, number_size, needs)
-      expansion.parts.push(part.node)
+      @nodes[part.node].users.push(u32(@expansions.size))
+      tally.unsized_parts += 1
       placement = part
     }
 
-    expansion.steps.push(Step { instruction, number, placement })
+    steps.push(Step { instruction, number, placement })
   }
 
-  expansion
+  @expansions.push(Expansion { steps, cleanup: fitted.cleanup })
+  @tallies.push(tally)
 }
 
-// Returns a choice for each node that can be built with these helpers. A choice is only ever
-// replaced by a smaller one, so following choices never leads in a circle.
+// Returns a choice for each node that can be built with these helpers.
+//
+// This is Dijkstra's algorithm, as Knuth extended it to grammars. Nodes are settled smallest first,
+// and an expansion only competes once its parts are settled, so choices never lead in a circle.
 pub fn Graph.solve(self, helpers: Ops) -> List<Choice?> {
-  var choices = List<Choice?>.filled(@nodes.size, none), has_improved = true
-  while has_improved {
-    has_improved = false
+  var search = Search { helpers, choices: List.filled(@nodes.size, none) }
+  var tallies = copy @tallies
+  for expansion, tally in tallies { search.offer(expansion, tally) }
 
-    // A node's parts were mostly found after it.
-    for id, node in reverse @nodes {
-      for index, expansion in node.expansions {
-        if expansion.calls_helper and not helpers.has(node.site.instruction.op) { continue }
-        size = expansion.size(choices) else continue
-        if choices[id] is some(best) and best.size <= size { continue }
-        choices[id] = Choice { expansion: index, size }
-        has_improved = true
-      }
+  while search.queue.pop((a, b) => a < b) is some((size, node)) {
+    if search.choices[node]?.size != size { continue }  // It has had a better offer since.
+    for user in @nodes[node].users {
+      edit tally = tallies[user]
+      tally.size += size
+      tally.unsized_parts -= 1
+      search.offer(user, tally)
     }
   }
 
-  choices
+  search.choices
 }
 
-fn Expansion.size(self, choices: [Choice?]) -> Size? {
-  var size = @own_size
-  for part in @parts { size += (try choices[part]).size }
-  min(size, enormous)
+type Search { helpers: Ops, choices: List<Choice?>, queue: Heap<(Size, u32)> = Heap() }
+
+fn Search.offer(edit self, expansion: Size, tally: Tally) {
+  if tally.unsized_parts > 0 or (tally.helper is some(op) and not @helpers.has(op)) { return }
+  size = min(tally.size, enormous)
+  if @choices[tally.node] is some(best) and best.size <= size { return }
+  @choices[tally.node] = Choice { expansion, size }
+  @queue.push((size, tally.node), (a, b) => a < b)
 }

@@ -87,7 +87,7 @@ fn Writer.replace(edit self, instruction: Instruction, placement: Placement, on_
   choice = @choices[placement.node] else panic("a chosen expansion's parts have choices too")
   if choice.size == 0 { return }  // There can be exponentially many empty steps.
 
-  expansion = @graph.nodes[placement.node].expansions[choice.expansion]
+  expansion = @graph.expansions[choice.expansion]
   first_label = u32(@positions.size)
   step_count = expansion.steps.size
   @positions.grow_by(step_count + 1, 0)
