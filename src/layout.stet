@@ -22,7 +22,7 @@ pub fn shortest_size(op: Op, number_size: Size) -> Size {
 }
 
 // `distance` is from the start of the jump to its target, if all jumps were short.
-type Jump { at: Size, distance: Int, jumps_before_target: Size, extra_bytes: Size = 0 }
+type Jump { distance: Int, jumps_before_target: Size, extra_bytes: Size = 0 }
 
 // Returns the offset of each instruction and then of the end, with every jump as short as it can
 // be.
@@ -39,7 +39,7 @@ pub fn offsets(code: [Instruction]) -> List<Size> {
   for at, instruction in code {
     if not instruction.op.flow.jumps { continue }
     distance = offsets[instruction.target] - offsets[at]
-    jumps.push(Jump { at, distance, jumps_before_target: jumps_before[instruction.target] })
+    jumps.push(Jump { distance, jumps_before_target: jumps_before[instruction.target] })
   }
 
   // Jumps start short and only grow, so this ends at the smallest layout.
