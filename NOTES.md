@@ -20,3 +20,21 @@ These choices are the ones that the owner may want otherwise.
 4. A missing instruction is replaced by the smallest chain of recipes for that place.
 5. A helper is in a build only if the file would be larger without it.
 6. If recipes are missing or circular, I get no build, and I'm told which instruction it was.
+
+## Other rules
+- A terminal holds 16 MiB. A larger build is refused, and so is a larger bytecode file.
+- An instruction that the generation has is kept, even if a recipe would be smaller.
+- Every instruction has to be buildable, even one that can never run.
+- Chains are compared with each jump at its shortest size.
+- A build is also refused if a place has no free register, and the generation can't borrow one. That
+  takes `push` and `pop`, and `jmp` too for a branch or under a handler.
+- A recipe has at most 15 registers, counting its operands. `ret`, `push` and `pop` can't have a
+  recipe or be in one, and a recipe can only call the routine that its own instruction names.
+- A helper needs one of the calls, and `ret` if it has a result. An instruction with a constant or a
+  target gets no helper of its own, though its recipe's steps may. Helpers follow the program's own
+  routines.
+- Names have only a to z, digits and `_`. Bytecode keeps none, so its routines are shown as main, f1,
+  f2 and so on.
+- A build never overwrites its own program or table. Each file is replaced whole, but if the disk
+  fails partway, earlier generations' files are already new.
+- `run` gives up after 10 million instructions, or as many as `--steps` says.

@@ -1,3 +1,105 @@
 # backport
 
-Rewrites new bytecode for older order terminals.
+Rewrites new bytecode for older order terminals. You give it a program, and a table of what each
+generation understands, with recipes that express some instructions through others. It chains the
+recipes, finds scratch registers, chooses between expanding in place and calling a shared helper,
+and writes a build for each generation, with its jumps and handler ranges repaired.
+
+    $ stet build && cp tmp/main tmp/backport && PATH=$PWD/tmp:$PATH
+    $ backport build examples/bill.asm examples/terminals.table -o tmp/builds
+    gen1: 371 bytes, 14 instructions replaced, helpers for check addc abs mul div percent bxor
+    gen2: 331 bytes, 13 instructions replaced, helpers for check addc abs mul div percent
+    gen3: 186 bytes, 8 instructions replaced, helpers for check addc percent
+    gen4: 109 bytes, 0 instructions replaced, no helpers
+    $ backport run tmp/builds/gen1.tbc 4 1250 3 475 2 | paste -s -d " " -
+    3450 345 248 3353 838 1
+    $ backport show tmp/builds/gen1.tbc    # prints it as assembly
+
+A program may be assembly or bytecode (.tbc). `--only gen2` builds just that generation. `run` uses
+a reference terminal that has every instruction, and gives the program the numbers that follow.
+
+If recipes are missing or circular, nothing is written, and the message is like this:
+
+    backport: old: can't build mul (instruction 1 of main): its recipes are circular (mul -> div -> mul)
+
+The exit code is 1 for a refused build or a run that fails, and 2 for a bad argument or file.
+
+## Programs
+    routine main
+      handle start, end, failed   # An error from start up to end goes to failed.
+    start:
+      input r1
+      muli r1, r1, 3
+      output r1
+    end:
+      halt
+    failed:
+      caught r0
+      output r0
+
+A run starts in the first routine. Each call has its own stack, and its own registers r0 to r15,
+which hold 32-bit signed numbers and start at 0. Reaching a routine's end returns 0. An error goes
+to the first handler that covers its instruction, or else is raised again at the call. An
+instruction that fails doesn't write its result. src/image.stet describes the file format.
+
+Below, `d` is the result's register, `a`, `b` and `c` are read, and `k` is a constant.
+
+| Instructions | What they do |
+|-|-|
+| `li d k`, `clear d`, `mov d a`, `nop` | Set d to k, 0 or a, or do nothing |
+| `add sub mul d a b`, `addi muli d a k`, `neg abs d a` | Arithmetic that wraps |
+| `madd d a b c`, `percent d a b` | a × b + c, and (a × b + 50) / 100 |
+| `div rem d a b` | Division toward 0. Error 1 if b is 0 |
+| `addc d a b` | Addition. Error 2 if it overflows |
+| `band bor bxor shl shr d a b`, `bnot d a` | Bits. Shifts bring in zeros, and use b's low five bits |
+| `lt eq d a b` | 1 if it's so, and otherwise 0 |
+| `min max d a b`, `clamp select d a b c` | clamp is min(max(a, b), c). select is b, or c if a is 0 |
+| `check a b` | Error 3 unless 0 ≤ a < b |
+| `load d a`, `store a b` | The word at address a, of 65,536 that all calls share, or error 3 |
+| `input d`, `output a` | The next number in or out. Error 4 if there's no more input |
+| `push a`, `pop d` | Error 5 if the stack is empty |
+| `jmp L`, `jz jnz a L`, `jlt jge jeq a b L`, `jeqi a k L` | Jump to a label of the same routine |
+| `call1 d a F`, `call2 d a b F`, `call3 d a b c F`, `ret a` | Arguments arrive in r0, r1 and r2 |
+| `throw a`, `caught d`, `halt` | Raise error a, read the latest error's code, or end the run |
+
+## Tables
+    generation old
+      halt input output caught li add sub
+    generation new
+      old neg        # All that old has, and neg.
+
+    recipe neg d, a
+      li zero, 0
+      sub d, zero, a
+
+A recipe names its instruction's operands. Any other name is a scratch register, and it may have
+labels. It can't change its inputs, and has to set a register before reading it, though `sub t, t, t`
+and `bxor t, t, t` may clear one. You needn't care whether `d` is also `a`, or what a handler needs.
+An instruction may have several recipes, and each place gets the chain that's smallest there. If no
+register is free, one is pushed, and popped again on every way out, including errors.
+
+**Recipes are trusted.** One that computes the wrong answer gives a wrong build.
+
+## How sure it is
+Proved:
+- Every program that a build encodes, helpers included, has only its generation's instructions.
+  Reading the table and turning instructions into bytes are only tested.
+- A recipe's scratch and result never get a register that's known to be needed at the next
+  instruction or the jump's target, unless it's the result's own or is on the list to save.
+  Finding what's needed, the saving itself, and sparing inputs and handlers' values are only tested.
+- No damaged bytecode file can crash the decoder.
+
+Tested:
+- Builds of random programs, with the example's recipes and with random ones, print what the program
+  does and end with the same error. Many of those programs leave no register free.
+- Needed registers, jump sizes and the smallest chain each agree with a slow, plain search.
+- Each helper makes the file smaller, and so do all of them together. Every build settles this by
+  comparing real files, unless a lower bound on the other's size already does.
+- Missing and circular recipes are refused, and the instruction is named.
+
+The set of helpers comes from adding or removing one at a time, and registers are assigned greedily,
+so a still smaller build may exist.
+
+On four cores, a million instructions build for four generations in 2 seconds, and a program that
+fills a terminal's 16 MiB in 6 seconds and 750 MB. Tables cost more: 1,000 long recipes that all
+lead to each other took 18 seconds.
