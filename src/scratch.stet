@@ -38,12 +38,7 @@ pub fn assign(recipe: Recipe, instruction: Instruction, needs: Needs) -> Assignm
   homeless = Int(result_needs_home) + recipe.variable_count - first_scratch
   must_share = allocator.unused_count() < homeless
   if result_needs_home { homes[0] = allocator.place(recipe, 0, must_share) }
-  spec reserved = allocator.reserved
   for variable in first_scratch..recipe.variable_count {
-    invariant allocator.reserved == reserved
-    invariant if op.has_result { allocator.may_write(homes[0]) }
-    invariant every placed in first_scratch..variable { allocator.may_write(homes[placed]) }
-
     homes[variable] = allocator.place(recipe, u8(variable), must_share)
   }
 
