@@ -29,7 +29,7 @@ The exit code is 1 for a refused build or a run that fails, and 2 for a bad argu
       handle start, end, failed   # An error from start up to end goes to failed.
     start:
       input r1
-      muli r1, r1, 3
+      neg r1, r1
       output r1
     end:
       halt
