@@ -1,5 +1,4 @@
 // Writes a routine out with its missing instructions expanded, and its jumps and handlers repaired.
-import arrays
 import ./bytecode { Handler, Instruction, Routine, uses_only }
 import ./chains { Choice, Graph, Placement }
 import ./liveness { FlowGraph }
@@ -119,7 +118,8 @@ fn Writer.replace(edit self, instruction: Instruction, placement: Placement, on_
     }
 
     part = step.placement else panic("a step that the generation lacks has a placement")
-    registers = arrays.map(part.registers, register => placement.registers[register])
+    var registers = part.registers
+    for edit register in registers { register = placement.registers[register] }
     var step_on_error = on_error
     if expansion.cleanup is some(cleanup) and cleanup.start <= at < cleanup.end {
       step_on_error = first_label + cleanup.target
