@@ -1,12 +1,14 @@
 // Tries builds with random recipes, which compute nonsense and use their registers in every way.
 // What a recipe should do is found by running its text as a routine, with registers of its own.
 import random { Rng }
+import ./any_generation
 import ./assembly
 import ./build
 import ./bytecode { Handler, Instruction, Op, Ops, Program, Routine }
 import ./catalog
 import ./image
 import ./machine
+import ./recipe { Recipe }
 import ./samples
 
 const plain: [Op] = [:add, :sub, :bxor, :mov, :mov, :addc, :jz]
@@ -95,34 +97,92 @@ fn with_calls(routine: Routine, first_recipe: Size) -> Routine {
   Routine { name: routine.name, code, handlers }
 }
 
-test "no recipe, however it uses its registers, overwrites a value that's needed" (seed: u32) {
-  var rng = random.new(seed), source = "generation g\n", as_routines = List<Routine>()
+// Random recipes, and the same as routines.
+data Table { recipes: List<Recipe>, routines: List<Routine> }
+
+fn random_table(edit rng: Rng) -> Table {
+  var source = "generation g\n", routines = List<Routine>()
   for i, op in replaced {
     body = random_body(edit rng, op, plain + replaced[..i])
     source.add(head(op) + body)
-    as_routines.push(as_routine(op, body))
+    routines.push(as_routine(op, body))
   }
 
-  recipes = catalog.parse(source).recipes
+  Table { recipes: catalog.parse(source).recipes, routines }
+}
+
+// Has all but these, the replaced instructions and, half of the time, the calls.
+fn generation_without(edit rng: Rng, lacking: [Op]) -> Ops {
   has_calls = rng.chance(0.5)
   var supported = Ops {}
   for op in Op.all {
-    if not replaced.has(op) and (has_calls or op.number is not :routine) { supported.add(op) }
+    if replaced.has(op) or lacking.has(op) { continue }
+    if has_calls or op.number is not :routine { supported.add(op) }
   }
 
+  supported
+}
+
+fn expect_as_recipes_say(edit rng: Rng, program: Program, drawn: Table, rebuilt: Program) {
+  count = program.routines.size
+  reference = Program {
+    routines: (program.routines + drawn.routines).map(r => with_calls(r, count)),
+  }
+
+  for _ in 0..4 {
+    input = List.filled_by(16, _ => samples.random_value(edit rng))
+    expected = machine.run(reference, input, 10_000)
+    if expected.ending is :out_of_steps { continue }
+    expect machine.run(rebuilt, input, 1_000_000) == expected
+  }
+}
+
+test "no recipe, however it uses its registers, overwrites a value that's needed" (seed: u32) {
+  var rng = random.new(seed)
+  drawn = random_table(edit rng)
+  supported = generation_without(edit rng, [])
   for _ in 0..3 {
     program = samples.random_program(edit rng, replaced + [:add, :push, :pop])
-    count = program.routines.size
-    reference = Program {
-      routines: (program.routines + as_routines).map(r => with_calls(r, count)),
-    }
+    rebuilt = image.decode(build.make(program, supported, drawn.recipes).bytes)
+    expect_as_recipes_say(edit rng, program, drawn, rebuilt)
+  }
+}
 
-    rebuilt = image.decode(build.make(program, supported, recipes).bytes)
-    for _ in 0..4 {
-      input = List.filled_by(16, _ => samples.random_value(edit rng))
-      expected = machine.run(reference, input, 10_000)
-      if expected.ending is :out_of_steps { continue }
-      expect machine.run(rebuilt, input, 1_000_000) == expected
-    }
+// Nothing else has these constants, so they show where a move or a jump was replaced.
+const marked_recipes = "generation g; recipe mov d a; li t 11; add d a t; sub d d t"
+  + "; recipe jmp to; li t 22; jnz t to"
+  + "; recipe jz a to; jeqi a 0 to; recipe li d k; clear d; addi d d k"
+
+// Returns a checked build for a generation that lacks these too, or none if it's rightly refused.
+fn build_without(edit rng: Rng, lacking: [Op]) -> Program? {
+  drawn = random_table(edit rng)
+  recipes = drawn.recipes + samples.catalog_of(marked_recipes).recipes
+  program = samples.random_program(edit rng, replaced + [:add, :add])
+  rebuilt =
+    try any_generation.checked_build(program, generation_without(edit rng, lacking), recipes)
+  expect_as_recipes_say(edit rng, program, drawn, rebuilt)
+  rebuilt
+}
+
+test "nor does one if moves and jumps are replaced too, or nothing can be borrowed" (seed: u32) {
+  var rng = random.new(seed)
+  lacking = [Op.mov, :jmp].filter(_ => rng.chance(0.6))
+    + [Op.li, :jz, :push, :pop].filter(_ => rng.chance(0.2))
+  _ = build_without(edit rng, lacking)
+}
+
+fn has_constant(program: Program, constant: i32) -> Bool {
+  program.routines.any(routine => routine.code.any(it => it.op is :li and it.number == constant))
+}
+
+// The programs and the random recipes have no jmp, so each one here was added by an expansion.
+test "those draws do replace added jumps and moves, and are both built and refused" {
+  var rng = random.new(1)
+  lacking = each(Op.jmp, :mov, :pop)
+  builds = List.filled_by(30, _ => build_without(edit rng, [lacking])).filter_map(it => it)
+  match lacking {
+    :jmp => expect builds.any(it => has_constant(it, 22))
+    :mov => expect builds.any(it => has_constant(it, 11))
+    else => expect 0 < builds.size < 30
   }
 }

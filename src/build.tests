@@ -1,6 +1,6 @@
-import random { Rng }
+import random
 import ./machine
-import ./samples { catalog_of, edge_values, example_catalog, program_of }
+import ./samples { catalog_of, edge_values, example_catalog, expect_same_runs, program_of }
 
 // Returns the build as a terminal would load it, having checked that it can.
 fn built(program: Program, supported: Ops, recipes: [Recipe]) -> Program {
@@ -15,15 +15,6 @@ fn built(program: Program, supported: Ops, recipes: [Recipe]) -> Program {
 fn built_for_table(source: Str, lines: Str) -> Program {
   parsed = catalog_of(lines)
   built(program_of(source), parsed.generations[0].supported, parsed.recipes)
-}
-
-fn expect_same_runs(edit rng: Rng, original: Program, rebuilt: Program) {
-  for _ in 0..4 {
-    input = List.filled_by(60, _ => samples.random_value(edit rng))
-    expected = machine.run(original, input, 400)
-    if expected.ending is :out_of_steps { continue }
-    expect machine.run(rebuilt, input, 2_000_000) == expected
-  }
 }
 
 test "jumps and handlers follow the code that they belong to" {

@@ -3,6 +3,8 @@ import random { Rng }
 import ./assembly
 import ./bytecode { Handler, Instruction, Op, Ops, Program, Routine, register_count }
 import ./catalog { Catalog }
+import ./machine
+import ./recipe { Recipe }
 
 const example_table: [u8] = embed "../examples/terminals.table"
 
@@ -15,10 +17,35 @@ pub fn program_of(source: Str) -> Program {
   assembly.parse("routine main\n{source.replace(";", "\n")}")
 }
 
+// True recipes for what every generation of the example has. Most of them need scratch.
+pub fn basic_recipes() -> List<Recipe> {
+  catalog_of(
+    "generation unused"
+      + "; recipe li d k; clear d; addi d d k"
+      + "; recipe mov d a; clear zero; add d a zero"
+      + "; recipe jmp to; clear zero; jz zero to"
+      + "; recipe jmp to; li one 1; jnz one to"
+      + "; recipe jz a to; jnz a done; jmp to; done:"
+      + "; recipe jz a to; clear zero; jeq a zero to"
+      + "; recipe add d a b; neg t b; sub d a t"
+      + "; recipe band d a b; bnot x a; bnot y b; bor d x y; bnot d d"
+      + "; recipe lt d a b; li d 1; jlt a b done; clear d; done:"
+  ).recipes
+}
+
 pub const edge_values: [i32] = [0, 1, -1, 2, 7, -100, 33, 2147483647, -2147483648]
 
 pub fn random_value(edit rng: Rng) -> i32 {
   if rng.chance(0.7) { edge_values[rng.below(edge_values.size)] } else { i32.wrap(rng.next()) }
+}
+
+pub fn expect_same_runs(edit rng: Rng, original: Program, rebuilt: Program) {
+  for _ in 0..4 {
+    input = List.filled_by(60, _ => random_value(edit rng))
+    expected = machine.run(original, input, 400)
+    if expected.ending is :out_of_steps { continue }
+    expect machine.run(rebuilt, input, 2_000_000) == expected
+  }
 }
 
 // The oldest generation's instructions, and some others.
