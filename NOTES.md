@@ -10,6 +10,9 @@ These choices are the ones that the owner may want otherwise.
   an instruction that the generation can reach in no other way.
 - **What if an instruction can be built with a helper, but not in place?** The helper is used,
   since there's no smaller build without it.
+- **Must a helper save bytes however the other helpers are ordered?** No, only with them as they
+  are. Helpers are ordered smallest first, and each may only call those before it. In another order
+  they may call each other more, and then the file can be smaller still without one of them.
 
 ## Rules that must always hold
 1. A terminal is never given an instruction that it doesn't understand.

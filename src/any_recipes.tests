@@ -8,6 +8,7 @@ import ./bytecode { Handler, Instruction, Op, Ops, Program, Routine }
 import ./catalog
 import ./image
 import ./machine
+import ./plan { Planner }
 import ./recipe { Recipe }
 import ./samples
 
@@ -145,6 +146,52 @@ test "no recipe, however it uses its registers, overwrites a value that's needed
     program = samples.random_program(edit rng, replaced + [:add, :push, :pop])
     rebuilt = image.decode(build.make(program, supported, drawn.recipes).bytes)
     expect_as_recipes_say(edit rng, program, drawn, rebuilt)
+  }
+}
+
+// The routines that a run could get to, if it could get to any of the first `count`.
+fn called_from(program: Program, count: Size) -> Set<Int> {
+  var called = Set.of(List.filled_by(count, i => i))
+  for _ in program.routines {
+    for i in called.keys() {
+      calls = program.routines[i].code.filter(it => it.op.number is :routine)
+      called.extend(calls.map(call => Int(call.number)))
+    }
+  }
+
+  called
+}
+
+test "with any recipes, helpers are called, and beat a generation that can't call" (seed: u32) {
+  var rng = random.new(seed)
+  recipes = random_table(edit rng).recipes
+  program = samples.random_program(edit rng, replaced + [:add])
+  without_calls = generation_without(edit rng, [:call1, :call2, :call3])
+  with_a_call = without_calls.toggled([Op.call1, :call2, :call3][rng.below(3)])
+  in_place = build.make(program, without_calls, recipes)
+  made = build.make(program, with_a_call, recipes)
+  if made.helpers == Ops {} {
+    expect made.bytes == in_place.bytes
+  } else {
+    expect made.bytes.size < in_place.bytes.size
+  }
+
+  loaded = image.decode(made.bytes)
+  count = program.routines.size
+  expect loaded.routines.size == count + Op.all.count(op => made.helpers.has(op))
+  expect called_from(loaded, count).size == loaded.routines.size
+}
+
+// A build is only written out for comparison if this bound says that it might be no larger.
+test "no file is smaller than its plan's least size, whatever its helpers" (seed: u32) {
+  var rng = random.new(seed)
+  recipes = random_table(edit rng).recipes
+  program = samples.random_program(edit rng, replaced + [:add])
+  planner = Planner(program, generation_without(edit rng, []), recipes)
+  for _ in 0..4 {
+    planned = planner.plan(Ops { bits: rng.next() })
+    least = planned.least_size else panic("the generation can move and borrow")
+    expect least <= image.encode(planner.carry_out(planned)).size
   }
 }
 

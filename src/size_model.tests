@@ -62,7 +62,12 @@ fn borrowing_size(count: Int, place: Place, means: Means) -> Int? {
 }
 
 // The smallest size found so far for each place.
-data Model { ways: List<Way>, means: Means, sizes: Map<Place, Int?> = Map() }
+data Model {
+  ways: List<Way>,
+  means: Means,
+  helpers: List<Op> = [],
+  sizes: Map<Place, Int?> = Map(),
+}
 
 fn Model.known(edit self, place: Place) -> Int? { @sizes.get_or_insert(place, none) }
 
@@ -82,7 +87,7 @@ fn Model.by_recipe(edit self, way: Way, place: Place) -> Int? {
   if has_result and is_result_busy and way.ending is not :computed { size += try @means.move_size }
 
   for step in way.uses {
-    size += try @known(Place {
+    size += 2 + try @known(Place {
       op: step.op,
       operands: if step.is_in_place and step.op.inputs == 1 { 1 } else { 2 },
       free: available + borrowed - wanted,
@@ -102,19 +107,56 @@ fn Model.by_borrowing_first(edit self, place: Place) -> Int? {
   around + try @known(Place { ..place, free: place.free + 1 })
 }
 
+// A call2 takes 4 bytes, and needs a register for its result even if that's not wanted.
+fn Model.by_helper(self, place: Place) -> Int? {
+  if not @helpers.has(place.op) { return none }
+  4 + try borrowing_size(Int(not place.op.has_result and place.free == 0), place, @means)
+}
+
 // Tries everything at every place, again and again, until nothing gets smaller.
 fn Model.smallest(edit self, wanted: Place) -> Int? {
   _ = @known(wanted)
   loop {
     before = copy @sizes
     for place, _ in before {
-      var sizes: List<Int?> = [@by_borrowing_first(place)]
+      var sizes: List<Int?> = [@by_borrowing_first(place), @by_helper(place)]
       for way in @ways.filter(it => it.op == place.op) { sizes.push(@by_recipe(way, place)) }
       @sizes[place] = sizes.filter_map(size => size).min()
     }
 
     if @sizes == before { return @known(wanted) }
   }
+}
+
+// The size of a file with one routine of these places, and these helpers, of which each may call
+// those before it. This is exact if there are no jumps or handlers.
+fn file_size(ways: [Way], means: Means, places: [Place], helpers: [Op]) -> Int? {
+  var code_sizes = List<Int>()
+  for i, op in helpers {
+    var model = Model { ways, means, helpers: helpers[..i] }
+    body = Place {
+      op,
+      operands: op.registers(),
+      free: 16 - op.registers(),
+      is_in_place: false,
+      is_handled: false,
+      handler_reads_result: false,
+      constant: :small,
+    }
+
+    ret_size = if op.has_result { 2 } else { 0 }
+    code_sizes.push(ret_size + try model.smallest(body))
+  }
+
+  var model = Model { ways, means, helpers }, main_size = 0
+  for place in places { main_size += place.other_bytes() + try model.smallest(place) }
+  code_sizes.push(main_size)
+  5 + code_sizes.sum(size => size + if size < 128 { 2 } else if size < 16_384 { 3 } else { 4 })
+}
+
+fn orders_of(ops: [Op]) -> List<List<Op>> {
+  if ops.is_empty() { return [[]] }
+  ops.flat_map(first => orders_of(ops.filter(op => op != first)).map(rest => [first] + rest))
 }
 
 // ## Drawing tables and programs, and writing them as text
@@ -181,7 +223,7 @@ fn Way.source(self) -> Text {
     inputs: List<Text> = [if step.is_in_place or not step.op.has_result { "t0" } else { "a" }, "a"]
     constant = step.constant.map(it => "{it.value}") else "k"
     label = if @op.flow.jumps and i == 0 { "to" } else { "after{i}" }
-    text.add(line(step.op, "t0", inputs, constant, label) + "after{i}:\n")
+    text.add(line(step.op, "t0", inputs, constant, label) + "after{i}: store t0 t0\n")
   }
 
   for i in 0..@scratch.size { text.add("store t{i} t{i}\n") }
@@ -242,7 +284,7 @@ fn program_source(edit rng: Rng, routines: [List<Place>]) -> Text {
 fn make(edit rng: Rng, routines: [List<Place>], table: Str) -> build.Build {
   parsed = catalog.parse(table)
   program = assembly.parse(program_source(edit rng, routines))
-  build.make(program, parsed.generations[0].supported, parsed.recipes)
+  build.make(program, parsed.generations[parsed.generations.size - 1].supported, parsed.recipes)
 }
 
 // Each routine's bytes, counting every jump and handler at its shortest.
@@ -291,4 +333,28 @@ test "each place gets its smallest chain, and only those that have none are refu
   }
 
   expect refused == obstacles
+}
+
+test "a file is larger without any one of its helpers, and without them all" (seed: u32) {
+  var rng = random.new(seed)
+  ops: List<Op> = [:mul, :bor, :div, :check, :addi]
+  ways = random_ways(edit rng, ops)
+  means = random_means(edit rng)
+  places = List.filled_by(1 + rng.below(14), _ => {
+    Place { ..random_place(edit rng, ops), is_handled: false, handler_reads_result: false }
+  })
+
+  table = "{table_source(ways, means)}generation with_calls\ng call2 ret"
+  made = make(edit rng, [places], table) catch :unbuildable(_) {
+    expect orders_of(ops[..4]).all(order => file_size(ways, means, places, order) is none)
+    return
+  }
+
+  // The file doesn't say which helper is which, so try each order that gives its size.
+  size = made.bytes.size
+  expect orders_of(ops.filter(op => made.helpers.has(op))).any(order => {
+    fewer = order.flat_map(dropped => [order.filter(op => op != dropped), []])
+    file_size(ways, means, places, order) == size
+      and fewer.filter_map(rest => file_size(ways, means, places, rest)).all(other => other > size)
+  })
 }
