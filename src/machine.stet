@@ -64,6 +64,18 @@ fn Machine.step(edit self, program: Program) -> Ending? {
 
 // An instruction that raises an error changes nothing else.
 fn Machine.execute(edit self, instruction: Instruction) -> Effect {
+  // Liveness goes by the columns of `Op`, so they have to be true of what an instruction does.
+  claim match result {
+    :next => instruction.op.flow is :next and not instruction.op.has_result
+    :value(_) => instruction.op.flow is :next and instruction.op.has_result
+    :call => instruction.op.flow is :next and instruction.op.has_result and instruction.op.can_fail
+    :jump_if(is_taken) => instruction.op.flow.jumps and (is_taken or instruction.op.flow.continues)
+    :raise(_) => instruction.op.can_fail
+    :leave(_) | :halt => instruction.op.flow is :stop
+  }
+
+  claim @frame.registers == old @frame.registers
+
   first = Int(instruction.op.has_result)
   a = @frame.registers[instruction.registers[first]]
   b = @frame.registers[instruction.registers[first + 1]]

@@ -1,4 +1,6 @@
 import ./assembly
+import ./bytecode { Op }
+import ./registers { read_by }
 
 fn outcome_of(source: Str, input: [i32] = []) -> Outcome {
   run(assembly.parse("routine main\n{source.replace(";", "\n")}"), input, 1000)
@@ -48,4 +50,24 @@ test "an error goes to the first handler that covers the call, and writes no res
 
 test "an endless loop runs out of steps" {
   expect outcome_of("again: jmp again").ending == :out_of_steps
+}
+
+test "an instruction does the same whatever is in the registers that it isn't said to read" {
+  instruction = Instruction { op: each(Op.all), registers: each([0, 1, 2, 3], [0, 1, 1, 2]) }
+  ignored =
+    List.filled_by(register_count, i => u8(i)).filter(it => not read_by(instruction).has(it))
+  var first = Machine {
+    frame: Frame { routine: 0 },
+    memory: List.filled(memory_words, 0),
+    input: [],
+  }
+
+  for register in 0..register_count { first.frame.registers[register] = i32(register + 1) }
+  var second = copy first
+  other: i32 = each(0, -7, 1000)
+  for register in ignored { second.frame.registers[register] = other }
+
+  expect first.execute(instruction) == second.execute(instruction)
+  expect first.memory == second.memory and first.output == second.output
+  expect first.frame.stack == second.frame.stack
 }

@@ -25,12 +25,29 @@ pub fn Registers.without(self, other: Registers) -> Registers {
 
 pub fn Registers.overlaps(self, other: Registers) -> Bool { @bits & other.bits != 0 }
 
+pub spec fn writes(instruction: Instruction, register: Register) -> Bool {
+  instruction.op.has_result and instruction.registers[0] == register
+}
+
+// Whether the register's value can make a difference to the instruction.
+pub spec fn reads(instruction: Instruction, register: Register) -> Bool {
+  Instruction { op, registers, .. } = instruction
+  cancels_out = op is :sub | :bxor and registers[1] == registers[2]
+  first = Int(op.has_result)
+  not cancels_out
+    and ((op.inputs > 0 and registers[first] == register)
+      or (op.inputs > 1 and registers[first + 1] == register)
+      or (op.inputs > 2 and registers[first + 2] == register))
+}
+
 pub fn written_by(instruction: Instruction) -> Registers {
   if instruction.op.has_result { only(instruction.registers[0]) } else { no_registers }
 }
 
 // The registers whose values matter to the instruction.
 pub fn read_by(instruction: Instruction) -> Registers {
+  claim every register: Register { result.has(register) == reads(instruction, register) }
+
   op = instruction.op
 
   // These give 0 whatever the register holds, so a recipe may use them on one that it hasn't set.
