@@ -1,7 +1,7 @@
 // One way to express an instruction through others.
 import ./bytecode { Instruction, Op, Register, register_count }
 import ./liveness { FlowGraph }
-import ./registers { Registers, no_registers, only }
+import ./registers { Registers, no_registers, only, reads, writes }
 
 // A step's number is its own, that of the instruction that's being replaced, or the position of
 // that instruction's helper.
@@ -21,6 +21,111 @@ pub type Recipe {
   // The variables whose values at the start matter.
   pub readonly needed_at_start: Registers,
 }
+  claim @op.registers() <= @variable_count <= max_variables
+  claim every step in @code { may_be_step(step, @op, @variable_count, @code.size) }
+  claim has_every_conflict(@op, @code, @conflicts)
+
+// A step leaves the inputs and the stack alone, and only jumps out if its instruction may.
+pub fn may_be_step(step: Instruction, op: Op, variable_count: Size, size: Size) -> Bool {
+  written = step.registers[0]
+  step.op is not :push | :pop
+    and (not step.op.has_result or (written < variable_count and not is_input(op, written)))
+    and (not step.op.flow.jumps or step.target <= size or op.flow.jumps)
+}
+
+// Whether the variable's value at `at` is read, or becomes the result, within so many steps.
+pub spec fn is_wanted(
+  op: Op,
+  code: [Instruction],
+  at: Int,
+  variable: Register,
+  steps: Int,
+) -> Bool {
+  decreases steps
+
+  if at >= code.size { return at == code.size and op.has_result and variable == 0 }
+  if at < 0 or steps <= 0 { return false }
+  step = code[at]
+  reads(step, variable)
+    or (step.op.flow.continues
+      and not writes(step, variable)
+      and is_wanted(op, code, at + 1, variable, steps - 1))
+    or (step.op.flow.jumps and is_wanted(op, code, step.target, variable, steps - 1))
+}
+
+// Whether the code can raise an error within so many steps of `at`.
+pub spec fn may_fail(code: [Instruction], at: Int, steps: Int) -> Bool {
+  decreases steps
+
+  if at < 0 or at >= code.size or steps <= 0 { return false }
+  step = code[at]
+  step.op.can_fail
+    or (step.op.flow.continues and may_fail(code, at + 1, steps - 1))
+    or (step.op.flow.jumps and may_fail(code, step.target, steps - 1))
+}
+
+pub spec fn clash(conflicts: [Registers; register_count], a: Register, b: Register) -> Bool {
+  conflicts[a].has(b) and conflicts[b].has(a)
+}
+
+// What a step writes conflicts with all that's wanted after it.
+pub spec fn has_every_conflict(
+  op: Op,
+  code: [Instruction],
+  conflicts: [Registers; register_count],
+) -> Bool {
+  every at, step in code {
+    every other: Register {
+      every steps: Size {
+        if step.op.has_result
+            and other != step.registers[0]
+            and (is_wanted(op, code, at + 1, other, steps)
+              or (other == kept_for_handler and may_fail(code, at + 1, steps))) {
+          clash(conflicts, step.registers[0], other)
+        }
+      }
+    }
+  }
+}
+
+proof fn wanted_is_read(
+  op: Op,
+  graph: FlowGraph,
+  exits: [Registers],
+  at: Int,
+  variable: Register,
+  steps: Int,
+) {
+  require exits.size == 3 and (exits[0].has(0) or not op.has_result)
+  claim if is_wanted(op, graph.code, at, variable, steps) {
+    graph.is_read_within(exits, at, variable, steps)
+  }
+
+  decreases steps
+
+  if 0 <= at < graph.code.size and steps > 0 {
+    wanted_is_read(op, graph, exits, at + 1, variable, steps - 1)
+    wanted_is_read(op, graph, exits, graph.code[at].target, variable, steps - 1)
+  }
+}
+
+proof fn failing_is_read(graph: FlowGraph, exits: [Registers], at: Int, steps: Int) {
+  require exits.size == 3 and exits[2].has(kept_for_handler)
+  require graph.error_targets.size == graph.code.size
+  require every target in graph.error_targets { target is some(to) and to == graph.code.size + 2 }
+  require every step in graph.code { not writes(step, kept_for_handler) }
+  claim if may_fail(graph.code, at, steps) {
+    graph.is_read_within(exits, at, kept_for_handler, steps)
+  }
+
+  decreases steps
+
+  if 0 <= at < graph.code.size and steps > 0 {
+    failing_is_read(graph, exits, at + 1, steps - 1)
+    failing_is_read(graph, exits, graph.code[at].target, steps - 1)
+    prove graph.is_read_within(exits, graph.code.size + 2, kept_for_handler, steps - 1)
+  }
+}
 
 // This stands for any value that an error handler needs. It's live wherever a step may yet fail.
 pub const kept_for_handler: Register = 15
@@ -33,26 +138,78 @@ pub fn Recipe.new(
   take numbers: List<NumberSource>,
   variable_count: Size,
 ) -> Recipe {
-  require numbers.size == code.size, variable_count <= max_variables
+  require numbers.size == code.size, op.registers() <= variable_count <= max_variables
+  require every step in code { may_be_step(step, op, variable_count, code.size) }
+  claim result.op == op
 
   error_targets = List<u32?>.filled(code.size, u32(code.size + 2))
   graph = FlowGraph { code, error_targets }
   at_end = if op.has_result { only(0) } else { no_registers }
-  live = graph.live([at_end, no_registers, only(kept_for_handler)])
+  exits = [at_end, no_registers, only(kept_for_handler)]
+  live = graph.live(exits)
+  prove every at in 0..=code.size {
+    every other: Register {
+      every steps: Size {
+        if is_wanted(op, code, at, other, steps) { live[at].has(other) }
+      }
+    }
+  } by {
+    wanted_is_read(op, graph, exits, at, other, steps)
+  }
+
+  prove every at in 0..=code.size {
+    every steps: Size {
+      if may_fail(code, at, steps) { live[at].has(kept_for_handler) }
+    }
+  } by {
+    failing_is_read(graph, exits, at, steps)
+  }
 
   var conflicts = [no_registers; register_count]
   for at, step in code {
-    if not step.op.has_result { continue }
-    written = step.registers[0]
-    for other in u8(0)..register_count {
-      if other == written or not live[at + 1].has(other) { continue }
-      conflicts[written].add(other)
-      conflicts[other].add(written)
+    invariant every i in 0..at {
+      every other: Register {
+        if code[i].op.has_result and other != code[i].registers[0] and live[i + 1].has(other) {
+          clash(conflicts, code[i].registers[0], other)
+        }
+      }
+    }
+
+    if step.op.has_result {
+      add_conflicts(edit conflicts, step.registers[0], live[at + 1])
     }
   }
 
   needed_at_start = live[0].without(only(kept_for_handler))
   Recipe { op, code, numbers, variable_count, conflicts, needed_at_start }
+}
+
+fn add_conflicts(edit conflicts: [Registers; register_count], written: Register, live: Registers) {
+  claim every other: Register {
+    if other != written and live.has(other) { clash(conflicts, written, other) }
+  }
+
+  claim every a: Register {
+    every b: Register {
+      if (old conflicts)[a].has(b) { conflicts[a].has(b) }
+    }
+  }
+
+  for other in u8(0)..register_count {
+    invariant every done in u8(0)..other {
+      if done != written and live.has(done) { clash(conflicts, written, done) }
+    }
+
+    invariant every a: Register {
+      every b: Register {
+        if (old conflicts)[a].has(b) { conflicts[a].has(b) }
+      }
+    }
+
+    if other == written or not live.has(other) { continue }
+    conflicts[written].add(other)
+    conflicts[other].add(written)
+  }
 }
 
 // The variables that some step copies to this one, or from it.

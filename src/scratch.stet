@@ -1,7 +1,7 @@
 // Finds a register for each of a recipe's variables, at one place in a program.
 import ./bytecode { Instruction, Register, Renaming, register_count }
 import ./liveness { Needs }
-import ./recipe { Recipe, is_input, kept_for_handler }
+import ./recipe { Recipe, clash, is_input, is_wanted, kept_for_handler, may_fail }
 import ./registers { Registers, no_registers, only, written_by }
 
 pub data Assignment {
@@ -19,12 +19,42 @@ type Allocator {
 // The result's home is the instruction's own result register, unless writing there early would
 // lose an input or a value that a handler needs.
 pub fn assign(recipe: Recipe, instruction: Instruction, needs: Needs) -> Assignment {
+  require recipe.op == instruction.op
+
   // A recipe only writes to a register whose value is needed afterward if it has borrowed it.
   claim every variable in 0..min(recipe.variable_count, register_count) {
     if not is_input(instruction.op, variable) {
       home = result.homes[variable]
       not outlasts(instruction, needs, home) or result.borrowed.has(home)
     }
+  }
+
+  // Inputs are read where they are, and no step overwrites one that's still to be read, or scratch
+  // or a result that is.
+  claim every variable in 0..instruction.op.registers() {
+    if is_input(instruction.op, variable) {
+      result.homes[variable] == instruction.registers[variable]
+    }
+  }
+
+  claim every at, step in recipe.code {
+    every other in u8(0)..u8(recipe.variable_count) {
+      every steps: Size {
+        if step.op.has_result
+            and other != step.registers[0]
+            and is_wanted(recipe.op, recipe.code, at + 1, other, steps) {
+          result.homes[other] != result.homes[step.registers[0]]
+        }
+      }
+    }
+  }
+
+  // Nor does one overwrite a value that only a handler reads, while there may yet be an error.
+  claim spares_needs(recipe.code, result, instruction, needs)
+
+  // So restoring a register never undoes the result.
+  claim every operand in 0..instruction.op.registers() {
+    not result.borrowed.has(instruction.registers[operand])
   }
 
   op = instruction.op
@@ -39,6 +69,25 @@ pub fn assign(recipe: Recipe, instruction: Instruction, needs: Needs) -> Assignm
   must_share = allocator.unused_count() < homeless
   if result_needs_home { homes[0] = allocator.place(recipe, 0, must_share) }
   for variable in first_scratch..recipe.variable_count {
+    invariant allocator.serves(instruction, needs)
+    invariant every placed in u8(0)..u8(variable) {
+      allocator.occupants[homes[placed]].has(placed)
+        and if is_input(op, placed) {
+          homes[placed] == instruction.registers[placed]
+        } else {
+          allocator.may_write(homes[placed])
+            and (allocator.borrowed.has(homes[placed])
+              or not handler_needs(needs, homes[placed])
+              or not recipe.conflicts[placed].has(kept_for_handler))
+        }
+    }
+
+    invariant every a in u8(0)..u8(variable) {
+      every b in u8(0)..u8(variable) {
+        if a != b and not is_input(op, a) and clash(recipe.conflicts, a, b) { homes[a] != homes[b] }
+      }
+    }
+
     homes[variable] = allocator.place(recipe, u8(variable), must_share)
   }
 
@@ -46,14 +95,87 @@ pub fn assign(recipe: Recipe, instruction: Instruction, needs: Needs) -> Assignm
 }
 
 // Whether the value that's in a register before the instruction is still needed after it.
-spec fn outlasts(instruction: Instruction, needs: Needs, register: Register) -> Bool {
+pub spec fn outlasts(instruction: Instruction, needs: Needs, register: Register) -> Bool {
   is_result = instruction.op.has_result and instruction.registers[0] == register
   needs.jump.has(register) or (needs.next.has(register) and not is_result)
 }
 
+pub spec fn handler_needs(needs: Needs, register: Register) -> Bool {
+  needs.error is some(kept) and kept.has(register)
+}
+
+// Whether each step writes to a register that's borrowed, or that nothing after the body can need.
+pub spec fn spares_needs(
+  body: [Instruction],
+  assignment: Assignment,
+  instruction: Instruction,
+  needs: Needs,
+) -> Bool {
+  every at, step in body {
+    every steps: Size {
+      home = assignment.homes[step.registers[0]]
+      if step.op.has_result and not assignment.borrowed.has(home) {
+        not outlasts(instruction, needs, home)
+          and not (handler_needs(needs, home) and may_fail(body, at + 1, steps))
+      }
+    }
+  }
+}
+
+// Whether the allocator knows all that the place needs, and has borrowed none of its operands.
+spec fn Allocator.serves(self, instruction: Instruction, needs: Needs) -> Bool {
+  (every register: Register {
+    @reserved.has(register) == outlasts(instruction, needs, register)
+      and if handler_needs(needs, register) {
+        @occupants[register].has(kept_for_handler) or @borrowed.has(register)
+      }
+  })
+    and (every operand in 0..instruction.op.registers() {
+      @operands.has(instruction.registers[operand])
+    })
+    and every register in @borrowed { not @operands.has(register) }
+}
+
+// Whether this is the earlier allocator with more in it. Only borrowing turns a handler's value
+// out.
+spec fn Allocator.extends(self, earlier: Allocator) -> Bool {
+  @reserved == earlier.reserved
+    and @operands == earlier.operands
+    and (every register in earlier.borrowed { @borrowed.has(register) })
+    and (every register in @borrowed {
+      earlier.borrowed.has(register) or not @operands.has(register)
+    })
+    and every register: Register {
+      every occupant: Register {
+        if earlier.occupants[register].has(occupant) {
+          @occupants[register].has(occupant)
+            or (occupant == kept_for_handler and @borrowed.has(register))
+        }
+      }
+    }
+}
+
+// Whether the variable has been given the register, and conflicts with nothing that was there.
+spec fn Allocator.has_placed(
+  self,
+  earlier: Allocator,
+  recipe: Recipe,
+  variable: Register,
+  register: Register,
+) -> Bool {
+  @may_write(register) and @occupants[register].has(variable) and every occupant: Register {
+    if earlier.occupants[register].has(occupant) and recipe.conflicts[variable].has(occupant) {
+      occupant == kept_for_handler and @borrowed.has(register)
+    }
+  }
+}
+
 fn Allocator.new(instruction: Instruction, needs: Needs) -> Allocator {
-  claim every register: Register {
-    result.reserved.has(register) == outlasts(instruction, needs, register)
+  claim result.serves(instruction, needs)
+  claim every operand in u8(0)..u8(instruction.op.registers()) {
+    if is_input(instruction.op, operand) {
+      result.occupants[instruction.registers[operand]].has(operand)
+    }
   }
 
   op = instruction.op
@@ -90,8 +212,8 @@ fn Allocator.may_write(self, register: Register) -> Bool {
 }
 
 fn Allocator.try_place(edit self, recipe: Recipe, variable: Register, register: Register) -> Bool {
-  claim if result { @may_write(register) }
-  claim @reserved == old @reserved and @borrowed == old @borrowed
+  claim @extends(old self)
+  claim if result { @has_placed(old self, recipe, variable, register) } else { self == old self }
 
   if not @may_write(register) or @occupants[register].overlaps(recipe.conflicts[variable]) {
     return false
@@ -102,8 +224,7 @@ fn Allocator.try_place(edit self, recipe: Recipe, variable: Register, register: 
 }
 
 fn Allocator.place(edit self, recipe: Recipe, variable: Register, must_share: Bool) -> Register {
-  claim @may_write(result) and @reserved == old @reserved
-  claim every register in old @borrowed { @borrowed.has(register) }
+  claim @extends(old self) and @has_placed(old self, recipe, variable, result)
 
   // A move between two variables disappears if they have the same register.
   partners = recipe.move_partners(variable)
