@@ -1,10 +1,12 @@
 // A recipe fitted to one place: its steps on real registers, with the moves, pushes and pops that
 // keep needed values safe. A step may still be one that the generation lacks.
-import ./bytecode { Handler, Instruction, Register, Renaming, register_count }
+part proofs/draft
+
+import ./bytecode { Handler, Instruction, Op, Register, Renaming, register_count }
 import ./liveness { FlowGraph, Needs }
-import ./recipe { NumberSource, Recipe }
-import ./registers { no_registers, only }
-import ./scratch { Assignment }
+import ./recipe { NumberSource, Recipe, may_fail }
+import ./registers { Registers, no_registers, only, writes, written_by }
+import ./scratch { Assignment, handler_needs, outlasts, spares_needs }
 
 // As in a recipe, `steps.size` is the next instruction and `steps.size + 1` the jump's target.
 // `steps.size + 2` is the handler of the instruction that's being replaced.
@@ -15,17 +17,102 @@ pub data Draft {
 
 pub data Step { instruction: Instruction, number: NumberSource, needs: Needs }
 
+// On every path through the draft, each needed register is left alone, or is pushed before it's
+// written and popped before the path leaves. The stack ends as it began.
+pub spec fn Draft.keeps_needed_values(self, instruction: Instruction, needs: Needs) -> Bool {
+  every steps: Size {
+    @keeps_from(Place { instruction, needs }, 0, [], no_registers, false, steps)
+  }
+}
+
+spec data Place { instruction: Instruction, needs: Needs }
+
+// Exits 0, 1 and 2 lead to the next instruction, the jump's target and the handler.
+spec fn Place.needs_at(self, exit: Int, has_failed: Bool, register: Register) -> Bool {
+  (exit == 0 and @needs.next.has(register) and not writes(@instruction, register))
+    or (exit == 1 and @needs.jump.has(register))
+    or (has_failed and handler_needs(@needs, register))
+}
+
+// Follows every path from `at` for so many steps. `stack` has the registers that have been pushed,
+// and `spoiled` those that may no longer hold what they did before the draft.
+spec fn Draft.keeps_from(
+  self,
+  place: Place,
+  at: Int,
+  stack: [Register],
+  spoiled: Registers,
+  has_failed: Bool,
+  steps: Int,
+) -> Bool {
+  decreases steps
+
+  exit = at - @steps.size
+  if exit == 0 and not place.instruction.op.flow.continues { return true }  // The recipe is wrong.
+  if exit >= 0 {
+    return stack.is_empty() and every register: Register {
+      not (spoiled.has(register) and place.needs_at(exit, has_failed, register))
+    }
+  }
+
+  if at < 0 or steps <= 0 { return true }
+  step = @steps[at].instruction
+  op = step.op
+  first = step.registers[0]
+  if op is :push {
+    return not spoiled.has(first)
+      and @keeps_from(place, at + 1, stack + [first], spoiled, has_failed, steps - 1)
+  }
+
+  if op is :pop {
+    return stack.last() == first
+      and @keeps_from(
+        place,
+        at + 1,
+        stack[..stack.size - 1],
+        spoiled.without(only(first)),
+        has_failed,
+        steps - 1,
+      )
+  }
+
+  written = spoiled.union(written_by(step))
+  (if op.flow.continues {
+    @keeps_from(place, at + 1, stack, written, has_failed, steps - 1)
+  })
+    and (if op.flow.jumps {
+      @keeps_from(place, step.target, stack, spoiled, has_failed, steps - 1)
+    })
+    and if op.can_fail and place.needs.error is not none {
+      @keeps_from(place, @error_target(at), stack, spoiled, true, steps - 1)
+    }
+}
+
+spec fn Draft.error_target(self, at: Int) -> Int {
+  if @cleanup is some(cleanup) and cleanup.start <= at < cleanup.end { return cleanup.target }
+  @steps.size + 2
+}
+
 pub fn fit(recipe: Recipe, instruction: Instruction, needs: Needs) -> Draft {
+  claim result.keeps_needed_values(instruction, needs)
+
   wrap(recipe.code, recipe.numbers, scratch.assign(recipe, instruction, needs), instruction, needs)
 }
 
 // Borrows one more register around the instruction itself. Doing that once can be smaller than
 // having each step of its recipe borrow its own. Returns none if there's nothing left to borrow.
 pub fn make_room(instruction: Instruction, needs: Needs) -> Draft? {
+  require instruction.op.flow.jumps or needs.jump.is_empty()
+  claim if result is some(roomier) { roomier.keeps_needed_values(instruction, needs) }
+
   op = instruction.op
+  if op is :push | :pop { return none }  // Borrowing takes both, and would be in their way.
   var homes: Renaming = [0; register_count], candidates = needs.anywhere()
   var itself = Instruction { op, target: if op.flow.jumps { 2 } else { 0 } }
   for operand, register in instruction.registers[..op.registers()] {
+    invariant itself.op == op and itself.target == if op.flow.jumps { 2 } else { 0 }
+    invariant operand == 0 or (itself.registers[0] == 0 and homes[0] == instruction.registers[0])
+
     itself.registers[operand] = u8(operand)
     homes[operand] = register
     candidates = candidates.without(only(register))
@@ -50,6 +137,14 @@ fn wrap(
   instruction: Instruction,
   needs: Needs,
 ) -> Draft {
+  proved require spares_needs(body, assignment, instruction, needs)
+  proved require every step in body {
+    step.op is not :push | :pop
+      and (not step.op.flow.jumps or step.target <= body.size or instruction.op.flow.jumps)
+  }
+
+  claim result.keeps_needed_values(instruction, needs)
+
   op = instruction.op
   Assignment { homes, borrowed } = assignment
   moves_result = op.has_result and homes[0] != instruction.registers[0]
@@ -72,7 +167,28 @@ fn wrap(
   end = cleanup + if has_cleanup { way_out_size } else { 0 }
 
   var code = borrowed.map(register => Instruction { op: :push, registers: [register, 0, 0, 0] })
-  for step in body {
+  for at, step in body {
+    invariant code.size == body_start + at
+    invariant every i in 0..borrowed.size {
+      code[i].op is :push and code[i].registers[0] == borrowed[i]
+    }
+
+    invariant every i in 0..at {
+      done = code[body_start + i]
+      done.op == body[i].op
+        and (if done.op.has_result { done.registers[0] == homes[body[i].registers[0]] })
+        and if done.op.flow.jumps {
+          done.target
+            == if body[i].target <= body.size {
+              body_start + body[i].target
+            } else if has_jump_out {
+              jump_out
+            } else {
+              end + 1
+            }
+        }
+    }
+
     var placed = step.renamed(homes)
     if step.op.flow.jumps {
       placed.target = if step.target <= body.size {
@@ -98,6 +214,12 @@ fn wrap(
   if has_jump_out { add_way_out(edit code, borrowed, end + 1) }
   if has_cleanup { add_way_out(edit code, borrowed, end + 2) }
 
+  prove code.size == end
+  prove if has_jump_out { is_way_out(code, jump_out, borrowed, 1) }
+  prove if has_cleanup { is_way_out(code, cleanup, borrowed, 2) }
+  prove if op.flow.continues { is_way_out(code, body_end + Int(moves_result), borrowed, 0) }
+  prove every i in 0..body.size { is_placed(code, assignment, body, i) }
+
   var numbers = List.filled(code.size, NumberSource.own)
   numbers[body_start..body_end].copy_from(body_numbers)
   var error_targets = List<u32?>.filled(code.size, none)
@@ -107,7 +229,7 @@ fn wrap(
 
   graph = FlowGraph { code, error_targets }
   live = graph.live([needs.next, needs.jump, needs.error else no_registers])
-  Draft {
+  draft = Draft {
     steps: List.filled_by(code.size, at => {
       Step { instruction: code[at], number: numbers[at], needs: graph.needs(live, at) }
     }),
@@ -117,10 +239,37 @@ fn wrap(
       none
     },
   }
+
+  spec place = Place { instruction, needs }
+  prove code_of(draft) == code
+  prove is_wrapped(draft, place, body, assignment)
+  prove every steps: Size { draft.keeps_from(place, 0, [], no_registers, false, steps) } by {
+    pushes_keep(draft, place, body, assignment, 0, steps)
+  }
+
+  draft
 }
 
 fn add_way_out(edit code: List<Instruction>, borrowed: [Register], target: u32?) {
-  for register in reverse borrowed {
+  claim code.size == old code.size + borrowed.size + Int(target is not none)
+  claim every i in 0..old code.size { code[i] == (old code)[i] }
+  claim every i in 0..borrowed.size {
+    popped = code[old code.size + borrowed.size - 1 - i]
+    popped.op is :pop and popped.registers[0] == borrowed[i]
+  }
+
+  claim if target is some(to) {
+    code[code.size - 1].op is :jmp and code[code.size - 1].target == to
+  }
+
+  for at, register in reverse borrowed {
+    invariant code.size == old code.size + borrowed.size - at
+    invariant every i in 0..old code.size { code[i] == (old code)[i] }
+    invariant every i in at..borrowed.size {
+      popped = code[old code.size + borrowed.size - 1 - i]
+      popped.op is :pop and popped.registers[0] == borrowed[i]
+    }
+
     code.push(Instruction { op: :pop, registers: [register, 0, 0, 0] })
   }
 

@@ -1,0 +1,261 @@
+// Why a draft keeps what's needed. There's a lemma for each of its parts, from the last to the
+// first.
+part of draft
+
+// Whether the steps from `at` pop these registers, and then leave by this exit.
+spec fn is_way_out(code: [Instruction], at: Int, borrowed: [Register], exit: Int) -> Bool {
+  after = at + borrowed.size
+  0 <= at
+    and after <= code.size
+    and (every i in 0..borrowed.size {
+      code[after - 1 - i].op is :pop and code[after - 1 - i].registers[0] == borrowed[i]
+    })
+    and if after == code.size {
+      exit == 0
+    } else {
+      code[after].op is :jmp and code[after].target == code.size + exit
+    }
+}
+
+spec fn code_of(draft: Draft) -> [Instruction] { draft.steps.map(step => step.instruction) }
+
+proof fn way_out_keeps(
+  draft: Draft,
+  place: Place,
+  at: Int,
+  stack: [Register],
+  exit: Int,
+  spoiled: Registers,
+  has_failed: Bool,
+  steps: Int,
+) {
+  require 0 <= exit <= 2 and is_way_out(code_of(draft), at, stack, exit)
+  require every register: Register {
+    if spoiled.has(register) and place.needs_at(exit, has_failed, register) { stack.has(register) }
+  }
+
+  claim draft.keeps_from(place, at, stack, spoiled, has_failed, steps)
+  decreases steps
+
+  if steps > 0 and stack.last() is some(top) {
+    rest = stack[..stack.size - 1]
+    way_out_keeps(
+      draft,
+      place,
+      at + 1,
+      rest,
+      exit,
+      spoiled.without(only(top)),
+      has_failed,
+      steps - 1,
+    )
+  } else if steps > 0 {
+    prove draft.keeps_from(place, draft.steps.size + exit, stack, spoiled, has_failed, steps - 1)
+    prove draft.keeps_from(place, draft.steps.size + exit, stack, spoiled, has_failed, steps)
+  }
+}
+
+// Whether a body that gets to `at` goes on to restore all that it borrowed, and to leave by an exit
+// that doesn't need the result's register to be as it was.
+spec fn is_end_of_body(code: [Instruction], at: Int, borrowed: [Register], op: Op) -> Bool {
+  is_way_out(code, at, borrowed, 0)
+    or is_way_out(code, at, borrowed, 1)
+    or is_way_out(code, at, borrowed, 2)
+    or (at == code.size and not op.flow.continues)
+}
+
+// What `wrap` makes.
+spec fn is_wrapped(
+  draft: Draft,
+  place: Place,
+  body: [Instruction],
+  assignment: Assignment,
+) -> Bool {
+  code = code_of(draft)
+  borrowed = assignment.borrowed
+  op = place.instruction.op
+  start = borrowed.size
+  end = start + body.size
+  end <= code.size
+    and (every i in 0..start { code[i].op is :push and code[i].registers[0] == borrowed[i] })
+    and (every i in 0..body.size { is_placed(code, assignment, body, i) })
+    and (is_end_of_body(code, end, borrowed, op)
+      or (end < code.size
+        and code[end].op is :mov
+        and op.has_result
+        and code[end].registers[0] == place.instruction.registers[0]
+        and is_way_out(code, end + 1, borrowed, 0)))
+    and if draft.cleanup is some(cleanup) {
+      cleanup.start == start
+        and cleanup.end == end
+        and is_way_out(code, cleanup.target, borrowed, 2)
+    } else {
+      place.needs.error is none
+        or borrowed.is_empty()
+        or every step in body { not step.op.can_fail }
+    }
+}
+
+spec fn is_placed(
+  code: [Instruction],
+  assignment: Assignment,
+  body: [Instruction],
+  i: Int,
+) -> Bool {
+  require 0 <= i < body.size and assignment.borrowed.size + body.size <= code.size
+
+  Assignment { homes, borrowed } = assignment
+  step = body[i]
+  placed = code[borrowed.size + i]
+  placed.op == step.op
+    and (if step.op.has_result { placed.registers[0] == homes[step.registers[0]] })
+    and if step.op.flow.jumps {
+      if step.target <= body.size {
+        placed.target == borrowed.size + step.target
+      } else {
+        (borrowed.is_empty() and placed.target == code.size + 1)
+          or is_way_out(code, placed.target, borrowed, 1)
+      }
+    }
+}
+
+// Whether all that's spoiled will be restored, or is needed by nothing within reach of `at`.
+spec fn is_harmless(
+  spoiled: Registers,
+  place: Place,
+  borrowed: [Register],
+  body: [Instruction],
+  at: Int,
+  steps: Int,
+) -> Bool {
+  every register: Register {
+    if spoiled.has(register) and not borrowed.has(register) {
+      not outlasts(place.instruction, place.needs, register)
+        and not (handler_needs(place.needs, register) and may_fail(body, at, steps))
+    }
+  }
+}
+
+proof fn end_of_body_keeps(
+  draft: Draft,
+  place: Place,
+  body: [Instruction],
+  assignment: Assignment,
+  spoiled: Registers,
+  steps: Int,
+) {
+  require is_wrapped(draft, place, body, assignment)
+  require is_harmless(spoiled, place, assignment.borrowed, body, body.size, steps)
+  claim draft.keeps_from(
+    place,
+    assignment.borrowed.size + body.size,
+    assignment.borrowed,
+    spoiled,
+    false,
+    steps,
+  )
+
+  borrowed = assignment.borrowed
+  code = code_of(draft)
+  end = borrowed.size + body.size
+  if is_way_out(code, end, borrowed, 0) {
+    way_out_keeps(draft, place, end, borrowed, 0, spoiled, false, steps)
+  } else if is_way_out(code, end, borrowed, 1) {
+    way_out_keeps(draft, place, end, borrowed, 1, spoiled, false, steps)
+  } else if is_way_out(code, end, borrowed, 2) {
+    way_out_keeps(draft, place, end, borrowed, 2, spoiled, false, steps)
+  } else if end < code.size {
+    moved = spoiled.union(written_by(code[end]))
+    way_out_keeps(draft, place, end + 1, borrowed, 0, moved, false, steps - 1)
+  }
+}
+
+proof fn body_keeps(
+  draft: Draft,
+  place: Place,
+  body: [Instruction],
+  assignment: Assignment,
+  at: Int,
+  spoiled: Registers,
+  steps: Size,
+) {
+  require is_wrapped(draft, place, body, assignment) and 0 <= at <= body.size
+  require every step in body { step.op is not :push | :pop }
+  require spares_needs(body, assignment, place.instruction, place.needs)
+  require is_harmless(spoiled, place, assignment.borrowed, body, at, steps)
+  claim draft.keeps_from(
+    place,
+    assignment.borrowed.size + at,
+    assignment.borrowed,
+    spoiled,
+    false,
+    steps,
+  )
+  decreases steps
+
+  borrowed = assignment.borrowed
+  code = code_of(draft)
+  if at == body.size {
+    end_of_body_keeps(draft, place, body, assignment, spoiled, steps)
+  } else if steps > 0 {
+    step = body[at]
+    placed = code[borrowed.size + at]
+    prove is_placed(code, assignment, body, at)
+    prove draft.steps[borrowed.size + at].instruction == placed
+    if step.op.flow.continues {
+      written = spoiled.union(written_by(placed))
+      prove is_harmless(written, place, borrowed, body, at + 1, steps - 1)
+      body_keeps(draft, place, body, assignment, at + 1, written, steps - 1)
+    }
+
+    if step.op.flow.jumps {
+      if step.target <= body.size {
+        body_keeps(draft, place, body, assignment, step.target, spoiled, steps - 1)
+      } else if is_way_out(code, placed.target, borrowed, 1) {
+        way_out_keeps(draft, place, placed.target, borrowed, 1, spoiled, false, steps - 1)
+      }
+
+      prove draft.keeps_from(place, placed.target, borrowed, spoiled, false, steps - 1)
+    }
+
+    if step.op.can_fail and place.needs.error is not none {
+      prove may_fail(body, at, steps)
+      if draft.cleanup is some(cleanup) {
+        way_out_keeps(draft, place, cleanup.target, borrowed, 2, spoiled, true, steps - 1)
+      }
+
+      prove draft.keeps_from(
+        place,
+        draft.error_target(borrowed.size + at),
+        borrowed,
+        spoiled,
+        true,
+        steps - 1,
+      )
+    }
+  }
+}
+
+proof fn pushes_keep(
+  draft: Draft,
+  place: Place,
+  body: [Instruction],
+  assignment: Assignment,
+  at: Int,
+  steps: Size,
+) {
+  require is_wrapped(draft, place, body, assignment) and 0 <= at <= assignment.borrowed.size
+  require every step in body { step.op is not :push | :pop }
+  require spares_needs(body, assignment, place.instruction, place.needs)
+  claim draft.keeps_from(place, at, assignment.borrowed[..at], no_registers, false, steps)
+  decreases steps
+
+  borrowed = assignment.borrowed
+  if at == borrowed.size {
+    body_keeps(draft, place, body, assignment, 0, no_registers, steps)
+    prove borrowed[..at] == borrowed
+  } else if steps > 0 {
+    pushes_keep(draft, place, body, assignment, at + 1, steps - 1)
+    prove borrowed[..at] + [borrowed[at]] == borrowed[..at + 1]
+  }
+}
