@@ -20,6 +20,42 @@ pub type Graph {
   first_helper: i32,  // The position that the first helper would have among the routines.
   ids: Map<Site, u32> = Map(),
 }
+  claim every found, node in @ids { node < @nodes.size and @nodes[node].site == found }
+  claim @tallies.size == @expansions.size
+  claim every i, expansion in @expansions {
+    @tallies[i].node < @nodes.size
+      and @tallies[i].unsized_parts == expansion.steps.count(step => step.placement is not none)
+      and every step in expansion.steps {
+        if step.placement is some(part) { part.node < @nodes.size }
+      }
+  }
+  claim every node in 0..@nodes.size {
+    (every user in @nodes[node].users { user < @expansions.size })
+      and every i, expansion in @expansions {
+        @nodes[node].users.count(user => user == i) == times_used(expansion.steps, node)
+      }
+  }
+
+spec fn times_used(steps: [Step], node: Int) -> Int {
+  steps.count(step => step.placement is some(part) and part.node == node)
+}
+
+// Whether this is the earlier graph with more in it.
+pub spec fn Graph.extends(self, earlier: Graph) -> Bool {
+  @supported == earlier.supported
+    and @nodes.size >= earlier.nodes.size
+    and every node in 0..earlier.nodes.size { @nodes[node].site == earlier.nodes[node].site }
+}
+
+pub spec fn Graph.has_placed(
+  self,
+  placement: Placement,
+  instruction: Instruction,
+  needs: Needs,
+) -> Bool {
+  placement.node < @nodes.size
+    and @nodes[placement.node].site.stands_for(placement.registers, instruction, needs)
+}
 
 // `users` has an expansion once for each of its steps that is this site.
 pub data Node { site: Site, users: List<u32> = [] }
@@ -54,9 +90,13 @@ pub fn Graph.new(supported: Ops, recipes: [Recipe], routine_count: Size) -> Grap
 
 // Adds the site of an instruction that the generation lacks, and all that it leads to.
 pub fn Graph.add(edit self, instruction: Instruction, needs: Needs) -> Placement {
+  claim @extends(old self) and @has_placed(result, instruction, needs)
+
   var unexplored = @nodes.size
   placement = @place(instruction, layout.number_size(instruction.op, instruction.number), needs)
   while unexplored < @nodes.size {
+    invariant @extends(old self) and @has_placed(placement, instruction, needs)
+
     @explore(unexplored)
     unexplored += 1
   }
@@ -65,6 +105,8 @@ pub fn Graph.add(edit self, instruction: Instruction, needs: Needs) -> Placement
 }
 
 fn Graph.place(edit self, instruction: Instruction, number_size: Size, needs: Needs) -> Placement {
+  claim @extends(old self) and @has_placed(result, instruction, needs)
+
   (found, registers) = site.of(instruction, number_size, needs)
   node = @ids.get_or_insert(found, u32(@nodes.size))
   if node == @nodes.size { @nodes.push(Node { site: found }) }
@@ -72,9 +114,13 @@ fn Graph.place(edit self, instruction: Instruction, number_size: Size, needs: Ne
 }
 
 fn Graph.explore(edit self, node: Size) {
+  claim @extends(old self)
+
   Site { instruction, needs, .. } = @nodes[node].site
   var drafts = List<Draft>()
   for candidate in @recipes {
+    invariant every fitted in drafts { fitted.keeps_needed_values(instruction, needs) }
+
     if candidate.op == instruction.op { drafts.push(draft.fit(candidate, instruction, needs)) }
   }
 
@@ -83,10 +129,19 @@ fn Graph.explore(edit self, node: Size) {
     drafts.push(draft.fit(call, instruction, needs))
   }
 
-  for fitted in drafts { @add_expansion(node, fitted) }
+  for fitted in drafts {
+    invariant @extends(old self)
+
+    @add_expansion(node, fitted)
+  }
 }
 
 fn Graph.add_expansion(edit self, node: Size, fitted: Draft) {
+  // Every expansion in the graph keeps the values that its site needs.
+  proved require node < @nodes.size
+    and fitted.keeps_needed_values(@nodes[node].site.instruction, @nodes[node].site.needs)
+  claim @extends(old self)
+
   parent = @nodes[node].site
   var tally = Tally {
     node: u32(node),
@@ -95,6 +150,12 @@ fn Graph.add_expansion(edit self, node: Size, fitted: Draft) {
 
   var steps = List<Step>()
   for step in fitted.steps {
+    invariant @extends(old self) and tally.node == node
+    invariant tally.unsized_parts == steps.count(done => done.placement is not none)
+    invariant every done in steps {
+      if done.placement is some(part) { part.node < @nodes.size }
+    }
+
     draft.Step { instruction, number, needs } = step
     number_size = match number {
       :own => layout.number_size(instruction.op, instruction.number)
@@ -109,17 +170,63 @@ fn Graph.add_expansion(edit self, node: Size, fitted: Draft) {
     } else if @supported.has(instruction.op) {
       tally.size += layout.shortest_size(instruction.op, number_size)
     } else {
-      part = @place(instruction, number_size, needs)
-      @nodes[part.node].users.push(u32(@expansions.size))
+      placement = @place(instruction, number_size, needs)
       tally.unsized_parts += 1
-      placement = part
     }
 
     steps.push(Step { instruction, number, placement })
   }
 
+  add_user(edit @nodes, u32(@expansions.size), steps)
   @expansions.push(Expansion { steps, cleanup: fitted.cleanup })
   @tallies.push(tally)
+}
+
+fn add_user(edit nodes: [Node], user: u32, steps: [Step]) {
+  claim every node in 0..nodes.size {
+    has_user_added(nodes[node], (old nodes)[node], user, times_used(steps, node))
+  }
+
+  for at, step in steps {
+    invariant every node in 0..nodes.size {
+      has_user_added(nodes[node], (old nodes)[node], user, times_used(steps[..at], node))
+    }
+
+    if step.placement is some(part) { nodes[part.node].users.push(user) }
+  }
+}
+
+spec fn has_user_added(node: Node, earlier: Node, added: u32, times: Int) -> Bool {
+  node.site == earlier.site
+    and (every user in node.users { user == added or earlier.users.has(user) })
+    and every i: Int {
+      node.users.count(user => user == i)
+        == earlier.users.count(user => user == i) + if i == added { times } else { 0 }
+    }
+}
+
+spec fn choice_for(step: Step, choices: [Choice?]) -> Choice? {
+  if step.placement is some(part) and part.node < choices.size { choices[part.node] } else { none }
+}
+
+spec fn unsized_count(steps: [Step], choices: [Choice?]) -> Int {
+  steps.count(step => step.placement is not none and choice_for(step, choices) is none)
+}
+
+spec fn parts_size(steps: [Step], choices: [Choice?]) -> Int {
+  steps.sum(step => if choice_for(step, choices) is some(choice) { choice.size } else { 0 })
+}
+
+// The expansion's size, if it calls no other helper than these and all of its parts have choices.
+spec fn Graph.size_of(self, expansion: Int, helpers: Ops, choices: [Choice?]) -> Int? {
+  if not 0 <= expansion < @expansions.size { return none }
+  steps = @expansions[expansion].steps
+  tally = @tallies[expansion]
+  if unsized_count(steps, choices) > 0 or (tally.helper is some(op) and not helpers.has(op)) {
+    return none
+  }
+
+  min(tally.size + parts_size(steps, choices), enormous)
 }
 
 // Returns a choice for each node that can be built with these helpers.
@@ -127,29 +234,213 @@ fn Graph.add_expansion(edit self, node: Size, fitted: Draft) {
 // This is Dijkstra's algorithm, as Knuth extended it to grammars. Nodes are settled smallest first,
 // and an expansion only competes once its parts are settled, so choices never lead in a circle.
 pub fn Graph.solve(self, helpers: Ops) -> List<Choice?> {
-  var search = Search { helpers, choices: List.filled(@nodes.size, none) }
-  var tallies = copy @tallies
-  for expansion, tally in tallies { search.offer(expansion, tally) }
+  claim result.size == @nodes.size
 
-  while search.queue.pop((a, b) => a < b) is some((size, node)) {
-    if search.choices[node]?.size != size { continue }  // It has had a better offer since.
-    for user in @nodes[node].users {
+  // A node has a choice if any of its expansions can be built, and none of them is smaller. As that
+  // holds of their parts too, no chain is smaller.
+  claim every expansion, tally in @tallies {
+    if @size_of(expansion, helpers, result) is some(size) {
+      result[tally.node] is some(choice) and choice.size <= size
+    }
+  }
+
+  // A choice is one of its node's own expansions, can be built, and has the size that it says.
+  claim every node, chosen in result {
+    if chosen is some(choice) {
+      @size_of(choice.expansion, helpers, result) is some(size)
+        and size == choice.size
+        and @tallies[choice.expansion].node == node
+    }
+  }
+
+  var search = Search(helpers, @nodes.size)
+  var tallies = copy @tallies
+  for expansion, tally in tallies {
+    invariant search.helpers == helpers and search.choices.size == @nodes.size and search.floor == 0
+    invariant every choice in search.settled { choice is none }
+    invariant search.has_weighed(tallies[..expansion])
+
+    search.offer(expansion, tally)
+  }
+
+  prove every i in 0..tallies.size { @is_tallied(tallies, i, search.settled, 0, 0) } by {
+    nothing_settled(@expansions[i].steps, search.settled)
+  }
+
+  loop {
+    invariant search.helpers == helpers and search.choices.size == @nodes.size
+    invariant tallies.size == @tallies.size and search.has_weighed(tallies)
+    invariant every i in 0..tallies.size { @is_tallied(tallies, i, search.settled, 0, 0) }
+
+    spec before = search.settled
+    (size, node) = search.settle_next() else break
+    spec after = search.settled
+    for done, user in @nodes[node].users {
+      invariant search.helpers == helpers and search.choices.size == @nodes.size
+      invariant search.floor == size and search.settled == after
+      invariant tallies.size == @tallies.size and search.has_weighed(tallies)
+      invariant every i in 0..tallies.size {
+        @is_tallied(tallies, i, before, @nodes[node].users[..done].count(it => it == i), size)
+      }
+
       edit tally = tallies[user]
       tally.size += size
       tally.unsized_parts -= 1
       search.offer(user, tally)
     }
+
+    prove every i in 0..tallies.size { @is_tallied(tallies, i, search.settled, 0, 0) } by {
+      one_more_settled(@expansions[i].steps, before, search.settled, node, size)
+    }
   }
 
+  prove search.settled == search.choices
   search.choices
 }
 
-type Search { helpers: Ops, choices: List<Choice?>, queue: Heap<(Size, u32)> = Heap() }
+// Whether a tally has counted the settled parts, and so many more of this size.
+spec fn Graph.is_tallied(
+  self,
+  tallies: [Tally],
+  i: Int,
+  settled: [Choice?],
+  more: Int,
+  size: Int,
+) -> Bool {
+  require 0 <= i < tallies.size and tallies.size == @tallies.size
+
+  steps = @expansions[i].steps
+  tallies[i].node == @tallies[i].node
+    and tallies[i].helper == @tallies[i].helper
+    and tallies[i].unsized_parts == unsized_count(steps, settled) - more
+    and tallies[i].size == @tallies[i].size + parts_size(steps, settled) + more * size
+}
+
+proof fn nothing_settled(steps: [Step], settled: [Choice?]) {
+  require every choice in settled { choice is none }
+  claim unsized_count(steps, settled) == steps.count(step => step.placement is not none)
+  claim parts_size(steps, settled) == 0
+}
+
+proof fn one_more_settled(
+  steps: [Step],
+  before: [Choice?],
+  after: [Choice?],
+  node: Int,
+  size: Int,
+) {
+  require 0 <= node < before.size and before[node] is none and after.size == before.size
+  require after[node] is some(choice) and choice.size == size
+  require every other in 0..before.size { other == node or after[other] == before[other] }
+  claim unsized_count(steps, after) == unsized_count(steps, before) - times_used(steps, node)
+  claim parts_size(steps, after) == parts_size(steps, before) + times_used(steps, node) * size
+
+  if steps.size > 0 {
+    one_more_settled(steps[..steps.size - 1], before, after, node, size)
+  }
+}
+
+type Search {
+  helpers: Ops,
+  choices: List<Choice?>,
+  queue: Heap<(Size, u32)> = Heap(),
+  settled: ProofOnly<List<Choice?>>,       // The choices that are final.
+  floor: ProofOnly<Size> = proof_only(0),  // The size of the latest of those.
+}
+  claim @settled.size == @choices.size and @floor <= enormous
+  claim is_heap(@queue.items(), (a, b) => a < b)
+  claim every offer in @queue.items() {
+    offer.0 >= @floor
+      and offer.1 < @choices.size
+      and @choices[offer.1] is some(best)
+      and best.size <= offer.0
+  }
+  // A choice is in the queue once, until it's settled.
+  claim every node, chosen in @choices {
+    (if @settled[node] is some(final) { chosen == final and final.size <= @floor })
+      and if chosen is some(choice) {
+        choice.size <= enormous
+          and @queue.items().count(offer => offer.0 == choice.size and offer.1 == node)
+            == Int(@settled[node] is none)
+      }
+  }
+
+fn Search.new(helpers: Ops, node_count: Size) -> Search {
+  choices = List<Choice?>.filled(node_count, none)
+  Search { helpers, settled: proof_only(choices), choices }
+}
+
+spec fn Search.can_use(self, tally: Tally) -> Bool {
+  tally.unsized_parts == 0 and if tally.helper is some(op) { @helpers.has(op) }
+}
+
+// Whether the choices are the smallest of these tallies that can be used.
+spec fn Search.has_weighed(self, tallies: [Tally]) -> Bool {
+  (every tally in tallies {
+    if @can_use(tally) {
+      tally.node < @choices.size
+        and @choices[tally.node] is some(best)
+        and best.size <= min(tally.size, enormous)
+    }
+  })
+    and every node, chosen in @choices {
+      if chosen is some(choice) {
+        choice.expansion < tallies.size
+          and tallies[choice.expansion].node == node
+          and @can_use(tallies[choice.expansion])
+          and choice.size == min(tallies[choice.expansion].size, enormous)
+      }
+    }
+}
 
 fn Search.offer(edit self, expansion: Size, tally: Tally) {
+  proved require tally.size >= @floor
+  claim @helpers == old @helpers and @settled == old @settled and @floor == old @floor
+  claim @choices.size == old @choices.size
+  claim if @can_use(tally) {
+    tally.node < @choices.size
+      and @choices[tally.node] is some(best)
+      and best.size <= min(tally.size, enormous)
+  }
+
+  claim every node, chosen in @choices {
+    chosen == (old @choices)[node]
+      or (node == tally.node
+        and @can_use(tally)
+        and chosen is some(choice)
+        and choice.expansion == expansion
+        and choice.size == min(tally.size, enormous)
+        and if (old @choices)[node] is some(worse) { choice.size < worse.size })
+  }
+
   if tally.unsized_parts > 0 or (tally.helper is some(op) and not @helpers.has(op)) { return }
   size = min(tally.size, enormous)
   if @choices[tally.node] is some(best) and best.size <= size { return }
   @choices[tally.node] = Choice { expansion, size }
   @queue.push((size, tally.node), (a, b) => a < b)
+}
+
+// Returns the smallest node that isn't settled yet, and its size, which nothing can now improve on.
+fn Search.settle_next(edit self) -> (Size, u32)? {
+  claim @helpers == old @helpers and @choices == old @choices
+  claim if result is some((size, node)) {
+    node < @choices.size
+      and (old @settled)[node] is none
+      and @choices[node]?.size == size
+      and @settled == (old @settled).with_item_at(node, @choices[node])
+      and @floor == size
+  } else {
+    @settled == @choices and @settled == old @settled
+  }
+
+  while @queue.pop((a, b) => a < b) is some((size, node)) {
+    invariant @settled == old @settled
+
+    if @choices[node]?.size != size { continue }  // It has had a better offer since.
+    @settled = proof_only(@settled.with_item_at(node, @choices[node]))
+    @floor = proof_only(size)
+    return (size, node)
+  }
+
+  none
 }
