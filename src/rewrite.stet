@@ -1,7 +1,7 @@
 // Writes a routine out with its missing instructions expanded, and its jumps and handlers repaired.
-import ./bytecode { Handler, Instruction, Routine, uses_only }
+import ./bytecode { Handler, Instruction, Ops, Register, Routine, uses_only }
 import ./chains { Choice, Graph, Placement }
-import ./liveness { FlowGraph }
+import ./liveness { FlowGraph, is_error_target }
 import ./registers { no_registers }
 
 // What has to be known about a routine before its expansions are chosen.
@@ -12,12 +12,66 @@ pub data Survey {
 
 pub data Place { at: u32, placement: Placement }
 
+// Whether the place's site needs each register that the routine can go on to read, by any way out.
+spec fn knows_needs(graph: Graph, flow: FlowGraph, place: Place) -> Bool {
+  Place { at, placement } = place
+  if at >= flow.code.size or at >= flow.error_targets.size or placement.node >= graph.nodes.size {
+    return false
+  }
+
+  Instruction { op, target, .. } = flow.code[at]
+  needs = graph.nodes[placement.node].site.needs
+  every own: Register {
+    every steps: Size {
+      real = placement.registers[own]
+      (if op.flow.continues and flow.is_read_within([no_registers], at + 1, real, steps) {
+        needs.next.has(own)
+      })
+        and (if op.flow.jumps and flow.is_read_within([no_registers], target, real, steps) {
+          needs.jump.has(own)
+        })
+        and if op.can_fail
+            and flow.error_targets[at] is some(handler)
+            and flow.is_read_within([no_registers], handler, real, steps) {
+              needs.error is some(kept) and kept.has(own)
+            }
+    }
+  }
+}
+
+// Whether the places are those of the instructions that the generation lacks.
+pub spec fn Survey.is_of(self, routine: Routine, supported: Ops) -> Bool {
+  (every place in @places {
+    place.at < routine.code.size and not supported.has(routine.code[place.at].op)
+  })
+    and every at, instruction in routine.code {
+      supported.has(instruction.op) or any place in @places { place.at == at }
+    }
+}
+
 pub fn survey(edit graph: Graph, routine: Routine) -> Survey {
+  claim graph.extends(old graph) and result.is_of(routine, graph.supported)
+  claim result.error_targets.size == routine.code.size
+  claim every at, target in result.error_targets { is_error_target(routine.handlers, at, target) }
+  claim every place in result.places {
+    knows_needs(graph, FlowGraph { code: routine.code, error_targets: result.error_targets }, place)
+  }
+
   error_targets = liveness.error_targets(routine)
   flow = FlowGraph { code: routine.code, error_targets }
   live = flow.live([no_registers])
   var places = List<Place>()
   for at, instruction in routine.code {
+    invariant graph.extends(old graph)
+    invariant every place in places { knows_needs(graph, flow, place) }
+    invariant every place in places {
+      place.at < at and not graph.supported.has(routine.code[place.at].op)
+    }
+
+    invariant every i in 0..at {
+      graph.supported.has(routine.code[i].op) or any place in places { place.at == i }
+    }
+
     if graph.supported.has(instruction.op) { continue }
     places.push(Place { at: u32(at), placement: graph.add(instruction, flow.needs(live, at)) })
   }
