@@ -1,7 +1,7 @@
 // Makes one generation's build of a program.
 import ./bytecode { Op, Ops, Program, uses_only }
 import ./image { max_bytes }
-import ./plan { Plan, Planner }
+import ./plan { Plan, Planner, has_gap, is_gap }
 import ./recipe { Recipe }
 import ./refusal { Reason }
 
@@ -12,10 +12,25 @@ pub type Refusal = unbuildable(List<Obstacle>) | too_large
 // The first place where one kind of instruction can't be built. `at` counts from 0.
 pub data Obstacle { op: Op, routine: Text, at: Size, reason: Reason }
 
+// Whether the program has the instruction there, the generation lacks it, and the reason is true.
+spec fn Obstacle.is_true_of(self, program: Program, supported: Ops, recipes: [Recipe]) -> Bool {
+  (any routine in program.routines {
+    routine.name == @routine and @at < routine.code.size and routine.code[@at].op == @op
+  })
+    and not supported.has(@op)
+    and @reason.is_true_of(@op, supported, recipes)
+}
+
 pub fn make(program: Program, supported: Ops, recipes: [Recipe]) -> Build fails Refusal {
   // A terminal is never given an instruction that it doesn't understand.
   claim before image.encode(built) {
     every routine in built.routines { uses_only(routine.code, supported) }
+  }
+
+  // A refusal names at least one instruction, and says only what's true.
+  claim if fails :unbuildable(found) {
+    not found.is_empty()
+      and every obstacle in found { obstacle.is_true_of(program, supported, recipes) }
   }
 
   planner = Planner(program, supported, recipes)
@@ -46,9 +61,23 @@ fn obstacles(
   supported: Ops,
   recipes: [Recipe],
 ) -> List<Obstacle> {
+  proved require planner.program == program and planner.supported() == supported
+  claim if has_gap(planner.surveys, failed.choices) { not result.is_empty() }
+  claim every obstacle in result { obstacle.is_true_of(program, supported, recipes) }
+
   var found = List<Obstacle>()
   for i, routine in program.routines {
-    for place in planner.surveys[i].places {
+    invariant if has_gap(planner.surveys[..i], failed.choices) { not found.is_empty() }
+    invariant every obstacle in found { obstacle.is_true_of(program, supported, recipes) }
+
+    for done, place in planner.surveys[i].places {
+      invariant if has_gap(planner.surveys[..i], failed.choices) { not found.is_empty() }
+      invariant every it in planner.surveys[i].places[..done] {
+        not is_gap(it, failed.choices) or not found.is_empty()
+      }
+
+      invariant every obstacle in found { obstacle.is_true_of(program, supported, recipes) }
+
       op = routine.code[place.at].op
       if failed.choices[place.placement.node] is none and not found.any(known => known.op == op) {
         reason = refusal.explain(op, supported, recipes)

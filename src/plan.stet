@@ -4,11 +4,11 @@ import ./chains { Choice, Graph }
 import ./helper
 import ./layout
 import ./recipe { Recipe }
-import ./rewrite { Survey }
+import ./rewrite { Place, Survey }
 
 // All that doesn't depend on which helpers there are.
 pub type Planner {
-  program: read Program,
+  pub readonly program: read Program,
   pub readonly surveys: List<Survey>,
   graph: Graph,
   places_by_node: List<Size>,
@@ -19,6 +19,15 @@ pub type Planner {
   helper_graph: Graph,  // This is far smaller than `graph`, and is solved far more often.
 }
   claim @helper_graph.supported == @graph.supported
+  claim @surveys.size == @program.routines.size
+  claim every i, survey in @surveys { survey.is_of(@program.routines[i], @graph.supported) }
+  claim every node, places in @places_by_node {
+    if places > 0 {
+      any survey in @surveys {
+        any place in survey.places { place.placement.node == node }
+      }
+    }
+  }
 
 pub fn Planner.supported(self) -> Ops { @graph.supported }
 
@@ -39,13 +48,38 @@ pub data Body { candidate: Size, choices: List<Choice?> }
 const routine_overhead = 2
 
 pub fn Planner.new(program: Program, supported: Ops, recipes: [Recipe]) -> Planner {
-  claim result.supported() == supported
+  claim result.supported() == supported and result.program == program
 
   var graph = Graph(supported, recipes, program.routines.size)
-  surveys = program.routines.map(routine => rewrite.survey(edit graph, routine))
+  var surveys = List<Survey>()
+  for at, routine in program.routines {
+    invariant graph.supported == supported and surveys.size == at
+    invariant every i, survey in surveys { survey.is_of(program.routines[i], supported) }
+
+    surveys.push(rewrite.survey(edit graph, routine))
+  }
+
   var places_by_node = List<Size>.filled(graph.nodes.size, 0)
   for survey in surveys {
-    for place in survey.places { places_by_node[place.placement.node] += 1 }
+    invariant every node, places in places_by_node {
+      if places > 0 {
+        any it in surveys {
+          any place in it.places { place.placement.node == node }
+        }
+      }
+    }
+
+    for place in survey.places {
+      invariant every node, places in places_by_node {
+        if places > 0 {
+          any it in surveys {
+            any other in it.places { other.placement.node == node }
+          }
+        }
+      }
+
+      places_by_node[place.placement.node] += 1
+    }
   }
 
   var helper_graph = Graph(supported, recipes, program.routines.size)
@@ -93,8 +127,25 @@ fn Candidate.size(self, supported: Ops, choices: [Choice?]) -> Size? {
   size
 }
 
+// Whether some place has no choice.
+pub spec fn has_gap(surveys: [Survey], choices: [Choice?]) -> Bool {
+  any survey in surveys {
+    any place in survey.places { is_gap(place, choices) }
+  }
+}
+
+pub spec fn is_gap(place: Place, choices: [Choice?]) -> Bool {
+  place.placement.node < choices.size and choices[place.placement.node] is none
+}
+
 // A wanted helper is left out if it can't be built without one that isn't wanted.
 pub fn Planner.plan(self, wanted: Ops) -> Plan {
+  claim every op: Op {
+    if result.helpers.has(op) { wanted.has(op) }
+  }
+
+  claim if result.least_size is none { has_gap(@surveys, result.choices) }
+
   var helpers = Ops {}, bodies = List<Body>(), helper_bytes = 0
   for index, candidate in @candidates {
     if not wanted.has(candidate.op) { continue }
@@ -111,6 +162,8 @@ pub fn Planner.plan(self, wanted: Ops) -> Plan {
 }
 
 fn Planner.expanded_bytes(self, choices: [Choice?]) -> Size? {
+  claim if result is none { has_gap(@surveys, choices) }
+
   var total = 0
   for node, places in @places_by_node {
     if places > 0 { total += places * (try choices[node]).size }
