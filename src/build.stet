@@ -33,6 +33,17 @@ pub fn make(program: Program, supported: Ops, recipes: [Recipe]) -> Build fails 
       and every obstacle in found { obstacle.is_true_of(program, supported, recipes) }
   }
 
+  // The build can't be made as small without any one of its helpers, or without them all.
+  claim if succeeds {
+    every op: Op {
+      if result.helpers.has(op) {
+        planned = Planner(program, supported, recipes)
+        build_within(planned, result.helpers.toggled(op), result.bytes.size) is none
+          and build_within(planned, Ops {}, result.bytes.size) is none
+      }
+    }
+  }
+
   planner = Planner(program, supported, recipes)
   var every_helper = Ops {}
   for candidate in planner.candidates { every_helper.add(candidate.op) }
@@ -115,6 +126,14 @@ fn improve(planner: Planner, take start: Plan) -> Plan {
 // A plan's size leaves out long jumps, so it's the real files that settle whether a helper stays.
 // The result is smaller than a build without any one of its helpers, and than one without them all.
 fn drop_idle_helpers(planner: Planner, take start: Build) -> Build {
+  claim result.bytes.size <= (old start).bytes.size
+  claim every op: Op {
+    if result.helpers.has(op) {
+      build_within(planner, result.helpers.toggled(op), result.bytes.size) is none
+        and build_within(planner, Ops {}, result.bytes.size) is none
+    }
+  }
+
   var best = start
   while with_fewer_helpers(planner, best) is some(leaner) { best = leaner }
   best
@@ -122,16 +141,49 @@ fn drop_idle_helpers(planner: Planner, take start: Build) -> Build {
 
 // Returns a build with fewer helpers that's no larger, if it finds one.
 fn with_fewer_helpers(planner: Planner, current: Build) -> Build? {
+  claim if result is some(leaner) { leaner.bytes.size <= current.bytes.size }
+  claim every op: Op {
+    if result is none and current.helpers.has(op) {
+      build_within(planner, current.helpers.toggled(op), current.bytes.size) is none
+        and build_within(planner, Ops {}, current.bytes.size) is none
+    }
+  }
+
   var subsets = Op.all.filter(op => current.helpers.has(op)).map(op => current.helpers.toggled(op))
-  if subsets.size > 1 { subsets.push(Ops {}) }
-  for subset in subsets {
-    leaner = planner.plan(subset)
-    if not could_fit(leaner, current.bytes.size) { continue }
-    made = write(planner, leaner)
-    if made.bytes.size <= current.bytes.size { return made }
+  if not subsets.is_empty() { subsets.push_unique(Ops {}) }
+  prove every op: Op {
+    if current.helpers.has(op) {
+      subsets.has(current.helpers.toggled(op)) and subsets.has(Ops {})
+    }
+  }
+
+  for at, subset in subsets {
+    invariant every tried in subsets[..at] {
+      build_within(planner, tried, current.bytes.size) is none
+    }
+
+    if build_within(planner, subset, current.bytes.size) is some(leaner) { return leaner }
   }
 
   none
+}
+
+// Returns the build with at most these helpers, unless there's none or it has more bytes than this.
+fn build_within(planner: Planner, helpers: Ops, bytes: Size) -> Build? {
+  claim if result is some(made) {
+    made.bytes.size <= bytes and every op: Op {
+      if made.helpers.has(op) { helpers.has(op) }
+    }
+  }
+
+  claim if result is none and planner.plan(helpers).least_size is some(least) and least <= bytes {
+    image.encode(planner.carry_out(planner.plan(helpers))).size > bytes
+  }
+
+  planned = planner.plan(helpers)
+  if not could_fit(planned, bytes) { return none }
+  made = write(planner, planned)
+  if made.bytes.size <= bytes { made } else { none }
 }
 
 fn write(planner: Planner, chosen: Plan) -> Build {
