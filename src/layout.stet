@@ -4,9 +4,30 @@ import leb128
 import ./bytecode { Instruction, Op }
 
 // The bytes that a number takes in LEB128, which has seven bits in each.
-pub fn unsigned_size(number: u64) -> Size { ((number | 1).bit_width() + 6) / 7 }
+pub fn unsigned_size(number: u64) -> Size {
+  claim result == leb128.encoding(number).size
 
-fn signed_size(number: Int) -> Size { unsigned_size(leb128.zigzag(number)) }
+  proof encoding_size(number)
+  ((number | 1).bit_width() + 6) / 7
+}
+
+proof fn encoding_size(number: u64) {
+  claim leb128.encoding(number).size == ((number | 1).bit_width() + 6) / 7
+  decreases number
+
+  if number >= 128 {
+    encoding_size(number / 128)
+    prove (number | 1).bit_width() == ((number / 128) | 1).bit_width() + 7 by bits
+  } else {
+    prove 1 <= (number | 1).bit_width() <= 7 by bits
+  }
+}
+
+fn signed_size(number: Int) -> Size {
+  claim result == signed_bytes(number).size
+
+  unsigned_size(leb128.zigzag(number))
+}
 
 pub fn number_size(op: Op, number: i32) -> Size {
   match op.number {
@@ -21,15 +42,126 @@ pub fn shortest_size(op: Op, number_size: Size) -> Size {
   1 + (op.registers() + 1) / 2 + number_size + Int(op.flow.jumps)
 }
 
+pub spec fn signed_bytes(number: Int) -> [u8] {
+  leb128.encoding(if number >= 0 { 2 * number } else { -2 * number - 1 })
+}
+
+pub spec fn number_bytes(instruction: Instruction) -> [u8] {
+  match instruction.op.number {
+    :absent => []
+    :constant => signed_bytes(instruction.number)
+    :routine => leb128.encoding(max(Int(instruction.number), 0))
+  }
+}
+
+spec fn size_without_jump(instruction: Instruction) -> Int {
+  1 + (instruction.op.registers() + 1) / 2 + number_bytes(instruction).size
+}
+
+// Whether each instruction has exactly the room that it takes, with its jump at its real distance.
+pub spec fn is_layout(code: [Instruction], offsets: [Size]) -> Bool {
+  offsets.size == code.size + 1 and offsets[0] == 0 and every at, instruction in code {
+    room = offsets[at + 1] - offsets[at] - size_without_jump(instruction)
+    if instruction.op.flow.jumps {
+      instruction.target <= code.size
+        and room == signed_bytes(offsets[instruction.target] - offsets[at]).size
+    } else {
+      room == 0
+    }
+  }
+}
+
 // `distance` is from the start of the jump to its target, if all jumps were short.
 type Jump { distance: Int, jumps_before_target: Size, extra_bytes: Size = 0 }
+
+spec fn extra_in(jumps: [Jump], count: Int) -> Int {
+  require 0 <= count <= jumps.size
+
+  if count == 0 { 0 } else { extra_in(jumps, count - 1) + jumps[count - 1].extra_bytes }
+}
+
+spec fn are_in_order(jumps: [Jump]) -> Bool {
+  every i, jump in jumps {
+    jump.jumps_before_target <= jumps.size
+      and (jump.distance <= 0) == (jump.jumps_before_target <= i)
+  }
+}
+
+spec fn are_same_jumps(jumps: [Jump], earlier: [Jump]) -> Bool {
+  jumps.size == earlier.size and every i, jump in jumps {
+    jump.distance == earlier[i].distance
+      and jump.jumps_before_target == earlier[i].jumps_before_target
+  }
+}
+
+// Whether the jump has exactly the bytes that it needs, given those of the others.
+spec fn reaches(jumps: [Jump], i: Int) -> Bool {
+  require 0 <= i < jumps.size
+
+  Jump { distance, jumps_before_target, extra_bytes } = jumps[i]
+  jumps_before_target <= jumps.size
+    and 1 + extra_bytes
+      == signed_bytes(distance + extra_in(jumps, jumps_before_target) - extra_in(jumps, i)).size
+}
+
+// Whether these are the offsets with short jumps, and the numbers of jumps before them, up to
+// `end`.
+spec fn is_short_layout(
+  code: [Instruction],
+  offsets: [Size],
+  jumps_before: [u32],
+  end: Int,
+) -> Bool {
+  offsets.size == code.size + 1
+    and jumps_before.size == code.size + 1
+    and 0 <= end <= code.size
+    and offsets[0] == 0
+    and jumps_before[0] == 0
+    and (every at in 0..end {
+      jump = Int(code[at].op.flow.jumps)
+      offsets[at + 1] == offsets[at] + size_without_jump(code[at]) + jump
+        and jumps_before[at + 1] == jumps_before[at] + jump
+    })
+    and every b in 0..=end {
+      every a in 0..b {
+        offsets[a] < offsets[b] and jumps_before[a + 1] <= jumps_before[b]
+      }
+    }
+}
+
+// Whether the list has each jump that comes before `end`.
+spec fn has_jumps(
+  jumps: [Jump],
+  code: [Instruction],
+  offsets: [Size],
+  jumps_before: [u32],
+  end: Int,
+) -> Bool {
+  require offsets.size == code.size + 1
+    and jumps_before.size == code.size + 1
+    and 0 <= end <= code.size
+
+  jumps.size == jumps_before[end] and every at in 0..end {
+    if code[at].op.flow.jumps {
+      target = code[at].target
+      target <= code.size
+        and jumps_before[at] < jumps.size
+        and jumps[jumps_before[at]].distance == offsets[target] - offsets[at]
+        and jumps[jumps_before[at]].jumps_before_target == jumps_before[target]
+    }
+  }
+}
 
 // Returns the offset of each instruction and then of the end, with every jump as short as it can
 // be.
 pub fn offsets(code: [Instruction]) -> List<Size> {
+  claim is_layout(code, result)
+
   var offsets = List<Size>.filled(code.size + 1, 0)
   var jumps_before = List.filled(code.size + 1, u32(0))
   for at, instruction in code {
+    invariant is_short_layout(code, offsets, jumps_before, at)
+
     op = instruction.op
     offsets[at + 1] = offsets[at] + shortest_size(op, number_size(op, instruction.number))
     jumps_before[at + 1] = jumps_before[at] + u32(op.flow.jumps)
@@ -37,6 +169,12 @@ pub fn offsets(code: [Instruction]) -> List<Size> {
 
   var jumps = List<Jump>()
   for at, instruction in code {
+    invariant has_jumps(jumps, code, offsets, jumps_before, at)
+    invariant every i, jump in jumps {
+      jump.jumps_before_target <= jumps_before[code.size]
+        and (jump.distance <= 0) == (jump.jumps_before_target <= i)
+    }
+
     if not instruction.op.flow.jumps { continue }
     distance = offsets[instruction.target] - offsets[at]
     jumps.push(Jump { distance, jumps_before_target: jumps_before[instruction.target] })
@@ -44,21 +182,58 @@ pub fn offsets(code: [Instruction]) -> List<Size> {
 
   // Jumps start short and only grow, so this ends at the smallest layout.
   var totals = List.filled(jumps.size + 1, 0)
-  while grow_backward_jumps(edit jumps, edit totals)
-    | grow_forward_jumps(edit jumps, edit totals) {}
+  spec short = offsets
+  spec listed = jumps
+  while grow_backward_jumps(edit jumps, edit totals) | grow_forward_jumps(edit jumps, edit totals) {
+    invariant are_same_jumps(jumps, listed)
+      and are_in_order(jumps)
+      and totals.size == jumps.size + 1
+  }
 
+  prove every i in 0..jumps.size { reaches(jumps, i) }
+  prove has_jumps(jumps, code, short, jumps_before, code.size)
   totals[0] = 0
-  for i, jump in jumps { totals[i + 1] = totals[i] + jump.extra_bytes }
-  for at, count in jumps_before { offsets[at] += totals[count] }
+  for i, jump in jumps {
+    invariant every k in 0..=i { totals[k] == extra_in(jumps, k) }
+
+    totals[i + 1] = totals[i] + jump.extra_bytes
+  }
+
+  for at, count in jumps_before {
+    invariant offsets.size == short.size
+    invariant every i in 0..offsets.size {
+      offsets[i] == short[i] + if i < at { extra_in(jumps, jumps_before[i]) } else { 0 }
+    }
+
+    offsets[at] += totals[count]
+  }
+
+  prove every at in 0..code.size {
+    if code[at].op.flow.jumps { reaches(jumps, jumps_before[at]) }
+  }
+
   offsets
 }
 
 // Each of these two passes visits the jumps that a jump crosses before the jump itself. So a chain
 // of jumps that push each other out of range takes one pass, and not one for each link.
 fn grow_backward_jumps(edit jumps: [Jump], edit extra_before: [Int]) -> Bool {
+  proved require are_in_order(jumps) and extra_before.size == jumps.size + 1
+  claim are_same_jumps(jumps, old jumps)
+  claim if not result {
+    jumps == old jumps and every i, jump in jumps { jump.distance > 0 or reaches(jumps, i) }
+  }
+
   var has_grown = false
   extra_before[0] = 0
   for i in 0..jumps.size {
+    invariant are_same_jumps(jumps, old jumps)
+    invariant if not has_grown {
+      jumps == old jumps
+        and (every k in 0..=i { extra_before[k] == extra_in(old jumps, k) })
+        and every k in 0..i { jumps[k].distance > 0 or reaches(old jumps, k) }
+    }
+
     edit jump = jumps[i]
     if jump.distance <= 0 {
       crossed = extra_before[i] - extra_before[jump.jumps_before_target]
@@ -72,9 +247,24 @@ fn grow_backward_jumps(edit jumps: [Jump], edit extra_before: [Int]) -> Bool {
 }
 
 fn grow_forward_jumps(edit jumps: [Jump], edit extra_from: [Int]) -> Bool {
+  proved require are_in_order(jumps) and extra_from.size == jumps.size + 1
+  claim are_same_jumps(jumps, old jumps)
+  claim if not result {
+    jumps == old jumps and every i, jump in jumps { jump.distance <= 0 or reaches(jumps, i) }
+  }
+
   var has_grown = false
   extra_from[jumps.size] = 0
   for i in reverse 0..jumps.size {
+    invariant are_same_jumps(jumps, old jumps)
+    invariant if not has_grown {
+      jumps == old jumps
+        and (every k in i..=jumps.size {
+          extra_from[k] == extra_in(old jumps, jumps.size) - extra_in(old jumps, k)
+        })
+        and every k in i..jumps.size { jumps[k].distance <= 0 or reaches(old jumps, k) }
+    }
+
     edit jump = jumps[i]
     if jump.distance > 0 {
       crossed = jump.extra_bytes + extra_from[i + 1] - extra_from[jump.jumps_before_target]
