@@ -5,7 +5,16 @@ import ./plan { Plan, Planner, has_gap, is_gap }
 import ./recipe { Recipe }
 import ./refusal { Reason }
 
-pub data Build { bytes: List<u8>, replaced: Size, helpers: Ops }
+pub type Build {
+  pub readonly bytes: List<u8>,
+  pub readonly supported: Ops,
+  pub readonly replaced: Size,
+  pub readonly helpers: Ops,
+}
+  // A terminal that loads these bytes finds only instructions that it understands.
+  claim if image.decode(@bytes) returns loaded {
+    every routine in loaded.routines { uses_only(routine.code, @supported) }
+  }
 
 pub type Refusal = unbuildable(List<Obstacle>) | too_large
 
@@ -26,6 +35,8 @@ pub fn make(program: Program, supported: Ops, recipes: [Recipe]) -> Build fails 
   claim before image.encode(built) {
     every routine in built.routines { uses_only(routine.code, supported) }
   }
+
+  claim if succeeds { result.supported == supported }
 
   // A refusal names at least one instruction, and says only what's true.
   claim if fails :unbuildable(found) {
@@ -126,7 +137,8 @@ fn improve(planner: Planner, take start: Plan) -> Plan {
 // A plan's size leaves out long jumps, so it's the real files that settle whether a helper stays.
 // The result is smaller than a build without any one of its helpers, and than one without them all.
 fn drop_idle_helpers(planner: Planner, take start: Build) -> Build {
-  claim result.bytes.size <= (old start).bytes.size
+  proved require start.supported == planner.supported()
+  claim result.supported == planner.supported() and result.bytes.size <= (old start).bytes.size
   claim every op: Op {
     if result.helpers.has(op) {
       build_within(planner, result.helpers.toggled(op), result.bytes.size) is none
@@ -141,7 +153,10 @@ fn drop_idle_helpers(planner: Planner, take start: Build) -> Build {
 
 // Returns a build with fewer helpers that's no larger, if it finds one.
 fn with_fewer_helpers(planner: Planner, current: Build) -> Build? {
-  claim if result is some(leaner) { leaner.bytes.size <= current.bytes.size }
+  claim if result is some(leaner) {
+    leaner.supported == planner.supported() and leaner.bytes.size <= current.bytes.size
+  }
+
   claim every op: Op {
     if result is none and current.helpers.has(op) {
       build_within(planner, current.helpers.toggled(op), current.bytes.size) is none
@@ -171,7 +186,7 @@ fn with_fewer_helpers(planner: Planner, current: Build) -> Build? {
 // Returns the build with at most these helpers, unless there's none or it has more bytes than this.
 fn build_within(planner: Planner, helpers: Ops, bytes: Size) -> Build? {
   claim if result is some(made) {
-    made.bytes.size <= bytes and every op: Op {
+    made.supported == planner.supported() and made.bytes.size <= bytes and every op: Op {
       if made.helpers.has(op) { helpers.has(op) }
     }
   }
@@ -187,8 +202,14 @@ fn build_within(planner: Planner, helpers: Ops, bytes: Size) -> Build? {
 }
 
 fn write(planner: Planner, chosen: Plan) -> Build {
+  claim result.supported == planner.supported() and result.helpers == chosen.helpers
+
+  built = planner.carry_out(chosen)
+  bytes = image.encode(built)
+  proof image.reads_back(built)
   Build {
-    bytes: image.encode(planner.carry_out(chosen)),
+    bytes,
+    supported: planner.supported(),
     replaced: planner.surveys.sum(survey => survey.places.size),
     helpers: chosen.helpers,
   }

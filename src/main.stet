@@ -5,11 +5,14 @@ import parallel
 import system
 import ./assembly
 import ./build { Build, Refusal }
-import ./bytecode { Program }
+import ./bytecode { Program, uses_only }
 import ./catalog { Catalog, Generation }
 import ./image
 import ./machine
 import ./syntax
+
+// A build is the only thing that's ever written.
+claim never uses files except [files.read, io.make_folders, save_build]
 
 // Rewrites bytecode for older terminals.
 type Command =
@@ -62,6 +65,8 @@ fn report(exit_code: u8, message: Str) -> u8 {
 type Attempt = built(Build) | refused(Refusal)
 
 fn attempt(program: Program, generation: Generation, known: Catalog) -> Attempt {
+  claim if result is :built(made) { made.supported == generation.supported }
+
   :built(build.make(program, generation.supported, known.recipes) catch e { return :refused(e) })
 }
 
@@ -82,6 +87,11 @@ fn build_all(program_path: Path, table_path: Path, options: BuildOptions) -> u8 
 
   var builds = List<Build>()
   for i, outcome in take attempts {
+    invariant builds.size <= i
+    invariant if builds.size == i {
+      every k, made in builds { made.supported == generations[k].supported }
+    }
+
     match outcome {
       :built(made) => builds.push(made)
       :refused(refusal) => for line in refusal.lines() {
@@ -102,6 +112,10 @@ fn build_all(program_path: Path, table_path: Path, options: BuildOptions) -> u8 
 }
 
 fn save_all(folder: Path, generations: [Generation], builds: [Build], inputs: [Path]) {
+  // Nothing is saved unless every generation has a build of its own.
+  proved require builds.size == generations.size
+    and every i, made in builds { made.supported == generations[i].supported }
+
   for generation in generations {
     path = build_path(folder, generation)
     if io.exists(path) and inputs.any(input => io.is_same_file(input, path)) {
@@ -110,7 +124,22 @@ fn save_all(folder: Path, generations: [Generation], builds: [Build], inputs: [P
   }
 
   io.make_folders(folder)
-  for i, made in builds { io.save(build_path(folder, generations[i]), made.bytes) }
+  for i, made in builds { save_build(folder, generations[i], made) }
+}
+
+fn save_build(folder: Path, generation: Generation, made: Build) {
+  proved require made.supported == generation.supported
+
+  // A terminal is never given an instruction that it doesn't understand.
+  claim never uses files except [io.save]
+  claim before io.save(path, bytes, _) {
+    identical(path, build_path(folder, generation))
+      and if image.decode(bytes) returns loaded {
+        every routine in loaded.routines { uses_only(routine.code, generation.supported) }
+      }
+  }
+
+  io.save(build_path(folder, generation), made.bytes)
 }
 
 fn build_path(folder: Path, generation: Generation) -> Path { "{folder}/{generation.name}.tbc" }
