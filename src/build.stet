@@ -89,16 +89,12 @@ fn obstacles(
 
   var found = List<Obstacle>()
   for i, routine in program.routines {
-    invariant if has_gap(planner.surveys[..i], failed.choices) { not found.is_empty() }
     invariant every obstacle in found { obstacle.is_true_of(program, supported, recipes) }
 
     for done, place in planner.surveys[i].places {
-      invariant if has_gap(planner.surveys[..i], failed.choices) { not found.is_empty() }
       invariant every it in planner.surveys[i].places[..done] {
         not is_gap(it, failed.choices) or not found.is_empty()
       }
-
-      invariant every obstacle in found { obstacle.is_true_of(program, supported, recipes) }
 
       op = routine.code[place.at].op
       if failed.choices[place.placement.node] is none and not found.any(known => known.op == op) {

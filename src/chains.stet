@@ -95,8 +95,6 @@ pub fn Graph.add(edit self, instruction: Instruction, needs: Needs) -> Placement
   var unexplored = @nodes.size
   placement = @place(instruction, layout.number_size(instruction.op, instruction.number), needs)
   while unexplored < @nodes.size {
-    invariant @extends(old self) and @has_placed(placement, instruction, needs)
-
     @explore(unexplored)
     unexplored += 1
   }
@@ -129,11 +127,7 @@ fn Graph.explore(edit self, node: Size) {
     drafts.push(draft.fit(call, instruction, needs))
   }
 
-  for fitted in drafts {
-    invariant @extends(old self)
-
-    @add_expansion(node, fitted)
-  }
+  for fitted in drafts { @add_expansion(node, fitted) }
 }
 
 fn Graph.add_expansion(edit self, node: Size, fitted: Draft) {

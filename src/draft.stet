@@ -110,7 +110,6 @@ pub fn make_room(instruction: Instruction, needs: Needs) -> Draft? {
   var homes: Renaming = [0; register_count], candidates = needs.anywhere()
   var itself = Instruction { op, target: if op.flow.jumps { 2 } else { 0 } }
   for operand, register in instruction.registers[..op.registers()] {
-    invariant itself.op == op and itself.target == if op.flow.jumps { 2 } else { 0 }
     invariant operand == 0 or (itself.registers[0] == 0 and homes[0] == instruction.registers[0])
 
     itself.registers[operand] = u8(operand)
@@ -169,9 +168,6 @@ fn wrap(
   var code = borrowed.map(register => Instruction { op: :push, registers: [register, 0, 0, 0] })
   for at, step in body {
     invariant code.size == body_start + at
-    invariant every i in 0..borrowed.size {
-      code[i].op is :push and code[i].registers[0] == borrowed[i]
-    }
 
     invariant every i in 0..at {
       done = code[body_start + i]
@@ -217,8 +213,6 @@ fn wrap(
   prove code.size == end
   prove if has_jump_out { is_way_out(code, jump_out, borrowed, 1) }
   prove if has_cleanup { is_way_out(code, cleanup, borrowed, 2) }
-  prove if op.flow.continues { is_way_out(code, body_end + Int(moves_result), borrowed, 0) }
-  prove every i in 0..body.size { is_placed(code, assignment, body, i) }
 
   var numbers = List.filled(code.size, NumberSource.own)
   numbers[body_start..body_end].copy_from(body_numbers)
@@ -242,7 +236,6 @@ fn wrap(
 
   spec place = Place { instruction, needs }
   prove code_of(draft) == code
-  prove is_wrapped(draft, place, body, assignment)
   prove every steps: Size { draft.keeps_from(place, 0, [], no_registers, false, steps) } by {
     pushes_keep(draft, place, body, assignment, 0, steps)
   }
@@ -262,14 +255,7 @@ fn add_way_out(edit code: List<Instruction>, borrowed: [Register], target: u32?)
     code[code.size - 1].op is :jmp and code[code.size - 1].target == to
   }
 
-  for at, register in reverse borrowed {
-    invariant code.size == old code.size + borrowed.size - at
-    invariant every i in 0..old code.size { code[i] == (old code)[i] }
-    invariant every i in at..borrowed.size {
-      popped = code[old code.size + borrowed.size - 1 - i]
-      popped.op is :pop and popped.registers[0] == borrowed[i]
-    }
-
+  for register in reverse borrowed {
     code.push(Instruction { op: :pop, registers: [register, 0, 0, 0] })
   }
 

@@ -74,7 +74,6 @@ pub fn encode(program: Program) -> List<u8> {
     spec file = file + [LaidOut { routine, offsets }]
   }
 
-  prove is_file(out, file) and file.map(laid => laid.routine) == program.routines
   out
 }
 
@@ -98,9 +97,6 @@ fn put_routine(edit out: List<u8>, routine: Routine, offsets: List<Size>) {
   spec before_handlers = out
   for i, handler in routine.handlers {
     invariant out + laid.handlers_from(i) == before_handlers + laid.handlers_from(0)
-    invariant every done in routine.handlers[..i] {
-      done.end < offsets.size and done.target < offsets.size
-    }
 
     spec before = out
     leb128.put(edit out, u64(offsets[handler.start]))
@@ -122,7 +118,6 @@ fn put_instruction(edit out: List<u8>, instruction: Instruction, distance: Int) 
     :routine => leb128.put(edit out, u64(instruction.number))
   }
 
-  prove out == old out + head_bytes(instruction)
   if op.flow.jumps { put_signed(edit out, distance) }
 }
 
@@ -201,21 +196,9 @@ fn read_routine(edit input: Cursor, take name: Text, routine_count: Size) -> Rou
     fail Damage { offset: input.position(), problem: :truncated }
   }
 
-  spec at_code = input.rest
-  prove every laid: LaidOut {
-    if laid.is_sound() and (old input.rest).starts_with(laid.bytes()) {
-      laid.comes_next(at_code, size) and old input.rest == leb128.encoding(size) + at_code
-    }
-  }
-
   // For each offset in the code, the position of the instruction that starts there.
   var positions = List<u32?>.filled(size + 1, none)
   code = read_code(edit input, size, routine_count, edit positions)
-  prove every laid: LaidOut {
-    if laid.is_sound() and (old input.rest).starts_with(laid.bytes()) {
-      input.rest.starts_with(leb128.encoding(laid.routine.handlers.size) + laid.handlers_from(0))
-    }
-  }
 
   Routine { name, code, handlers: read_handlers(edit input, positions) }
 }
@@ -251,8 +234,6 @@ fn read_code(
   var code = List<Instruction>(), jumps = List<OpenJump>()
   while input.position() < start + size {
     invariant code.size <= input.position() - start
-    invariant every jump in jumps { jump.at < code.size }
-    invariant input.position() + input.remaining() == start + old input.remaining()
     invariant every laid: LaidOut {
       if laid.comes_next(old input.rest, size) {
         laid.starts_as(code, jumps)
@@ -286,23 +267,12 @@ fn read_code(
       jumps.push(OpenJump { at: code.size, file_offset, target })
     }
 
-    prove every laid: LaidOut {
-      if laid.comes_next(old input.rest, size) {
-        input.rest == laid.code_from(code.size + 1) + (old input.rest)[size..]
-      }
-    }
-
     if input.position() > start + size { fail Damage { offset: file_offset, problem: :truncated } }
     positions[offset] = u32(code.size)
     code.push(instruction)
   }
 
   positions[size] = u32(code.size)
-  prove every laid: LaidOut {
-    if laid.comes_next(old input.rest, size) {
-      code.size == laid.routine.code.size and laid.has_positions(positions, laid.offsets.size)
-    }
-  }
 
   close_jumps(edit code, jumps, positions)
   code
@@ -321,10 +291,6 @@ fn close_jumps(edit code: [Instruction], jumps: [OpenJump], positions: [u32?]) {
   }
 
   for done, jump in jumps {
-    invariant every at, instruction in code {
-      instruction == Instruction { ..(old code)[at], target: instruction.target }
-    }
-
     invariant every laid: LaidOut {
       if laid.is_sound()
           and laid.starts_as(old code, jumps)
@@ -453,8 +419,6 @@ fn read_signed(edit input: Cursor) -> Int {
       leb128.end(input.rest, 0) == signed_bytes(written).size
         and leb128.first(input.rest) == leb128.zigzag(written)
     }
-  } by {
-    leb128.reads_back(input.rest, leb128.zigzag(written))
   }
 
   leb128.from_zigzag(input.varint())

@@ -15,12 +15,7 @@ proof fn encoding_size(number: u64) {
   claim leb128.encoding(number).size == ((number | 1).bit_width() + 6) / 7
   decreases number
 
-  if number >= 128 {
-    encoding_size(number / 128)
-    prove (number | 1).bit_width() == ((number / 128) | 1).bit_width() + 7 by bits
-  } else {
-    prove 1 <= (number | 1).bit_width() <= 7 by bits
-  }
+  if number >= 128 { encoding_size(number / 128) }
 }
 
 fn signed_size(number: Int) -> Size {
@@ -183,14 +178,9 @@ pub fn offsets(code: [Instruction]) -> List<Size> {
   // Jumps start short and only grow, so this ends at the smallest layout.
   var totals = List.filled(jumps.size + 1, 0)
   spec short = offsets
-  spec listed = jumps
-  while grow_backward_jumps(edit jumps, edit totals) | grow_forward_jumps(edit jumps, edit totals) {
-    invariant are_same_jumps(jumps, listed)
-      and are_in_order(jumps)
-      and totals.size == jumps.size + 1
-  }
+  while grow_backward_jumps(edit jumps, edit totals)
+    | grow_forward_jumps(edit jumps, edit totals) {}
 
-  prove every i in 0..jumps.size { reaches(jumps, i) }
   prove has_jumps(jumps, code, short, jumps_before, code.size)
   totals[0] = 0
   for i, jump in jumps {
@@ -200,7 +190,6 @@ pub fn offsets(code: [Instruction]) -> List<Size> {
   }
 
   for at, count in jumps_before {
-    invariant offsets.size == short.size
     invariant every i in 0..offsets.size {
       offsets[i] == short[i] + if i < at { extra_in(jumps, jumps_before[i]) } else { 0 }
     }
@@ -227,7 +216,6 @@ fn grow_backward_jumps(edit jumps: [Jump], edit extra_before: [Int]) -> Bool {
   var has_grown = false
   extra_before[0] = 0
   for i in 0..jumps.size {
-    invariant are_same_jumps(jumps, old jumps)
     invariant if not has_grown {
       jumps == old jumps
         and (every k in 0..=i { extra_before[k] == extra_in(old jumps, k) })
@@ -256,7 +244,6 @@ fn grow_forward_jumps(edit jumps: [Jump], edit extra_from: [Int]) -> Bool {
   var has_grown = false
   extra_from[jumps.size] = 0
   for i in reverse 0..jumps.size {
-    invariant are_same_jumps(jumps, old jumps)
     invariant if not has_grown {
       jumps == old jumps
         and (every k in i..=jumps.size {

@@ -106,8 +106,6 @@ proof fn settled_covers_paths(
     if graph.error_target(at) is some(target) {
       settled_covers_paths(graph, exits, live, target, register, steps - 1)
     }
-
-    prove graph.is_settled_at(live, at)
   }
 }
 
@@ -130,7 +128,6 @@ pub fn FlowGraph.live(self, exits: [Registers]) -> List<Registers> {
   var jumps = Arrivals(live.size), errors = Arrivals(live.size)
   for at, instruction in @code {
     invariant jumps.targets.size == live.size and errors.targets.size == live.size
-    invariant every i in at..live.size { jumps.targets[i] is none and errors.targets[i] is none }
     invariant every i in 0..at {
       errors.targets[i] == @error_target(i)
         and if @code[i].op.flow.jumps { jumps.targets[i] == @code[i].target }
@@ -143,8 +140,6 @@ pub fn FlowGraph.live(self, exits: [Registers]) -> List<Registers> {
   // A set only grows, so each position comes back at most once for each register and successor.
   var pending = List.filled_by(@code.size, at => u32(at))
   while pending.pop() is some(at) {
-    invariant live.size == @code.size + exits.size
-    invariant every i in 0..exits.size { live[@code.size + i] == exits[i] }
     invariant every i in 0..@code.size { @is_settled_at(live, i) or is_among(pending, i) }
 
     needed = needed_before(@code[at], @needs(live, at))
@@ -215,7 +210,6 @@ fn Arrivals.push_sources(self, target: u32, edit out: List<u32>) {
 
   var link = @first[target]
   while link is some(source) {
-    invariant every at in old out { out.has(at) }
     invariant if link is some(at) { at < @targets.size and @targets[at] == target }
     invariant every other in 0..@targets.size {
       if @targets[other] == target { is_among(out, other) or (link is some(at) and other <= at) }
@@ -234,22 +228,6 @@ pub spec fn is_error_target(handlers: [Handler], at: Int, target: u32?) -> Bool 
   }
 }
 
-proof fn first_covering(handlers: [Handler], at: Int, first: Int?) {
-  require if first is some(i) {
-    0 <= i < handlers.size and handlers[i].start <= at < handlers[i].end
-  }
-
-  require every j in 0..handlers.size {
-    if handlers[j].start <= at < handlers[j].end { first is some(i) and i <= j }
-  }
-
-  claim if first is some(i) {
-    is_error_target(handlers, at, handlers[i].target)
-  } else {
-    is_error_target(handlers, at, none)
-  }
-}
-
 // Returns the target of the first handler that covers each instruction.
 pub fn error_targets(routine: Routine) -> List<u32?> {
   claim result.size == routine.code.size
@@ -258,15 +236,9 @@ pub fn error_targets(routine: Routine) -> List<u32?> {
   handlers = routine.handlers
   by_start = List.filled_by(handlers.size, i => i).sorted_by(i => handlers[i].start)
   var started = 0, open = Heap<Int>(), targets = List<u32?>()
-  prove every i in by_start { 0 <= i < handlers.size }
-  prove every i in 0..handlers.size { by_start.has(i) }
-  prove every b in 0..by_start.size {
-    every a in 0..b { handlers[by_start[a]].start <= handlers[by_start[b]].start }
-  }
 
   for at in 0..routine.code.size {
     invariant targets.size == at and 0 <= started <= by_start.size
-    invariant every i, target in targets { is_error_target(handlers, i, target) }
     invariant is_heap(open.items(), (a, b) => a < b)
     invariant every i in open.items() { 0 <= i < handlers.size and handlers[i].start <= at }
     invariant every k in started..by_start.size { handlers[by_start[k]].start >= at }
@@ -275,21 +247,11 @@ pub fn error_targets(routine: Routine) -> List<u32?> {
     }
 
     while by_start.get(started) is some(i) and handlers[i].start == at {
-      invariant 0 <= started <= by_start.size
-      invariant is_heap(open.items(), (a, b) => a < b)
-      invariant every j in open.items() { 0 <= j < handlers.size and handlers[j].start <= at }
-      invariant every k in started..by_start.size { handlers[by_start[k]].start >= at }
-      invariant every k in 0..started {
-        handlers[by_start[k]].end <= at or open.items().has(by_start[k])
-      }
-
       open.push(i, (a, b) => a < b)
       started += 1
     }
 
-    prove every k in started..by_start.size { handlers[by_start[k]].start > at }
     while open.peek() is some(i) and handlers[i].end <= at {
-      invariant is_heap(open.items(), (a, b) => a < b)
       invariant every j in open.items() { 0 <= j < handlers.size and handlers[j].start <= at }
       invariant every k in 0..started {
         handlers[by_start[k]].end <= at or open.items().has(by_start[k])
@@ -302,8 +264,6 @@ pub fn error_targets(routine: Routine) -> List<u32?> {
       if handlers[j].start <= at < handlers[j].end { open.items().has(j) }
     }
 
-    prove every j in open.items() { open.items()[0] <= j }
-    proof first_covering(handlers, at, open.items().first())
     targets.push(open.peek().map(i => handlers[i].target))
   }
 

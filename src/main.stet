@@ -87,7 +87,6 @@ fn build_all(program_path: Path, table_path: Path, options: BuildOptions) -> u8 
 
   var builds = List<Build>()
   for i, outcome in take attempts {
-    invariant builds.size <= i
     invariant if builds.size == i {
       every k, made in builds { made.supported == generations[k].supported }
     }

@@ -54,32 +54,13 @@ pub fn Planner.new(program: Program, supported: Ops, recipes: [Recipe]) -> Plann
   var surveys = List<Survey>()
   for at, routine in program.routines {
     invariant graph.supported == supported and surveys.size == at
-    invariant every i, survey in surveys { survey.is_of(program.routines[i], supported) }
 
     surveys.push(rewrite.survey(edit graph, routine))
   }
 
   var places_by_node = List<Size>.filled(graph.nodes.size, 0)
   for survey in surveys {
-    invariant every node, places in places_by_node {
-      if places > 0 {
-        any it in surveys {
-          any place in it.places { place.placement.node == node }
-        }
-      }
-    }
-
-    for place in survey.places {
-      invariant every node, places in places_by_node {
-        if places > 0 {
-          any it in surveys {
-            any other in it.places { other.placement.node == node }
-          }
-        }
-      }
-
-      places_by_node[place.placement.node] += 1
-    }
+    for place in survey.places { places_by_node[place.placement.node] += 1 }
   }
 
   var helper_graph = Graph(supported, recipes, program.routines.size)

@@ -123,7 +123,6 @@ proof fn failing_is_read(graph: FlowGraph, exits: [Registers], at: Int, steps: I
   if 0 <= at < graph.code.size and steps > 0 {
     failing_is_read(graph, exits, at + 1, steps - 1)
     failing_is_read(graph, exits, graph.code[at].target, steps - 1)
-    prove graph.is_read_within(exits, graph.code.size + 2, kept_for_handler, steps - 1)
   }
 }
 
@@ -196,16 +195,6 @@ fn add_conflicts(edit conflicts: [Registers; register_count], written: Register,
   }
 
   for other in u8(0)..register_count {
-    invariant every done in u8(0)..other {
-      if done != written and live.has(done) { clash(conflicts, written, done) }
-    }
-
-    invariant every a: Register {
-      every b: Register {
-        if (old conflicts)[a].has(b) { conflicts[a].has(b) }
-      }
-    }
-
     if other == written or not live.has(other) { continue }
     conflicts[written].add(other)
     conflicts[other].add(written)

@@ -105,10 +105,7 @@ fn reachable_ops(supported: Ops, recipes: [Recipe]) -> Ops {
       if candidate.code.all(step => reachable.has(step.op)) { reachable.add(candidate.op) }
     }
 
-    if reachable == before {
-      prove is_closed(reachable, supported, recipes)
-      return reachable
-    }
+    if reachable == before { return reachable }
   }
 }
 

@@ -62,14 +62,9 @@ pub fn survey(edit graph: Graph, routine: Routine) -> Survey {
   live = flow.live([no_registers])
   var places = List<Place>()
   for at, instruction in routine.code {
-    invariant graph.extends(old graph)
     invariant every place in places { knows_needs(graph, flow, place) }
     invariant every place in places {
       place.at < at and not graph.supported.has(routine.code[place.at].op)
-    }
-
-    invariant every i in 0..at {
-      graph.supported.has(routine.code[i].op) or any place in places { place.at == i }
     }
 
     if graph.supported.has(instruction.op) { continue }

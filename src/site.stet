@@ -66,14 +66,8 @@ pub fn of(instruction: Instruction, number_size: Size, needs: Needs) -> (Site, R
   free = Registers { bits: ~in_use.union(operands).bits }
   add_members(free, edit real, edit count, proof_only(operands))
   others = Registers { bits: u16.wrap(0xffff << count) }
-  spec first_other = count
-  prove every own: Register { others.has(own) == (own >= first_other) }
-  prove every own in operand_count..first_other { free.has(real[own]) }
   add_members(in_use, edit real, edit count, proof_only(operands.union(free)))
   prove count == register_count
-  prove every own: Register {
-    own < operand_count or others.has(own) or not needs.anywhere().has(real[own])
-  }
 
   // Treating a register as needed is always safe. So one that isn't an operand counts as needed on
   // every way out or on none, and a result always does.

@@ -49,10 +49,7 @@ proof fn way_out_keeps(
       has_failed,
       steps - 1,
     )
-  } else if steps > 0 {
-    prove draft.keeps_from(place, draft.steps.size + exit, stack, spoiled, has_failed, steps - 1)
-    prove draft.keeps_from(place, draft.steps.size + exit, stack, spoiled, has_failed, steps)
-  }
+  } else if steps > 0 {}
 }
 
 // Whether a body that gets to `at` goes on to restore all that it borrowed, and to leave by an exit
@@ -200,11 +197,8 @@ proof fn body_keeps(
   } else if steps > 0 {
     step = body[at]
     placed = code[borrowed.size + at]
-    prove is_placed(code, assignment, body, at)
-    prove draft.steps[borrowed.size + at].instruction == placed
     if step.op.flow.continues {
       written = spoiled.union(written_by(placed))
-      prove is_harmless(written, place, borrowed, body, at + 1, steps - 1)
       body_keeps(draft, place, body, assignment, at + 1, written, steps - 1)
     }
 
@@ -214,24 +208,12 @@ proof fn body_keeps(
       } else if is_way_out(code, placed.target, borrowed, 1) {
         way_out_keeps(draft, place, placed.target, borrowed, 1, spoiled, false, steps - 1)
       }
-
-      prove draft.keeps_from(place, placed.target, borrowed, spoiled, false, steps - 1)
     }
 
     if step.op.can_fail and place.needs.error is not none {
-      prove may_fail(body, at, steps)
       if draft.cleanup is some(cleanup) {
         way_out_keeps(draft, place, cleanup.target, borrowed, 2, spoiled, true, steps - 1)
       }
-
-      prove draft.keeps_from(
-        place,
-        draft.error_target(borrowed.size + at),
-        borrowed,
-        spoiled,
-        true,
-        steps - 1,
-      )
     }
   }
 }
@@ -253,9 +235,7 @@ proof fn pushes_keep(
   borrowed = assignment.borrowed
   if at == borrowed.size {
     body_keeps(draft, place, body, assignment, 0, no_registers, steps)
-    prove borrowed[..at] == borrowed
   } else if steps > 0 {
     pushes_keep(draft, place, body, assignment, at + 1, steps - 1)
-    prove borrowed[..at] + [borrowed[at]] == borrowed[..at + 1]
   }
 }
