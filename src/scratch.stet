@@ -1,4 +1,6 @@
 // Finds a register for each of a recipe's variables, at one place in a program.
+part proofs/scratch
+
 import ./bytecode { Instruction, Register, Renaming, register_count }
 import ./liveness { Needs }
 import ./recipe { Recipe, clash, is_input, is_wanted, kept_for_handler, may_fail }
@@ -118,54 +120,6 @@ pub spec fn spares_needs(
         not outlasts(instruction, needs, home)
           and not (handler_needs(needs, home) and may_fail(body, at + 1, steps))
       }
-    }
-  }
-}
-
-// Whether the allocator knows all that the place needs, and has borrowed none of its operands.
-spec fn Allocator.serves(self, instruction: Instruction, needs: Needs) -> Bool {
-  (every register: Register {
-    @reserved.has(register) == outlasts(instruction, needs, register)
-      and if handler_needs(needs, register) {
-        @occupants[register].has(kept_for_handler) or @borrowed.has(register)
-      }
-  })
-    and (every operand in 0..instruction.op.registers() {
-      @operands.has(instruction.registers[operand])
-    })
-    and every register in @borrowed { not @operands.has(register) }
-}
-
-// Whether this is the earlier allocator with more in it. Only borrowing turns a handler's value
-// out.
-spec fn Allocator.extends(self, earlier: Allocator) -> Bool {
-  @reserved == earlier.reserved
-    and @operands == earlier.operands
-    and (every register in earlier.borrowed { @borrowed.has(register) })
-    and (every register in @borrowed {
-      earlier.borrowed.has(register) or not @operands.has(register)
-    })
-    and every register: Register {
-      every occupant: Register {
-        if earlier.occupants[register].has(occupant) {
-          @occupants[register].has(occupant)
-            or (occupant == kept_for_handler and @borrowed.has(register))
-        }
-      }
-    }
-}
-
-// Whether the variable has been given the register, and conflicts with nothing that was there.
-spec fn Allocator.has_placed(
-  self,
-  earlier: Allocator,
-  recipe: Recipe,
-  variable: Register,
-  register: Register,
-) -> Bool {
-  @may_write(register) and @occupants[register].has(variable) and every occupant: Register {
-    if earlier.occupants[register].has(occupant) and recipe.conflicts[variable].has(occupant) {
-      occupant == kept_for_handler and @borrowed.has(register)
     }
   }
 }
