@@ -31,7 +31,8 @@ data Use {
   constant: Constant?,  // If this is none, it takes the constant of the recipe's own instruction.
 }
 
-data Way { op: Op, scratch: List<Constant>, uses: List<Use>, ending: Ending }
+// Each scratch register starts as a constant, or if that's none, as the instruction's own.
+data Way { op: Op, scratch: List<Constant?>, uses: List<Use>, ending: Ending }
 
 data Place {
   op: Op,
@@ -80,7 +81,7 @@ fn Model.by_recipe(edit self, way: Way, place: Place) -> Int? {
   borrowed = max(wanted - available, 0)
 
   var size = try borrowing_size(borrowed, place, @means)
-  size += way.scratch.sum(constant => plain_size(:li, constant) + 2)
+  size += way.scratch.sum(constant => plain_size(:li, constant else place.constant) + 2)
   if is_early { size += plain_size(:li, :small) }
   size += 2 * Int(place.op.inputs)
   if has_result and way.ending is not :moved { size += 3 }
@@ -163,22 +164,25 @@ fn orders_of(ops: [Op]) -> List<List<Op>> {
 
 fn pick<T: Copy>(edit rng: Rng, choices: [T]) -> T { choices[rng.below(choices.size)] }
 
+fn random_constant(edit rng: Rng, op: Op) -> Constant? {
+  if op.number is :constant and rng.chance(0.6) { none } else { pick(edit rng, Constant.all) }
+}
+
 fn random_ways(edit rng: Rng, ops: [Op]) -> List<Way> {
   List.filled_by(3 * ops.size, _ => {
     op = pick(edit rng, ops)
     uses = List.filled_by(rng.below(3), _ => {
       step = pick(edit rng, ops)
-      inherits = op.number is :constant and rng.chance(0.7)
       Use {
         op: step,
         is_in_place: step.has_result and rng.chance(0.5),
-        constant: if inherits { none } else { pick(edit rng, Constant.all) },
+        constant: random_constant(edit rng, op),
       }
     })
 
     // A recipe with no steps to replace is the longer for it, or it would always win.
     scratch_count = 1 + rng.below(if uses.is_empty() { 7 } else { 2 })
-    scratch = List.filled_by(scratch_count, _ => pick(edit rng, Constant.all))
+    scratch = List.filled_by(scratch_count, _ => random_constant(edit rng, op))
     Way { op, scratch, uses, ending: pick(edit rng, Ending.all) }
   })
 }
@@ -215,15 +219,18 @@ fn line(op: Op, result: Str, inputs: [Text], constant: Str, label: Str) -> Text 
   words.join(" ") + "\n"
 }
 
+fn constant_source(constant: Constant?) -> Text { constant.map(it => "{it.value}") else "k" }
+
 fn Way.source(self) -> Text {
   var text = "recipe " + line(@op, "d", ["a", "b"], "k", "to")
-  for i, constant in @scratch { text.add("li t{i} {constant.value}\n") }
+  for i, constant in @scratch { text.add("li t{i} {constant_source(constant)}\n") }
   if @op.has_result and @ending is :early { text.add("li d 0\n") }
   for i, step in @uses {
     inputs: List<Text> = [if step.is_in_place or not step.op.has_result { "t0" } else { "a" }, "a"]
-    constant = step.constant.map(it => "{it.value}") else "k"
     label = if @op.flow.jumps and i == 0 { "to" } else { "after{i}" }
-    text.add(line(step.op, "t0", inputs, constant, label) + "after{i}: store t0 t0\n")
+    text.add(
+      line(step.op, "t0", inputs, constant_source(step.constant), label) + "after{i}: store t0 t0\n"
+    )
   }
 
   for i in 0..@scratch.size { text.add("store t{i} t{i}\n") }
