@@ -119,7 +119,9 @@ fn Graph.explore(edit self, node: Size) {
   Site { instruction, needs, .. } = @nodes[node].site
   var drafts = List<Draft>()
   for candidate in @recipes {
-    invariant every fitted in drafts { fitted.keeps_needed_values(instruction, needs) }
+    invariant every fitted in drafts {
+      fitted.keeps_needed_values(instruction, needs) and fitted.passes_needs_on(needs)
+    }
 
     if candidate.op == instruction.op { drafts.push(draft.fit(candidate, instruction, needs)) }
   }
@@ -136,6 +138,7 @@ fn Graph.add_expansion(edit self, node: Size, fitted: Draft) {
   // Every expansion in the graph keeps the values that its site needs.
   proved require node < @nodes.size
     and fitted.keeps_needed_values(@nodes[node].site.instruction, @nodes[node].site.needs)
+    and fitted.passes_needs_on(@nodes[node].site.needs)
   claim @extends(old self)
 
   parent = @nodes[node].site

@@ -5,7 +5,7 @@ part proofs/draft
 import ./bytecode { Handler, Instruction, Op, Register, Renaming, register_count }
 import ./liveness { FlowGraph, Needs }
 import ./recipe { NumberSource, Recipe, may_fail }
-import ./registers { Registers, no_registers, only, writes, written_by }
+import ./registers { Registers, no_registers, only, reads, writes, written_by }
 import ./scratch { Assignment, handler_needs, outlasts, spares_needs }
 
 // As in a recipe, `steps.size` is the next instruction and `steps.size + 1` the jump's target.
@@ -88,13 +88,58 @@ spec fn Draft.keeps_from(
     }
 }
 
+// Whether each step is told of every register that a later step reads, or that's needed after the
+// draft. So a step's own expansion keeps those too.
+pub spec fn Draft.passes_needs_on(self, needs: Needs) -> Bool {
+  every at, step in @steps {
+    every register: Register {
+      every steps: Size {
+        Instruction { op, target, .. } = step.instruction
+        (if op.flow.continues and @is_read_within(needs, at + 1, register, steps) {
+          step.needs.next.has(register)
+        })
+          and (if op.flow.jumps and @is_read_within(needs, target, register, steps) {
+            step.needs.jump.has(register)
+          })
+          and if is_handled(op, needs)
+              and @is_read_within(needs, @error_target(at), register, steps) {
+                handler_needs(step.needs, register)
+              }
+      }
+    }
+  }
+}
+
+// A draft's pops can't fail, since they follow its pushes.
+spec fn is_handled(step: Op, needs: Needs) -> Bool {
+  step.can_fail and step is not :pop and needs.error is not none
+}
+
+spec fn Draft.is_read_within(self, needs: Needs, at: Int, register: Register, steps: Int) -> Bool {
+  decreases steps
+
+  exit = at - @steps.size
+  if exit == 0 { return needs.next.has(register) }
+  if exit == 1 { return needs.jump.has(register) }
+  if exit == 2 { return handler_needs(needs, register) }
+  if exit > 2 or at < 0 or steps <= 0 { return false }
+  step = @steps[at].instruction
+  reads(step, register)
+    or (step.op.flow.continues
+      and not writes(step, register)
+      and @is_read_within(needs, at + 1, register, steps - 1))
+    or (step.op.flow.jumps and @is_read_within(needs, step.target, register, steps - 1))
+    or (is_handled(step.op, needs)
+      and @is_read_within(needs, @error_target(at), register, steps - 1))
+}
+
 spec fn Draft.error_target(self, at: Int) -> Int {
   if @cleanup is some(cleanup) and cleanup.start <= at < cleanup.end { return cleanup.target }
   @steps.size + 2
 }
 
 pub fn fit(recipe: Recipe, instruction: Instruction, needs: Needs) -> Draft {
-  claim result.keeps_needed_values(instruction, needs)
+  claim result.keeps_needed_values(instruction, needs) and result.passes_needs_on(needs)
 
   wrap(recipe.code, recipe.numbers, scratch.assign(recipe, instruction, needs), instruction, needs)
 }
@@ -103,7 +148,9 @@ pub fn fit(recipe: Recipe, instruction: Instruction, needs: Needs) -> Draft {
 // having each step of its recipe borrow its own. Returns none if there's nothing left to borrow.
 pub fn make_room(instruction: Instruction, needs: Needs) -> Draft? {
   require instruction.op.flow.jumps or needs.jump.is_empty()
-  claim if result is some(roomier) { roomier.keeps_needed_values(instruction, needs) }
+  claim if result is some(roomier) {
+    roomier.keeps_needed_values(instruction, needs) and roomier.passes_needs_on(needs)
+  }
 
   op = instruction.op
   if op is :push | :pop { return none }  // Borrowing takes both, and would be in their way.
@@ -142,7 +189,7 @@ fn wrap(
       and (not step.op.flow.jumps or step.target <= body.size or instruction.op.flow.jumps)
   }
 
-  claim result.keeps_needed_values(instruction, needs)
+  claim result.keeps_needed_values(instruction, needs) and result.passes_needs_on(needs)
 
   op = instruction.op
   Assignment { homes, borrowed } = assignment
@@ -214,6 +261,10 @@ fn wrap(
   prove if has_jump_out { is_way_out(code, jump_out, borrowed, 1) }
   prove if has_cleanup { is_way_out(code, cleanup, borrowed, 2) }
 
+  prove every at, step in code {
+    body_start <= at < body_end or step.op is :push | :pop | :mov | :jmp
+  }
+
   var numbers = List.filled(code.size, NumberSource.own)
   numbers[body_start..body_end].copy_from(body_numbers)
   var error_targets = List<u32?>.filled(code.size, none)
@@ -222,7 +273,8 @@ fn wrap(
   }
 
   graph = FlowGraph { code, error_targets }
-  live = graph.live([needs.next, needs.jump, needs.error else no_registers])
+  exits = [needs.next, needs.jump, needs.error else no_registers]
+  live = graph.live(exits)
   draft = Draft {
     steps: List.filled_by(code.size, at => {
       Step { instruction: code[at], number: numbers[at], needs: graph.needs(live, at) }
@@ -240,12 +292,24 @@ fn wrap(
     pushes_keep(draft, place, body, assignment, 0, steps)
   }
 
+  prove has_error_targets(draft, needs, graph)
+  prove every at in 0..live.size {
+    every register: Register {
+      every steps: Size {
+        if draft.is_read_within(needs, at, register, steps) { live[at].has(register) }
+      }
+    }
+  } by {
+    liveness_follows(draft, needs, graph, exits, at, register, steps)
+  }
+
   draft
 }
 
 fn add_way_out(edit code: List<Instruction>, borrowed: [Register], target: u32?) {
   claim code.size == old code.size + borrowed.size + Int(target is not none)
   claim every i in 0..old code.size { code[i] == (old code)[i] }
+  claim every i in old code.size..code.size { code[i].op is :pop | :jmp }
   claim every i in 0..borrowed.size {
     popped = code[old code.size + borrowed.size - 1 - i]
     popped.op is :pop and popped.registers[0] == borrowed[i]

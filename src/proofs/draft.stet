@@ -239,3 +239,37 @@ proof fn pushes_keep(
     pushes_keep(draft, place, body, assignment, at + 1, steps - 1)
   }
 }
+
+spec fn has_error_targets(draft: Draft, needs: Needs, graph: FlowGraph) -> Bool {
+  graph.code == code_of(draft)
+    and graph.error_targets.size == graph.code.size
+    and every at, step in graph.code {
+      if is_handled(step.op, needs) {
+        graph.error_targets[at] is some(target) and target == draft.error_target(at)
+      }
+    }
+}
+
+proof fn liveness_follows(
+  draft: Draft,
+  needs: Needs,
+  graph: FlowGraph,
+  exits: [Registers],
+  at: Int,
+  register: Register,
+  steps: Int,
+) {
+  require has_error_targets(draft, needs, graph)
+  require exits == [needs.next, needs.jump, needs.error else no_registers]
+  claim if draft.is_read_within(needs, at, register, steps) {
+    graph.is_read_within(exits, at, register, steps)
+  }
+
+  decreases steps
+
+  if 0 <= at < graph.code.size and steps > 0 {
+    liveness_follows(draft, needs, graph, exits, at + 1, register, steps - 1)
+    liveness_follows(draft, needs, graph, exits, graph.code[at].target, register, steps - 1)
+    liveness_follows(draft, needs, graph, exits, draft.error_target(at), register, steps - 1)
+  }
+}
