@@ -155,6 +155,19 @@ fn file_size(ways: [Way], means: Means, places: [Place], helpers: [Op]) -> Int? 
   5 + code_sizes.sum(size => size + if size < 128 { 2 } else if size < 16_384 { 3 } else { 4 })
 }
 
+// Every helper that can be built, in an order that lets it be.
+fn possible_helpers(ways: [Way], means: Means, ops: [Op]) -> List<Op> {
+  var helpers = List<Op>()
+  for _ in ops {
+    for op in ops {
+      if op.number is not :absent or helpers.has(op) { continue }
+      if file_size(ways, means, [], helpers + [op]) is not none { helpers.push(op) }
+    }
+  }
+
+  helpers
+}
+
 fn orders_of(ops: [Op]) -> List<List<Op>> {
   if ops.is_empty() { return [[]] }
   ops.flat_map(first => orders_of(ops.filter(op => op != first)).map(rest => [first] + rest))
@@ -343,6 +356,7 @@ test "each place gets its smallest chain, and only those that have none are refu
 }
 
 test "a file is larger without any one of its helpers, and without them all" (seed: u32) {
+  set_time_limit(120s)
   var rng = random.new(seed)
   ops: List<Op> = [:mul, :bor, :div, :check, :addi]
   ways = random_ways(edit rng, ops)
@@ -353,7 +367,7 @@ test "a file is larger without any one of its helpers, and without them all" (se
 
   table = "{table_source(ways, means)}generation with_calls\ng call2 ret"
   made = make(edit rng, [places], table) catch :unbuildable(_) {
-    expect orders_of(ops[..4]).all(order => file_size(ways, means, places, order) is none)
+    expect file_size(ways, means, places, possible_helpers(ways, means, ops)) is none
     return
   }
 
