@@ -59,6 +59,13 @@ pub spec fn Graph.has_placed(
     and @nodes[placement.node].site.stands_for(placement.registers, instruction, needs)
 }
 
+spec fn Graph.has_placed_steps(self, steps: [Step], drafted: [draft.Step]) -> Bool {
+  steps.size == drafted.size and every at, step in steps {
+    step.instruction == drafted[at].instruction
+      and if step.placement is some(part) { @has_placed(part, step.instruction, drafted[at].needs) }
+  }
+}
+
 // `users` has an expansion once for each of its steps that is this site.
 pub data Node { site: Site, users: List<u32> = [] }
 
@@ -141,6 +148,9 @@ fn Graph.add_expansion(edit self, node: Size, fitted: Draft) {
     and fitted.passes_needs_on(@nodes[node].site.needs)
   claim @extends(old self)
 
+  // The site of each step that the generation lacks needs all that the step does.
+  claim @expansions.last() is some(added) and @has_placed_steps(added.steps, fitted.steps)
+
   parent = @nodes[node].site
   var tally = Tally {
     node: u32(node),
@@ -148,7 +158,8 @@ fn Graph.add_expansion(edit self, node: Size, fitted: Draft) {
   }
 
   var steps = List<Step>()
-  for step in fitted.steps {
+  for at, step in fitted.steps {
+    invariant @has_placed_steps(steps, fitted.steps[..at])
     invariant @extends(old self) and tally.node == node
     invariant tally.unsized_parts == steps.count(done => done.placement is not none)
     invariant every done in steps {
