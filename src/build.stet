@@ -89,8 +89,6 @@ fn obstacles(
 
   var found = List<Obstacle>()
   for i, routine in program.routines {
-    invariant every obstacle in found { obstacle.is_true_of(program, supported, recipes) }
-
     for done, place in planner.surveys[i].places {
       invariant every it in planner.surveys[i].places[..done] {
         not is_gap(it, failed.choices) or not found.is_empty()

@@ -259,6 +259,8 @@ fn wrap(
 
   prove code.size == end
   prove if has_jump_out { is_way_out(code, jump_out, borrowed, 1) }
+
+  // An error leaves in the same way as a jump does.
   prove if has_cleanup { is_way_out(code, cleanup, borrowed, 2) }
 
   prove every at, step in code {

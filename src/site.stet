@@ -46,6 +46,7 @@ pub fn of(instruction: Instruction, number_size: Size, needs: Needs) -> (Site, R
   var real: Renaming = [0; register_count], standard: Renaming = [0; register_count]
   var operands = no_registers, count = 0
   for i, register in instruction.registers[..op.registers()] {
+    // `real` lists the operands so far, and `standard` undoes it.
     invariant lists(real, count, operands) and count <= i
     invariant every j in 0..i { operands.has(instruction.registers[j]) }
     invariant every member: Register {
