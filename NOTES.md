@@ -30,7 +30,9 @@ These choices are the ones that the owner may want otherwise.
 - Every instruction has to be buildable, even one that can never run.
 - Chains are compared with each jump at its shortest size.
 - A build is also refused if a place has no free register, and the generation can't borrow one. That
-  takes `push` and `pop`, and `jmp` too for a branch or under a handler.
+  takes `push` and `pop`, and `jmp` too for a branch or under a handler. Apart from the operands, a
+  register is only free if nothing needs it on any way out of the instruction.
+- If a recipe would write its result over an input or a handler's value too early, it takes a `mov`.
 - A recipe has at most 15 registers, counting its operands. `ret`, `push` and `pop` can't have a
   recipe or be in one, and a recipe can only call the routine that its own instruction names.
 - A helper needs one of the calls, and `ret` if it has a result. An instruction with a constant or a

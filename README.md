@@ -81,24 +81,59 @@ register is free, one is pushed, and popped again on every way out, including er
 **Recipes are trusted.** One that computes the wrong answer gives a wrong build.
 
 ## How sure it is
-Proved:
-- Every program that a build encodes, helpers included, has only its generation's instructions.
-  Reading the table and turning instructions into bytes are only tested.
-- A recipe's scratch and result never get a register that's known to be needed at the next
-  instruction or the jump's target, unless it's the result's own or is on the list to save.
-  Finding what's needed, the saving itself, and sparing inputs and handlers' values are only tested.
-- No damaged bytecode file can crash the decoder.
+The numbers are those of the rules in NOTES.md. The proofs are about calls that return, and start
+from the program and the table as they were read. Reading their text is only tested.
 
-Tested:
-- Builds of random programs, with the example's recipes and with random ones, print what the program
-  does and end with the same error. Many of those programs leave no register free.
-- Needed registers, jump sizes and the smallest chain each agree with a slow, plain search.
-- Each helper makes the file smaller, and so do all of them together. Every build settles this by
-  comparing real files, unless a lower bound on the other's size already does.
-- Missing and circular recipes are refused, and the instruction is named.
+**1. Only supported instructions.** It's proved that the tool writes no file but builds, and that a
+terminal which loads a generation's file finds only that generation's instructions, helpers
+included. That the file does load is only tested. The terminal here is the reference one.
 
-The set of helpers comes from adding or removing one at a time, and registers are assigned greedily,
-so a still smaller build may exist.
+**2. Needed values are kept.** Each of these is proved:
+- Every register that some path goes on to read is known to be needed, even if only a handler reads
+  it.
+- On every path through a recipe that's been fitted to a place, a needed register is left alone, or
+  is pushed first and popped on the way out. That covers jumps out and errors.
+- No step of a recipe overwrites an input, a scratch value or a result that's still to be read.
+- Each step is told all that's needed after it, so the same holds when it's replaced in turn.
+
+Putting the chosen registers into the steps that are written out, and moving a result into place,
+are only tested. The proofs take each instruction to read what src/registers.stet says, which is
+tested, and to fail and jump only as the table in src/bytecode.stet says, which is proved of the
+reference terminal. So they don't cover a recipe that raises an error where its instruction never
+could.
+
+**3. A build does what the program does.** It's proved that a file which loads has the instructions,
+jump targets and handler ranges that were encoded. Repairing those around expansions is only tested.
+Builds of random programs print what the program does and end with the same error, with the
+example's recipes and with random ones. Many leave no register free, and their generations may lack
+`mov`, `jmp`, `jz`, `li`, `push` or `pop`.
+
+**4. The smallest chain.** It's proved that the search gives each place the smallest of the
+expansions that were listed for it, at every depth, and finds one if any can be built. That every
+recipe is listed, and its bytes rightly counted, is only tested. Real files are compared with an
+independent model that has scratch, moves, borrowing, constants, branches and handlers, for recipes
+that keep their scratch in use to the end. That jumps are as short as they can be is tested too.
+
+**5. Helpers pay.** It's proved that without any one helper, or without them all, the tool's own
+build is impossible, or is a larger file, or has a lower bound that's above this file's size. That
+the bound is never too high, and that the file has just the helpers that are reported, is only
+tested. Files are also compared with the model's sizes, where there are no jumps or handlers, and
+with builds for a generation that can't call.
+
+**6. Refusals.** It's proved that a build which is refused for its recipes names at least one
+instruction, that the program has it at that place, and that the generation lacks it. If it gives a
+chain, each link is a step of a recipe for the one before, no recipes can express any link, and the
+last really has no recipe or repeats. If it blames registers, the recipes are complete. Nothing is
+saved unless every generation has a build. The rest is only tested: the message's text, that every
+instruction which is out of reach is named, that a build is refused just where the model finds no
+chain, and that none is with complete recipes and `mov`, `push`, `pop` and `jmp`.
+
+It's also proved that no damaged bytecode file can crash the decoder. The 16 MiB limit is checked on
+every build, and tested with the built tool.
+
+The set of helpers comes from adding or removing one at a time, their order is fixed, and registers
+are assigned greedily. So a still smaller build may exist, and a generation that can't move or
+borrow may be refused where a cleverer choice of registers would do.
 
 On four cores, a million instructions build for four generations in 2 seconds, and a program that
 fills a terminal's 16 MiB in 6 seconds and 750 MB. Tables cost more: 1,000 long recipes that all
