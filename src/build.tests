@@ -102,6 +102,14 @@ test "a build is refused rather than overwrite a value" {
   ])
 }
 
+test "nothing is borrowed or refused where the result and the scratch can change places" {
+  lines = "generation g; clear mov jge sub output {each("", "push pop")}"
+    + "; recipe abs d a; clear zero; mov d a; jge d zero done; sub d zero d; done:"
+  outputs = List.filled_by(15, i => "output r{i + 1}").join(";")
+  expect built_for_table("abs r1 r0; {outputs}", lines)
+    == program_of("clear r1; jge r0 r1 done; sub r0 r1 r0; done: mov r1 r0; {outputs}")
+}
+
 // Recipes in which each instruction takes 30 of the next.
 fn tower(ops: [Op], operands: Str) -> Text {
   var lines = ""
