@@ -1,6 +1,6 @@
 // Every way in which one generation can chain recipes, and the smallest way for each site.
 //
-// A site leads to a draft for each of its recipes, and each step of a draft that the generation
+// A site leads to drafts of each of its recipes, and each step of a draft that the generation
 // lacks leads to another site. Circular recipes only make this graph circular, and it's finite
 // since there are only so many sites.
 part proofs/chains
@@ -130,12 +130,12 @@ fn Graph.explore(edit self, node: Size) {
       fitted.keeps_needed_values(instruction, needs) and fitted.passes_needs_on(needs)
     }
 
-    if candidate.op == instruction.op { drafts.push(draft.fit(candidate, instruction, needs)) }
+    if candidate.op == instruction.op { drafts.append(draft.fit(candidate, instruction, needs)) }
   }
 
   if draft.make_room(instruction, needs) is some(roomier) { drafts.push(roomier) }
   if helper.call_recipe(instruction.op, @supported) is some(call) {
-    drafts.push(draft.fit(call, instruction, needs))
+    drafts.append(draft.fit(call, instruction, needs))
   }
 
   for fitted in drafts { @add_expansion(node, fitted) }

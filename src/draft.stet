@@ -138,10 +138,15 @@ spec fn Draft.error_target(self, at: Int) -> Int {
   @steps.size + 2
 }
 
-pub fn fit(recipe: Recipe, instruction: Instruction, needs: Needs) -> Draft {
-  claim result.keeps_needed_values(instruction, needs) and result.passes_needs_on(needs)
+// Returns a draft for each choice of registers that's worth comparing.
+pub fn fit(recipe: Recipe, instruction: Instruction, needs: Needs) -> List<Draft> {
+  claim every fitted in result {
+    fitted.keeps_needed_values(instruction, needs) and fitted.passes_needs_on(needs)
+  }
 
-  wrap(recipe.code, recipe.numbers, scratch.assign(recipe, instruction, needs), instruction, needs)
+  scratch.assignments(recipe, instruction, needs).map(assignment => {
+    wrap(recipe.code, recipe.numbers, assignment, instruction, needs)
+  })
 }
 
 // Borrows one more register around the instruction itself. Doing that once can be smaller than

@@ -14,7 +14,7 @@ const everything = Registers { bits: 0xffff }
 fn fitted(recipe: Str, line: Str, needs: Needs) -> Text {
   recipes = catalog.parse("generation g\nrecipe {recipe.replace(";", "\n")}").recipes
   instruction = assembly.parse("routine main\nto: {line}").routines[0].code[0]
-  draft = fit(recipes[0], instruction, needs)
+  [draft] = fit(recipes[0], instruction, needs) else panic("no other choice borrows less")
   var lines = draft.steps.map(step => {
     Instruction { op, registers, target, .. } = step.instruction
     words = ["{op}"] + registers[..op.registers()].map(register => "r{register}")
@@ -56,7 +56,7 @@ test "a result isn't written early if the handler needs its old value" {
 test "a step's own expansion is told what the jump's target needs" {
   recipes = catalog.parse("generation g\nrecipe jge a b to\nlt t a b\njz t to").recipes
   branch = Instruction { op: :jge, registers: [0, 1, 0, 0] }
-  draft = fit(recipes[0], branch, Needs { next: set_of([2]), jump: set_of([3]) })
+  draft = fit(recipes[0], branch, Needs { next: set_of([2]), jump: set_of([3]) })[0]
   expect draft.steps.map(step => step.needs)
     == [Needs { next: set_of([2, 3, 4]) }, Needs { next: set_of([2]), jump: set_of([3]) }]
 }

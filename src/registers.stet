@@ -1,15 +1,29 @@
 // Sets of registers, a bit for each.
-import ./bytecode { Instruction, Register }
+import ./bytecode { Instruction, Register, register_count }
 
 pub data Registers { bits: u16 = 0 }
 
 pub const no_registers = Registers {}
+pub const all_registers = Registers { bits: 0xffff }
 
 pub fn only(register: Register) -> Registers { Registers { bits: u16(1) << register } }
 
 pub fn Registers.has(self, register: Register) -> Bool { (@bits >> register) & 1 == 1 }
 
 pub fn Registers.is_empty(self) -> Bool { @bits == 0 }
+
+pub fn Registers.size(self) -> Int { @bits.count_ones() }
+
+pub fn Registers.members(self) -> List<Register> {
+  claim every register: Register { result.has(register) == @has(register) }
+
+  var found = List<Register>()
+  for register in u8(0)..register_count {
+    if @has(register) { found.push(register) }
+  }
+
+  found
+}
 
 pub fn Registers.lowest(self) -> Register? { Register.of(@bits.trailing_zeros()) }
 

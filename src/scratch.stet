@@ -2,9 +2,10 @@
 part proofs/scratch
 
 import ./bytecode { Instruction, Register, Renaming, register_count }
+import ./coloring
 import ./liveness { Needs }
 import ./recipe { Recipe, clash, is_input, is_wanted, kept_for_handler, may_fail }
-import ./registers { Registers, no_registers, only, written_by }
+import ./registers { Registers, all_registers, no_registers, only, written_by }
 
 pub data Assignment {
   homes: Renaming,           // Each variable's register.
@@ -18,46 +19,120 @@ type Allocator {
   borrowed: List<Register> = [],
 }
 
-// The result's home is the instruction's own result register, unless writing there early would
-// lose an input or a value that a handler needs.
-pub fn assign(recipe: Recipe, instruction: Instruction, needs: Needs) -> Assignment {
-  require recipe.op == instruction.op
-
+// Whether the recipe can run on these registers and lose no value.
+spec fn Assignment.suits(self, recipe: Recipe, instruction: Instruction, needs: Needs) -> Bool {
   // A recipe only writes to a register whose value is needed afterward if it has borrowed it.
-  claim every variable in 0..min(recipe.variable_count, register_count) {
+  (every variable in 0..min(recipe.variable_count, register_count) {
     if not is_input(instruction.op, variable) {
-      home = result.homes[variable]
-      not outlasts(instruction, needs, home) or result.borrowed.has(home)
+      home = @homes[variable]
+      not outlasts(instruction, needs, home) or @borrowed.has(home)
     }
+  })
+    // Inputs are read where they are, and no step overwrites one that's still to be read, or
+    // scratch or a result that is.
+    and (every variable in 0..instruction.op.registers() {
+      if is_input(instruction.op, variable) { @homes[variable] == instruction.registers[variable] }
+    })
+    and (every at, step in recipe.code {
+      every other in u8(0)..u8(recipe.variable_count) {
+        every steps: Size {
+          if step.op.has_result
+              and other != step.registers[0]
+              and is_wanted(recipe.op, recipe.code, at + 1, other, steps) {
+            @homes[other] != @homes[step.registers[0]]
+          }
+        }
+      }
+    })
+    // Nor does one overwrite a value that only a handler reads, while there may yet be an error.
+    and spares_needs(recipe.code, self, instruction, needs)
+    // So restoring a register never undoes the result.
+    and every operand in 0..instruction.op.registers() {
+      not @borrowed.has(instruction.registers[operand])
+    }
+}
+
+// Returns the greedy assignment, and then one for each smaller number of borrowed registers that
+// will do. Those may take more moves, so it's left to their sizes to decide.
+pub fn assignments(recipe: Recipe, instruction: Instruction, needs: Needs) -> List<Assignment> {
+  require recipe.op == instruction.op
+  claim every assignment in result { assignment.suits(recipe, instruction, needs) }
+
+  greedy = assign_greedily(recipe, instruction, needs)
+  var found: List<Assignment> = [greedy]
+  for count in reverse 0..greedy.borrowed.size {
+    borrowed = greedy.borrowed[..count]
+    tighter = search(recipe, instruction, needs, borrowed, may_move_result: false)
+      else search(recipe, instruction, needs, borrowed, may_move_result: true)
+      else break
+    found.push(tighter)
   }
 
-  // Inputs are read where they are, and no step overwrites one that's still to be read, or scratch
-  // or a result that is.
-  claim every variable in 0..instruction.op.registers() {
-    if is_input(instruction.op, variable) {
-      result.homes[variable] == instruction.registers[variable]
-    }
+  found
+}
+
+// Returns an assignment that borrows just these registers, if there is one.
+fn search(
+  recipe: Recipe,
+  instruction: Instruction,
+  needs: Needs,
+  borrowed: [Register],
+  may_move_result: Bool,
+) -> Assignment? {
+  proved require recipe.op == instruction.op and every operand in 0..instruction.op.registers() {
+    not borrowed.has(instruction.registers[operand])
   }
 
-  claim every at, step in recipe.code {
-    every other in u8(0)..u8(recipe.variable_count) {
-      every steps: Size {
-        if step.op.has_result
-            and other != step.registers[0]
-            and is_wanted(recipe.op, recipe.code, at + 1, other, steps) {
-          result.homes[other] != result.homes[step.registers[0]]
+  claim if result is some(found) { found.suits(recipe, instruction, needs) }
+
+  var variables = no_registers, options = [no_registers; register_count]
+  for variable in u8(0)..u8(recipe.variable_count) {
+    invariant every done in u8(0)..variable {
+      variables.has(done) and every register: Register {
+        if options[done].has(register) {
+          may_hold(recipe, instruction, needs, borrowed, done, register)
         }
       }
     }
+
+    variables.add(variable)
+    options[variable] = possible_homes(recipe, instruction, needs, borrowed, variable)
   }
 
-  // Nor does one overwrite a value that only a handler reads, while there may yet be an error.
-  claim spares_needs(recipe.code, result, instruction, needs)
-
-  // So restoring a register never undoes the result.
-  claim every operand in 0..instruction.op.registers() {
-    not result.borrowed.has(instruction.registers[operand])
+  if instruction.op.has_result and not may_move_result {
+    options[0].bits &= written_by(instruction).bits
   }
+
+  Assignment { homes: try coloring.find(variables, options, recipe.conflicts), borrowed }
+}
+
+// The registers that the variable could have, if it were the only one.
+fn possible_homes(
+  recipe: Recipe,
+  instruction: Instruction,
+  needs: Needs,
+  borrowed: [Register],
+  variable: Register,
+) -> Registers {
+  claim every register: Register {
+    result.has(register) == may_hold(recipe, instruction, needs, borrowed, variable, register)
+  }
+
+  if is_input(instruction.op, variable) { return only(instruction.registers[variable]) }
+  var open = all_registers.without(needs.next.without(written_by(instruction))).without(needs.jump)
+  if recipe.conflicts[variable].has(kept_for_handler) and needs.error is some(kept) {
+    open = open.without(kept)
+  }
+
+  for register in borrowed { open.add(register) }
+  open
+}
+
+// The result's home is the instruction's own result register, unless writing there early would
+// lose an input or a value that a handler needs.
+fn assign_greedily(recipe: Recipe, instruction: Instruction, needs: Needs) -> Assignment {
+  require recipe.op == instruction.op
+  claim result.suits(recipe, instruction, needs)
 
   op = instruction.op
   var allocator = Allocator(instruction, needs)

@@ -48,3 +48,18 @@ spec fn Allocator.has_placed(
     }
   }
 }
+
+// Whether the variable can have the register without losing a value that's needed afterward.
+spec fn may_hold(
+  recipe: Recipe,
+  instruction: Instruction,
+  needs: Needs,
+  borrowed: [Register],
+  variable: Register,
+  register: Register,
+) -> Bool {
+  if is_input(instruction.op, variable) { return register == instruction.registers[variable] }
+  borrowed.has(register)
+    or (not outlasts(instruction, needs, register)
+      and not (handler_needs(needs, register) and recipe.conflicts[variable].has(kept_for_handler)))
+}
