@@ -159,6 +159,15 @@ test "helpers that call helpers bring an enormous expansion down to size" {
   expect image.encode(program).size < 1100
 }
 
+test "a helper isn't kept for another that could call a third" {
+  lines = "generation g; add ret call2"
+    + "; recipe bor d a b; add d a b; add d d d; add d d d"
+    + "; recipe div d a b; add d a b{"; add d d d".repeat(9)}"
+    + "; recipe mul d a b; bor d a b{"; bor d d d".repeat(3)}"
+    + "; recipe mul d a b; div d a b; add d d d"
+  expect helpers_used("mul r0 r1 r2; div r0 r1 r2;".repeat(30), lines) == "mul div"
+}
+
 test "helpers never call each other in a circle" {
   lines = "generation g; add ret call2 li output"
     + "; recipe mul d a b; bor d a b; recipe bor d a b; mul d a b"
