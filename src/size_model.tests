@@ -173,6 +173,10 @@ fn orders_of(ops: [Op]) -> List<List<Op>> {
   ops.flat_map(first => orders_of(ops.filter(op => op != first)).map(rest => [first] + rest))
 }
 
+fn smallest_in_any_order(ways: [Way], means: Means, places: [Place], helpers: [Op]) -> Int? {
+  orders_of(helpers).filter_map(order => file_size(ways, means, places, order)).min()
+}
+
 // ## Drawing tables and programs, and writing them as text
 
 fn pick<T: Copy>(edit rng: Rng, choices: [T]) -> T { choices[rng.below(choices.size)] }
@@ -198,6 +202,10 @@ fn random_ways(edit rng: Rng, ops: [Op]) -> List<Way> {
     scratch = List.filled_by(scratch_count, _ => random_constant(edit rng, op))
     Way { op, scratch, uses, ending: pick(edit rng, Ending.all) }
   })
+}
+
+fn comes_before(ops: [Op], first: Op, second: Op) -> Bool {
+  ops.find(second) is some(end) and ops[..end].has(first)
 }
 
 fn random_means(edit rng: Rng) -> Means {
@@ -378,4 +386,30 @@ test "a file is larger without any one of its helpers, and without them all" (se
     file_size(ways, means, places, order) == size
       and fewer.filter_map(rest => file_size(ways, means, places, rest)).all(other => other > size)
   })
+}
+
+test "without circles, no other order of the same or fewer helpers does better" (seed: u32) {
+  set_time_limit(120s)
+  var rng = random.new(seed), ops: List<Op> = [:mul, :bor, :div, :check]
+  rng.shuffle(edit ops)
+  ways = (random_ways(edit rng, ops) + random_ways(edit rng, ops)).filter(
+    way => way.uses.all(step => comes_before(ops, step.op, way.op))
+  )
+  means = random_means(edit rng)
+  places = List.filled_by(14, _ => {
+    Place { ..random_place(edit rng, ops), is_handled: false, handler_reads_result: false }
+  })
+
+  table = "{table_source(ways, means)}generation with_calls\ng call2 ret"
+  made = make(edit rng, [places], table) catch :unbuildable(_) {
+    expect file_size(ways, means, places, possible_helpers(ways, means, ops)) is none
+    return
+  }
+
+  helpers = ops.filter(op => made.helpers.has(op))
+  expect smallest_in_any_order(ways, means, places, helpers) == made.bytes.size
+  for dropped in helpers {
+    fewer = smallest_in_any_order(ways, means, places, helpers.filter(op => op != dropped))
+    if fewer is some(size) { expect size > made.bytes.size }
+  }
 }
