@@ -10,9 +10,11 @@ These choices are the ones that the owner may want otherwise.
   an instruction that the generation can reach in no other way.
 - **What if an instruction can be built with a helper, but not in place?** The helper is used,
   since there's no smaller build without it.
-- **Must a helper save bytes however the other helpers are ordered?** No, only with them as they
-  are. Helpers are ordered smallest first, and each may only call those before it. In another order
-  they may call each other more, and then the file can be smaller still without one of them.
+- **Must a helper save bytes however the other helpers are ordered?** It does, unless the recipes
+  for what a generation lacks lead in a circle. A helper may only call those before it, and in a
+  circle the smallest goes first. Another order may then be smaller still without one of them: in
+  random tables full of circles, about one build in 30 that had three helpers or more, by up to 32
+  bytes. Finding the best order takes time that doubles with each helper in the circle.
 
 ## Rules that must always hold
 1. A terminal is never given an instruction that it doesn't understand.

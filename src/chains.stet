@@ -206,6 +206,26 @@ fn add_user(edit nodes: [Node], user: u32, steps: [Step]) {
   }
 }
 
+// For each opcode, its own instruction and the missing ones that its chains may pass through.
+pub fn Graph.reach(self) -> List<Ops> {
+  var reach = Op.all.map(op => Ops {}.toggled(op))
+  for i, expansion in @expansions {
+    op = @nodes[@tallies[i].node].site.instruction.op
+    for step in expansion.steps {
+      if step.placement is not none { reach[Int(op)].add(step.instruction.op) }
+    }
+  }
+
+  for middle in Op.all {
+    beyond = reach[Int(middle)]
+    for edit reached in reach {
+      if reached.has(middle) { reached.bits |= beyond.bits }
+    }
+  }
+
+  reach
+}
+
 spec fn choice_for(step: Step, choices: [Choice?]) -> Choice? {
   if step.placement is some(part) and part.node < choices.size { choices[part.node] } else { none }
 }

@@ -69,7 +69,8 @@ pub fn Planner.new(program: Program, supported: Ops, recipes: [Recipe]) -> Plann
   Planner { program, surveys, graph, places_by_node, kept_bytes, candidates, helper_graph }
 }
 
-// Takes the helper with the smallest body each time, which puts it before those that would use it.
+// Each helper comes after all that it could call, as those reach fewer instructions than it does.
+// Helpers in a circle reach the same ones, and of those the smallest body goes first.
 fn find_candidates(graph: Graph, edit helper_graph: Graph) -> List<Candidate> {
   var needed = Ops {}
   for node in graph.nodes { needed.add(node.site.instruction.op) }
@@ -81,11 +82,16 @@ fn find_candidates(graph: Graph, edit helper_graph: Graph) -> List<Candidate> {
     waiting.push(Candidate { op, routine, survey: rewrite.survey(edit helper_graph, routine) })
   }
 
+  reach = helper_graph.reach()
   loop {
     choices = helper_graph.solve(earlier)
-    sizes = waiting.map(candidate => candidate.size(graph.supported, choices))
-    smallest = sizes.filter_map(size => size).min() else return ordered
-    next = waiting.remove(sizes.find(smallest) else panic("the smallest size is one of them"))
+    ranks = waiting.map(candidate => {
+      reached = reach[Int(candidate.op)].bits.count_ones()
+      candidate.size(graph.supported, choices).map(size => (reached, size))
+    })
+
+    lowest = ranks.filter_map(rank => rank).min() else return ordered
+    next = waiting.remove(ranks.find(lowest) else panic("the lowest rank is one of them"))
     earlier.add(next.op)
     ordered.push(next)
   }
