@@ -1,5 +1,5 @@
 // These tests run the real main on a simulated machine.
-import server/scenarios { CommandResult, read_file_bytes, run_command, write_file }
+import server/scenarios { CommandResult, read_file, read_file_bytes, run_command, write_file }
 
 fn with_tool(scene: fn()) { scenarios.run(main, autostart: false, scene) }
 
@@ -84,5 +84,21 @@ test "mistakes in a build's arguments" with scenarios {
     expect run_command("build p.asm t -o out --only new").exit_code == 0
     expect run_command("build out/new.tbc t -o out --only new")
       == failure(2, "out/new.tbc: a build would overwrite this input")
+  })
+}
+
+fn write_old_builds() {
+  write_file("p.asm", "routine main\nhalt")
+  write_file("t", "generation a\nhalt\ngeneration b\na\ngeneration c\nb")
+  for name in ["a", "b", "c"] { write_file("out/{name}.tbc", "old") }
+}
+
+test "a build that can't be saved leaves the other generations' files as they were" with scenarios {
+  with_tool(() => {
+    write_old_builds()
+    write_file("t", "generation a\nhalt\ngeneration d\na")
+    write_file("out/d.tbc/inside", "")
+    expect run_command("build p.asm t -o out") == failure(2, "out/d.tbc: it's a folder")
+    expect read_file("out/a.tbc") == "old"
   })
 }
