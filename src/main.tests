@@ -1,5 +1,8 @@
 // These tests run the real main on a simulated machine.
-import server/scenarios { CommandResult, read_file, read_file_bytes, run_command, write_file }
+import file_details
+import server/scenarios {
+  CommandResult, main_host, read_file, read_file_bytes, run_command, write_file,
+}
 
 fn with_tool(scene: fn()) { scenarios.run(main, autostart: false, scene) }
 
@@ -100,5 +103,33 @@ test "a build that can't be saved leaves the other generations' files as they we
     write_file("out/d.tbc/inside", "")
     expect run_command("build p.asm t -o out") == failure(2, "out/d.tbc: it's a folder")
     expect read_file("out/a.tbc") == "old"
+  })
+}
+
+type Hindrance = read_only | link | folder | full_disk
+
+test "whatever hinders whichever generation's file, all are replaced or none" with scenarios {
+  hindrance = each(Hindrance.all)
+  hindered = each(0..3)
+  names = ["a", "b", "c"]
+  with_tool(() => {
+    write_old_builds()
+    path: Path = "out/{names[hindered]}.tbc"
+    match hindrance {
+      :read_only => file_details.chmod(path, 0o444)
+      :link => {
+        io.rename(path, "out/linked")
+        file_details.make_symlink("linked", path)
+      }
+      :folder => {
+        io.remove(path)
+        io.make_folders(path)
+      }
+      :full_disk => main_host().edit_disk(disk => { disk.free_bytes = 8 * hindered + 7 })
+    }
+
+    before = main_host().edit_disk(disk => copy disk.files)
+    expect run_command("build p.asm t -o out").exit_code == 2
+    expect main_host().edit_disk(disk => copy disk.files) == before
   })
 }
