@@ -42,6 +42,8 @@ These choices are the ones that the owner may want otherwise.
   routines.
 - Names have only a to z, digits and `_`. Bytecode keeps none, so its routines are shown as main, f1,
   f2 and so on.
-- A build never overwrites its own program or table. Each file is replaced whole, but if the disk
-  fails partway, earlier generations' files are already new.
+- A build never overwrites its own program or table. All the files are written before any is put in
+  place, so one that can't be saved leaves the old set whole. A kill or a failing disk during the
+  renames that follow can still leave some old and some new, as can any failure after the first
+  64 MiB or 200 files. Building again mends that. A link in a build's place is refused.
 - `run` gives up after 10 million instructions, or as many as `--steps` says.

@@ -1,5 +1,6 @@
 // The command line. This is the only module that reads or writes anything.
 import cli
+import file_changes { SaveBatch, SaveOptions }
 import io
 import parallel
 import system
@@ -12,7 +13,12 @@ import ./machine
 import ./syntax
 
 // A build is the only thing that's ever written.
-claim never uses files except [files.read, io.make_folders, save_build]
+claim never uses files except [
+  files.read,
+  io.Folder.open_or_create,
+  file_changes.save_many,
+  stage_build,
+]
 
 // Rewrites bytecode for older terminals.
 type Command =
@@ -116,32 +122,40 @@ fn save_all(folder: Path, generations: [Generation], builds: [Build], inputs: [P
     and every i, made in builds { made.supported == generations[i].supported }
 
   for generation in generations {
-    path = build_path(folder, generation)
+    path: Path = "{folder}/{file_name(generation)}"
     if io.exists(path) and inputs.any(input => io.is_same_file(input, path)) {
       fail BadInput { message: "{path}: a build would overwrite this input" }
     }
   }
 
-  io.make_folders(folder)
-  for i, made in builds { save_build(folder, generations[i], made) }
+  // Every file is written before any is put in place, so a full disk leaves the old set whole.
+  opened = io.Folder.open_or_create(folder)
+  file_changes.save_many((edit batch) => {
+    for i, made in builds { stage_build(edit batch, opened, generations[i], made) }
+  })
 }
 
-fn save_build(folder: Path, generation: Generation, made: Build) {
+fn stage_build(edit batch: SaveBatch, folder: io.Folder, generation: Generation, made: Build) {
   proved require made.supported == generation.supported
 
   // A terminal is never given an instruction that it doesn't understand.
-  claim never uses files except [io.save]
-  claim before io.save(path, bytes, _) {
-    identical(path, build_path(folder, generation))
+  claim never uses files except [stage_file]
+  claim before stage_file(_, _, name, bytes) {
+    name == file_name(generation)
       and if image.decode(bytes) returns loaded {
         every routine in loaded.routines { uses_only(routine.code, generation.supported) }
       }
   }
 
-  io.save(build_path(folder, generation), made.bytes)
+  stage_file(edit batch, folder, file_name(generation), made.bytes)
 }
 
-fn build_path(folder: Path, generation: Generation) -> Path { "{folder}/{generation.name}.tbc" }
+// A claim can't see what a closure passes on, so this takes the bytes as an argument.
+fn stage_file(edit batch: SaveBatch, folder: io.Folder, name: Str, bytes: [u8]) {
+  batch.stage(folder, name, SaveOptions { mode: 0o666 }, add => add(bytes))
+}
+
+fn file_name(generation: Generation) -> Text { "{generation.name}.tbc" }
 
 fn show(path: Path) -> u8 {
   text = assembly.print(read_program(path))
