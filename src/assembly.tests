@@ -31,6 +31,10 @@ test "Windows line ends and a byte-order mark are accepted" {
   expect parse("\u{feff}{sample.replace("\n", "\r\n")}") == parse(sample)
 }
 
+test "a comment ends at a carriage return" {
+  expect parse("routine main # The till.\rhalt\r").routines[0].code == [Instruction { op: :halt }]
+}
+
 fn error_of(source: Str) -> Text {
   _ = parse(source) catch e { return "{e.line}: {e.message}" }
   "none"
