@@ -40,6 +40,7 @@ These choices are the ones that the owner may want otherwise.
 - A helper needs one of the calls, and `ret` if it has a result. An instruction with a constant or a
   target gets no helper of its own, though its recipe's steps may. Helpers follow the program's own
   routines.
+- A line of a program or a table ends at LF, CR or CR LF.
 - Names have only a to z, digits and `_`. Bytecode keeps none, so its routines are shown as main, f1,
   f2 and so on.
 - A build never overwrites its own program or table. All the files are written before any is put in

@@ -9,13 +9,16 @@ pub data Statement { line: Int, word: Str, arguments: [Str] }
 // An instruction's operands as they were written.
 pub data Operands { op: Op, registers: [Str], number: Str?, target: Str? }
 
-const separators = ascii_set(" \t\r,")
-const word_ends = ascii_set(" \t\r,#")
+const line_ends = ascii_set("\r\n")
+const separators = ascii_set(" \t,")
+const word_ends = ascii_set(" \t,#")
 const name_bytes = ascii_set_where(c => c is 'a'..='z' | '0'..='9' | '_')
 
 pub fn each_statement<E>(source: Str, visit: fn(Statement) fails E) {
-  var words = List<Str>(), line = 0
-  for text in source.trim_prefix("\u{feff}").split('\n') {
+  var words = List<Str>(), line = 0, rest = source.trim_prefix("\u{feff}")
+  while not rest.is_empty() {
+    text = rest[..rest.find_in(line_ends) else rest.size]
+    rest = rest[text.size..].trim_prefix("\r").trim_prefix("\n")
     line += 1
     words.clear()
     var at = text.skip(0, separators)
