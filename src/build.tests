@@ -31,6 +31,12 @@ test "an input that isn't needed again is worked on where it is, with no move" {
     == program_of("mov r2 r1; add r2 r2 r2; add r0 r2 r2; output r1")
 }
 
+test "a move from a register to itself is left out, whatever else is needed" {
+  output = each("output r1", "output r2")
+  expect built_for_table("mov r1 r1; {output}", "generation g; push pop output")
+    == program_of(output)
+}
+
 test "a handler is dropped if its instructions expand to nothing" {
   expect built_for_table(
     "handle a b b; a: check r0 r1; b: halt",
