@@ -2,7 +2,7 @@
 // build either does what its program does, or is refused for a reason that's true of the table.
 import random { Rng }
 import ./build { Obstacle }
-import ./bytecode { Op, Ops, Program }
+import ./bytecode { Instruction, Op, Ops, Program, Register, Routine }
 import ./image
 import ./machine
 import ./recipe { Recipe }
@@ -110,6 +110,24 @@ test "whatever a generation and its table lack, a build is right or rightly refu
     program = samples.random_program(edit rng, ops + [:add])
     rebuilt = checked_build(program, supported, recipes) else continue
     samples.expect_same_runs(edit rng, program, rebuilt)
+  }
+}
+
+test "with no recipe, only an idle move is built, whichever registers are in use" {
+  op = each(Op.all.filter(op => op is not :output))
+  supported = Ops { bits: u64.max_value() }.toggled(op)
+  operands: List<[Register; 4]> = [[1, 1, 1, 1], [1, 2, 1, 1], [0, 1, 2, 3]]
+  for registers in operands {
+    for in_use in [0, 2, 16] {
+      outputs =
+        List.filled_by(in_use, i => Instruction { op: :output, registers: [u8(i), 0, 0, 0] })
+      var first = Instruction { op, target: u32(op.flow.jumps) }
+      first.registers[..op.registers()].copy_from(registers[..op.registers()])
+      program = Program { routines: [Routine { name: "main", code: [first] + outputs }] }
+      is_idle = op is :mov and registers[0] == registers[1]
+      expect checked_build(program, supported, []).map(built => copy built.routines[0].code)
+        == if is_idle { outputs } else { none }
+    }
   }
 }
 
