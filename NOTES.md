@@ -30,6 +30,8 @@ These choices are the ones that the owner may want otherwise.
 - A terminal holds 16 MiB. A larger build is refused, and so is a larger bytecode file.
 - An instruction that the generation has is kept, even if a recipe would be smaller.
 - Every instruction has to be buildable, even one that can never run.
+- A `mov` from a register to itself needs no recipe. It's left out, unless it's the program's own
+  and the generation has `mov`.
 - Chains are compared with each jump at its shortest size.
 - A build is also refused if a place has no free register, and the generation can't borrow one. That
   takes `push` and `pop`, and `jmp` too for a branch or under a handler. Apart from the operands, a

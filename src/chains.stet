@@ -125,6 +125,7 @@ fn Graph.explore(edit self, node: Size) {
 
   Site { instruction, needs, .. } = @nodes[node].site
   var drafts = List<Draft>()
+  if instruction.is_idle_move() { drafts.push(Draft { steps: [], cleanup: none }) }
   for candidate in @recipes {
     invariant every fitted in drafts {
       fitted.keeps_needed_values(instruction, needs) and fitted.passes_needs_on(needs)
