@@ -78,9 +78,19 @@ pub data Ops { bits: u64 = 0 }
 
 pub fn Ops.has(self, op: Op) -> Bool { (@bits >> Int(op)) & 1 == 1 }
 
-pub fn Ops.add(edit self, op: Op) { @bits |= u64(1) << Int(op) }
+pub fn Ops.add(edit self, op: Op) {
+  claim every other: Op { @has(other) == (other == op or (old self).has(other)) }
 
-pub fn Ops.toggled(self, op: Op) -> Ops { Ops { bits: @bits ^ (u64(1) << Int(op)) } }
+  @bits |= u64(1) << Int(op)
+}
+
+pub fn Ops.toggled(self, op: Op) -> Ops {
+  claim every other: Op { (result.has(other) != @has(other)) == (other == op) }
+
+  Ops { bits: @bits ^ (u64(1) << Int(op)) }
+}
+
+claim every op: Op { not Ops {}.has(op) }
 
 // Operands that `op` doesn't have are 0.
 pub data Instruction {

@@ -55,6 +55,8 @@ pub spec fn reads(instruction: Instruction, register: Register) -> Bool {
 }
 
 pub fn written_by(instruction: Instruction) -> Registers {
+  claim every register: Register { result.has(register) == writes(instruction, register) }
+
   if instruction.op.has_result { only(instruction.registers[0]) } else { no_registers }
 }
 
