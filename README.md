@@ -86,7 +86,8 @@ from the program and the table as they were read. Reading their text is only tes
 
 **1. Only supported instructions.** It's proved that the tool writes no file but builds, and that a
 terminal which loads a generation's file finds only that generation's instructions, helpers
-included. That the file does load is only tested. The terminal here is the reference one.
+included. That's proved of the bytes as they're handed over to be saved. That they reach the disk,
+and that the file does load, is only tested. The terminal here is the reference one.
 
 **2. Needed values are kept.** Each of these is proved:
 - Every register that some path goes on to read is known to be needed, even if only a handler reads
@@ -100,7 +101,7 @@ Putting the chosen registers into the steps that are written out, and moving a r
 are only tested. The proofs take each instruction to read what src/registers.stet says, which is
 tested, and to fail and jump only as the table in src/bytecode.stet says, which is proved of the
 reference terminal. So they don't cover a recipe that raises an error where its instruction never
-could.
+could, or a recipe for `jmp`, `throw` or `halt` that runs past its own end.
 
 **3. A build does what the program does.** It's proved that a file which loads has the instructions,
 jump targets and handler ranges that were encoded. Repairing those around expansions is only tested.
@@ -112,13 +113,15 @@ example's recipes and with random ones. Many leave no register free, and their g
 expansions that were listed for it, at every depth, and finds one if any can be built. That every
 recipe is listed, and its bytes rightly counted, is only tested. Real files are compared with an
 independent model that has scratch, moves, borrowing, constants, branches and handlers, for recipes
-that keep their scratch in use to the end. That jumps are as short as they can be is tested too.
+that keep their scratch in use to the end. For other short recipes, it's tested against every choice
+of registers that none is borrowed needlessly. That jumps are as short as they can be is tested too.
 
 **5. Helpers pay.** It's proved that without any one helper, or without them all, the tool's own
 build is impossible, or is a larger file, or has a lower bound that's above this file's size. That
 the bound is never too high, and that the file has just the helpers that are reported, is only
 tested. Files are also compared with the model's sizes, where there are no jumps or handlers, and
-with builds for a generation that can't call.
+with builds for a generation that can't call. The proof keeps the helpers in the tool's order. That
+no other order does better, if the recipes have no circle, is only tested.
 
 **6. Refusals.** It's proved that a build which is refused for its recipes names at least one
 instruction, that the program has it at that place, and that the generation lacks it. If it gives a
@@ -129,12 +132,15 @@ instruction which is out of reach is named, that a build is refused just where t
 chain, and that none is with complete recipes and `mov`, `push`, `pop` and `jmp`.
 
 It's also proved that no damaged bytecode file can crash the decoder. The 16 MiB limit is checked on
-every build, and tested with the built tool.
+every build, and tested with the built tool. That a file which can't be saved leaves the others as
+they were is only tested.
 
-The set of helpers comes from adding or removing one at a time, their order is fixed, and registers
-are assigned greedily. So a still smaller build may exist, and a generation that can't move or
-borrow may be refused where a cleverer choice of registers would do.
+A still smaller build may exist. The set of helpers comes from adding or removing one at a time,
+and a helper always makes its result in a register apart from its inputs. NOTES.md's open questions
+say where the order of helpers or the choice of registers can cost bytes, or a refusal.
 
 On four cores, a million instructions build for four generations in 2 seconds, and a program that
 fills a terminal's 16 MiB in 6 seconds and 750 MB. Tables cost more: 1,000 long recipes that all
-lead to each other took 18 seconds.
+lead to each other took 18 seconds. Two odd inputs take time that grows with the square of their
+size: 80,000 jumps crafted to push each other out of range in turn took 33 seconds to build, and
+100,000 errors among as many handlers in one routine took 4 seconds to `run`.
