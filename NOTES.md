@@ -12,8 +12,8 @@ These choices are the ones that the owner may want otherwise.
 - **Is a nearly smallest choice of registers enough?** A recipe borrows as few as it can, but two
   things can still cost bytes. A `mov` that another choice would make idle may stay. And a register
   that only one way out needs is kept on all of them: with r15 read only by the handler and no other
-  register free, `rem r0, r0, r2` borrows, or is refused without `push`, though r15 would do. Telling
-  the ways out apart would multiply the places to solve.
+  register free, `rem r0, r0, r2` borrows, or is refused without `push`, though r15 would do.
+  Telling the ways out apart would multiply the places to solve.
 - **Does one refused generation stop the others?** It does. Nothing is written, so a folder never
   gets new builds beside a stale one.
 - **Is a circle of recipes an error in itself?** No. It refuses a build only if the program needs
@@ -42,8 +42,8 @@ These choices are the ones that the owner may want otherwise.
 - Every instruction has to be buildable, even one that can never run.
 - A `mov` from a register to itself needs no recipe. It's left out, unless it's the program's own
   and the generation has `mov`.
-- Chains are compared with each jump and handler at its shortest size, and each call of a helper as
-  if that were the first helper.
+- Chains are compared with each jump and handler at its shortest size, and each call of a helper
+  as if that were the first helper.
 - A build is also refused if a place has no free register, and the generation can't borrow one. That
   takes `push` and `pop`, and `jmp` too for a branch or under a handler. Apart from the operands, a
   register is only free if nothing needs it on any way out of the instruction.
