@@ -9,22 +9,6 @@ These choices are the ones that the owner may want otherwise.
   the branch is gone. A recipe that raises an error where its instruction never could may reach the
   handler with registers overwritten. The tool could run each recipe against the reference terminal
   on sample values, but would then refuse deliberate ones, such as an empty `check`.
-- **Is a nearly smallest choice of registers enough?** A recipe borrows as few as it can, but two
-  things can still cost bytes. A `mov` that another choice would make idle may stay. And a register
-  that only one way out needs is kept on all of them: with r15 read only by the handler and no other
-  register free, `rem r0, r0, r2` borrows, or is refused without `push`, though r15 would do.
-  Telling the ways out apart would multiply the places to solve.
-- **Does one refused generation stop the others?** It does. Nothing is written, so a folder never
-  gets new builds beside a stale one.
-- **Is a circle of recipes an error in itself?** No. It refuses a build only if the program needs
-  an instruction that the generation can reach in no other way.
-- **What if an instruction can be built with a helper, but not in place?** The helper is used,
-  since there's no smaller build without it.
-- **Must a helper save bytes however the other helpers are ordered?** It does, unless the recipes
-  for what a generation lacks lead in a circle. A helper may only call those before it, and in a
-  circle the smallest goes first. Another order may then be smaller still without one of them: in
-  random tables full of circles, about one build in 30 that had three helpers or more, by up to 32
-  bytes. Finding the best order takes time that doubles with each helper in the circle.
 
 ## Rules that must always hold
 1. A terminal is never given an instruction that it doesn't understand.
@@ -33,26 +17,36 @@ These choices are the ones that the owner may want otherwise.
 3. A build does what my program does: its jumps land where they did, and each error reaches the
    handler that it did.
 4. A missing instruction is replaced by the smallest chain of recipes for that place.
-5. A helper is in a build only if the file would be larger without it.
+5. A helper is in a build only if the file would be larger without it, or couldn't be built.
 6. If recipes are missing or circular, I get no build, and I'm told which instruction it was.
 
 ## Other rules
 - A terminal holds 16 MiB. A larger build is refused, and so is a larger bytecode file.
 - An instruction that the generation has is kept, even if a recipe would be smaller.
 - Every instruction has to be buildable, even one that can never run.
+- One refused generation stops them all, so a folder never gets new builds beside a stale one.
+- A circle of recipes isn't an error in itself. It refuses a build only if the program needs an
+  instruction that the generation can reach in no other way.
+- A helper is used if it's the only way to build an instruction.
 - A `mov` from a register to itself needs no recipe. It's left out, unless it's the program's own
   and the generation has `mov`.
 - Chains are compared with each jump and handler at its shortest size, and each call of a helper
   as if that were the first helper.
 - A build is also refused if a place has no free register, and the generation can't borrow one. That
-  takes `push` and `pop`, and `jmp` too for a branch or under a handler. Apart from the operands, a
-  register is only free if nothing needs it on any way out of the instruction.
+  takes `push` and `pop`, and `jmp` too for a branch or under a handler.
+- A register that any way out of an instruction needs may be kept on all of them. With r15 read only
+  by the handler and no other register free, `rem r0, r0, r2` borrows, or is refused without `push`.
 - If a recipe would write its result over an input or a handler's value too early, it takes a `mov`.
+  A `mov` that another choice of registers would make idle may stay.
 - A recipe has at most 15 registers, counting its operands. `ret`, `push` and `pop` can't have a
   recipe or be in one, and a recipe can only call the routine that its own instruction names.
 - A helper needs one of the calls, and `ret` if it has a result. An instruction with a constant or a
   target gets no helper of its own, though its recipe's steps may. Helpers follow the program's own
   routines.
+- A helper may only call those before it, and where recipes lead in a circle the smallest goes
+  first. There a helper need only pay in that order. Another may be smaller still without it: in
+  random tables full of circles, about one build in 30 that had three helpers or more, by up to 32
+  bytes.
 - A line of a program or a table ends at LF, CR or CR LF.
 - Names have only a to z, digits and `_`. Bytecode keeps none, so its routines are shown as main, f1,
   f2 and so on.
@@ -60,4 +54,5 @@ These choices are the ones that the owner may want otherwise.
   place, so one that can't be saved leaves the old set whole. A kill or a failing disk during the
   renames that follow can still leave some old and some new, as can any failure after the first
   64 MiB or 200 files. Building again mends that. A link in a build's place is refused.
-- `run` gives up after 10 million instructions, or as many as `--steps` says.
+- `run` gives up after 10 million instructions, or as many as `--steps` says. Reaching a routine's
+  end counts as one.

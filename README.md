@@ -136,7 +136,7 @@ every build, and tested with the built tool. That a file which can't be saved le
 they were is only tested.
 
 A still smaller build may exist. The set of helpers comes from adding or removing one at a time,
-and a helper always makes its result in a register apart from its inputs. NOTES.md's open questions
+and a helper always makes its result in a register apart from its inputs. NOTES.md's other rules
 say where the order of helpers or the choice of registers can cost bytes, or a refusal.
 
 On four cores, a million instructions build for four generations in 2 seconds, and a program that
