@@ -90,6 +90,30 @@ test "mistakes in a build's arguments" with scenarios {
   })
 }
 
+fn files_on_disk() -> Map<Text, List<u8>> { main_host().edit_disk(disk => copy disk.files) }
+
+test "a build changes the chosen generations' files, and nothing else on the disk" with scenarios {
+  folder = each("out", "new/folder")
+  only = each("", "--only gen2", "--only gen4 --only gen1")
+  program = assembly.parse(bill.utf8_lossy())
+  known = catalog.parse(terminals.utf8_lossy())
+  with_tool(() => {
+    write_file("bill.asm", bill)
+    write_file("terminals.table", terminals)
+    for name in ["gen1.tbc", "gen2.tbc", "notes"] { write_file("out/{name}", "old") }
+    var expected = files_on_disk()
+    for generation in known.generations {
+      if only.is_empty() or only.contains(generation.name) {
+        expected["{folder}/{generation.name}.tbc"] =
+          build.make(program, generation.supported, known.recipes).bytes
+      }
+    }
+
+    expect run_command("build bill.asm terminals.table -o {folder} {only}").exit_code == 0
+    expect files_on_disk() == expected
+  })
+}
+
 fn write_old_builds() {
   write_file("p.asm", "routine main\nhalt")
   write_file("t", "generation a\nhalt\ngeneration b\na\ngeneration c\nb")
@@ -128,8 +152,8 @@ test "whatever hinders whichever generation's file, all are replaced or none" wi
       :full_disk => main_host().edit_disk(disk => { disk.free_bytes = 8 * hindered + 7 })
     }
 
-    before = main_host().edit_disk(disk => copy disk.files)
+    before = files_on_disk()
     expect run_command("build p.asm t -o out").exit_code == 2
-    expect main_host().edit_disk(disk => copy disk.files) == before
+    expect files_on_disk() == before
   })
 }

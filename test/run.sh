@@ -4,6 +4,7 @@ set -eu
 
 examples=$(dirname "$0")/../examples
 "$PROGRAM" build "$examples/bill.asm" "$examples/terminals.table" -o out
+test "$(ls -A out | paste -s -d ' ' -)" = 'gen1.tbc gen2.tbc gen3.tbc gen4.tbc'
 printf '%s\n' 3450 345 248 3353 838 1 > expected
 for generation in gen1 gen2 gen3 gen4; do
   "$PROGRAM" run "out/$generation.tbc" 4 1250 3 475 2 | diff expected -
