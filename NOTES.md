@@ -54,5 +54,7 @@ These choices are the ones that the owner may want otherwise.
   place, so one that can't be saved leaves the old set whole. A kill or a failing disk during the
   renames that follow can still leave some old and some new, as can any failure after the first
   64 MiB or 200 files. Building again mends that. A link in a build's place is refused.
+- A build leaves nothing in the folder but each chosen generation's file, and what was there before.
+  Only if it's killed while it saves can hidden drafts stay, whose names end in `.saving~`.
 - `run` gives up after 10 million instructions, or as many as `--steps` says. Reaching a routine's
   end counts as one.

@@ -84,10 +84,15 @@ register is free, one is pushed, and popped again on every way out, including er
 The numbers are those of the rules in NOTES.md. The proofs are about calls that return, and start
 from the program and the table as they were read. Reading their text is only tested.
 
-**1. Only supported instructions.** It's proved that the tool writes no file but builds, and that a
-terminal which loads a generation's file finds only that generation's instructions, helpers
-included. That's proved of the bytes as they're handed over to be saved. That they reach the disk,
-and that the file does load, is only tested. The terminal here is the reference one.
+**1. Only supported instructions.** It's proved that a terminal which loads a generation's build
+finds only that generation's instructions, helpers included. The terminal here is the reference one.
+It's also proved that the tool changes the disk only by making the chosen folder and by having
+Stet's library save one batch of files there, and that the batch has GENERATION.tbc for each
+generation that was built, and no other name. The proof follows each build's bytes as far as
+`stage_file` in src/main.stet, but can't see into the `add => add(bytes)` that hands them to the
+library. So it's only tested that each file gets just those bytes, that the library leaves nothing
+else behind, and that the file does load. That test compares the whole disk after a build. A build
+that's killed while it saves can leave the library's hidden drafts, as NOTES.md says.
 
 **2. Needed values are kept.** Each of these is proved:
 - Every register that some path goes on to read is known to be needed, even if only a handler reads

@@ -13,12 +13,8 @@ import ./machine
 import ./syntax
 
 // A build is the only thing that's ever written.
-claim never uses files except [
-  files.read,
-  io.Folder.open_or_create,
-  file_changes.save_many,
-  stage_build,
-]
+claim never uses files except [files.read, save_all]
+claim never uses save_all except [build_all]
 
 // Rewrites bytecode for older terminals.
 type Command =
@@ -86,6 +82,9 @@ fn chosen_generations(known: Catalog, names: [Text]) -> List<Generation> {
 }
 
 fn build_all(program_path: Path, table_path: Path, options: BuildOptions) -> u8 {
+  claim save_all.calls.size <= 1
+  claim before save_all(folder, _, _, _) { identical(folder, options.out.path()) }
+
   program = read_program(program_path)
   known = read_catalog(table_path)
   generations = chosen_generations(known, options.only)
@@ -116,10 +115,30 @@ fn build_all(program_path: Path, table_path: Path, options: BuildOptions) -> u8 
   0
 }
 
+spec fn are_builds_of(builds: [Build], generations: [Generation]) -> Bool {
+  builds.size == generations.size
+    and every i, made in builds { made.supported == generations[i].supported }
+}
+
 fn save_all(folder: Path, generations: [Generation], builds: [Build], inputs: [Path]) {
   // Nothing is saved unless every generation has a build of its own.
-  proved require builds.size == generations.size
-    and every i, made in builds { made.supported == generations[i].supported }
+  proved require are_builds_of(builds, generations)
+
+  claim never uses files except [
+    files.read,
+    io.Folder.open_or_create,
+    file_changes.save_many,
+    stage_builds,
+  ]
+
+  claim file_changes.save_many.calls.size <= 1
+  claim if succeeds { stage_builds returned _ }
+  claim before io.Folder.open_or_create(path) { identical(path, folder) }
+  claim before stage_builds(_, into, staged_generations, staged_builds) {
+    staged_generations == generations
+      and identical(staged_builds, builds)
+      and any io.Folder.open_or_create(_) returned opened { identical(opened, into) }
+  }
 
   for generation in generations {
     path: Path = "{folder}/{file_name(generation)}"
@@ -130,28 +149,45 @@ fn save_all(folder: Path, generations: [Generation], builds: [Build], inputs: [P
 
   // Every file is written before any is put in place, so a full disk leaves the old set whole.
   opened = io.Folder.open_or_create(folder)
-  file_changes.save_many((edit batch) => {
-    for i, made in builds { stage_build(edit batch, opened, generations[i], made) }
-  })
+  file_changes.save_many((edit batch) => stage_builds(edit batch, opened, generations, builds))
 }
 
-fn stage_build(edit batch: SaveBatch, folder: io.Folder, generation: Generation, made: Build) {
-  proved require made.supported == generation.supported
+fn stage_builds(
+  edit batch: SaveBatch,
+  folder: io.Folder,
+  generations: [Generation],
+  builds: [Build],
+) {
+  proved require are_builds_of(builds, generations)
 
-  // A terminal is never given an instruction that it doesn't understand.
+  // Each generation gets one file, in which a terminal finds only instructions that it understands.
   claim never uses files except [stage_file]
-  claim before stage_file(_, _, name, bytes) {
-    name == file_name(generation)
+  claim if succeeds { stage_file.calls.size == generations.size }
+  claim before stage_file(_, into, name, bytes) {
+    i = stage_file.calls.size
+    i < generations.size
+      and identical(into, folder)
+      and name == "{generations[i].name}.tbc"
+      and bytes == builds[i].bytes
       and if image.decode(bytes) returns loaded {
-        every routine in loaded.routines { uses_only(routine.code, generation.supported) }
+        every routine in loaded.routines { uses_only(routine.code, generations[i].supported) }
       }
   }
 
-  stage_file(edit batch, folder, file_name(generation), made.bytes)
+  for i, made in builds {
+    invariant stage_file.calls.size == i
+
+    stage_file(edit batch, folder, file_name(generations[i]), made.bytes)
+  }
 }
 
 // A claim can't see what a closure passes on, so this takes the bytes as an argument.
 fn stage_file(edit batch: SaveBatch, folder: io.Folder, name: Str, bytes: [u8]) {
+  claim never uses files except [SaveBatch.stage]
+  claim SaveBatch.stage.calls.size <= 1
+  claim if succeeds { SaveBatch.stage returned _ }
+  claim before SaveBatch.stage(_, into, staged, _, _) { identical(into, folder) and staged == name }
+
   batch.stage(folder, name, SaveOptions { mode: 0o666 }, add => add(bytes))
 }
 
