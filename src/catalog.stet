@@ -5,14 +5,21 @@ import ./syntax { Names, Statement, SyntaxError }
 
 pub data Generation { name: Text, supported: Ops }
 
-pub data Catalog { generations: List<Generation>, recipes: List<Recipe> }
+pub data Catalog {
+  generations: List<Generation> = [],
+  recipes: List<Recipe> = [],
+  headings: List<Heading> = [],  // One for each recipe.
+}
+
+// A recipe's first line. `operands` has the names that it gives them.
+pub data Heading { line: Int, operands: List<Text>, is_trusted: Bool }
 
 // The block that the next line belongs to.
 type Block = nothing | generation | recipe(OpenRecipe)
 
 // A recipe that's being read. Its targets are still the ids of labels.
 type OpenRecipe {
-  line: Int,
+  heading: Heading,
   op: Op,
   variables: List<Text>,
   number_name: Text?,
@@ -25,10 +32,10 @@ type OpenRecipe {
 const jump_exit = u32.max_value()
 
 pub fn parse(source: Str) -> Catalog {
-  var catalog = Catalog { generations: [], recipes: [] }, block = Block.nothing
+  var catalog = Catalog {}, block = Block.nothing
   syntax.each_statement(source, statement => {
-    if statement.word is "generation" | "recipe" {
-      if block is :recipe(open) { catalog.recipes.push(open.close()) }
+    if statement.word is "generation" | "recipe" or begins_trusted_recipe(statement) {
+      if block is :recipe(open) { catalog.add_recipe(open) }
       block = catalog.start_block(statement)
     } else if edit block is :recipe(open) {
       open.add(statement)
@@ -40,7 +47,7 @@ pub fn parse(source: Str) -> Catalog {
     }
   })
 
-  if block is :recipe(open) { catalog.recipes.push(open.close()) }
+  if block is :recipe(open) { catalog.add_recipe(open) }
   if catalog.generations.is_empty() {
     fail SyntaxError { line: 1, message: "there's no generation" }
   }
@@ -48,14 +55,23 @@ pub fn parse(source: Str) -> Catalog {
   catalog
 }
 
+// The word isn't reserved, so a generation may be called "trusted".
+fn begins_trusted_recipe(statement: Statement) -> Bool {
+  statement.word == "trusted" and statement.arguments.first() == "recipe"
+}
+
+fn Catalog.add_recipe(edit self, open: OpenRecipe) {
+  @recipes.push(open.close())
+  @headings.push(open.heading)
+}
+
 fn Catalog.start_block(edit self, header: Statement) -> Block {
-  if header.word == "recipe" {
-    word = header.arguments.first() else fail header.error("expected 'recipe INSTRUCTION OPERANDS'")
-    return :recipe(OpenRecipe(Statement {
-      line: header.line,
-      word,
-      arguments: header.arguments[1..],
-    }))
+  if header.word != "generation" {
+    is_trusted = begins_trusted_recipe(header)
+    words = header.arguments[Int(is_trusted)..]
+    word = words.first() else fail header.error("expected 'recipe INSTRUCTION OPERANDS'")
+    head = Statement { line: header.line, word, arguments: words[1..] }
+    return :recipe(OpenRecipe(head, is_trusted))
   }
 
   [name] = header.arguments else fail header.error("expected 'generation NAME'")
@@ -89,7 +105,7 @@ fn check_movable(statement: Statement, op: Op) {
   }
 }
 
-fn OpenRecipe.new(head: Statement) -> OpenRecipe {
+fn OpenRecipe.new(head: Statement, is_trusted: Bool) -> OpenRecipe {
   operands = head.operands()
   check_movable(head, operands.op)
   for i, name in head.arguments {
@@ -100,7 +116,11 @@ fn OpenRecipe.new(head: Statement) -> OpenRecipe {
   var labels = Names("label")
   if operands.target is some(name) { labels.define(head, name, jump_exit) }
   OpenRecipe {
-    line: head.line,
+    heading: Heading {
+      line: head.line,
+      operands: head.arguments.map(name => "{name}"),
+      is_trusted,
+    },
     op: operands.op,
     variables: operands.registers.map(name => "{name}"),
     number_name: operands.number,
@@ -162,7 +182,10 @@ fn OpenRecipe.close(self) -> Recipe {
   finished = Recipe(@op, code, @numbers, @variables.size)
   for variable, name in @variables {
     if finished.needed_at_start.has(u8(variable)) and not is_input(@op, variable) {
-      fail SyntaxError { line: @line, message: "this recipe doesn't always set '{name}' in time" }
+      fail SyntaxError {
+        line: @heading.line,
+        message: "this recipe doesn't always set '{name}' in time",
+      }
     }
   }
 

@@ -28,6 +28,21 @@ test "a result that's written early conflicts with later inputs, and with a hand
   expect conflicts[0].has(kept_for_handler) and not conflicts[3].has(kept_for_handler)
 }
 
+test "a trusted recipe is like any other, apart from its heading" {
+  source = "generation g; recipe jeqi a k to; li t k; jeq a t to; recipe nop"
+  marked = parse_lines(source.replace("recipe jeqi", "trusted recipe jeqi"))
+  expect marked.recipes == parse_lines(source).recipes
+  expect marked.headings == [
+    Heading { line: 2, operands: ["a", "k", "to"], is_trusted: true },
+    Heading { line: 5, operands: [], is_trusted: false },
+  ]
+}
+
+test "a generation may be called trusted" {
+  catalog = parse_lines("generation trusted; add; generation new; trusted mul; trusted")
+  expect Op.all.filter(op => catalog.generations[1].supported.has(op)) == [:add, :mul]
+}
+
 fn error_of(source: Str) -> Text {
   _ = parse_lines(source) catch e { return "{e.line}: {e.message}" }
   "none"
@@ -41,6 +56,9 @@ test error_of {
   "generation a; generation a"               => "2: generation 'a' is defined twice"
   "generation a; b; generation b"            => "2: there's no instruction 'b'"
   "recipe"                                   => "1: expected 'recipe INSTRUCTION OPERANDS'"
+  "trusted recipe"                           => "1: expected 'recipe INSTRUCTION OPERANDS'"
+  "trusted neg d a"                          => "1: expected 'generation' or 'recipe'"
+  "trusted recipe neg d a"                   => "1: this recipe doesn't always set 'd' in time"
   "recipe neg d"                             => "1: neg takes 2 operands, not 1"
   "recipe neg d d"                           => "1: two operands are called 'd'"
   "recipe ret a"                             => "1: ret can't have a recipe or be in one"
