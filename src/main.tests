@@ -157,3 +157,42 @@ test "whatever hinders whichever generation's file, all are replaced or none" wi
     expect files_on_disk() == before
   })
 }
+
+// Builds p.asm with t.table. Their lines are separated by semicolons.
+fn build_lines(program: Str, table: Str, options: Str = "") -> CommandResult {
+  write_file("p.asm", "routine main; {program}".replace(";", "\n"))
+  write_file("t.table", table.replace(";", "\n"))
+  run_command("build p.asm t.table -o out {options}")
+}
+
+fn expect_bad_table(result: CommandResult, message: Str) {
+  expect result == failure(2, message)
+  expect not io.exists("out")
+}
+
+test "an unfinished recipe is refused, though there's a right one too" with scenarios {
+  program = "input r1; jnz r1, paid; output r1; paid:; li r2, 7; output r2"
+  table = "generation old; input output li jz jmp;"
+    + "; recipe jnz a, to; jz a, done; jmp to; done:;"
+    + "; recipe jnz a, to"
+  with_tool(() => {
+    expect_bad_table(
+      build_lines(program, table),
+      "t.table:9: this recipe for jnz is wrong: with a = 1, it goes on, but jnz jumps",
+    )
+  })
+}
+
+test "a recipe is refused if it fails where its instruction doesn't" with scenarios {
+  program = "handle start, end, failed; li r0, 42; start:; input r1; neg r1, r1; output r1"
+    + "; end:; halt; failed:; output r0"
+  table = "generation old; halt input output li bnot addc;"
+    + "; recipe neg d, a; li one, 1; bnot t, a; addc d, t, one"
+  with_tool(() => {
+    expect_bad_table(
+      build_lines(program, table),
+      "t.table:4: this recipe for neg is wrong: with a = -2147483648, it fails with error 2,"
+        + " but neg sets d to -2147483648",
+    )
+  })
+}
