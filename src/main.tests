@@ -1,8 +1,10 @@
 // These tests run the real main on a simulated machine.
 import file_details
+import random
 import server/scenarios {
   CommandResult, main_host, read_file, read_file_bytes, run_command, write_file,
 }
+import ./slips
 
 fn with_tool(scene: fn()) { scenarios.run(main, autostart: false, scene) }
 
@@ -194,5 +196,24 @@ test "a recipe is refused if it fails where its instruction doesn't" with scenar
       "t.table:4: this recipe for neg is wrong: with a = -2147483648, it fails with error 2,"
         + " but neg sets d to -2147483648",
     )
+  })
+}
+
+test "a recipe is refused just if a program could tell it from its instruction" (seed: u32)
+    with scenarios {
+  var rng = random.new(seed)
+  drawn = slips.draw(edit rng)
+  program = drawn.program(7)
+  with_tool(() => {
+    write_file("p.asm", program)
+    write_file("t.table", drawn.table())
+    Log.line("recipe {drawn.head}: {drawn.steps.join("; ")}")
+    result = run_command("build p.asm t.table -o out")
+    if drawn.is_right() {
+      expect result.exit_code == 0
+      expect drawn.runs_alike(assembly.parse(program), image.decode(io.read("out/g.tbc")))
+    } else {
+      expect result.exit_code == 2 and not io.exists("out")
+    }
   })
 }
