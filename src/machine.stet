@@ -1,7 +1,7 @@
 // The reference terminal, which understands every instruction and so defines what each one means.
 import ./bytecode { Instruction, Program, Routine, register_count }
 
-const memory_words = 65_536
+pub const memory_words = 65_536
 
 // The errors that instructions raise by themselves.
 table Fault     | code: i32 {
@@ -17,24 +17,35 @@ pub type Ending = finished | uncaught(i32) | out_of_steps
 pub data Outcome { output: List<i32>, ending: Ending }
 
 // Each call has its own registers and its own stack.
-type Frame {
+pub data Frame {
   routine: Size,
   at: Size = 0,
   registers: [i32; register_count] = [0; register_count],
   stack: List<i32> = [],
 }
 
-type Machine {
+pub data Machine {
   frame: Frame,
   callers: List<Frame> = [],
-  memory: List<i32>,
+  memory: List<i32> = [],
   input: [i32],
   output: List<i32> = [],
   last_error: i32 = 0,
 }
 
-// What an instruction does to the flow of control.
-type Effect = next | value(i32) | jump_if(Bool) | call | leave(i32) | raise(i32) | halt
+pub type Address = i32 where 0 <= it < memory_words
+
+// What an instruction does to its result, the memory and the flow of control.
+pub type Effect =
+  | next
+  | value(i32)
+  | load(Address)
+  | store(Address, word: i32)
+  | jump_if(Bool)
+  | call
+  | leave(i32)
+  | raise(i32)
+  | halt
 
 pub fn run(program: Program, input: [i32], max_steps: Size) -> Outcome {
   var machine = Machine { frame: Frame { routine: 0 }, memory: List.filled(memory_words, 0), input }
@@ -52,8 +63,13 @@ fn Machine.step(edit self, program: Program) -> Ending? {
   match @execute(instruction) {
     :next => @frame.at += 1
     :value(value) => @frame.finish(instruction, value)
+    :load(address) => @frame.finish(instruction, @memory[address])
+    :store(address, word) => {
+      @memory[address] = word
+      @frame.at += 1
+    }
     :jump_if(is_taken) => @frame.at = if is_taken { instruction.target } else { @frame.at + 1 }
-    :call => @enter(instruction)
+    :call => @callers.push(replace(edit @frame, @frame.callee(instruction)))
     :leave(value) => return @leave(program, value)
     :raise(code) => return @raise(program, code)
     :halt => return :finished
@@ -62,12 +78,13 @@ fn Machine.step(edit self, program: Program) -> Ending? {
   none
 }
 
-// An instruction that raises an error changes nothing else.
-fn Machine.execute(edit self, instruction: Instruction) -> Effect {
+// An instruction that raises an error changes nothing else. The memory is left to the caller, so
+// that a short run needn't have all of it.
+pub fn Machine.execute(edit self, instruction: Instruction) -> Effect {
   // Liveness goes by the columns of `Op`, so they have to be true of what an instruction does.
   claim match result {
-    :next => instruction.op.flow is :next and not instruction.op.has_result
-    :value(_) => instruction.op.flow is :next and instruction.op.has_result
+    :next | :store(_, _) => instruction.op.flow is :next and not instruction.op.has_result
+    :value(_) | :load(_) => instruction.op.flow is :next and instruction.op.has_result
     :call => instruction.op.flow is :next and instruction.op.has_result and instruction.op.can_fail
     :jump_if(is_taken) => instruction.op.flow.jumps and (is_taken or instruction.op.flow.continues)
     :raise(_) => instruction.op.can_fail
@@ -103,12 +120,8 @@ fn Machine.execute(edit self, instruction: Instruction) -> Effect {
       @output.push(a)
       :next
     }
-    :load => value_or(@memory.get(a), :out_of_range)
-    :store => {
-      if not 0 <= a < memory_words { return :raise(Fault.out_of_range.code) }
-      @memory[a] = b
-      :next
-    }
+    :load => :load(Address.of(a) else return :raise(Fault.out_of_range.code))
+    :store => :store(Address.of(a) else return :raise(Fault.out_of_range.code), b)
     :li => :value(number)
     :clear => :value(0)
     :mov => :value(a)
@@ -150,19 +163,16 @@ fn value_or(value: i32?, fault: Fault) -> Effect {
   if value is some(found) { :value(found) } else { :raise(fault.code) }
 }
 
-fn Frame.finish(edit self, instruction: Instruction, value: i32) {
+pub fn Frame.finish(edit self, instruction: Instruction, value: i32) {
   @registers[instruction.registers[0]] = value
   @at += 1
 }
 
 // The arguments arrive in r0, r1 and r2, and the other registers start at 0.
-fn Machine.enter(edit self, call: Instruction) {
+pub fn Frame.callee(self, call: Instruction) -> Frame {
   var callee = Frame { routine: call.number }
-  for i in 0..Int(call.op.inputs) {
-    callee.registers[i] = @frame.registers[call.registers[i + 1]]
-  }
-
-  @callers.push(replace(edit @frame, callee))
+  for i in 0..Int(call.op.inputs) { callee.registers[i] = @registers[call.registers[i + 1]] }
+  callee
 }
 
 fn Machine.leave(edit self, program: Program, value: i32) -> Ending? {

@@ -56,18 +56,12 @@ test "an instruction does the same whatever is in the registers that it isn't sa
   instruction = Instruction { op: each(Op.all), registers: each([0, 1, 2, 3], [0, 1, 1, 2]) }
   ignored =
     List.filled_by(register_count, i => u8(i)).filter(it => not read_by(instruction).has(it))
-  var first = Machine {
-    frame: Frame { routine: 0 },
-    memory: List.filled(memory_words, 0),
-    input: [],
-  }
-
+  var first = Machine { frame: Frame { routine: 0 }, input: [] }
   for register in 0..register_count { first.frame.registers[register] = i32(register + 1) }
   var second = copy first
   other: i32 = each(0, -7, 1000)
   for register in ignored { second.frame.registers[register] = other }
 
   expect first.execute(instruction) == second.execute(instruction)
-  expect first.memory == second.memory and first.output == second.output
-  expect first.frame.stack == second.frame.stack
+  expect first.output == second.output and first.frame.stack == second.frame.stack
 }
