@@ -1,14 +1,7 @@
 # Notes
 
 ## Open questions
-SPEC.md is a brief, so the bytecode, its file format and the table's syntax were all decided here.
-These choices are the ones that the owner may want otherwise.
-
-- **Should the tool check that recipes are right?** It doesn't, and a wrong one gives a wrong build
-  with no warning. An unfinished `recipe jnz a, to` with no steps is the smallest, so it wins, and
-  the branch is gone. A recipe that raises an error where its instruction never could may reach the
-  handler with registers overwritten. The tool could run each recipe against the reference terminal
-  on sample values, but would then refuse deliberate ones, such as an empty `check`.
+None. SPEC.md is a brief, so the bytecode, its file format and the table's syntax were decided here.
 
 ## Rules that must always hold
 1. A terminal is never given an instruction that it doesn't understand.
@@ -19,6 +12,12 @@ These choices are the ones that the owner may want otherwise.
 4. A missing instruction is replaced by the smallest chain of recipes for that place.
 5. A helper is in a build only if the file would be larger without it, or couldn't be built.
 6. If recipes are missing or circular, I get no build, and I'm told which instruction it was.
+7. A recipe that differs from its instruction in a trial never gets into a build, unless I marked it
+   trusted.
+8. A right recipe that ends in time is never called wrong.
+
+Rules 2 and 3 rest on the recipes being right, which a trusted one may not be, nor one whose mistake
+the trials miss.
 
 ## Other rules
 - A terminal holds 16 MiB. A larger build is refused, and so is a larger bytecode file.
@@ -38,6 +37,15 @@ These choices are the ones that the owner may want otherwise.
   by the handler and no other register free, `rem r0, r0, r2` borrows, or is refused without `push`.
 - If a recipe would write its result over an input or a handler's value too early, it takes a `mov`.
   A `mov` that another choice of registers would make idle may stay.
+- A recipe's trial may take exactly 10,000 steps. A call is one step, and reaching the recipe's end
+  is none.
+- A recipe may use memory if it puts back what was there, before any call and on every way out, even
+  a halt. It can't suppose that memory starts at 0, or that a call leaves memory or the latest error
+  alone.
+- Wrong recipes are reported only if the program and the table have no syntax error, and before an
+  unknown `--only` or a refused build. A line gives at most three prints, calls and changed words
+  each, and counts the rest.
+- `trusted` is only special just before `recipe`, so a generation may have that name.
 - A recipe has at most 15 registers, counting its operands. `ret`, `push` and `pop` can't have a
   recipe or be in one, and a recipe can only call the routine that its own instruction names.
 - A helper needs one of the calls, and `ret` if it has a result. An instruction with a constant or a

@@ -10,6 +10,7 @@ import ./bytecode { Program, uses_only }
 import ./catalog { Catalog, Generation }
 import ./image
 import ./machine
+import ./mistakes
 import ./syntax
 
 // A build is the only thing that's ever written.
@@ -87,6 +88,13 @@ fn build_all(program_path: Path, table_path: Path, options: BuildOptions) -> u8 
 
   program = read_program(program_path)
   known = read_catalog(table_path)
+  wrong = mistakes.find(known)
+  for mistake in wrong {
+    _ = report(2, "{table_path}:{mistake.line}: {mistake.message}")
+  }
+
+  if not wrong.is_empty() { return 2 }
+
   generations = chosen_generations(known, options.only)
   attempts = parallel.map(generations, generation => attempt(program, generation, known))
 

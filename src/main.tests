@@ -63,7 +63,10 @@ test "every generation's build of the example prints the same bills" with scenar
 
 fn write_small_inputs() {
   write_file("p.asm", "routine main\nhalt\nneg r0, r1")
-  write_file("t", "generation old\nhalt\ngeneration new\nold neg\nrecipe neg d, a\nabs d, a")
+  write_file(
+    "t",
+    "generation old\nhalt\ngeneration new\nold neg\ntrusted recipe neg d, a\nabs d, a",
+  )
 }
 
 test "one refused generation stops the others, unless it's left out" with scenarios {
@@ -196,6 +199,65 @@ test "a recipe is refused if it fails where its instruction doesn't" with scenar
       "t.table:4: this recipe for neg is wrong: with a = -2147483648, it fails with error 2,"
         + " but neg sets d to -2147483648",
     )
+  })
+}
+
+test "a recipe is tried even if no build needs it" with scenarios {
+  table = "generation old; halt ret call3; generation new; old call1 call2;"
+    + "; recipe call2 d, a, b, f; li zero, 0; call3 d, a, b, zero, f;"
+    + "; recipe call1 d, a, f; call2 d, a, a, f"
+  with_tool(() => {
+    expect_bad_table(
+      build_lines("halt", table, "--only new"),
+      "t.table:10: this recipe for call1 is wrong: with a = 1 and a routine that returns 7,"
+        + " it calls f with [1, 1, 0] and sets d to 7, but call1 calls f with [1, 0, 0] and sets d to 7",
+    )
+  })
+}
+
+test "a right recipe that's too slow is refused, unless it's trusted" with scenarios {
+  program = "input r1; mul r1, r1, r1; output r1"
+  table = "generation old; input output li add addi mov jz jmp;"
+    + "; # Right, but it goes round four billion times if b is -1."
+    + "; recipe mul d, a, b; li d, 0; mov count, b"
+    + "; again:; jz count, done; add d, d, a; addi count, count, -1; jmp again; done:"
+  with_tool(() => {
+    expect_bad_table(
+      build_lines(program, table),
+      "t.table:5: this recipe for mul is wrong: with a = 0 and b = -1,"
+        + " it hasn't ended after 10,000 steps, but mul sets d to 0",
+    )
+
+    expect build_lines(program, table.replace("recipe", "trusted recipe")).exit_code == 0
+    expect run_command("run out/old.tbc 12").stdout == "144\n"
+  })
+}
+
+test "a trusted recipe is built as it's written" with scenarios {
+  program = "input r1; li r2, 10; check r1, r2; jmp done; output r2; done:; output r1"
+  table = "generation old; input output li sub jz; recipe clear d; sub d, d, d"
+    + "; recipe jmp to; clear zero; jz zero, to; trusted recipe check a, b"
+  with_tool(() => {
+    expect build_lines(program, table)
+      == CommandResult { stdout: "old: 22 bytes, 2 instructions replaced, no helpers\n" }
+    expect run_command("run out/old.tbc 12") == CommandResult { stdout: "12\n" }
+    expect run_command("show out/old.tbc.old")
+      == failure(2, "out/old.tbc.old: no such file or folder")
+  })
+}
+
+test "each wrong recipe gets one line, in order, and the old builds stay" with scenarios {
+  table = "generation old; input output;; recipe output a; output a;"
+    + "; recipe input d; input skipped; input d; trusted recipe halt; recipe halt"
+  with_tool(() => {
+    write_file("out/old.tbc", "old")
+    result = build_lines("input r1; output r1", table)
+    expect result.exit_code == 2 and result.stdout == "" and read_file("out/old.tbc") == "old"
+    expect result.stderr.lines() == [
+      "backport: t.table:7: this recipe for input is wrong: with the input [-7, 31],"
+        + " it reads 2 numbers and sets d to 31, but input reads 1 number and sets d to -7",
+      "backport: t.table:11: this recipe for halt is wrong: it goes on, but halt halts",
+    ]
   })
 }
 

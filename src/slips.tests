@@ -42,6 +42,9 @@ pub fn draw(edit rng: Rng) -> Drawn {
     var drawn = Drawn { op, head: lines[0], steps: copy lines[1..] }
     for _ in 0..1 + rng.below(2) { slip(edit rng, edit drawn.steps) }
     _ = catalog.parse(drawn.table()) catch _ { continue }
+
+    // A table takes any word as a register's name, but a program doesn't.
+    _ = assembly.parse(probe(op, drawn.body(), 0)) catch _ { continue }
     return drawn
   }
 }
@@ -92,16 +95,19 @@ pub fn Drawn.is_right(self) -> Bool {
   })
 }
 
+const addresses: [i32] = [0, 1, 2, 3, 7, 31, 32, 100, 65534, 65535]
+
 // A program that runs this code, and then prints all that it can find out. It first reads three
-// inputs, and a number that the word at address r0 and the latest error are made from.
+// inputs, the latest error, and a word for each of those addresses.
 fn probe(op: Op, code: Str, constant: i32) -> Text {
-  addresses = values.filter(value => 0 <= value < 65536) + [3, 65534]
-  fill = addresses.map(address => "li r1 {address}; add r2 r0 r1; store r1 r2").join(";")
+  fill = addresses.map(address => "li r9 {address}; input r10; store r9 r10").join(";")
+  change =
+    addresses.map(address => "li r1 {address}; load r2 r1; bnot r2 r2; store r1 r2").join(";")
   dump = addresses.map(address => "li r1 {address}; load r1 r1; output r1").join(";")
   lines = [
     "routine main; handle first start start; handle start end failed",
-    "input r0; input r1; input r2; input r9; sub r10 r9 r0; call1 r10 r10 fill; bnot r9 r9",
-    "first: throw r9",
+    "input r0; input r1; input r2; input r8; {fill}",
+    "first: throw r8",
     "start: li r9 0; {code.replace(" k", " {constant}")}",
     "end: {if op.has_result { "output r3" } else { "" }}; li r9 1; jmp report",
     "to: li r9 2; jmp report",
@@ -109,8 +115,7 @@ fn probe(op: Op, code: Str, constant: i32) -> Text {
     "report: output r9; caught r9; output r9; call1 r9 r9 dump",
     "rest: input r9; output r9; jmp rest",
     "routine f; handle first last last; output r0; output r1; output r2; call1 r0 r0 dump",
-    "input r3; addi r0 r3 12345; call1 r1 r0 fill; first: throw r0; last: ret r3",
-    "routine fill; {fill}",
+    "input r3; {change}; caught r0; bnot r0 r0; first: throw r0; last: ret r3",
     "routine dump; {dump}",
   ]
 
@@ -119,17 +124,23 @@ fn probe(op: Op, code: Str, constant: i32) -> Text {
 
 // Compares two probes on every combination of inputs, with more input to read and with none.
 pub fn Drawn.runs_alike(self, first: Program, second: Program) -> Bool {
-  has_effects = @steps.any(step => with_effects.any(op => step.starts_with(op.name)))
-  answers = if has_effects { values } else { values[4..5] }
+  has_effects = (@steps + [@head]).any(step => with_effects.any(op => step.starts_with(op.name)))
   for combination in 0..values.size.pow(Int(@op.inputs)) {
     inputs = List.filled_by(3, i => values[combination / values.size.pow(i) % values.size])
-    for answer in answers {
-      for rest in 0..=Int(has_effects) {
-        input = inputs + [answer] + List.filled(2 * rest, answer)
+    for shift in 0..if has_effects { values.size } else { 1 } {
+      for spare in [0, 2] {
+        answers = List.filled_by(1 + addresses.size + spare, i => values[(shift + i) % values.size])
+        input = inputs + answers
         if machine.run(first, input, 10_000) != machine.run(second, input, 10_000) { return false }
       }
     }
   }
 
   true
+}
+
+test "the draws are often right and often wrong" {
+  var rng = random.new(1)
+  right = List.filled_by(100, _ => draw(edit rng)).count(drawn => drawn.is_right())
+  expect 20 <= right <= 80
 }
