@@ -17,6 +17,9 @@ import ./syntax
 claim never uses files except [files.read, save_all]
 claim never uses save_all except [build_all]
 
+// No build gets around the trying of its recipes.
+claim never uses build.make except [attempt]
+
 // Rewrites bytecode for older terminals.
 type Command =
   | build(program: cli.File, recipes: cli.File, BuildOptions)  // write a build for each generation
@@ -68,6 +71,10 @@ fn report(exit_code: u8, message: Str) -> u8 {
 type Attempt = built(Build) | refused(Refusal)
 
 fn attempt(program: Program, generation: Generation, known: Catalog) -> Attempt {
+  // A recipe that differs from its instruction in a trial gets into no build, unless it's trusted.
+  proved require mistakes.is_cleared(known)
+  claim before build.make(_, _, recipes) { identical(recipes, known.recipes[..]) }
+
   claim if result is :built(made) { made.supported == generation.supported }
 
   :built(build.make(program, generation.supported, known.recipes) catch e { return :refused(e) })

@@ -2,12 +2,30 @@
 import parallel
 import ./catalog { Catalog, Heading }
 import ./recipe { Recipe }
-import ./trial { Behavior, Difference, involves }
+import ./trial { Behavior, Difference, involves, passes_every_trial }
 
 pub data Mistake { line: Int, message: Text }
 
+pub spec fn is_cleared(known: Catalog) -> Bool {
+  every i, recipe in known.recipes {
+    i < known.headings.size and (known.headings[i].is_trusted or passes_every_trial(recipe))
+  }
+}
+
 // Returns one for each wrong recipe that isn't trusted, in the table's order.
 pub fn find(known: Catalog) -> List<Mistake> {
+  claim result.is_empty() == is_cleared(known)
+
+  // No recipe is called wrong unless it failed a trial.
+  claim every mistake in result {
+    any i, recipe in known.recipes {
+      i < known.headings.size
+        and known.headings[i].line == mistake.line
+        and not known.headings[i].is_trusted
+        and not passes_every_trial(recipe)
+    }
+  }
+
   found =
     parallel.filled_by(known.recipes.size, i => mistake_in(known.recipes[i], known.headings[i]))
   found.filter_map(mistake => mistake)

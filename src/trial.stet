@@ -158,8 +158,16 @@ fn trials(recipe: Recipe) -> List<Trial> {
 
 pub data Difference { trial: Trial, of_recipe: Run, of_instruction: Run }
 
+pub spec fn passes_every_trial(recipe: Recipe) -> Bool {
+  every trial in trials(recipe) {
+    run(recipe, trial).behavior == run(itself(recipe.op), trial).behavior
+  }
+}
+
 // Returns the first trial in which the recipe doesn't do what its instruction does.
 pub fn first_difference(recipe: Recipe) -> Difference? {
+  claim (result is none) == passes_every_trial(recipe)
+
   instruction = itself(recipe.op)
   for trial in trials(recipe) {
     of_recipe = run(recipe, trial)
