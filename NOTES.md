@@ -1,7 +1,11 @@
 # Notes
 
 ## Open questions
-None. SPEC.md is a brief, so the bytecode, its file format and the table's syntax were decided here.
+SPEC.md is a brief, so the bytecode, its file format and the table's syntax were all decided here.
+
+- **Should a build clear away the drafts of one that was killed?** A kill while saving can leave
+  hidden files whose names end in `.saving~`. Later builds leave them, since the tool removes
+  nothing from your folder.
 
 ## Rules that must always hold
 1. A terminal is never given an instruction that it doesn't understand.
@@ -62,7 +66,7 @@ the trials miss.
   place, so one that can't be saved leaves the old set whole. A kill or a failing disk during the
   renames that follow can still leave some old and some new, as can any failure after the first
   64 MiB or 200 files. Building again mends that. A link in a build's place is refused.
-- A build leaves nothing in the folder but each chosen generation's file, and what was there before.
-  Only if it's killed while it saves can hidden drafts stay, whose names end in `.saving~`.
+- A build leaves nothing in the folder but each chosen generation's file, and what was there before,
+  unless it's killed while it saves.
 - `run` gives up after 10 million instructions, or as many as `--steps` says. Reaching a routine's
   end counts as one.

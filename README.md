@@ -78,7 +78,28 @@ and `bxor t, t, t` may clear one. You needn't care whether `d` is also `a`, or w
 An instruction may have several recipes, and each place gets the chain that's smallest there. If no
 register is free, one is pushed, and popped again on every way out, including errors.
 
-**Recipes are trusted.** One that computes the wrong answer gives a wrong build.
+### Wrong recipes
+`build` first tries every recipe on the reference terminal, even one that no build needs. If any
+differs from its instruction, nothing is written, the exit code is 2, and each gets one line:
+
+    backport: t.table:9: this recipe for jnz is wrong: with a = 1, it goes on, but jnz jumps
+
+- The inputs and the constant take every combination of 0, 1, -1, 2, 7, -7, 31, 32, 100, 65535,
+  65536, 2147483647 and -2147483648, so a table always gets the same verdict.
+- `input`, `load`, `caught` and calls each answer with each of those values too, though not in every
+  combination with each other. They're also tried with no more input, and with a call that fails.
+- A trial compares the result, the way out and its error, what's printed, read and left in memory,
+  and each call's r0, r1 and r2. One that hasn't ended after 10,000 steps counts as wrong.
+
+**Samples can miss a mistake.** A recipe that's wrong only for other values can still spoil a build.
+
+A recipe that begins `trusted recipe` isn't tried, and is otherwise like any other. Use that for a
+deliberate one, such as an empty `trusted recipe check a, b`, or a right one that's very slow.
+**Nothing is promised about what a trusted recipe does.** If it's wrong, the build may not do what
+the program does, and that goes for every recipe that has its instruction as a step, since those are
+tried with the real one. If it raises an error where its instruction never could, or runs past the
+end of a `jmp`, `throw` or `halt`, needed registers may be overwritten too. The build still has only
+its generation's instructions.
 
 ## How sure it is
 The numbers are those of the rules in NOTES.md. The proofs are about calls that return, and start
@@ -106,7 +127,8 @@ Putting the chosen registers into the steps that are written out, and moving a r
 are only tested. The proofs take each instruction to read what src/registers.stet says, which is
 tested, and to fail and jump only as the table in src/bytecode.stet says, which is proved of the
 reference terminal. So they don't cover a recipe that raises an error where its instruction never
-could, or a recipe for `jmp`, `throw` or `halt` that runs past its own end.
+could, or a recipe for `jmp`, `throw` or `halt` that runs past its own end. Such a recipe is refused
+if a trial shows that, unless it's trusted.
 
 **3. A build does what the program does.** It's proved that a file which loads has the instructions,
 jump targets and handler ranges that were encoded. Repairing those around expansions is only tested.
@@ -136,6 +158,13 @@ saved unless every generation has a build. The rest is only tested: the message'
 instruction which is out of reach is named, that a build is refused just where the model finds no
 chain, and that none is with complete recipes and `mov`, `push`, `pop` and `jmp`.
 
+**7 and 8. Wrong recipes.** It's proved that nothing is built unless each recipe is trusted or
+matches its instruction in all of its trials, and that a recipe is called wrong only if it isn't
+trusted and differs in one. The trials themselves are only tested: that they have every combination
+above, that they see just what a program could, and where they give up. For that, recipes with
+random slips are also run in whole programs, and have to be refused just if one prints or ends
+differently. The messages, their order and the exit code are only tested too.
+
 It's also proved that no damaged bytecode file can crash the decoder. The 16 MiB limit is checked on
 every build, and tested with the built tool. That a file which can't be saved leaves the others as
 they were is only tested.
@@ -148,4 +177,6 @@ On four cores, a million instructions build for four generations in 2 seconds, a
 fills a terminal's 16 MiB in 6 seconds and 750 MB. Tables cost more: 1,000 long recipes that all
 lead to each other took 18 seconds. Two odd inputs take time that grows with the square of their
 size: 80,000 jumps crafted to push each other out of range in turn took 33 seconds to build, and
-100,000 errors among as many handlers in one routine took 4 seconds to `run`.
+100,000 errors among as many handlers in one routine took 4 seconds to `run`. Trying the example's
+recipes takes about a millisecond. The slowest recipe to try, one for `call3` that always takes
+10,000 steps, took 3 seconds.
