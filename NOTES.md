@@ -1,11 +1,8 @@
 # Notes
 
 ## Open questions
-SPEC.md is a brief, so the bytecode, its file format and the table's syntax were all decided here.
-
-- **Should a build clear away the drafts of one that was killed?** A kill while saving can leave
-  hidden files whose names end in `.saving~`. Later builds leave them, since the tool removes
-  nothing from your folder.
+SPEC.md is a brief, so the bytecode, its file format and the table's syntax were all decided here. Nothing
+is open.
 
 ## Rules that must always hold
 1. A terminal is never given an instruction that it doesn't understand.
@@ -19,9 +16,13 @@ SPEC.md is a brief, so the bytecode, its file format and the table's syntax were
 7. A recipe that differs from its instruction in a trial never gets into a build, unless I marked it
    trusted.
 8. A right recipe that ends in time is never called wrong.
+9. A build's unhandled error, put through `where` with the helpers' lines left out, gives just the
+   places that running my program gives.
+10. `explain` describes the very file that `build` writes.
+11. `where` answers only for a file that's exactly what my program and table build now.
 
-Rules 2 and 3 rest on the recipes being right, which a trusted one may not be, nor one whose mistake
-the trials miss.
+Rules 2, 3 and 9 rest on the recipes being right, which a trusted one may not be, nor one whose
+mistake the trials miss.
 
 ## Other rules
 - A terminal holds 16 MiB. A larger build is refused, and so is a larger bytecode file.
@@ -67,6 +68,15 @@ the trials miss.
   renames that follow can still leave some old and some new, as can any failure after the first
   64 MiB or 200 files. Building again mends that. A link in a build's place is refused.
 - A build leaves nothing in the folder but each chosen generation's file, and what was there before,
-  unless it's killed while it saves.
+  unless it's killed while it saves. That's a limit: it can leave hidden drafts whose names end in
+  `.saving~`, and they stay, since the tool removes nothing from your folder.
 - `run` gives up after 10 million instructions, or as many as `--steps` says. Reaching a routine's
   end counts as one.
+- A run that gives up lists no places. One that fails lists every call in progress, however many.
+- A place shows a control character in a file's name as an escape, as the tool's messages do.
+- `where` reads BUILD last, so wrong recipes and a refusal are reported even if it's missing. A
+  damaged BUILD just isn't the build. No instruction starts at a routine's end.
+- `saves` keeps the other helpers, even one that nothing would call any more. It leaves out only one
+  that couldn't be built itself, so `needed` means that the program can't do without the helper.
+- `explain` lists a recipe that comes to no bytes, but none for an idle move, which needs none. A
+  place that calls a helper doesn't list what the helper uses or borrows.
