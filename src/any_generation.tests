@@ -31,7 +31,7 @@ fn expect_true_chain(chain: [Op], op: Op, within_reach: Set<Op>, recipes: [Recip
 
 fn expect_true_obstacle(obstacle: Obstacle, program: Program, known: [Op], recipes: [Recipe]) {
   Obstacle { op, routine, at, reason } = obstacle
-  expect program.routines.any(named => named.name == routine and named.code.get(at)?.op == op)
+  expect program.routines[routine].code[at].op == op
   expect not known.has(op)
 
   within_reach = expressible(known, recipes)
@@ -56,13 +56,11 @@ fn expect_true_obstacle(obstacle: Obstacle, program: Program, known: [Op], recip
 // be idle, so this supposes that the generation has one.
 fn expect_all_named(obstacles: [Obstacle], program: Program, known: [Op], recipes: [Recipe]) {
   var settled = expressible(known + [Op.mov], recipes)
-  for routine in program.routines {
+  for i, routine in program.routines {
     for at, instruction in routine.code {
       if settled.has(instruction.op) { continue }
       settled.add(instruction.op)
-      expect obstacles.any(
-        it => (it.op, it.at) == (instruction.op, at) and it.routine == routine.name
-      )
+      expect obstacles.any(it => (it.op, it.routine, it.at) == (instruction.op, i, at))
     }
   }
 }

@@ -6,8 +6,11 @@ import ./syntax { Names, Statement, SyntaxError }
 type OpenRoutine { routine: Routine, labels: Names, handlers: List<OpenHandler> = [] }
 type OpenHandler { line: Int, labels: List<u32> }
 
-pub fn parse(source: Str) -> Program {
-  var routines = List<Routine>(), routine_names = Names("routine")
+pub fn parse(source: Str) -> Program { parse_with_lines(source).0 }
+
+// Also returns the line of each instruction of each routine.
+pub fn parse_with_lines(source: Str) -> (Program, List<List<Int>>) {
+  var routines = List<Routine>(), routine_names = Names("routine"), lines = List<List<Int>>()
   var current: OpenRoutine? = none
   syntax.each_statement(source, statement => {
     if statement.word == "routine" {
@@ -15,9 +18,10 @@ pub fn parse(source: Str) -> Program {
       [name] = statement.arguments else fail statement.error("expected 'routine NAME'")
       routine_names.define(statement, name, routines.size)
       current = OpenRoutine { routine: Routine { name, code: [] }, labels: Names("label") }
+      lines.push([])
     } else {
       edit open = current else fail statement.error("expected 'routine NAME'")
-      open.add(statement, edit routine_names)
+      open.add(statement, edit routine_names, edit lines[routines.size])
     }
   })
 
@@ -33,10 +37,15 @@ pub fn parse(source: Str) -> Program {
     }
   }
 
-  Program { routines }
+  (Program { routines }, lines)
 }
 
-fn OpenRoutine.add(edit self, statement: Statement, edit routine_names: Names) {
+fn OpenRoutine.add(
+  edit self,
+  statement: Statement,
+  edit routine_names: Names,
+  edit lines: List<Int>,
+) {
   if statement.label() is some(label) {
     @labels.define(statement, label, @routine.code.size)
     return
@@ -66,6 +75,7 @@ fn OpenRoutine.add(edit self, statement: Statement, edit routine_names: Names) {
 
   if operands.target is some(label) { instruction.target = @labels.mention(statement, label) }
   @routine.code.push(instruction)
+  lines.push(statement.line)
 }
 
 fn register_named(word: Str) -> Register? {

@@ -25,6 +25,10 @@ test "labels and routines become positions" {
   expect second == Routine { name: "twice", code: [Instruction { op: :add }] }
 }
 
+test "each instruction has its line, whatever ends the lines" {
+  expect parse_with_lines(sample.replace("\n", each("\n", "\r", "\r\n"))).1 == [[5, 6, 8, 9], [12]]
+}
+
 test "a printed program reads back the same" { expect parse(print(parse(sample))) == parse(sample) }
 
 test "Windows line ends and a byte-order mark are accepted" {

@@ -1,9 +1,10 @@
 // Makes one generation's build of a program.
-import ./bytecode { Op, Ops, Program, uses_only }
+import ./bytecode { Op, Ops, Position, Program, uses_only }
 import ./image { max_bytes }
 import ./plan { Plan, Planner, has_gap, is_gap }
 import ./recipe { Recipe }
 import ./refusal { Reason }
+import ./source { Source }
 
 pub type Build {
   pub readonly bytes: List<u8>,
@@ -18,14 +19,14 @@ pub type Build {
 
 pub type Refusal = unbuildable(List<Obstacle>) | too_large
 
-// The first place where one kind of instruction can't be built. `at` counts from 0.
-pub data Obstacle { op: Op, routine: Text, at: Size, reason: Reason }
+// The first place where one kind of instruction can't be built. Positions count from 0.
+pub data Obstacle { op: Op, routine: Size, at: Size, reason: Reason }
 
 // Whether the program has the instruction there, the generation lacks it, and the reason is true.
 spec fn Obstacle.is_true_of(self, program: Program, supported: Ops, recipes: [Recipe]) -> Bool {
-  (any routine in program.routines {
-    routine.name == @routine and @at < routine.code.size and routine.code[@at].op == @op
-  })
+  @routine < program.routines.size
+    and @at < program.routines[@routine].code.size
+    and program.routines[@routine].code[@at].op == @op
     and not supported.has(@op)
     and @reason.is_true_of(@op, supported, recipes)
 }
@@ -97,7 +98,7 @@ fn obstacles(
       op = routine.code[place.at].op
       if failed.choices[place.placement.node] is none and not found.any(known => known.op == op) {
         reason = refusal.explain(op, supported, recipes)
-        found.push(Obstacle { op, routine: routine.name, at: place.at, reason })
+        found.push(Obstacle { op, routine: i, at: place.at, reason })
       }
     }
   }
@@ -217,12 +218,14 @@ pub fn Build.summary(self) -> Text {
   "{size}, {replaced} replaced, {helpers}"
 }
 
-pub fn Refusal.lines(self) -> List<Text> {
+pub fn Refusal.lines(self, given: Source) -> List<Text> {
   match self {
     :too_large => ["the build would be larger than {max_bytes >> 20} MiB"]
     :unbuildable(obstacles) => obstacles.map(obstacle => {
       Obstacle { op, routine, at, reason } = obstacle
-      "can't build {op} (instruction {at + 1} of {routine}): {reason.message()}"
+      name = given.program.routines[routine].name
+      place = given.place(Position { routine, at })
+      "can't build {op} (instruction {at + 1} of {name}, {place}): {reason.message()}"
     })
   }
 }

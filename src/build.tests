@@ -89,8 +89,8 @@ test "a build of any program does what the program does" (seed: u32) {
 test "each instruction that can't be built is named once, at its first place" {
   source = "add r0 r0 r0; mul r0 r0 r0; mul r1 r1 r1; routine other; neg r0 r0"
   expect built_for_table(source, "generation g; add; recipe neg d a; neg d a") fails :unbuildable([
-    Obstacle { op: :mul, routine: "main", at: 1, reason: :missing([:mul]) },
-    Obstacle { op: :neg, routine: "other", at: 0, reason: :circular([:neg, :neg]) },
+    Obstacle { op: :mul, routine: 0, at: 1, reason: :missing([:mul]) },
+    Obstacle { op: :neg, routine: 1, at: 0, reason: :circular([:neg, :neg]) },
   ])
 }
 

@@ -120,6 +120,9 @@ pub data Routine { name: Text, code: List<Instruction>, handlers: List<Handler> 
 // A run starts in the first routine.
 pub data Program { routines: List<Routine> }
 
+// The instruction `routines[routine].code[at]` of a program.
+pub data Position { routine: Size, at: Size }
+
 pub spec fn uses_only(code: [Instruction], supported: Ops) -> Bool {
   every instruction in code { supported.has(instruction.op) }
 }

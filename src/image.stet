@@ -134,11 +134,26 @@ fn put_signed(edit out: List<u8>, number: Int) {
   leb128.put_zigzag(edit out, number)
 }
 
+// A program as one file has it, which may be with longer jumps or numbers than `encode` writes.
+pub data Loaded {
+  program: Program,
+  offsets: List<List<u32>>,  // For each routine, that of each instruction and then of the end.
+}
+
 // The file has no names, so its routines are called main, f1, f2 and so on.
 pub fn decode(bytes: [u8]) -> Program fails Damage {
   claim never panics
   claim every file: List<LaidOut> {
     if succeeds and is_file(bytes, file) { is_loaded(result.routines, file, file.size) }
+  }
+
+  load(bytes).program
+}
+
+pub fn load(bytes: [u8]) -> Loaded fails Damage {
+  claim never panics
+  claim every file: List<LaidOut> {
+    if succeeds and is_file(bytes, file) { is_loaded(result.program.routines, file, file.size) }
   }
 
   if not is_image(bytes) { fail Damage { offset: 0, problem: :not_bytecode } }
@@ -152,16 +167,18 @@ pub fn decode(bytes: [u8]) -> Program fails Damage {
   }
 }
 
-fn read_program(edit input: Cursor) -> Program {
+fn read_program(edit input: Cursor) -> Loaded {
   claim every file: List<LaidOut> {
-    if succeeds and is_file(old input.rest, file) { is_loaded(result.routines, file, file.size) }
+    if succeeds and is_file(old input.rest, file) {
+      is_loaded(result.program.routines, file, file.size)
+    }
   }
 
   _ = input.bytes(magic.size)
   count = read_size(edit input)
   if count == 0 { fail Damage { offset: magic.size, problem: :no_routines } }
 
-  var routines = List<Routine>()
+  var routines = List<Routine>(), offsets = List<List<u32>>()
   for index in 0..count {
     invariant every file: List<LaidOut> {
       if is_file(old input.rest, file) {
@@ -171,23 +188,26 @@ fn read_program(edit input: Cursor) -> Program {
       }
     }
 
-    routines.push(read_routine(edit input, if index == 0 { "main" } else { "f{index}" }, count))
+    name = if index == 0 { "main" } else { "f{index}" }
+    (routine, starts) = read_routine(edit input, name, count)
+    routines.push(routine)
+    offsets.push(starts)
   }
 
   if not input.is_at_end() {
     fail Damage { offset: input.position(), problem: :trailing_bytes }
   }
 
-  Program { routines }
+  Loaded { program: Program { routines }, offsets }
 }
 
 // A jump whose target is still an offset in its routine's code.
 type OpenJump { at: Size, file_offset: Size, target: Int? }
 
-fn read_routine(edit input: Cursor, take name: Text, routine_count: Size) -> Routine {
+fn read_routine(edit input: Cursor, take name: Text, routine_count: Size) -> (Routine, List<u32>) {
   claim every laid: LaidOut {
     if succeeds and laid.is_sound() and (old input.rest).starts_with(laid.bytes()) {
-      is_same_routine(result, laid.routine) and has_read(old input.rest, laid.bytes(), input)
+      is_same_routine(result.0, laid.routine) and has_read(old input.rest, laid.bytes(), input)
     }
   }
 
@@ -198,9 +218,9 @@ fn read_routine(edit input: Cursor, take name: Text, routine_count: Size) -> Rou
 
   // For each offset in the code, the position of the instruction that starts there.
   var positions = List<u32?>.filled(size + 1, none)
-  code = read_code(edit input, size, routine_count, edit positions)
+  (code, offsets) = read_code(edit input, size, routine_count, edit positions)
 
-  Routine { name, code, handlers: read_handlers(edit input, positions) }
+  (Routine { name, code, handlers: read_handlers(edit input, positions) }, offsets)
 }
 
 fn read_code(
@@ -208,12 +228,12 @@ fn read_code(
   size: Size,
   routine_count: Size,
   edit positions: [u32?],
-) -> List<Instruction> {
+) -> (List<Instruction>, List<u32>) {
   require size <= input.remaining() <= max_bytes and positions.size == size + 1
   claim input.remaining() <= old input.remaining()
   claim every laid: LaidOut {
     if succeeds and laid.comes_next(old input.rest, size) {
-      is_same_code(result, laid.routine.code)
+      is_same_code(result.0, laid.routine.code)
         and laid.has_positions(positions, laid.offsets.size)
         and has_read(old input.rest, laid.code_from(0), input)
     }
@@ -231,7 +251,7 @@ fn read_code(
   }
 
   start = input.position()
-  var code = List<Instruction>(), jumps = List<OpenJump>()
+  var code = List<Instruction>(), offsets = List<u32>(), jumps = List<OpenJump>()
   while input.position() < start + size {
     invariant code.size <= input.position() - start
     invariant every laid: LaidOut {
@@ -270,12 +290,14 @@ fn read_code(
     if input.position() > start + size { fail Damage { offset: file_offset, problem: :truncated } }
     positions[offset] = u32(code.size)
     code.push(instruction)
+    offsets.push(u32(offset))
   }
 
   positions[size] = u32(code.size)
+  offsets.push(u32(size))
 
   close_jumps(edit code, jumps, positions)
-  code
+  (code, offsets)
 }
 
 fn close_jumps(edit code: [Instruction], jumps: [OpenJump], positions: [u32?]) {

@@ -23,6 +23,15 @@ test "the format, worked by hand" {
   expect decode(sample_bytes) == assembly.parse(sample)
 }
 
+test "offsets are those of the file, even if it isn't as short as it could be" {
+  expect load(sample_bytes).offsets == [[0, 4, 8, 12], [0]]
+
+  // A jump of 64 bytes takes three, and would be a jump of 63 if it took two.
+  long_jump = concat([[0xb7, 'T', 'B', 'C', 1, 64, 42, 0x80, 1], List.filled(61, u8(0)), [0]])
+  expect encode(decode(long_jump)).size == long_jump.size - 1
+  expect load(long_jump).offsets[0][..3] == [0, 3, 4]
+}
+
 test "any code reads back the same" (instructions: List<Instruction>) {
   var code = List<Instruction>()
   for drawn in instructions {

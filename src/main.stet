@@ -11,6 +11,7 @@ import ./catalog { Catalog, Generation }
 import ./image
 import ./machine
 import ./mistakes
+import ./source { Source }
 import ./syntax
 
 // A build is the only thing that's ever written.
@@ -43,21 +44,24 @@ RunOptions is cli.Cli
 type BadInput { message: Text }
 
 // The file may be bytecode or assembly.
-fn read_program(path: Path) -> Program {
+fn read_source(path: Path) -> Source {
   bytes = io.read(path)
   if image.is_image(bytes) {
-    return image.decode(bytes) catch e {
+    loaded = image.load(bytes) catch e {
       fail BadInput { message: "{path}: damaged at byte {e.offset}: {e.problem.message}" }
     }
+
+    return Source { program: take loaded.program, places: :offsets(take loaded.offsets) }
   }
 
-  source = bytes.utf8() else fail BadInput { message: "{path}: it's neither bytecode nor text" }
-  assembly.parse(source) catch e { fail located(path, e) }
+  text = bytes.utf8() else fail BadInput { message: "{path}: it's neither bytecode nor text" }
+  (program, lines) = assembly.parse_with_lines(text) catch e { fail located(path, e) }
+  Source { program, places: :lines("{system.unquoted_line("{path}")}", lines) }
 }
 
 fn read_catalog(path: Path) -> Catalog {
-  source = io.read_text(path)
-  catalog.parse(source) catch e { fail located(path, e) }
+  text = io.read_text(path)
+  catalog.parse(text) catch e { fail located(path, e) }
 }
 
 fn located(path: Path, error: syntax.SyntaxError) -> BadInput {
@@ -93,7 +97,7 @@ fn build_all(program_path: Path, table_path: Path, options: BuildOptions) -> u8 
   claim save_all.calls.size <= 1
   claim before save_all(folder, _, _, _) { identical(folder, options.out.path()) }
 
-  program = read_program(program_path)
+  given = read_source(program_path)
   known = read_catalog(table_path)
   wrong = mistakes.find(known)
   for mistake in wrong {
@@ -103,7 +107,7 @@ fn build_all(program_path: Path, table_path: Path, options: BuildOptions) -> u8 
   if not wrong.is_empty() { return 2 }
 
   generations = chosen_generations(known, options.only)
-  attempts = parallel.map(generations, generation => attempt(program, generation, known))
+  attempts = parallel.map(generations, generation => attempt(given.program, generation, known))
 
   var builds = List<Build>()
   for i, outcome in take attempts {
@@ -113,7 +117,7 @@ fn build_all(program_path: Path, table_path: Path, options: BuildOptions) -> u8 
 
     match outcome {
       :built(made) => builds.push(made)
-      :refused(refusal) => for line in refusal.lines() {
+      :refused(refusal) => for line in refusal.lines(given) {
         _ = report(1, "{generations[i].name}: {line}")
       }
     }
@@ -209,13 +213,13 @@ fn stage_file(edit batch: SaveBatch, folder: io.Folder, name: Str, bytes: [u8]) 
 fn file_name(generation: Generation) -> Text { "{generation.name}.tbc" }
 
 fn show(path: Path) -> u8 {
-  text = assembly.print(read_program(path))
+  text = assembly.print(read_source(path).program)
   io.with_stdout(add => add(text))
   0
 }
 
 fn run(path: Path, input: [i32], max_steps: Size) -> u8 {
-  outcome = machine.run(read_program(path), input, max_steps)
+  outcome = machine.run(read_source(path).program, input, max_steps)
   io.with_stdout(add => {
     for value in outcome.output { add("{value}\n") }
   })

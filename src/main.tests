@@ -72,13 +72,27 @@ fn write_small_inputs() {
 test "one refused generation stops the others, unless it's left out" with scenarios {
   with_tool(() => {
     write_small_inputs()
-    expect run_command("build p.asm t -o out")
-      == failure(1, "old: can't build neg (instruction 2 of main): abs has no recipe (neg -> abs)")
+    expect run_command("build p.asm t -o out") == failure(
+      1,
+      "old: can't build neg (instruction 2 of main, p.asm:3): abs has no recipe (neg -> abs)",
+    )
     expect read_file_bytes("out/new.tbc") is none
 
     expect run_command("build p.asm t -o out --only new")
       == CommandResult { stdout: "new: 10 bytes, 0 instructions replaced, no helpers\n" }
     expect read_file_bytes("out/new.tbc") is not none and read_file_bytes("out/old.tbc") is none
+  })
+}
+
+test "a refusal gives its place in assembly or in bytecode" with scenarios {
+  with_tool(() => {
+    write_small_inputs()
+    write_file("in/p.asm", "routine main\nhalt\nroutine other\n\n# Here.\nhalt\nnop")
+    write_file("p.tbc", [0xb7, 'T', 'B', 'C', 2, 1, 1, 0, 2, 1, 0, 0])
+    expect run_command("build ./in/p.asm t -o out --only old")
+      == failure(1, "old: can't build nop (instruction 2 of other, ./in/p.asm:7): it has no recipe")
+    expect run_command("build p.tbc t -o out --only old")
+      == failure(1, "old: can't build nop (instruction 2 of f1, 1:1): it has no recipe")
   })
 }
 
