@@ -1,5 +1,5 @@
 // The reference terminal, which understands every instruction and so defines what each one means.
-import ./bytecode { Instruction, Program, Routine, register_count }
+import ./bytecode { Instruction, Position, Program, register_count }
 
 pub const memory_words = 65_536
 
@@ -48,13 +48,33 @@ pub type Effect =
   | halt
 
 pub fn run(program: Program, input: [i32], max_steps: Size) -> Outcome {
+  run_with_trace(program, input, max_steps).0
+}
+
+// If an error isn't handled, this also returns the instruction that raised it, and then each call
+// that was in progress, innermost first.
+pub fn run_with_trace(
+  program: Program,
+  input: [i32],
+  max_steps: Size,
+) -> (Outcome, List<Position>) {
   var machine = Machine { frame: Frame { routine: 0 }, memory: List.filled(memory_words, 0), input }
   for _ in 0..max_steps {
-    if machine.step(program) is some(ending) { return Outcome { output: machine.output, ending } }
+    ending = machine.step(program) else continue
+    trace = if ending is :uncaught(_) { machine.trace() } else { List<Position>() }
+    return (Outcome { output: machine.output, ending }, trace)
   }
 
-  Outcome { output: machine.output, ending: :out_of_steps }
+  (Outcome { output: machine.output, ending: :out_of_steps }, [])
 }
+
+fn Machine.trace(self) -> List<Position> {
+  var trace: List<Position> = [@frame.position()]
+  for caller in reverse @callers { trace.push(caller.position()) }
+  trace
+}
+
+fn Frame.position(self) -> Position { Position { routine: @routine, at: @at } }
 
 fn Machine.step(edit self, program: Program) -> Ending? {
   // Reaching the end of a routine returns 0.
@@ -181,19 +201,27 @@ fn Machine.leave(edit self, program: Program, value: i32) -> Ending? {
   none
 }
 
-// An error that a routine doesn't handle is raised again at the call of that routine.
+// An error that a routine doesn't handle is raised again at the call of that routine. If none
+// handles it, every frame stays as it was, for the trace.
 fn Machine.raise(edit self, program: Program, code: i32) -> Ending? {
   @last_error = code
-  loop {
-    if handler_target(program.routines[@frame.routine], @frame.at) is some(target) {
-      @frame.at = target
-      return none
-    }
-
-    @frame = @callers.pop() else return :uncaught(code)
+  if @frame.handler_target(program) is some(target) {
+    @frame.at = target
+    return none
   }
+
+  for depth in reverse 0..@callers.size {
+    target = @callers[depth].handler_target(program) else continue
+    @callers.truncate(depth + 1)
+    @frame = @callers.remove(depth)
+    @frame.at = target
+    return none
+  }
+
+  :uncaught(code)
 }
 
-fn handler_target(routine: Routine, at: Size) -> u32? {
-  routine.handlers.first_where(handler => handler.start <= at < handler.end)?.target
+fn Frame.handler_target(self, program: Program) -> u32? {
+  handlers = program.routines[@routine].handlers
+  handlers.first_where(handler => handler.start <= @at < handler.end)?.target
 }

@@ -1,6 +1,7 @@
 import ./assembly
 import ./bytecode { Op }
 import ./registers { read_by }
+import ./samples
 
 fn outcome_of(source: Str, input: [i32] = []) -> Outcome {
   run(assembly.parse("routine main\n{source.replace(";", "\n")}"), input, 1000)
@@ -46,6 +47,27 @@ test "an error goes to the first handler that covers the call, and writes no res
     + "; b: nop; c: wrong: halt; right: output r0; caught r0; output r0"
     + "; routine f; addi r0 r0 1; throw r0"
   expect outcome_of(source) == Outcome { output: [9, 10], ending: :finished }
+}
+
+// The positions that a run lists, as ROUTINE.INSTRUCTION.
+fn trace_of(source: Str) -> Text {
+  (_, trace) = run_with_trace(samples.program_of(source), [], 1000)
+  trace.map(it => "{it.routine}.{it.at}").join(" ")
+}
+
+test trace_of {
+  "nop; pop r0"                                => "0.1"
+  "call1 r0 r0 g; routine f; nop; nop; pop r0; routine g; nop; call1 r0 r0 f" => "1.2 2.1 0.0"
+  "call1 r0 r0 f; pop r0; routine f; nop"      => "0.1"
+  "call1 r0 r0 f; routine f; halt"             => ""
+  "call1 r0 r0 f; routine f; again: jmp again" => ""
+  "handle a b b; a: call1 r0 r0 f; b:; routine f; pop r0" => ""
+}
+
+test "a trace has none of the calls that a handled error ended" {
+  source = "call1 r0 r0 f; routine f; handle a b b; a: call1 r0 r0 g; b: throw r0"
+    + "; routine g; call1 r0 r0 h; routine h; pop r0"
+  expect trace_of(source) == "1.1 0.0"
 }
 
 test "an endless loop runs out of steps" {

@@ -219,14 +219,24 @@ fn show(path: Path) -> u8 {
 }
 
 fn run(path: Path, input: [i32], max_steps: Size) -> u8 {
-  outcome = machine.run(read_source(path).program, input, max_steps)
+  given = read_source(path)
+  (outcome, positions) = machine.run_with_trace(given.program, input, max_steps)
   io.with_stdout(add => {
     for value in outcome.output { add("{value}\n") }
   })
 
   match outcome.ending {
     :finished => 0
-    :uncaught(code) => report(1, "the program didn't handle error {code}")
+    :uncaught(code) => {
+      _ = report(1, "the program didn't handle error {code}")
+
+      // Millions of calls may be in progress, and standard error has no buffer.
+      for some_positions in positions.chunks(1000) {
+        io.print_error(some_positions.map(it => "  at {given.place_in_routine(it)}").join("\n"))
+      }
+
+      1
+    }
     :out_of_steps => report(1, "the program was still running after {max_steps} steps")
   }
 }

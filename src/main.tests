@@ -12,6 +12,11 @@ fn failure(exit_code: u8, message: Str) -> CommandResult {
   CommandResult { exit_code, stderr: "backport: {message}\n" }
 }
 
+fn unhandled(error: Int, places: [Text]) -> CommandResult {
+  lines = places.map(place => "\n  at {place}").join("")
+  failure(1, "the program didn't handle error {error}{lines}")
+}
+
 test "show prints a program, or says what's wrong with it" with scenarios {
   with_tool(() => {
     write_file("loop.asm", "routine main\nagain: jmp again")
@@ -27,9 +32,34 @@ test "run prints a program's output, and says if it didn't finish" with scenario
   with_tool(() => {
     write_file("div.asm", "routine main\ninput r0\ninput r1\ndiv r0 r0 r1\noutput r0")
     expect run_command("run div.asm -12 4") == CommandResult { stdout: "-3\n" }
-    expect run_command("run div.asm 1 0") == failure(1, "the program didn't handle error 1")
+    expect run_command("run div.asm 1 0") == unhandled(1, ["div.asm:4 in main"])
     expect run_command("run div.asm 1 1 --steps 2")
       == failure(1, "the program was still running after 2 steps")
+  })
+}
+
+test "a failed run lists every call that was in progress" with scenarios {
+  with_tool(() => {
+    write_file(
+      "deep.asm",
+      "routine main; input r0; call1 r0 r0 down; routine down; div r1 r0 r0; addi r0 r0 -1; call1 r0 r0 down".replace(
+        ";",
+        "\n",
+      ),
+    )
+
+    depth = each(0, 998, 999, 2500)
+    calls = List<Text>.filled(depth, "deep.asm:7 in down")
+    expect run_command("run deep.asm {depth}")
+      == unhandled(1, ["deep.asm:5 in down"] + calls + ["deep.asm:3 in main"])
+  })
+}
+
+test "a failed run of bytecode gives offsets as the file has them" with scenarios {
+  with_tool(() => {
+    // This is `li r0, 7` with a byte to spare, and then `throw r0`.
+    write_file("padded.tbc", [0xb7, 'T', 'B', 'C', 1, 6, 15, 0, 0x8e, 0, 6, 0, 0])
+    expect run_command("run padded.tbc") == unhandled(7, ["0:4 in main"])
   })
 }
 

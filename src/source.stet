@@ -14,3 +14,7 @@ pub fn Source.place(self, position: Position) -> Text {
     :offsets(offsets) => "{routine}:{offsets[routine][at]}"
   }
 }
+
+pub fn Source.place_in_routine(self, position: Position) -> Text {
+  "{@place(position)} in {@program.routines[position.routine].name}"
+}
