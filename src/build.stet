@@ -11,6 +11,7 @@ pub type Build {
   pub readonly supported: Ops,
   pub readonly replaced: Size,
   pub readonly helpers: Ops,
+  pub readonly plan: Plan,
 }
   // A terminal that loads these bytes finds only instructions that it understands.
   claim if image.decode(@bytes) returns loaded {
@@ -207,6 +208,7 @@ fn write(planner: Planner, chosen: Plan) -> Build {
     supported: planner.supported(),
     replaced: planner.surveys.sum(survey => survey.places.size),
     helpers: chosen.helpers,
+    plan: chosen,
   }
 }
 

@@ -164,20 +164,33 @@ pub fn Planner.carry_out(self, plan: Plan) -> Program {
   require plan.least_size is not none
   claim every routine in result.routines { uses_only(routine.code, @supported()) }
 
+  positions = @helper_positions(plan)
+  var routines = List<Routine>()
+  for i, routine in @program.routines {
+    routines.push(rewrite.expand(routine, @surveys[i], @graph, plan.choices, positions).routine)
+  }
+
+  for body in plan.bodies {
+    Candidate { routine, survey, .. } = @candidates[body.candidate]
+    routines.push(rewrite.expand(routine, survey, @helper_graph, body.choices, positions).routine)
+  }
+
+  Program { routines }
+}
+
+// Where `carry_out` starts each instruction of each of the program's own routines.
+pub fn Planner.starts(self, plan: Plan) -> List<List<u32>> {
+  positions = @helper_positions(plan)
+  List.filled_by(@program.routines.size, i => {
+    rewrite.expand(@program.routines[i], @surveys[i], @graph, plan.choices, positions).starts
+  })
+}
+
+fn Planner.helper_positions(self, plan: Plan) -> List<i32?> {
   var positions = List<i32?>.filled(Op.all.size, none)
   for i, body in plan.bodies {
     positions[Int(@candidates[body.candidate].op)] = i32(@program.routines.size + i)
   }
 
-  var routines = List<Routine>()
-  for i, routine in @program.routines {
-    routines.push(rewrite.expand(routine, @surveys[i], @graph, plan.choices, positions))
-  }
-
-  for body in plan.bodies {
-    Candidate { routine, survey, .. } = @candidates[body.candidate]
-    routines.push(rewrite.expand(routine, survey, @helper_graph, body.choices, positions))
-  }
-
-  Program { routines }
+  positions
 }

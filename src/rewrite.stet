@@ -84,6 +84,9 @@ type Writer {
   positions: List<u32>,  // Where each label is in `code`.
 }
 
+// `starts` has the position in `routine` where each original instruction starts, and then the end.
+pub data Expanded { routine: Routine, starts: List<u32> }
+
 // Every place has to have a choice. `helpers` has the position of each opcode's helper, if any.
 pub fn expand(
   routine: Routine,
@@ -91,8 +94,8 @@ pub fn expand(
   graph: Graph,
   choices: [Choice?],
   helpers: [i32?],
-) -> Routine {
-  claim uses_only(result.code, graph.supported)
+) -> Expanded {
+  claim uses_only(result.routine.code, graph.supported)
 
   var writer = Writer { graph, choices, helpers, positions: List.filled(routine.code.size + 1, 0) }
   var replaced = 0
@@ -115,7 +118,9 @@ pub fn expand(
 
   // Cleanups go first, innermost first, since the first handler that covers an error takes it.
   handlers = (cleanups + routine.handlers).filter_map(handler => moved(handler, positions))
-  Routine { name: routine.name, code: repaired, handlers }
+  var starts = positions
+  starts.truncate(routine.code.size + 1)
+  Expanded { routine: Routine { name: routine.name, code: repaired, handlers }, starts }
 }
 
 // Returns none if all that the handler covered has expanded to nothing.

@@ -66,7 +66,7 @@ pub fn random_program(edit rng: Rng, ops: [Op]) -> Program {
 
 // Reads every register, runs random code, and prints some registers. Often it prints all of them,
 // which leaves none for scratch. Its jumps and handlers print others, or resume in the code.
-fn random_routine(edit rng: Rng, ops: [Op], index: Size, routine_count: Size) -> Routine {
+pub fn random_routine(edit rng: Rng, ops: [Op], index: Size, routine_count: Size) -> Routine {
   var code = List.filled_by(register_count, register => on_register(:input, register))
   start = code.size
   end = start + 1 + rng.below(14)

@@ -1,0 +1,42 @@
+// Leads from the bytes of a build back to the program that it was made from.
+import ./build { Build }
+import ./bytecode { Op, Position, Program }
+import ./image { Loaded }
+import ./plan { Planner }
+import ./recipe { Recipe }
+
+pub type Trace {
+  pub readonly made: read Build,
+  pub readonly planner: Planner,
+  pub readonly file: Loaded,  // The build's bytes, read back.
+
+  // For each of the program's routines, the position in the build where each instruction starts.
+  starts: List<List<u32>>,
+}
+
+pub type Origin = instruction(Position) | helper(Op)
+
+// This plans the program again, so that a build needn't keep what only a trace would use.
+pub fn Trace.new(made: Build, program: Program, recipes: [Recipe]) -> Trace {
+  planner = Planner(program, made.supported, recipes)
+  starts = planner.starts(made.plan)
+  file = image.load(made.bytes) catch _ { panic("a terminal can load any build") }
+  Trace { made, planner, file, starts }
+}
+
+// Returns none if no instruction of the build starts at this place.
+pub fn Trace.origin(self, routine: Int, offset: Int) -> Origin? {
+  offsets = try @file.offsets.get(routine)
+  built_at = offsets.partition_point(it => it < offset)
+  if built_at >= offsets.size - 1 or offsets[built_at] != offset { return none }
+  if @helper_at(routine) is some(op) { return :helper(op) }
+
+  // An instruction that came to nothing starts where the next one does, so this takes the last.
+  :instruction(Position { routine, at: @starts[routine].partition_point(it => it <= built_at) - 1 })
+}
+
+// Returns none for one of the program's own routines.
+fn Trace.helper_at(self, routine: Size) -> Op? {
+  body = try @made.plan.bodies.get(routine - @planner.program.routines.size)
+  @planner.candidates[body.candidate].op
+}

@@ -1,0 +1,92 @@
+import random { Rng }
+import ./bytecode { Instruction, Ops, Routine }
+import ./machine
+import ./samples
+
+// The origin of each instruction of the build, with a | between routines.
+fn origins(source: Str, lines: Str) -> Text {
+  program = samples.program_of(source)
+  known = samples.catalog_of(lines)
+  made = build.make(program, known.generations[0].supported, known.recipes)
+  traced = Trace(made, program, known.recipes)
+  routines = List.filled_by(traced.file.offsets.size, routine => {
+    found = List.filled_by(made.bytes.size, offset => traced.origin(routine, offset))
+    found
+      .filter_map(origin => match try origin {
+        :instruction(position) => "{position.at}"
+        :helper(op) => "{op}"
+      })
+      .join(" ")
+  })
+
+  routines.join(" | ")
+}
+
+test "an instruction that comes to nothing is the origin of nothing" {
+  lines = "generation g; li sub halt; recipe nop; recipe neg d a; li t 0; sub d t a"
+  expect origins("nop; nop; neg r0 r1; mov r0 r0; halt; nop; routine f; nop", lines) == "2 2 4 | "
+}
+
+test "pushes, pops and the tidying up after an error belong to the instruction" {
+  lines = "generation g; push pop mov jmp output div mul sub"
+    + "; recipe rem d a b; div t a b; mul t t b; sub d a t"
+  outputs = List.filled_by(16, i => "output r{i}").join(";")
+  found = origins("handle a b b; a: rem r1 r1 r2; b: {outputs}", lines)
+  expect found.starts_with("0 0 0 0 0 0 0 0 1 2 ")
+}
+
+test "each helper is known by its place in the file, which isn't that in the summary" {
+  lines = "generation g; add ret call2; recipe bor d a b; add d a b; add d d d; add d d d"
+    + "; recipe mul d a b; bor d a b; bor d d d; bor d d d"
+  expect origins("mul r0 r1 r2;".repeat(4), lines) == "0 1 2 3 | bor bor bor bor | mul mul mul mul"
+}
+
+// Random routines, which are likely to call the next one, and to fail.
+fn failing_program(edit rng: Rng) -> Program {
+  // With few kinds of instruction, each is common enough to get a helper.
+  plain = Op.all.filter(op => op.number is not :routine)
+  ops = List.filled_by(rng.below(8), _ => plain[rng.below(plain.size)]) + [:div, :rem, :clear]
+  count = 1 + rng.below(4)
+  routines = List.filled_by(count, index => {
+    samples.random_routine(edit rng, ops + [:call1, :call2, :call3], index, count)
+  })
+
+  Program { routines }
+}
+
+// Returns the origins of the places that each failed run of a random build listed.
+fn checked_failures(edit rng: Rng) -> List<List<Origin>> {
+  example = samples.example_catalog()
+  program = failing_program(edit rng)
+  supported = samples.random_support(edit rng, example.generations[0].supported)
+  made = build.make(program, supported, example.recipes)
+  traced = Trace(made, program, example.recipes)
+  loaded = image.load(made.bytes)
+  var failures = List<List<Origin>>()
+  for _ in 0..6 {
+    input = List.filled_by(rng.below(200), _ => samples.random_value(edit rng))
+    (outcome, expected) = machine.run_with_trace(program, input, 1000)
+    if outcome.ending is :out_of_steps { continue }
+    (_, listed) = machine.run_with_trace(loaded.program, input, 5_000_000)
+    found = listed.map(it => {
+      traced.origin(it.routine, loaded.offsets[it.routine][it.at]) else panic("it has no origin")
+    })
+
+    expect found.filter(it => it is not :helper(_)) == expected.map(it => Origin.instruction(it))
+    if not found.is_empty() { failures.push(found) }
+  }
+
+  failures
+}
+
+test "a build's error leads back to the places that the program's does" (seed: u32) {
+  var rng = random.new(seed)
+  _ = checked_failures(edit rng)
+}
+
+test "those draws do fail in nested helpers, and in nested calls" {
+  var rng = random.new(1)
+  failures = List.filled_by(40, _ => checked_failures(edit rng)).flat_map(it => it)
+  expect failures.any(found => found.count(it => it is :helper(_)) > 1)
+  expect failures.any(found => found.count(it => it is :instruction(_)) > 2)
+}
