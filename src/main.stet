@@ -13,6 +13,7 @@ import ./machine
 import ./mistakes
 import ./source { Source }
 import ./syntax
+import ./trace { Trace }
 
 // A build is the only thing that's ever written.
 claim never uses files except [files.read, save_all]
@@ -26,6 +27,10 @@ type Command =
   | build(program: cli.File, recipes: cli.File, BuildOptions)  // write a build for each generation
   | show(program: cli.File)  // print a program as assembly
   | run(program: cli.File, input: List<i32>, RunOptions)  // run a program, and print its output
+  // say where each ROUTINE:OFFSET of a build came from
+  | where(program: cli.File, recipes: cli.File, build: cli.File, place: Places)
+
+type Places = List<Text> where it.size > 0
 
 data BuildOptions {
   out: cli.File,          // the folder that gets GENERATION.tbc for each generation
@@ -43,6 +48,9 @@ RunOptions is cli.Cli
 // Something that's wrong with what the user gave.
 type BadInput { message: Text }
 
+// The command has to stop, and has already said why.
+type Reported { exit_code: u8 }
+
 // The file may be bytecode or assembly.
 fn read_source(path: Path) -> Source {
   bytes = io.read(path)
@@ -59,9 +67,16 @@ fn read_source(path: Path) -> Source {
   Source { program, places: :lines("{system.unquoted_line("{path}")}", lines) }
 }
 
+// This tries the recipes too.
 fn read_catalog(path: Path) -> Catalog {
+  claim if succeeds { mistakes.is_cleared(result) }
+
   text = io.read_text(path)
-  catalog.parse(text) catch e { fail located(path, e) }
+  known = catalog.parse(text) catch e { fail located(path, e) }
+  wrong = mistakes.find(known)
+  for mistake in wrong { _ = report(2, "{path}:{mistake.line}: {mistake.message}") }
+  if not wrong.is_empty() { fail Reported { exit_code: 2 } }
+  known
 }
 
 fn located(path: Path, error: syntax.SyntaxError) -> BadInput {
@@ -84,6 +99,10 @@ fn attempt(program: Program, generation: Generation, known: Catalog) -> Attempt 
   :built(build.make(program, generation.supported, known.recipes) catch e { return :refused(e) })
 }
 
+fn report_refusal(generation: Str, refusal: Refusal, given: Source) {
+  for line in refusal.lines(given) { _ = report(1, "{generation}: {line}") }
+}
+
 // Returns the generations with these names, or all of them if there are no names.
 fn chosen_generations(known: Catalog, names: [Text]) -> List<Generation> {
   if names.first_where(name => known.generation(name) is none) is some(name) {
@@ -99,13 +118,6 @@ fn build_all(program_path: Path, table_path: Path, options: BuildOptions) -> u8 
 
   given = read_source(program_path)
   known = read_catalog(table_path)
-  wrong = mistakes.find(known)
-  for mistake in wrong {
-    _ = report(2, "{table_path}:{mistake.line}: {mistake.message}")
-  }
-
-  if not wrong.is_empty() { return 2 }
-
   generations = chosen_generations(known, options.only)
   attempts = parallel.map(generations, generation => attempt(given.program, generation, known))
 
@@ -117,9 +129,7 @@ fn build_all(program_path: Path, table_path: Path, options: BuildOptions) -> u8 
 
     match outcome {
       :built(made) => builds.push(made)
-      :refused(refusal) => for line in refusal.lines(given) {
-        _ = report(1, "{generations[i].name}: {line}")
-      }
+      :refused(refusal) => report_refusal(generations[i].name, refusal, given)
     }
   }
 
@@ -241,11 +251,69 @@ fn run(path: Path, input: [i32], max_steps: Size) -> u8 {
   }
 }
 
+// Makes what `build --only` would save.
+fn build_one(given: Source, known: Catalog, name: Text) -> Build {
+  proved require mistakes.is_cleared(known)
+
+  generation = chosen_generations(known, [name])[0]
+  match attempt(given.program, generation, known) {
+    :built(made) => made
+    :refused(refusal) => {
+      report_refusal(name, refusal, given)
+      fail Reported { exit_code: 1 }
+    }
+  }
+}
+
+fn locate(program_path: Path, table_path: Path, build_path: Path, places: [Text]) -> u8 {
+  given = read_source(program_path)
+  known = read_catalog(table_path)
+  name = generation_of("{build_path}")
+    else fail BadInput { message: "{build_path}: a build's name is GENERATION.tbc" }
+
+  made = build_one(given, known, name)
+  if not holds(build_path, made.bytes) {
+    fail BadInput {
+      message: "{build_path}: this isn't the build of {program_path} with {table_path}",
+    }
+  }
+
+  traced = Trace(made, given.program, known.recipes)
+  origins = places.map(place => {
+    (routine, offset) = source.parse_place(place)
+      else fail BadInput { message: "'{place}' isn't a place: expected ROUTINE:OFFSET" }
+    traced.origin(routine, offset)
+      else fail BadInput { message: "{build_path}: no instruction starts at {place}" }
+  })
+
+  io.with_stdout(add => {
+    for origin in origins { add("{origin.text(given)}\n") }
+  })
+
+  0
+}
+
+fn generation_of(build_path: Str) -> Text? {
+  (before, after) = build_path.cut_last('/')
+  name = after else before
+  try name.strip_suffix(".tbc")
+}
+
+fn holds(path: Path, bytes: [u8]) -> Bool {
+  found = io.read(path, max_bytes: bytes.size) catch io.Error { reason: :too_large, .. } {
+    return false
+  }
+
+  found == bytes
+}
+
 fn perform(command: Command) -> u8 {
   match command {
     :build(program, recipes, options) => build_all(program.path(), recipes.path(), options)
     :show(program) => show(program.path())
     :run(program, input, options) => run(program.path(), input, options.steps)
+    :where(program, recipes, built, places) =>
+      locate(program.path(), recipes.path(), built.path(), places)
   }
 }
 
@@ -254,6 +322,7 @@ fn main() -> u8 {
   perform(command) catch e {
     match e {
       BadInput(bad) => report(2, bad.message)
+      Reported(stop) => stop.exit_code
       io.Error(reason) => report(2, reason.unquoted())
     }
   }

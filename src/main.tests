@@ -323,3 +323,135 @@ test "a recipe is refused just if a program could tell it from its instruction" 
     }
   })
 }
+
+const spare_program = """
+  routine main
+    input r1
+    input r2
+    call2 r1, r1, r2, spare
+    output r1
+
+  routine spare
+    rem r2, r0, r1
+    rem r2, r2, r0
+    rem r0, r1, r2
+    ret r0
+  """
+
+const spare_table = """
+  generation old
+    input output sub mul div call3 ret
+
+  recipe clear d
+    sub d, d, d
+
+  recipe call2 d, a, b, f
+    clear zero
+    call3 d, a, b, zero, f
+
+  recipe rem d, a, b
+    div t, a, b
+    mul t, t, b
+    sub d, a, t
+
+  generation new
+    old call2 rem
+  """
+
+fn printed(lines: [Text]) -> CommandResult {
+  CommandResult { stdout: lines.map(line => "{line}\n").join("") }
+}
+
+fn build_spare() {
+  write_file("p.asm", spare_program)
+  write_file("t.table", spare_table)
+  expect run_command("build p.asm t.table -o out") == printed([
+    "old: 49 bytes, 4 instructions replaced, helpers for rem",
+    "new: 30 bytes, 0 instructions replaced, no helpers",
+  ])
+}
+
+test "where leads from a build's error back to the program, and writes nothing" with scenarios {
+  with_tool(() => {
+    build_spare()
+    before = files_on_disk()
+    expect run_command("run p.asm 12 4") == unhandled(1, ["p.asm:10 in spare", "p.asm:4 in main"])
+    expect run_command("run out/old.tbc 12 4")
+      == unhandled(1, ["2:0 in f2", "1:8 in f1", "0:7 in main"])
+    expect run_command("where p.asm t.table out/old.tbc 2:0 1:8 0:7 0:11")
+      == printed(["helper rem", "p.asm:10 in spare", "p.asm:4 in main", "p.asm:5 in main"])
+    expect run_command("where out/new.tbc t.table out/old.tbc 1:8 0:4 0:7 1:8")
+      == printed(["1:6 in f1", "0:4 in main", "0:4 in main", "1:6 in f1"])
+    expect files_on_disk() == before
+  })
+}
+
+test "where takes only the very file that the program and the table build" with scenarios {
+  with_tool(() => {
+    build_spare()
+    write_file("edited.asm", spare_program.replace("rem r0, r1, r2", "rem r0, r2, r1"))
+    expect run_command("where edited.asm t.table out/old.tbc 1:8")
+      == failure(2, "out/old.tbc: this isn't the build of edited.asm with t.table")
+
+    right = io.read("out/old.tbc")
+    for wrong in [io.read("out/new.tbc"), concat([right, [0]]), copy right[..48], []] {
+      write_file("old.tbc", wrong)
+      expect run_command("where p.asm t.table old.tbc 0:0")
+        == failure(2, "old.tbc: this isn't the build of p.asm with t.table")
+    }
+
+    write_file("old.tbc", right)
+    expect run_command("where p.asm t.table old.tbc 0:0") == printed(["p.asm:2 in main"])
+  })
+}
+
+test "where takes a build only by its generation's name" with scenarios {
+  with_tool(() => {
+    build_spare()
+    for name in ["old", "old.tbc.bak", "older.tbc"] { io.copy_file("out/old.tbc", "out/{name}") }
+    for name in ["out/old", "out/old.tbc.bak"] {
+      expect run_command("where p.asm t.table {name} 0:0")
+        == failure(2, "{name}: a build's name is GENERATION.tbc")
+    }
+
+    expect run_command("where p.asm t.table out/older.tbc 0:0")
+      == failure(2, "the table has no generation 'older'")
+    expect run_command("where p.asm t.table old.tbc 0:0")
+      == failure(2, "old.tbc: no such file or folder")
+  })
+}
+
+test "one bad place stops where from printing any" with scenarios {
+  with_tool(() => {
+    build_spare()
+    command = "where p.asm t.table out/old.tbc"
+    for place in ["0:1", "0:13", "0:14", "2:1", "2:11", "3:0", "0:4294967296"] {
+      expect run_command("{command} 0:0 {place}")
+        == failure(2, "out/old.tbc: no instruction starts at {place}")
+    }
+
+    for text in ["0", "0:", ":0", "-1:0", "0:+0", "0:0:0", "p.asm:2", "0:99999999999999999999"] {
+      expect run_command("{command} 0:0 {text}")
+        == failure(2, "'{text}' isn't a place: expected ROUTINE:OFFSET")
+    }
+
+    expect run_command(command).exit_code == 2
+  })
+}
+
+test "bad files, wrong recipes and refusals are reported as a build reports them" with scenarios {
+  (name, contents, exit_code) = each(
+    ("p.asm", "halt", 2),
+    ("t.table", "generation new", 2),
+    ("t.table", "generation new\nrecipe halt\nrecipe clear d\nli d, 1", 2),
+    ("t.table", "generation old\ninput output", 1),
+  )
+
+  with_tool(() => {
+    build_spare()
+    write_file(name, contents)
+    expected = run_command("build p.asm t.table -o out --only old")
+    expect expected.exit_code == exit_code
+    expect run_command("where p.asm t.table out/old.tbc 0:0") == expected
+  })
+}

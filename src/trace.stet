@@ -4,6 +4,7 @@ import ./bytecode { Op, Position, Program }
 import ./image { Loaded }
 import ./plan { Planner }
 import ./recipe { Recipe }
+import ./source { Source }
 
 pub type Trace {
   pub readonly made: read Build,
@@ -15,6 +16,13 @@ pub type Trace {
 }
 
 pub type Origin = instruction(Position) | helper(Op)
+
+pub fn Origin.text(self, given: Source) -> Text {
+  match self {
+    :instruction(position) => given.place_in_routine(position)
+    :helper(op) => "helper {op}"
+  }
+}
 
 // This plans the program again, so that a build needn't keep what only a trace would use.
 pub fn Trace.new(made: Build, program: Program, recipes: [Recipe]) -> Trace {
