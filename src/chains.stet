@@ -72,7 +72,8 @@ pub data Node { site: Site, users: List<u32> = [] }
 // A site's node, and the real register for each of the site's own.
 pub data Placement { node: u32, registers: Renaming }
 
-pub data Expansion { steps: List<Step>, cleanup: Handler? }
+// `recipe` is a position among the table's recipes. The tool's own expansions have none.
+pub data Expansion { steps: List<Step>, cleanup: Handler?, recipe: Size? }
 
 // What `solve` needs to know of an expansion. Its parts are the steps that the generation lacks.
 type Tally {
@@ -124,25 +125,21 @@ fn Graph.explore(edit self, node: Size) {
   claim @extends(old self)
 
   Site { instruction, needs, .. } = @nodes[node].site
-  var drafts = List<Draft>()
-  if instruction.is_idle_move() { drafts.push(Draft { steps: [], cleanup: none }) }
-  for candidate in @recipes {
-    invariant every fitted in drafts {
-      fitted.keeps_needed_values(instruction, needs) and fitted.passes_needs_on(needs)
+  if instruction.is_idle_move() { @add_expansion(node, Draft { steps: [], cleanup: none }) }
+  for i, candidate in @recipes {
+    if candidate.op != instruction.op { continue }
+    for fitted in draft.fit(candidate, instruction, needs) {
+      @add_expansion(node, fitted, recipe: i)
     }
-
-    if candidate.op == instruction.op { drafts.append(draft.fit(candidate, instruction, needs)) }
   }
 
-  if draft.make_room(instruction, needs) is some(roomier) { drafts.push(roomier) }
+  if draft.make_room(instruction, needs) is some(roomier) { @add_expansion(node, roomier) }
   if helper.call_recipe(instruction.op, @supported) is some(call) {
-    drafts.append(draft.fit(call, instruction, needs))
+    for fitted in draft.fit(call, instruction, needs) { @add_expansion(node, fitted) }
   }
-
-  for fitted in drafts { @add_expansion(node, fitted) }
 }
 
-fn Graph.add_expansion(edit self, node: Size, fitted: Draft) {
+fn Graph.add_expansion(edit self, node: Size, fitted: Draft, recipe: Size? = none) {
   // Every expansion in the graph keeps the values that its site needs.
   proved require node < @nodes.size
     and fitted.keeps_needed_values(@nodes[node].site.instruction, @nodes[node].site.needs)
@@ -189,7 +186,7 @@ fn Graph.add_expansion(edit self, node: Size, fitted: Draft) {
   }
 
   add_user(edit @nodes, u32(@expansions.size), steps)
-  @expansions.push(Expansion { steps, cleanup: fitted.cleanup })
+  @expansions.push(Expansion { steps, cleanup: fitted.cleanup, recipe })
   @tallies.push(tally)
 }
 

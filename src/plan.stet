@@ -10,7 +10,7 @@ import ./rewrite { Place, Survey }
 pub type Planner {
   pub readonly program: read Program,
   pub readonly surveys: List<Survey>,
-  graph: Graph,
+  pub readonly graph: Graph,
   places_by_node: List<Size>,
   kept_bytes: Size,  // Those of the instructions that the generation has, with short jumps.
 
