@@ -212,6 +212,13 @@ fn write(planner: Planner, chosen: Plan) -> Build {
   }
 }
 
+// How much larger the file would be with just the other helpers, or none if there'd be no such
+// file.
+pub fn saving(planner: Planner, made: Build, helper: Op) -> Int? {
+  without = try build_within(planner, made.helpers.toggled(helper), max_bytes)
+  without.bytes.size - made.bytes.size
+}
+
 pub fn Build.summary(self) -> Text {
   size = @bytes.size.with_noun("byte", "bytes")
   replaced = @replaced.with_noun("instruction", "instructions")

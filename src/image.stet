@@ -138,6 +138,7 @@ fn put_signed(edit out: List<u8>, number: Int) {
 pub data Loaded {
   program: Program,
   offsets: List<List<u32>>,  // For each routine, that of each instruction and then of the end.
+  sizes: List<Size>,         // Each routine's bytes, with its size field and its handlers.
 }
 
 // The file has no names, so its routines are called main, f1, f2 and so on.
@@ -178,7 +179,7 @@ fn read_program(edit input: Cursor) -> Loaded {
   count = read_size(edit input)
   if count == 0 { fail Damage { offset: magic.size, problem: :no_routines } }
 
-  var routines = List<Routine>(), offsets = List<List<u32>>()
+  var routines = List<Routine>(), offsets = List<List<u32>>(), sizes = List<Size>()
   for index in 0..count {
     invariant every file: List<LaidOut> {
       if is_file(old input.rest, file) {
@@ -189,16 +190,18 @@ fn read_program(edit input: Cursor) -> Loaded {
     }
 
     name = if index == 0 { "main" } else { "f{index}" }
+    before = input.remaining()
     (routine, starts) = read_routine(edit input, name, count)
     routines.push(routine)
     offsets.push(starts)
+    sizes.push(before - input.remaining())
   }
 
   if not input.is_at_end() {
     fail Damage { offset: input.position(), problem: :trailing_bytes }
   }
 
-  Loaded { program: Program { routines }, offsets }
+  Loaded { program: Program { routines }, offsets, sizes }
 }
 
 // A jump whose target is still an offset in its routine's code.

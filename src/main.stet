@@ -8,6 +8,7 @@ import ./assembly
 import ./build { Build, Refusal }
 import ./bytecode { Program, uses_only }
 import ./catalog { Catalog, Generation }
+import ./explain
 import ./image
 import ./machine
 import ./mistakes
@@ -29,6 +30,8 @@ type Command =
   | run(program: cli.File, input: List<i32>, RunOptions)  // run a program, and print its output
   // say where each ROUTINE:OFFSET of a build came from
   | where(program: cli.File, recipes: cli.File, build: cli.File, place: Places)
+  // say what takes a build's bytes
+  | explain(program: cli.File, recipes: cli.File, generation: Text)
 
 type Places = List<Text> where it.size > 0
 
@@ -307,6 +310,19 @@ fn holds(path: Path, bytes: [u8]) -> Bool {
   found == bytes
 }
 
+fn explain_build(program_path: Path, table_path: Path, generation: Text) -> u8 {
+  given = read_source(program_path)
+  known = read_catalog(table_path)
+  made = build_one(given, known, generation)
+  traced = Trace(made, given.program, known.recipes)
+  io.with_stdout(add => {
+    add("{generation}: {made.summary()}\n")
+    explain.each_line(traced, given, known, line => add("{line}\n"))
+  })
+
+  0
+}
+
 fn perform(command: Command) -> u8 {
   match command {
     :build(program, recipes, options) => build_all(program.path(), recipes.path(), options)
@@ -314,6 +330,8 @@ fn perform(command: Command) -> u8 {
     :run(program, input, options) => run(program.path(), input, options.steps)
     :where(program, recipes, built, places) =>
       locate(program.path(), recipes.path(), built.path(), places)
+    :explain(program, recipes, generation) =>
+      explain_build(program.path(), recipes.path(), generation)
   }
 }
 

@@ -439,6 +439,57 @@ test "one bad place stops where from printing any" with scenarios {
   })
 }
 
+test "explain describes the build of assembly or of bytecode, and writes nothing" with scenarios {
+  with_tool(() => {
+    build_spare()
+    before = files_on_disk()
+    expect run_command("explain p.asm t.table old") == printed([
+      "old: 49 bytes, 4 instructions replaced, helpers for rem",
+      "routine 0, main: 15 bytes",
+      "  0:4 p.asm:4 call2: 7 bytes, call2@7, clear@4",
+      "routine 1, spare: 16 bytes",
+      "  1:0 p.asm:8 rem: 4 bytes, helper rem",
+      "  1:4 p.asm:9 rem: 4 bytes, helper rem",
+      "  1:8 p.asm:10 rem: 4 bytes, helper rem",
+      "routine 2, helper rem: 13 bytes, 3 calls, saves 2 bytes, rem@11",
+    ])
+
+    expect run_command("explain out/new.tbc t.table old") == printed([
+      "old: 49 bytes, 4 instructions replaced, helpers for rem",
+      "routine 0, main: 15 bytes",
+      "  0:4 0:4 call2: 7 bytes, call2@7, clear@4",
+      "routine 1, f1: 16 bytes",
+      "  1:0 1:0 rem: 4 bytes, helper rem",
+      "  1:4 1:3 rem: 4 bytes, helper rem",
+      "  1:8 1:6 rem: 4 bytes, helper rem",
+      "routine 2, helper rem: 13 bytes, 3 calls, saves 2 bytes, rem@11",
+    ])
+
+    expect run_command("explain p.asm t.table older")
+      == failure(2, "the table has no generation 'older'")
+    expect files_on_disk() == before
+  })
+}
+
+test "explain lists expansions that are empty, and those that borrow" with scenarios {
+  outputs = List.filled_by(16, register => "output r{register}").join(";")
+  program = "input r0; mov r1, r1; check r0, r1; neg r0, r0; {outputs}"
+  table = "generation old; input output li sub push pop;"
+    + "; recipe neg d, a; clear zero; sub d, zero, a;"
+    + "; recipe clear d; li d, 0;; trusted recipe check a, b"
+  with_tool(() => {
+    summary = "old: 51 bytes, 3 instructions replaced, no helpers"
+    expect build_lines(program, table) == printed([summary])
+    expect run_command("explain p.asm t.table old") == printed([
+      summary,
+      "routine 0, main: 46 bytes",
+      "  0:2 p.asm:3 mov: 0 bytes",
+      "  0:2 p.asm:4 check: 0 bytes, check@11",
+      "  0:2 p.asm:5 neg: 10 bytes, neg@4, clear@8, borrows",
+    ])
+  })
+}
+
 test "bad files, wrong recipes and refusals are reported as a build reports them" with scenarios {
   (name, contents, exit_code) = each(
     ("p.asm", "halt", 2),
@@ -453,5 +504,6 @@ test "bad files, wrong recipes and refusals are reported as a build reports them
     expected = run_command("build p.asm t.table -o out --only old")
     expect expected.exit_code == exit_code
     expect run_command("where p.asm t.table out/old.tbc 0:0") == expected
+    expect run_command("explain p.asm t.table old") == expected
   })
 }

@@ -16,7 +16,8 @@ pub type Planner {
 
   // A helper may only call those before it, so helpers never call each other in a circle.
   pub readonly candidates: List<Candidate>,
-  helper_graph: Graph,  // This is far smaller than `graph`, and is solved far more often.
+  // This is far smaller than `graph`, and is solved far more often.
+  pub readonly helper_graph: Graph,
 }
   claim @helper_graph.supported == @graph.supported
   claim @surveys.size == @program.routines.size

@@ -43,6 +43,13 @@ pub fn Trace.origin(self, routine: Int, offset: Int) -> Origin? {
   :instruction(Position { routine, at: @starts[routine].partition_point(it => it <= built_at) - 1 })
 }
 
+// The offsets in the build where one of the program's instructions starts and ends.
+pub fn Trace.span(self, position: Position) -> (u32, u32) {
+  Position { routine, at } = position
+  offsets = @file.offsets[routine]
+  (offsets[@starts[routine][at]], offsets[@starts[routine][at + 1]])
+}
+
 // Returns none for one of the program's own routines.
 fn Trace.helper_at(self, routine: Size) -> Op? {
   body = try @made.plan.bodies.get(routine - @planner.program.routines.size)

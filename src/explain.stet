@@ -1,0 +1,45 @@
+// Says where the bytes of a build go, a routine at a time.
+import ./build
+import ./bytecode { Op, Position, Program }
+import ./catalog { Catalog }
+import ./source { Source }
+import ./trace { Trace }
+import ./usage
+
+pub fn each_line<E>(traced: Trace, given: Source, known: Catalog, visit: fn(Str) fails E) {
+  Trace { made, planner, file, .. } = traced
+  var uses_by_node = Map<u32, Text>()
+  for i, routine in given.program.routines {
+    visit("routine {i}, {routine.name}: {bytes(file.sizes[i])}")
+    for place in planner.surveys[i].places {
+      position = Position { routine: i, at: place.at }
+      (start, end) = traced.span(position)
+      node = place.placement.node
+      uses = uses_by_node.get_or_insert_by(
+        node,
+        () => usage.text(planner.graph, made.plan.choices, [node], known),
+      )
+      op = routine.code[place.at].op
+      visit("  {i}:{start} {given.place(position)} {op}: {bytes(end - start)}{uses}")
+    }
+  }
+
+  for k, body in made.plan.bodies {
+    i = given.program.routines.size + k
+    candidate = planner.candidates[body.candidate]
+    calls = call_count(file.program, i).with_noun("call", "calls")
+    worth =
+      build.saving(planner, made, candidate.op).map(saved => "saves {bytes(saved)}") else "needed"
+    nodes = candidate.survey.places.map(place => place.placement.node)
+    uses = usage.text(planner.helper_graph, body.choices, nodes, known)
+    visit("routine {i}, helper {candidate.op}: {bytes(file.sizes[i])}, {calls}, {worth}{uses}")
+  }
+}
+
+fn bytes(count: Int) -> Text { count.with_noun("byte", "bytes") }
+
+fn call_count(program: Program, callee: Size) -> Int {
+  program.routines.sum(
+    routine => routine.code.count(it => it.op.number is :routine and it.number == callee)
+  )
+}
