@@ -55,7 +55,8 @@ type BadInput { message: Text }
 type Reported { exit_code: u8 }
 
 // The file may be bytecode or assembly.
-fn read_source(path: Path) -> Source {
+fn read_source(file: cli.File) -> Source {
+  path = file.path()
   bytes = io.read(path)
   if image.is_image(bytes) {
     loaded = image.load(bytes) catch e {
@@ -67,7 +68,9 @@ fn read_source(path: Path) -> Source {
 
   text = bytes.utf8() else fail BadInput { message: "{path}: it's neither bytecode nor text" }
   (program, lines) = assembly.parse_with_lines(text) catch e { fail located(path, e) }
-  Source { program, places: :lines("{system.unquoted_line("{path}")}", lines) }
+
+  // A place has the name as it was given, where a Path would drop a "./" in the middle.
+  Source { program, places: :lines("{system.unquoted_line(file.text())}", lines) }
 }
 
 // This tries the recipes too.
@@ -115,11 +118,11 @@ fn chosen_generations(known: Catalog, names: [Text]) -> List<Generation> {
   known.generations.filter(generation => names.is_empty() or names.has(generation.name))
 }
 
-fn build_all(program_path: Path, table_path: Path, options: BuildOptions) -> u8 {
+fn build_all(program: cli.File, table_path: Path, options: BuildOptions) -> u8 {
   claim save_all.calls.size <= 1
   claim before save_all(folder, _, _, _) { identical(folder, options.out.path()) }
 
-  given = read_source(program_path)
+  given = read_source(program)
   known = read_catalog(table_path)
   generations = chosen_generations(known, options.only)
   attempts = parallel.map(generations, generation => attempt(given.program, generation, known))
@@ -139,7 +142,7 @@ fn build_all(program_path: Path, table_path: Path, options: BuildOptions) -> u8 
   // One refusal stops them all, so that the folder never has new builds beside a stale one.
   if builds.size < generations.size { return 1 }
 
-  save_all(options.out.path(), generations, builds, [program_path, table_path])
+  save_all(options.out.path(), generations, builds, [program.path(), table_path])
   io.with_stdout(add => {
     for i, made in builds { add("{generations[i].name}: {made.summary()}\n") }
   })
@@ -225,14 +228,14 @@ fn stage_file(edit batch: SaveBatch, folder: io.Folder, name: Str, bytes: [u8]) 
 
 fn file_name(generation: Generation) -> Text { "{generation.name}.tbc" }
 
-fn show(path: Path) -> u8 {
-  text = assembly.print(read_source(path).program)
+fn show(program: cli.File) -> u8 {
+  text = assembly.print(read_source(program).program)
   io.with_stdout(add => add(text))
   0
 }
 
-fn run(path: Path, input: [i32], max_steps: Size) -> u8 {
-  given = read_source(path)
+fn run(program: cli.File, input: [i32], max_steps: Size) -> u8 {
+  given = read_source(program)
   (outcome, positions) = machine.run_with_trace(given.program, input, max_steps)
   io.with_stdout(add => {
     for value in outcome.output { add("{value}\n") }
@@ -268,8 +271,8 @@ fn build_one(given: Source, known: Catalog, name: Text) -> Build {
   }
 }
 
-fn locate(program_path: Path, table_path: Path, build_path: Path, places: [Text]) -> u8 {
-  given = read_source(program_path)
+fn locate(program: cli.File, table_path: Path, build_path: Path, places: [Text]) -> u8 {
+  given = read_source(program)
   known = read_catalog(table_path)
   name = generation_of("{build_path}")
     else fail BadInput { message: "{build_path}: a build's name is GENERATION.tbc" }
@@ -277,7 +280,7 @@ fn locate(program_path: Path, table_path: Path, build_path: Path, places: [Text]
   made = build_one(given, known, name)
   if not holds(build_path, made.bytes) {
     fail BadInput {
-      message: "{build_path}: this isn't the build of {program_path} with {table_path}",
+      message: "{build_path}: this isn't the build of {program.path()} with {table_path}",
     }
   }
 
@@ -310,8 +313,8 @@ fn holds(path: Path, bytes: [u8]) -> Bool {
   found == bytes
 }
 
-fn explain_build(program_path: Path, table_path: Path, generation: Text) -> u8 {
-  given = read_source(program_path)
+fn explain_build(program: cli.File, table_path: Path, generation: Text) -> u8 {
+  given = read_source(program)
   known = read_catalog(table_path)
   made = build_one(given, known, generation)
   traced = Trace(made, given.program, known.recipes)
@@ -325,13 +328,11 @@ fn explain_build(program_path: Path, table_path: Path, generation: Text) -> u8 {
 
 fn perform(command: Command) -> u8 {
   match command {
-    :build(program, recipes, options) => build_all(program.path(), recipes.path(), options)
-    :show(program) => show(program.path())
-    :run(program, input, options) => run(program.path(), input, options.steps)
-    :where(program, recipes, built, places) =>
-      locate(program.path(), recipes.path(), built.path(), places)
-    :explain(program, recipes, generation) =>
-      explain_build(program.path(), recipes.path(), generation)
+    :build(program, recipes, options) => build_all(program, recipes.path(), options)
+    :show(program) => show(program)
+    :run(program, input, options) => run(program, input, options.steps)
+    :where(program, recipes, built, places) => locate(program, recipes.path(), built.path(), places)
+    :explain(program, recipes, generation) => explain_build(program, recipes.path(), generation)
   }
 }
 

@@ -55,6 +55,15 @@ test "a failed run lists every call that was in progress" with scenarios {
   })
 }
 
+test "a place has the file's name as it was given" with scenarios {
+  with_tool(() => {
+    write_file("in/p.asm", "routine main\nthrow r0")
+    for name in ["in/p.asm", "././in/p.asm", "in/./p.asm", "in//p.asm"] {
+      expect run_command("run {name}") == unhandled(0, ["{name}:2 in main"])
+    }
+  })
+}
+
 test "a failed run of bytecode gives offsets as the file has them" with scenarios {
   with_tool(() => {
     // This is `li r0, 7` with a byte to spare, and then `throw r0`.
