@@ -18,6 +18,18 @@ pub type Build {
     every routine in loaded.routines { uses_only(routine.code, @supported) }
   }
 
+// Whether the bytes are what this planner writes for the build's plan.
+pub spec fn Build.is_made_by(self, planner: Planner) -> Bool {
+  @supported == planner.supported()
+    and @helpers == @plan.helpers
+    and @plan.least_size is not none
+    and if image.encode(planner.carry_out(@plan)) returns bytes { @bytes == bytes }
+}
+
+pub spec fn Build.is_made_from(self, program: Program, recipes: [Recipe]) -> Bool {
+  if Planner(program, @supported, recipes) returns planner { @is_made_by(planner) }
+}
+
 pub type Refusal = unbuildable(List<Obstacle>) | too_large
 
 // The first place where one kind of instruction can't be built. Positions count from 0.
@@ -38,7 +50,9 @@ pub fn make(program: Program, supported: Ops, recipes: [Recipe]) -> Build fails 
     every routine in built.routines { uses_only(routine.code, supported) }
   }
 
-  claim if succeeds { result.supported == supported }
+  claim if succeeds {
+    result.supported == supported and result.is_made_from(program, recipes)
+  }
 
   // A refusal names at least one instruction, and says only what's true.
   claim if fails :unbuildable(found) {
@@ -133,8 +147,8 @@ fn improve(planner: Planner, take start: Plan) -> Plan {
 // A plan's size leaves out long jumps, so it's the real files that settle whether a helper stays.
 // The result is smaller than a build without any one of its helpers, and than one without them all.
 fn drop_idle_helpers(planner: Planner, take start: Build) -> Build {
-  proved require start.supported == planner.supported()
-  claim result.supported == planner.supported() and result.bytes.size <= (old start).bytes.size
+  proved require start.is_made_by(planner)
+  claim result.is_made_by(planner) and result.bytes.size <= (old start).bytes.size
   claim every op: Op {
     if result.helpers.has(op) {
       build_within(planner, result.helpers.toggled(op), result.bytes.size) is none
@@ -150,7 +164,7 @@ fn drop_idle_helpers(planner: Planner, take start: Build) -> Build {
 // Returns a build with fewer helpers that's no larger, if it finds one.
 fn with_fewer_helpers(planner: Planner, current: Build) -> Build? {
   claim if result is some(leaner) {
-    leaner.supported == planner.supported() and leaner.bytes.size <= current.bytes.size
+    leaner.is_made_by(planner) and leaner.bytes.size <= current.bytes.size
   }
 
   claim every op: Op {
@@ -182,7 +196,7 @@ fn with_fewer_helpers(planner: Planner, current: Build) -> Build? {
 // Returns the build with at most these helpers, unless there's none or it has more bytes than this.
 fn build_within(planner: Planner, helpers: Ops, bytes: Size) -> Build? {
   claim if result is some(made) {
-    made.supported == planner.supported() and made.bytes.size <= bytes and every op: Op {
+    made.is_made_by(planner) and made.bytes.size <= bytes and every op: Op {
       if made.helpers.has(op) { helpers.has(op) }
     }
   }
@@ -198,7 +212,7 @@ fn build_within(planner: Planner, helpers: Ops, bytes: Size) -> Build? {
 }
 
 fn write(planner: Planner, chosen: Plan) -> Build {
-  claim result.supported == planner.supported() and result.helpers == chosen.helpers
+  claim result.is_made_by(planner) and result.helpers == chosen.helpers
 
   built = planner.carry_out(chosen)
   bytes = image.encode(built)

@@ -154,7 +154,10 @@ pub fn decode(bytes: [u8]) -> Program fails Damage {
 pub fn load(bytes: [u8]) -> Loaded fails Damage {
   claim never panics
   claim every file: List<LaidOut> {
-    if succeeds and is_file(bytes, file) { is_loaded(result.program.routines, file, file.size) }
+    if succeeds and is_file(bytes, file) {
+      is_loaded(result.program.routines, file, file.size)
+        and has_layouts(result.offsets, result.sizes, file, file.size)
+    }
   }
 
   if not is_image(bytes) { fail Damage { offset: 0, problem: :not_bytecode } }
@@ -172,6 +175,7 @@ fn read_program(edit input: Cursor) -> Loaded {
   claim every file: List<LaidOut> {
     if succeeds and is_file(old input.rest, file) {
       is_loaded(result.program.routines, file, file.size)
+        and has_layouts(result.offsets, result.sizes, file, file.size)
     }
   }
 
@@ -185,6 +189,7 @@ fn read_program(edit input: Cursor) -> Loaded {
       if is_file(old input.rest, file) {
         count == file.size
           and is_loaded(routines, file, index)
+          and has_layouts(offsets, sizes, file, index)
           and input.rest == routines_from(file, index)
       }
     }
@@ -210,7 +215,9 @@ type OpenJump { at: Size, file_offset: Size, target: Int? }
 fn read_routine(edit input: Cursor, take name: Text, routine_count: Size) -> (Routine, List<u32>) {
   claim every laid: LaidOut {
     if succeeds and laid.is_sound() and (old input.rest).starts_with(laid.bytes()) {
-      is_same_routine(result.0, laid.routine) and has_read(old input.rest, laid.bytes(), input)
+      is_same_routine(result.0, laid.routine)
+        and laid.has_offsets(result.1, laid.offsets.size)
+        and has_read(old input.rest, laid.bytes(), input)
     }
   }
 
@@ -237,6 +244,7 @@ fn read_code(
   claim every laid: LaidOut {
     if succeeds and laid.comes_next(old input.rest, size) {
       is_same_code(result.0, laid.routine.code)
+        and laid.has_offsets(result.1, laid.offsets.size)
         and laid.has_positions(positions, laid.offsets.size)
         and has_read(old input.rest, laid.code_from(0), input)
     }
@@ -261,6 +269,7 @@ fn read_code(
       if laid.comes_next(old input.rest, size) {
         laid.starts_as(code, jumps)
           and laid.has_positions(positions, code.size)
+          and laid.has_offsets(offsets, code.size)
           and input.position() - start == laid.offsets[code.size]
           and input.rest == laid.code_from(code.size) + (old input.rest)[size..]
       }

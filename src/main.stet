@@ -100,7 +100,9 @@ fn attempt(program: Program, generation: Generation, known: Catalog) -> Attempt 
   proved require mistakes.is_cleared(known)
   claim before build.make(_, _, recipes) { identical(recipes, known.recipes[..]) }
 
-  claim if result is :built(made) { made.supported == generation.supported }
+  claim if result is :built(made) {
+    made.supported == generation.supported and made.is_made_from(program, known.recipes)
+  }
 
   :built(build.make(program, generation.supported, known.recipes) catch e { return :refused(e) })
 }
@@ -260,6 +262,11 @@ fn run(program: cli.File, input: [i32], max_steps: Size) -> u8 {
 // Makes what `build --only` would save.
 fn build_one(given: Source, known: Catalog, name: Text) -> Build {
   proved require mistakes.is_cleared(known)
+  claim if succeeds {
+    result.is_made_from(given.program, known.recipes) and any generation in known.generations {
+      generation.name == name and generation.supported == result.supported
+    }
+  }
 
   generation = chosen_generations(known, [name])[0]
   match attempt(given.program, generation, known) {
@@ -272,6 +279,13 @@ fn build_one(given: Source, known: Catalog, name: Text) -> Build {
 }
 
 fn locate(program: cli.File, table_path: Path, build_path: Path, places: [Text]) -> u8 {
+  // Nothing is printed unless the file has just the bytes that are built now.
+  claim before io.with_stdout(_) {
+    any build_one(_, _, _) returned made {
+      any io.read(path, _) returned found { identical(path, build_path) and found == made.bytes }
+    }
+  }
+
   given = read_source(program)
   known = read_catalog(table_path)
   name = generation_of("{build_path}")
@@ -314,6 +328,12 @@ fn holds(path: Path, bytes: [u8]) -> Bool {
 }
 
 fn explain_build(program: cli.File, table_path: Path, generation: Text) -> u8 {
+  claim before explain.each_line(explained, _, _, _) {
+    any build_one(_, _, name) returned built {
+      name == generation and identical(explained.made, built)
+    }
+  }
+
   given = read_source(program)
   known = read_catalog(table_path)
   made = build_one(given, known, generation)

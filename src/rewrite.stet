@@ -87,6 +87,23 @@ type Writer {
 // `starts` has the position in `routine` where each original instruction starts, and then the end.
 pub data Expanded { routine: Routine, starts: List<u32> }
 
+// Whether this is a range of the code, which has just the instruction itself if that's kept.
+spec fn is_span_of(
+  original: Instruction,
+  code: [Instruction],
+  start: Int,
+  end: Int,
+  supported: Ops,
+) -> Bool {
+  0 <= start <= end <= code.size
+    and if supported.has(original.op) {
+      end == start + 1
+        and code[start].op == original.op
+        and code[start].registers == original.registers
+        and code[start].number == original.number
+    }
+}
+
 // Every place has to have a choice. `helpers` has the position of each opcode's helper, if any.
 pub fn expand(
   routine: Routine,
@@ -97,9 +114,31 @@ pub fn expand(
 ) -> Expanded {
   claim uses_only(result.routine.code, graph.supported)
 
+  // Each written instruction belongs to just one original, and one that's kept has only itself.
+  claim result.starts.size == routine.code.size + 1
+    and result.starts[0] == 0
+    and result.starts[routine.code.size] == result.routine.code.size
+  claim every at, instruction in routine.code {
+    is_span_of(
+      instruction,
+      result.routine.code,
+      result.starts[at],
+      result.starts[at + 1],
+      graph.supported,
+    )
+  }
+
   var writer = Writer { graph, choices, helpers, positions: List.filled(routine.code.size + 1, 0) }
   var replaced = 0
   for at, instruction in routine.code {
+    invariant writer.positions.size > routine.code.size
+      and writer.graph.supported == graph.supported
+    invariant if at == 0 { writer.code.size == 0 } else { writer.positions[0] == 0 }
+    invariant every done in 0..at {
+      end = if done + 1 < at { Int(writer.positions[done + 1]) } else { writer.code.size }
+      is_span_of(routine.code[done], writer.code, writer.positions[done], end, graph.supported)
+    }
+
     writer.mark(at)
     if graph.supported.has(instruction.op) {
       writer.code.push(instruction)
@@ -130,12 +169,18 @@ fn moved(handler: Handler, positions: [u32]) -> Handler? {
   if start < end { Handler { start, end, target: positions[handler.target] } } else { none }
 }
 
+// Whether the earlier code and labels are still as they were.
+spec fn Writer.extends(self, earlier: Writer) -> Bool {
+  @code.starts_with(earlier.code) and @positions.starts_with(earlier.positions)
+}
+
 fn Writer.mark(edit self, label: Size) { @positions[label] = u32(@code.size) }
 
 // `on_error` is the label where the instruction's errors go.
 fn Writer.replace(edit self, instruction: Instruction, placement: Placement, on_error: u32?) {
   claim @graph.supported == old @graph.supported
   claim if uses_only(old @code, @graph.supported) { uses_only(@code, @graph.supported) }
+  claim @extends(old self)
 
   choice = @choices[placement.node] else panic("a chosen expansion's parts have choices too")
   if choice.size == 0 { return }  // There can be exponentially many empty steps.
@@ -146,6 +191,8 @@ fn Writer.replace(edit self, instruction: Instruction, placement: Placement, on_
   @positions.grow_by(step_count + 1, 0)
 
   for at, step in expansion.steps {
+    invariant @extends(old self)
+
     @mark(first_label + at)
     if step.instruction.is_idle_move() { continue }
     var real = step.instruction.renamed(placement.registers)

@@ -14,6 +14,10 @@ pub type Trace {
   // For each of the program's routines, the position in the build where each instruction starts.
   starts: List<List<u32>>,
 }
+  // It's the very file and the very plan of the build.
+  claim @made.is_made_by(@planner)
+  claim image.load(@made.bytes) returns loaded and @file == loaded
+  claim if @planner.starts(@made.plan) returns starts { @starts == starts }
 
 pub type Origin = instruction(Position) | helper(Op)
 
@@ -26,6 +30,9 @@ pub fn Origin.text(self, given: Source) -> Text {
 
 // This plans the program again, so that a build needn't keep what only a trace would use.
 pub fn Trace.new(made: Build, program: Program, recipes: [Recipe]) -> Trace {
+  proved require made.is_made_from(program, recipes)
+  claim identical(result.made, made) and result.planner.program == program
+
   planner = Planner(program, made.supported, recipes)
   starts = planner.starts(made.plan)
   file = image.load(made.bytes) catch _ { panic("a terminal can load any build") }
@@ -34,6 +41,19 @@ pub fn Trace.new(made: Build, program: Program, recipes: [Recipe]) -> Trace {
 
 // Returns none if no instruction of the build starts at this place.
 pub fn Trace.origin(self, routine: Int, offset: Int) -> Origin? {
+  // An answer is for a place where an instruction starts, in the bytes that came from its origin.
+  claim if result is some(found) {
+    offsets = @file.offsets[routine]
+    any built_at in 0..offsets.size - 1 {
+      offsets[built_at] == offset and match found {
+        :instruction(position) => position.routine == routine
+          and @starts[routine][position.at] <= built_at
+          and if @starts[routine].get(position.at + 1) is some(next) { built_at < next }
+        :helper(_) => routine >= @planner.program.routines.size
+      }
+    }
+  }
+
   offsets = try @file.offsets.get(routine)
   built_at = offsets.partition_point(it => it < offset)
   if built_at >= offsets.size - 1 or offsets[built_at] != offset { return none }

@@ -139,3 +139,15 @@ spec fn is_loaded(routines: [Routine], file: [LaidOut], count: Int) -> Bool {
     and count <= file.size
     and every i, routine in routines { is_same_routine(routine, file[i].routine) }
 }
+
+// Whether these are the first `count` offsets.
+spec fn LaidOut.has_offsets(self, offsets: [u32], count: Int) -> Bool {
+  offsets.size == count and every at, offset in offsets { offset == @offset(at) }
+}
+
+// Whether these are the offsets and the sizes of the first `count` routines.
+spec fn has_layouts(offsets: [List<u32>], sizes: [Size], file: [LaidOut], count: Int) -> Bool {
+  offsets.size == count and sizes.size == count and count <= file.size and every i in 0..count {
+    file[i].has_offsets(offsets[i], file[i].offsets.size) and sizes[i] == file[i].bytes().size
+  }
+}
