@@ -1,5 +1,6 @@
 #!/bin/sh
 # Builds a program whose oldest build almost fills a terminal, and one that overflows it.
+# It explains the first, and traces places in it.
 set -eu
 
 table=$(dirname "$0")/../examples/terminals.table
@@ -34,8 +35,23 @@ for generation in gen1 gen2 gen3 gen4; do
   diff expected actual
 done
 
+"$PROGRAM" explain large.asm "$table" gen1 > explained
+test "$(grep -c '^  0:' explained)" -eq 2950000
+sizes=$(grep '^routine' explained | tr -d , | sed 's/.*: \([0-9]*\) bytes.*/\1/' | paste -s -d + -)
+test $((5 + $sizes)) -eq "$(wc -c < out/gen1.tbc)"
+grep -q '^routine 1, helper bxor: 19 bytes, 590,001 calls, needed, ' explained
+
+# Where each of the last 10,000 expansions starts leads back to its line.
+grep '^  0:' explained | tail -n 10000 > last
+awk '{ print $2, "in main" }' last > expected
+"$PROGRAM" where large.asm "$table" out/gen1.tbc $(awk '{ print $1 }' last) | diff expected -
+
 generate 610000 > too-large.asm
 code=0
 "$PROGRAM" build too-large.asm "$table" -o refused --only gen1 2> errors || code=$?
 test "$code" = 1
 grep -q 'gen1: the build would be larger than 16 MiB' errors
+code=0
+"$PROGRAM" explain too-large.asm "$table" gen1 2> explain-errors || code=$?
+test "$code" = 1
+diff errors explain-errors
