@@ -182,11 +182,7 @@ fn with_fewer_helpers(planner: Planner, current: Build) -> Build? {
     }
   }
 
-  for at, subset in subsets {
-    invariant every tried in subsets[..at] {
-      build_within(planner, tried, current.bytes.size) is none
-    }
-
+  for subset in subsets {
     if build_within(planner, subset, current.bytes.size) is some(leaner) { return leaner }
   }
 

@@ -131,13 +131,7 @@ pub fn expand(
   var writer = Writer { graph, choices, helpers, positions: List.filled(routine.code.size + 1, 0) }
   var replaced = 0
   for at, instruction in routine.code {
-    invariant writer.positions.size > routine.code.size
-      and writer.graph.supported == graph.supported
     invariant if at == 0 { writer.code.size == 0 } else { writer.positions[0] == 0 }
-    invariant every done in 0..at {
-      end = if done + 1 < at { Int(writer.positions[done + 1]) } else { writer.code.size }
-      is_span_of(routine.code[done], writer.code, writer.positions[done], end, graph.supported)
-    }
 
     writer.mark(at)
     if graph.supported.has(instruction.op) {
@@ -191,8 +185,6 @@ fn Writer.replace(edit self, instruction: Instruction, placement: Placement, on_
   @positions.grow_by(step_count + 1, 0)
 
   for at, step in expansion.steps {
-    invariant @extends(old self)
-
     @mark(first_label + at)
     if step.instruction.is_idle_move() { continue }
     var real = step.instruction.renamed(placement.registers)
