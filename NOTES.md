@@ -73,10 +73,10 @@ mistake the trials miss.
 - `run` gives up after 10 million instructions, or as many as `--steps` says. Reaching a routine's
   end counts as one.
 - A run that gives up lists no places. One that fails lists every call in progress, however many.
-- A place shows a control character in a file's name as an escape, as the tool's messages do.
+- A line break or an invalid byte in a file's name is escaped in a place, as in the tool's messages.
 - `where` reads BUILD last, so wrong recipes and a refusal are reported even if it's missing. A
   damaged BUILD just isn't the build. No instruction starts at a routine's end.
 - `saves` keeps the other helpers, even one that nothing would call any more. It leaves out only one
-  that couldn't be built itself, so `needed` means that the program can't do without the helper.
+  that couldn't be built itself, and that alone doesn't make the helper `needed`.
 - `explain` lists a recipe that comes to no bytes, but none for an idle move, which needs none. A
   place that calls a helper doesn't list what the helper uses or borrows.

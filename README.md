@@ -20,9 +20,53 @@ a reference terminal that has every instruction, and gives the program the numbe
 
 If recipes are missing or circular, nothing is written, and the message is like this:
 
-    backport: old: can't build mul (instruction 1 of main): its recipes are circular (mul -> div -> mul)
+    backport: old: can't build mul (instruction 1 of main, p.asm:2): its recipes are circular (mul -> div -> mul)
 
 The exit code is 1 for a refused build or a run that fails, and 2 for a bad argument or file.
+
+## Tracing a build
+A place in assembly is `FILE:LINE`. In bytecode it's `ROUTINE:OFFSET`: the routine's position, and
+the offset of an instruction's first byte in that routine's code as the file has it, both from 0.
+
+If an error isn't handled, `run` lists the instruction that raised it, and then each call that was
+in progress, innermost first. `where` leads from places in a build back to the program:
+
+    $ backport run out/old.tbc 12 4
+    backport: the program didn't handle error 1
+      at 2:0 in f2
+      at 1:8 in f1
+      at 0:7 in main
+    $ backport where p.asm t.table out/old.tbc 2:0 1:8 0:7
+    helper rem
+    p.asm:10 in spare
+    p.asm:4 in main
+
+All of an expansion belongs to the instruction that it replaces. The build's name has to be
+GENERATION.tbc, its bytes just what the program and the table build now, and each place one where an
+instruction starts. Otherwise `where` prints no place, and exits with 2.
+
+`explain` says where a build's bytes go:
+
+    $ backport explain p.asm t.table old
+    old: 49 bytes, 4 instructions replaced, helpers for rem
+    routine 0, main: 15 bytes
+      0:4 p.asm:4 call2: 7 bytes, call2@7, clear@4
+    routine 1, spare: 16 bytes
+      1:0 p.asm:8 rem: 4 bytes, helper rem
+      1:4 p.asm:9 rem: 4 bytes, helper rem
+      1:8 p.asm:10 rem: 4 bytes, helper rem
+    routine 2, helper rem: 13 bytes, 3 calls, saves 2 bytes, rem@11
+
+- A routine's bytes include its size field and its handlers. With the header, they make up the file.
+- A replaced instruction has its place in the build, its place in the program, and its bytes of
+  code. Then come the recipes that it uses, each with its line in the table, and the helpers that it
+  calls, in order of first use. Last comes `borrows`, if it pushes a register.
+- A helper has the number of instructions that call it, how much larger the file would be with just
+  the other helpers, and what its body uses. It's `needed` if that file can't be built or is too
+  large for a terminal.
+
+Neither command writes a file. Both treat bad files, wrong recipes and refusals as `build --only`
+does.
 
 ## Programs
     routine main
@@ -154,9 +198,10 @@ no other order does better, if the recipes have no circle, is only tested.
 instruction, that the program has it at that place, and that the generation lacks it. If it gives a
 chain, each link is a step of a recipe for the one before, no recipes can express any link, and the
 last really has no recipe or repeats. If it blames registers, the recipes are complete. Nothing is
-saved unless every generation has a build. The rest is only tested: the message's text, that every
-instruction which is out of reach is named, that a build is refused just where the model finds no
-chain, and that none is with complete recipes and `mov`, `push`, `pop` and `jmp`.
+saved unless every generation has a build. The rest is only tested: the message's text, with its
+line or offset, that every instruction which is out of reach is named, that a build is refused just
+where the model finds no chain, and that none is with complete recipes and `mov`, `push`, `pop` and
+`jmp`.
 
 **7 and 8. Wrong recipes.** It's proved that nothing is built unless each recipe is trusted or
 matches its instruction in all of its trials, and that a recipe is called wrong only if it isn't
@@ -164,6 +209,22 @@ trusted and differs in one. The trials themselves are only tested: that they hav
 above, that they see just what a program could, and where they give up. For that, recipes with
 random slips are also run in whole programs, and have to be refused just if one prints or ends
 differently. The messages, their order and the exit code are only tested too.
+
+**9. Errors lead back.** It's proved that a build's instructions are shared out in order among the
+program's, with none left over, and that one which is kept gets only itself. When `where` finds one
+of the program's instructions, it's proved to be the one whose share has that place. The rule itself
+is only tested, as are the places that `run` lists, the lines of assembly and the helpers' names.
+Random programs and their builds are run until they fail, in nested calls and nested helpers, and
+have to give the same places.
+
+**10 and 11. The very file.** It's proved that `explain` is handed the build of the generation that
+you named, made by the same function as `build`'s, with the plan that those bytes were written from.
+Its offsets and routine sizes come from reading those bytes back, and are proved to be the file's.
+(For a file from elsewhere whose numbers are padded, offsets are only tested.) It's proved that
+`where` prints nothing on standard output unless BUILD had just the bytes that it built, and that
+neither command writes a file. Taking the generation from BUILD's name is only tested, and so are
+`explain`'s lines. Those of random builds have to account for every byte, call and push in the file,
+and the lists of recipes and the savings are compared with cases worked by hand.
 
 It's also proved that no damaged bytecode file can crash the decoder. The 16 MiB limit is checked on
 every build, and tested with the built tool. That a file which can't be saved leaves the others as
@@ -179,4 +240,5 @@ lead to each other took 18 seconds. Two odd inputs take time that grows with the
 size: 80,000 jumps crafted to push each other out of range in turn took 33 seconds to build, and
 100,000 errors among as many handlers in one routine took 4 seconds to `run`. Trying the example's
 recipes takes about a millisecond. The slowest recipe to try, one for `call3` that always takes
-10,000 steps, took 3 seconds.
+10,000 steps, took 3 seconds. For a build of 16 MiB and 3 million instructions, `where` took 2
+seconds and `explain` 3, each in 430 MB. `explain` may build the program again for each helper.
