@@ -164,6 +164,11 @@ fn Planner.expanded_bytes(self, choices: [Choice?]) -> Size? {
 pub fn Planner.carry_out(self, plan: Plan) -> Program {
   require plan.least_size is not none
   claim every routine in result.routines { uses_only(routine.code, @supported()) }
+  claim result.routines.size == @program.routines.size + plan.bodies.size
+  claim every i, routine in @program.routines {
+    result.routines[i]
+      == rewrite.expand(routine, @surveys[i], @graph, plan.choices, @helper_positions(plan)).routine
+  }
 
   positions = @helper_positions(plan)
   var routines = List<Routine>()
@@ -181,6 +186,15 @@ pub fn Planner.carry_out(self, plan: Plan) -> Program {
 
 // Where `carry_out` starts each instruction of each of the program's own routines.
 pub fn Planner.starts(self, plan: Plan) -> List<List<u32>> {
+  claim result.size == @program.routines.size
+  claim if plan.least_size is not none {
+    if @carry_out(plan) returns built {
+      every i, starts in result {
+        rewrite.are_starts(starts, @program.routines[i].code, built.routines[i].code, @supported())
+      }
+    }
+  }
+
   positions = @helper_positions(plan)
   List.filled_by(@program.routines.size, i => {
     rewrite.expand(@program.routines[i], @surveys[i], @graph, plan.choices, positions).starts

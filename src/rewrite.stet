@@ -87,6 +87,21 @@ type Writer {
 // `starts` has the position in `routine` where each original instruction starts, and then the end.
 pub data Expanded { routine: Routine, starts: List<u32> }
 
+// Whether each written instruction belongs to just one original, in order.
+pub spec fn are_starts(
+  starts: [u32],
+  original: [Instruction],
+  written: [Instruction],
+  supported: Ops,
+) -> Bool {
+  starts.size == original.size + 1
+    and starts[0] == 0
+    and starts[original.size] == written.size
+    and every at, instruction in original {
+      is_span_of(instruction, written, starts[at], starts[at + 1], supported)
+    }
+}
+
 // Whether this is a range of the code, which has just the instruction itself if that's kept.
 spec fn is_span_of(
   original: Instruction,
@@ -113,20 +128,7 @@ pub fn expand(
   helpers: [i32?],
 ) -> Expanded {
   claim uses_only(result.routine.code, graph.supported)
-
-  // Each written instruction belongs to just one original, and one that's kept has only itself.
-  claim result.starts.size == routine.code.size + 1
-    and result.starts[0] == 0
-    and result.starts[routine.code.size] == result.routine.code.size
-  claim every at, instruction in routine.code {
-    is_span_of(
-      instruction,
-      result.routine.code,
-      result.starts[at],
-      result.starts[at + 1],
-      graph.supported,
-    )
-  }
+  claim are_starts(result.starts, routine.code, result.routine.code, graph.supported)
 
   var writer = Writer { graph, choices, helpers, positions: List.filled(routine.code.size + 1, 0) }
   var replaced = 0
