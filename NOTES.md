@@ -1,8 +1,13 @@
 # Notes
 
 ## Open questions
-SPEC.md is a brief, so the bytecode, its file format and the table's syntax were all decided here. Nothing
-is open.
+SPEC.md is a brief, so the bytecode, its file format and the table's syntax were all decided here.
+
+Twins share their code in a build, so a place there doesn't say which of them was running, and rule 9
+needs that. So `where` goes by the next place that it's given: if that's a call of one of the twins,
+it names that twin. Otherwise it names the kept one. Rule 9 then holds if you give it an error's places
+together, in `run`'s order. Should a place that's given without its caller list all of its twins? For
+now it doesn't.
 
 ## Rules that must always hold
 1. A terminal is never given an instruction that it doesn't understand.
@@ -20,12 +25,20 @@ is open.
    places that running my program gives.
 10. `explain` describes the very file that `build` writes.
 11. `where` answers only for a file that's exactly what my program and table build now.
+12. A build keeps just the first of each set of twins. It's byte for byte what I'd get, with nothing
+    else dropped, by deleting the others myself and pointing their calls at the kept ones.
+13. A program with no twins is built just as it is.
 
 Rules 2, 3 and 9 rest on the recipes being right, which a trusted one may not be, nor one whose
 mistake the trials miss.
 
 ## Other rules
 - A terminal holds 16 MiB. A larger build is refused, and so is a larger bytecode file.
+- Twins are found once, in the program as it's given. Routines that only become alike when their calls
+  are redirected both stay, so building from a build can drop more. Two that each call themselves
+  aren't twins.
+- The first routine can have twins, and so can an empty one. In bytecode, it doesn't count how many
+  bytes a number or a jump was written in.
 - An instruction that the generation has is kept, even if a recipe would be smaller.
 - Every instruction has to be buildable, even one that can never run.
 - One refused generation stops them all, so a folder never gets new builds beside a stale one.
