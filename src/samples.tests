@@ -64,6 +64,41 @@ pub fn random_program(edit rng: Rng, ops: [Op]) -> Program {
   Program { routines: List.filled_by(count, index => random_routine(edit rng, ops, index, count)) }
 }
 
+// Random routines, which are likely to call the next one, and to fail.
+pub fn calling_program(edit rng: Rng) -> Program {
+  // With few kinds of instruction, each is common enough to get a helper.
+  plain = Op.all.filter(op => op.number is not :routine)
+  ops = List.filled_by(rng.below(8), _ => plain[rng.below(plain.size)]) + [:div, :rem, :clear]
+  count = 1 + rng.below(4)
+  routines = List.filled_by(count, index => {
+    random_routine(edit rng, ops + [:call1, :call2, :call3], index, count)
+  })
+
+  Program { routines }
+}
+
+// Adds copies of routines, anywhere after the first, and points each call at any copy of its
+// routine. So some copies are twins, and some differ only in which twin they call.
+pub fn with_copies(edit rng: Rng, program: Program) -> Program {
+  var sources = List.filled_by(program.routines.size, i => i)
+  for _ in 0..1 + rng.below(6) { sources.push(rng.below(program.routines.size)) }
+  rng.shuffle(edit sources[1..])
+
+  var routines = List<Routine>()
+  for i, source in sources {
+    var routine = Routine { ..program.routines[source], name: "f{i}" }
+    for edit call in routine.code {
+      if call.op.number is not :routine { continue }
+      callees = List.filled_by(sources.size, k => k).filter(k => sources[k] == call.number)
+      call.number = i32(callees[rng.below(callees.size)])
+    }
+
+    routines.push(routine)
+  }
+
+  Program { routines }
+}
+
 // Reads every register, runs random code, and prints some registers. Often it prints all of them,
 // which leaves none for scratch. Its jumps and handlers print others, or resume in the code.
 pub fn random_routine(edit rng: Rng, ops: [Op], index: Size, routine_count: Size) -> Routine {

@@ -1,5 +1,4 @@
 import random { Rng }
-import ./bytecode { Instruction, Ops, Routine }
 import ./machine
 import ./samples
 
@@ -41,23 +40,10 @@ test "each helper is known by its place in the file, which isn't that in the sum
   expect origins("mul r0 r1 r2;".repeat(4), lines) == "0 1 2 3 | bor bor bor bor | mul mul mul mul"
 }
 
-// Random routines, which are likely to call the next one, and to fail.
-fn failing_program(edit rng: Rng) -> Program {
-  // With few kinds of instruction, each is common enough to get a helper.
-  plain = Op.all.filter(op => op.number is not :routine)
-  ops = List.filled_by(rng.below(8), _ => plain[rng.below(plain.size)]) + [:div, :rem, :clear]
-  count = 1 + rng.below(4)
-  routines = List.filled_by(count, index => {
-    samples.random_routine(edit rng, ops + [:call1, :call2, :call3], index, count)
-  })
-
-  Program { routines }
-}
-
 // Returns the origins of the places that each failed run of a random build listed.
 fn checked_failures(edit rng: Rng) -> List<List<Origin>> {
   example = samples.example_catalog()
-  program = failing_program(edit rng)
+  program = samples.calling_program(edit rng)
   supported = samples.random_support(edit rng, example.generations[0].supported)
   made = build.make(program, supported, example.recipes)
   traced = Trace(made, program, example.recipes)
