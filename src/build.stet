@@ -5,6 +5,7 @@ import ./plan { Plan, Planner, has_gap, is_gap }
 import ./recipe { Recipe }
 import ./refusal { Reason }
 import ./source { Source }
+import ./twins { Merged }
 
 pub type Build {
   pub readonly bytes: List<u8>,
@@ -229,21 +230,24 @@ pub fn saving(planner: Planner, made: Build, helper: Op) -> Int? {
   without.bytes.size - made.bytes.size
 }
 
-pub fn Build.summary(self) -> Text {
+pub fn Build.summary(self, merged: Merged) -> Text {
   size = @bytes.size.with_noun("byte", "bytes")
   replaced = @replaced.with_noun("instruction", "instructions")
   names = Op.all.filter(op => @helpers.has(op)).map(op => op.name)
   helpers = if names.is_empty() { "no helpers" } else { "helpers for {names.join(" ")}" }
-  "{size}, {replaced} replaced, {helpers}"
+  line = "{size}, {replaced} replaced, {helpers}"
+  dropped = merged.dropped()
+  if dropped == 0 { line } else { "{line}, {dropped.with_noun("twin", "twins")} dropped" }
 }
 
-pub fn Refusal.lines(self, given: Source) -> List<Text> {
+pub fn Refusal.lines(self, given: Source, merged: Merged) -> List<Text> {
   match self {
     :too_large => ["the build would be larger than {max_bytes >> 20} MiB"]
     :unbuildable(obstacles) => obstacles.map(obstacle => {
       Obstacle { op, routine, at, reason } = obstacle
-      name = given.program.routines[routine].name
-      place = given.place(Position { routine, at })
+      position = merged.original(Position { routine, at })
+      name = given.program.routines[position.routine].name
+      place = given.place(position)
       "can't build {op} (instruction {at + 1} of {name}, {place}): {reason.message()}"
     })
   }

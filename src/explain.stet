@@ -7,9 +7,9 @@ import ./trace { Trace }
 import ./usage
 
 pub fn each_line<E>(traced: Trace, given: Source, known: Catalog, visit: fn(Str) fails E) {
-  Trace { made, planner, file, .. } = traced
+  Trace { made, merged, planner, file, .. } = traced
   var uses_by_node = Map<u32, Text>()
-  for i, routine in given.program.routines {
+  for i, routine in planner.program.routines {
     visit("routine {i}, {routine.name}: {bytes(file.sizes[i])}")
     for place in planner.surveys[i].places {
       position = Position { routine: i, at: place.at }
@@ -20,12 +20,14 @@ pub fn each_line<E>(traced: Trace, given: Source, known: Catalog, visit: fn(Str)
         () => usage.text(planner.graph, made.plan.choices, [node], known),
       )
       op = routine.code[place.at].op
-      visit("  {i}:{start} {given.place(position)} {op}: {bytes(end - start)}{uses}")
+      visit(
+        "  {i}:{start} {given.place(merged.original(position))} {op}: {bytes(end - start)}{uses}"
+      )
     }
   }
 
   for k, body in made.plan.bodies {
-    i = given.program.routines.size + k
+    i = planner.program.routines.size + k
     candidate = planner.candidates[body.candidate]
     calls = call_count(file.program, i).with_noun("call", "calls")
     worth =

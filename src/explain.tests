@@ -3,11 +3,13 @@ import ./assembly
 import ./bytecode { Ops }
 import ./image
 import ./samples
+import ./twins
 
 fn lines_for(text: Str, supported: Ops, known: Catalog) -> List<Text> {
   (program, numbers) = assembly.parse_with_lines(text)
-  made = build.make(program, supported, known.recipes)
-  traced = Trace(made, program, known.recipes)
+  merged = twins.merge(program)
+  made = build.make(merged.program(), supported, known.recipes)
+  traced = Trace(made, merged, known.recipes)
   var lines = List<Text>()
   each_line(
     traced,

@@ -6,7 +6,7 @@ import parallel
 import system
 import ./assembly
 import ./build { Build, Refusal }
-import ./bytecode { Program, uses_only }
+import ./bytecode { uses_only }
 import ./catalog { Catalog, Generation }
 import ./explain
 import ./image
@@ -15,6 +15,7 @@ import ./mistakes
 import ./source { Source }
 import ./syntax
 import ./trace { Trace }
+import ./twins { Merged }
 
 // A build is the only thing that's ever written.
 claim never uses files except [files.read, save_all]
@@ -95,20 +96,21 @@ fn report(exit_code: u8, message: Str) -> u8 {
 
 type Attempt = built(Build) | refused(Refusal)
 
-fn attempt(program: Program, generation: Generation, known: Catalog) -> Attempt {
+fn attempt(merged: Merged, generation: Generation, known: Catalog) -> Attempt {
   // A recipe that differs from its instruction in a trial gets into no build, unless it's trusted.
   proved require mistakes.is_cleared(known)
   claim before build.make(_, _, recipes) { identical(recipes, known.recipes[..]) }
 
   claim if result is :built(made) {
-    made.supported == generation.supported and made.is_made_from(program, known.recipes)
+    made.supported == generation.supported and made.is_made_from(merged.program(), known.recipes)
   }
 
+  program = merged.program()
   :built(build.make(program, generation.supported, known.recipes) catch e { return :refused(e) })
 }
 
-fn report_refusal(generation: Str, refusal: Refusal, given: Source) {
-  for line in refusal.lines(given) { _ = report(1, "{generation}: {line}") }
+fn report_refusal(generation: Str, refusal: Refusal, given: Source, merged: Merged) {
+  for line in refusal.lines(given, merged) { _ = report(1, "{generation}: {line}") }
 }
 
 // Returns the generations with these names, or all of them if there are no names.
@@ -127,7 +129,8 @@ fn build_all(program: cli.File, table_path: Path, options: BuildOptions) -> u8 {
   given = read_source(program)
   known = read_catalog(table_path)
   generations = chosen_generations(known, options.only)
-  attempts = parallel.map(generations, generation => attempt(given.program, generation, known))
+  merged = twins.merge(given.program)
+  attempts = parallel.map(generations, generation => attempt(merged, generation, known))
 
   var builds = List<Build>()
   for i, outcome in take attempts {
@@ -137,7 +140,7 @@ fn build_all(program: cli.File, table_path: Path, options: BuildOptions) -> u8 {
 
     match outcome {
       :built(made) => builds.push(made)
-      :refused(refusal) => report_refusal(generations[i].name, refusal, given)
+      :refused(refusal) => report_refusal(generations[i].name, refusal, given, merged)
     }
   }
 
@@ -146,7 +149,7 @@ fn build_all(program: cli.File, table_path: Path, options: BuildOptions) -> u8 {
 
   save_all(options.out.path(), generations, builds, [program.path(), table_path])
   io.with_stdout(add => {
-    for i, made in builds { add("{generations[i].name}: {made.summary()}\n") }
+    for i, made in builds { add("{generations[i].name}: {made.summary(merged)}\n") }
   })
 
   0
@@ -260,19 +263,19 @@ fn run(program: cli.File, input: [i32], max_steps: Size) -> u8 {
 }
 
 // Makes what `build --only` would save.
-fn build_one(given: Source, known: Catalog, name: Text) -> Build {
+fn build_one(given: Source, merged: Merged, known: Catalog, name: Text) -> Build {
   proved require mistakes.is_cleared(known)
   claim if succeeds {
-    result.is_made_from(given.program, known.recipes) and any generation in known.generations {
+    result.is_made_from(merged.program(), known.recipes) and any generation in known.generations {
       generation.name == name and generation.supported == result.supported
     }
   }
 
   generation = chosen_generations(known, [name])[0]
-  match attempt(given.program, generation, known) {
+  match attempt(merged, generation, known) {
     :built(made) => made
     :refused(refusal) => {
-      report_refusal(name, refusal, given)
+      report_refusal(name, refusal, given, merged)
       fail Reported { exit_code: 1 }
     }
   }
@@ -281,7 +284,7 @@ fn build_one(given: Source, known: Catalog, name: Text) -> Build {
 fn locate(program: cli.File, table_path: Path, build_path: Path, places: [Text]) -> u8 {
   // Nothing is printed unless the file has just the bytes that are built now.
   claim before io.with_stdout(_) {
-    any build_one(_, _, _) returned made {
+    any build_one(_, _, _, _) returned made {
       any io.read(path, _) returned found { identical(path, build_path) and found == made.bytes }
     }
   }
@@ -291,14 +294,15 @@ fn locate(program: cli.File, table_path: Path, build_path: Path, places: [Text])
   name = generation_of("{build_path}")
     else fail BadInput { message: "{build_path}: a build's name is GENERATION.tbc" }
 
-  made = build_one(given, known, name)
+  merged = twins.merge(given.program)
+  made = build_one(given, merged, known, name)
   if not holds(build_path, made.bytes) {
     fail BadInput {
       message: "{build_path}: this isn't the build of {program.path()} with {table_path}",
     }
   }
 
-  traced = Trace(made, given.program, known.recipes)
+  traced = Trace(made, merged, known.recipes)
   origins = places.map(place => {
     (routine, offset) = source.parse_place(place)
       else fail BadInput { message: "'{place}' isn't a place: expected ROUTINE:OFFSET" }
@@ -329,17 +333,18 @@ fn holds(path: Path, bytes: [u8]) -> Bool {
 
 fn explain_build(program: cli.File, table_path: Path, generation: Text) -> u8 {
   claim before explain.each_line(explained, _, _, _) {
-    any build_one(_, _, name) returned built {
+    any build_one(_, _, _, name) returned built {
       name == generation and identical(explained.made, built)
     }
   }
 
   given = read_source(program)
   known = read_catalog(table_path)
-  made = build_one(given, known, generation)
-  traced = Trace(made, given.program, known.recipes)
+  merged = twins.merge(given.program)
+  made = build_one(given, merged, known, generation)
+  traced = Trace(made, merged, known.recipes)
   io.with_stdout(add => {
-    add("{generation}: {made.summary()}\n")
+    add("{generation}: {made.summary(merged)}\n")
     explain.each_line(traced, given, known, line => add("{line}\n"))
   })
 

@@ -1,24 +1,27 @@
 // Leads from the bytes of a build back to the program that it was made from.
 import ./build { Build }
-import ./bytecode { Op, Position, Program }
+import ./bytecode { Op, Position }
 import ./image { Loaded }
 import ./plan { Planner }
 import ./recipe { Recipe }
 import ./source { Source }
+import ./twins { Merged }
 
 pub type Trace {
   pub readonly made: read Build,
+  pub readonly merged: read Merged,
   pub readonly planner: Planner,
   pub readonly file: Loaded,  // The build's bytes, read back.
 
-  // For each of the program's routines, the position in the build where each instruction starts.
+  // For each routine that's kept, the position in the build where each instruction starts.
   starts: List<List<u32>>,
 }
   // It's the very file and the very plan of the build.
-  claim @made.is_made_by(@planner)
+  claim @made.is_made_by(@planner) and @planner.program == @merged.program()
   claim image.load(@made.bytes) returns loaded and @file == loaded
   claim if @planner.starts(@made.plan) returns starts { @starts == starts }
 
+// An instruction's position is that in the given program, which has its twins.
 pub type Origin = instruction(Position) | helper(Op)
 
 pub fn Origin.text(self, given: Source) -> Text {
@@ -29,14 +32,14 @@ pub fn Origin.text(self, given: Source) -> Text {
 }
 
 // This plans the program again, so that a build needn't keep what only a trace would use.
-pub fn Trace.new(made: Build, program: Program, recipes: [Recipe]) -> Trace {
-  proved require made.is_made_from(program, recipes)
-  claim identical(result.made, made) and result.planner.program == program
+pub fn Trace.new(made: Build, merged: Merged, recipes: [Recipe]) -> Trace {
+  proved require made.is_made_from(merged.program(), recipes)
+  claim identical(result.made, made) and identical(result.merged, merged)
 
-  planner = Planner(program, made.supported, recipes)
+  planner = Planner(merged.program(), made.supported, recipes)
   starts = planner.starts(made.plan)
   file = image.load(made.bytes) catch _ { panic("a terminal can load any build") }
-  Trace { made, planner, file, starts }
+  Trace { made, merged, planner, file, starts }
 }
 
 // Returns none if no instruction of the build starts at this place.
@@ -46,7 +49,7 @@ pub fn Trace.origin(self, routine: Int, offset: Int) -> Origin? {
     offsets = @file.offsets[routine]
     any built_at in 0..offsets.size - 1 {
       offsets[built_at] == offset and match found {
-        :instruction(position) => position.routine == routine
+        :instruction(position) => position.routine == @merged.kept[routine]
           and @starts[routine][position.at] <= built_at
           and if @starts[routine].get(position.at + 1) is some(next) { built_at < next }
         :helper(_) => routine >= @planner.program.routines.size
@@ -60,10 +63,11 @@ pub fn Trace.origin(self, routine: Int, offset: Int) -> Origin? {
   if @helper_at(routine) is some(op) { return :helper(op) }
 
   // An instruction that came to nothing starts where the next one does, so this takes the last.
-  :instruction(Position { routine, at: @starts[routine].partition_point(it => it <= built_at) - 1 })
+  at = @starts[routine].partition_point(it => it <= built_at) - 1
+  :instruction(@merged.original(Position { routine, at }))
 }
 
-// The offsets in the build where one of the program's instructions starts and ends.
+// The offsets in the build where one of the merged program's instructions starts and ends.
 pub fn Trace.span(self, position: Position) -> (u32, u32) {
   Position { routine, at } = position
   offsets = @file.offsets[routine]

@@ -6,8 +6,9 @@ import ./samples
 fn origins(source: Str, lines: Str) -> Text {
   program = samples.program_of(source)
   known = samples.catalog_of(lines)
-  made = build.make(program, known.generations[0].supported, known.recipes)
-  traced = Trace(made, program, known.recipes)
+  merged = twins.merge(program)
+  made = build.make(merged.program(), known.generations[0].supported, known.recipes)
+  traced = Trace(made, merged, known.recipes)
   routines = List.filled_by(traced.file.offsets.size, routine => {
     found = List.filled_by(made.bytes.size, offset => traced.origin(routine, offset))
     found
@@ -45,8 +46,9 @@ fn checked_failures(edit rng: Rng) -> List<List<Origin>> {
   example = samples.example_catalog()
   program = samples.calling_program(edit rng)
   supported = samples.random_support(edit rng, example.generations[0].supported)
-  made = build.make(program, supported, example.recipes)
-  traced = Trace(made, program, example.recipes)
+  merged = twins.merge(program)
+  made = build.make(merged.program(), supported, example.recipes)
+  traced = Trace(made, merged, example.recipes)
   loaded = image.load(made.bytes)
   var failures = List<List<Origin>>()
   for _ in 0..6 {

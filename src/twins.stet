@@ -1,5 +1,5 @@
 // Drops the routines of a program that are copies of earlier ones.
-import ./bytecode { Handler, Instruction, Program, Routine }
+import ./bytecode { Handler, Instruction, Position, Program, Routine }
 
 // A program that has only the first of each set of twins, and how it matches the given one.
 pub type Merged {
@@ -42,3 +42,8 @@ pub fn Merged.program(self) -> read Program {
 }
 
 pub fn Merged.dropped(self) -> Size { @homes.size - @kept.size }
+
+// Where the given program has this instruction of the merged one.
+pub fn Merged.original(self, position: Position) -> Position {
+  Position { routine: @kept[position.routine], at: position.at }
+}
