@@ -311,7 +311,7 @@ fn locate(program: cli.File, table_path: Path, build_path: Path, places: [Text])
   })
 
   io.with_stdout(add => {
-    for origin in origins { add("{origin.text(given)}\n") }
+    for origin in traced.follow_calls(origins) { add("{origin.text(given)}\n") }
   })
 
   0

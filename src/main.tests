@@ -661,3 +661,42 @@ test "a dropped twin's instructions neither count nor pay for a helper" with sce
       .ends_with("routine 1, helper mul: 10 bytes, 6 calls, saves 2 bytes, mul@3\n")
   })
 }
+
+test "an error in a dropped twin leads back to that twin, by the call that follows it"
+    with scenarios {
+  program = "input r1; call1 r0 r1 lunch; input r1; call1 r0 r1 dinner; li r0 4"
+    + "; routine lunch; call1 r0 r0 drink; routine dinner; call1 r0 r0 drink"
+    + "; routine food; div r0 r0 r0; routine drink; div r0 r0 r0"
+  with_tool(() => {
+    expect build_lines(program, "generation g; input call1 li div").exit_code == 0
+    command = "where p.asm t.table out/g.tbc"
+    for (input, call, meal, order) in [
+      ("0", "0:2", "p.asm:8 in lunch", "p.asm:3 in main"),
+      ("1 0", "0:7", "p.asm:10 in dinner", "p.asm:5 in main"),
+    ] {
+      places: List<Text> = ["p.asm:14 in drink", meal, order]
+      expect run_command("run p.asm {input}") == unhandled(1, places)
+      expect run_command("run out/g.tbc {input}")
+        == unhandled(1, ["2:0 in f2", "1:0 in f1", "{call} in main"])
+      expect run_command("{command} 2:0 1:0 {call}") == printed(places)
+    }
+
+    // Last, or before anything but a call of one of its twins, a place is in the kept routine.
+    for next in ["", "0:7", "0:10", "2:0"] {
+      expect run_command("{command} 2:0 {next}").stdout.starts_with("p.asm:12 in food\n")
+    }
+  })
+}
+
+test "an error in a twin of the first routine leads back to each of them" with scenarios {
+  body = "input r0; div r1 r0 r0; call1 r0 r0 again"
+  places: List<Text> = ["p.asm:7 in again", "p.asm:8 in again", "p.asm:4 in main"]
+  with_tool(() => {
+    expect build_lines("{body}; routine again; {body}", "generation g; input call1 div")
+      == printed(["g: 15 bytes, 0 instructions replaced, no helpers, 1 twin dropped"])
+    expect run_command("run p.asm 1 1 0") == unhandled(1, places)
+    expect run_command("run out/g.tbc 1 1 0")
+      == unhandled(1, ["0:2 in main", "0:5 in main", "0:5 in main"])
+    expect run_command("where p.asm t.table out/g.tbc 0:2 0:5 0:5") == printed(places)
+  })
+}

@@ -81,16 +81,22 @@ pub fn calling_program(edit rng: Rng) -> Program {
 // routine. So some copies are twins, and some differ only in which twin they call.
 pub fn with_copies(edit rng: Rng, program: Program) -> Program {
   var sources = List.filled_by(program.routines.size, i => i)
-  for _ in 0..1 + rng.below(6) { sources.push(rng.below(program.routines.size)) }
+  for _ in 0..1 + rng.below(12) { sources.push(rng.below(program.routines.size)) }
   rng.shuffle(edit sources[1..])
+
+  copies = List.filled_by(program.routines.size, source => {
+    List.filled_by(sources.size, i => i).filter(i => sources[i] == source)
+  })
 
   var routines = List<Routine>()
   for i, source in sources {
     var routine = Routine { ..program.routines[source], name: "f{i}" }
+    calls_last = rng.chance(0.7)
     for edit call in routine.code {
       if call.op.number is not :routine { continue }
-      callees = List.filled_by(sources.size, k => k).filter(k => sources[k] == call.number)
-      call.number = i32(callees[rng.below(callees.size)])
+      callees = copies[call.number]
+      call.number =
+        i32(callees[if calls_last { callees.size - 1 } else { rng.below(callees.size) }])
     }
 
     routines.push(routine)

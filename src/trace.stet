@@ -67,6 +67,18 @@ pub fn Trace.origin(self, routine: Int, offset: Int) -> Origin? {
   :instruction(@merged.original(Position { routine, at }))
 }
 
+// Twins share their code, so only a call says which of them was running. A failed run lists each
+// place just before the call that led to it.
+pub fn Trace.follow_calls(self, origins: [Origin]) -> List<Origin> {
+  List.filled_by(origins.size, i => {
+    if origins[i] is :instruction(position) and origins.get(i + 1) is some(:instruction(caller)) {
+      :instruction(@merged.called_from(position, caller))
+    } else {
+      origins[i]
+    }
+  })
+}
+
 // The offsets in the build where one of the merged program's instructions starts and ends.
 pub fn Trace.span(self, position: Position) -> (u32, u32) {
   Position { routine, at } = position

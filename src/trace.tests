@@ -1,4 +1,5 @@
 import random { Rng }
+import ./bytecode { Program }
 import ./machine
 import ./samples
 
@@ -42,9 +43,8 @@ test "each helper is known by its place in the file, which isn't that in the sum
 }
 
 // Returns the origins of the places that each failed run of a random build listed.
-fn checked_failures(edit rng: Rng) -> List<List<Origin>> {
+fn checked_failures(edit rng: Rng, program: Program) -> List<List<Origin>> {
   example = samples.example_catalog()
-  program = samples.calling_program(edit rng)
   supported = samples.random_support(edit rng, example.generations[0].supported)
   merged = twins.merge(program)
   made = build.make(merged.program(), supported, example.recipes)
@@ -56,10 +56,11 @@ fn checked_failures(edit rng: Rng) -> List<List<Origin>> {
     (outcome, expected) = machine.run_with_trace(program, input, 1000)
     if outcome.ending is :out_of_steps { continue }
     (_, listed) = machine.run_with_trace(loaded.program, input, 5_000_000)
-    found = listed.map(it => {
+    in_kept = listed.map(it => {
       traced.origin(it.routine, loaded.offsets[it.routine][it.at]) else panic("it has no origin")
     })
 
+    found = traced.follow_calls(in_kept)
     expect found.filter(it => it is not :helper(_)) == expected.map(it => Origin.instruction(it))
     if not found.is_empty() { failures.push(found) }
   }
@@ -69,12 +70,36 @@ fn checked_failures(edit rng: Rng) -> List<List<Origin>> {
 
 test "a build's error leads back to the places that the program's does" (seed: u32) {
   var rng = random.new(seed)
-  _ = checked_failures(edit rng)
+  program = samples.calling_program(edit rng)
+  _ = checked_failures(edit rng, program)
+  copied = samples.with_copies(edit rng, program)
+  _ = checked_failures(edit rng, copied)
 }
 
 test "those draws do fail in nested helpers, and in nested calls" {
   var rng = random.new(1)
-  failures = List.filled_by(40, _ => checked_failures(edit rng)).flat_map(it => it)
+  var failures = List<List<Origin>>()
+  for _ in 0..40 {
+    program = samples.calling_program(edit rng)
+    failures += checked_failures(edit rng, program)
+  }
+
   expect failures.any(found => found.count(it => it is :helper(_)) > 1)
   expect failures.any(found => found.count(it => it is :instruction(_)) > 2)
+}
+
+test "and they fail in dropped twins that were called by dropped twins" {
+  var rng = random.new(1)
+  var most_dropped = 0
+  for _ in 0..40 {
+    drawn = samples.calling_program(edit rng)
+    program = samples.with_copies(edit rng, drawn)
+    kept = twins.merge(program).kept
+    for found in checked_failures(edit rng, program) {
+      dropped = found.count(it => it is :instruction(at) and not kept.has(at.routine))
+      most_dropped = max(most_dropped, dropped)
+    }
+  }
+
+  expect most_dropped > 1
 }

@@ -47,3 +47,11 @@ pub fn Merged.dropped(self) -> Size { @homes.size - @kept.size }
 pub fn Merged.original(self, position: Position) -> Position {
   Position { routine: @kept[position.routine], at: position.at }
 }
+
+// Returns the same instruction in whichever twin of its routine is called at `caller`, or else the
+// position as it is. All three are in the given program.
+pub fn Merged.called_from(self, position: Position, caller: Position) -> Position {
+  Instruction { op, number, .. } = @given.routines[caller.routine].code[caller.at]
+  is_twin = op.number is :routine and @homes[number] == @homes[position.routine]
+  if is_twin { Position { routine: number, at: position.at } } else { position }
+}
