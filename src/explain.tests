@@ -37,6 +37,15 @@ test "a long jump counts for its instruction, and a handler for its routine" {
   ]
 }
 
+test "each kept routine lists its own twins, in the program's order" {
+  source = "nop; routine z; routine y; nop; routine x; routine w; halt; routine a; routine v; halt"
+  expect explained(source, "generation g; nop halt") == [
+    "routine 0, main: 3 bytes, also for y",
+    "routine 1, z: 2 bytes, also for x a",
+    "routine 2, w: 3 bytes, also for v",
+  ]
+}
+
 // In place, mul takes 6 bytes. A call takes 4, and the helper 10.
 const short_mul = "generation g; add li ret call2; recipe mul d a b; add d a b; add d d d"
 

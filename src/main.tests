@@ -700,3 +700,34 @@ test "an error in a twin of the first routine leads back to each of them" with s
     expect run_command("where p.asm t.table out/g.tbc 0:2 0:5 0:5") == printed(places)
   })
 }
+
+test "explain gives a dropped twin no lines, and names it after the kept one" with scenarios {
+  with_tool(() => {
+    build_voids()
+    expect run_command("explain p.asm t.table old") == printed([
+      "old: 61 bytes, 2 instructions replaced, no helpers, 1 twin dropped",
+      "routine 0, main: 19 bytes",
+      "routine 1, void_food: 10 bytes, also for void_drink",
+      "  1:0 p.asm:11 neg: 6 bytes, neg@7",
+      "routine 2, double: 27 bytes",
+      "  2:3 p.asm:20 max: 17 bytes, max@11",
+    ])
+  })
+}
+
+test "explain names several twins, whose labels differ" with scenarios {
+  program = "input r1; input r2; call2 r3, r1, r2, lunch; output r3"
+    + "; call2 r3, r1, r2, dinner; output r3; call2 r3, r1, r2, late; output r3;"
+    + "; routine lunch; jz r1, none; max r2, r0, r1; ret r2; none:; ret r0;"
+    + "; routine dinner; jz r1, skip; max r2, r0, r1; ret r2; skip:; ret r0;"
+    + "; routine late; jz r1, out; max r2, r0, r1; ret r2; out:; ret r0"
+  with_tool(() => {
+    expect build_lines(program, twins_table).exit_code == 0
+    expect run_command("explain p.asm t.table old") == printed([
+      "old: 55 bytes, 1 instruction replaced, no helpers, 2 twins dropped",
+      "routine 0, main: 24 bytes",
+      "routine 1, lunch: 26 bytes, also for dinner late",
+      "  1:3 p.asm:13 max: 17 bytes, max@11",
+    ])
+  })
+}
