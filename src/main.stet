@@ -264,7 +264,7 @@ fn run(program: cli.File, input: [i32], max_steps: Size) -> u8 {
 
 // Makes what `build --only` would save.
 fn build_one(given: Source, merged: Merged, known: Catalog, name: Text) -> Build {
-  proved require mistakes.is_cleared(known)
+  proved require mistakes.is_cleared(known) and merged.given == given.program
   claim if succeeds {
     result.is_made_from(merged.program(), known.recipes) and any generation in known.generations {
       generation.name == name and generation.supported == result.supported

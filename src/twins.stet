@@ -8,17 +8,82 @@ pub type Merged {
   pub readonly homes: List<Size>,  // The new position of each given routine, or of its kept twin.
   shorter: Program?,               // A program with no twins isn't copied.
 }
+  claim are_firsts(@given.routines, @kept, @homes)
+  claim @program().routines.size == @kept.size
+  claim every k, routine in @program().routines {
+    is_redirected(routine, @given.routines[@kept[k]], @homes)
+  }
+
+spec fn are_twins(a: Routine, b: Routine) -> Bool { a.code == b.code and a.handlers == b.handlers }
+
+// Whether just the first of each set of twins is kept, in order, and is the home of them all.
+spec fn are_firsts(routines: [Routine], kept: [Size], homes: [Size]) -> Bool {
+  homes.size == routines.size
+    and (every i, home in homes {
+      home < kept.size and kept[home] <= i and are_twins(routines[kept[home]], routines[i])
+    })
+    and (every k, i in kept {
+      i < homes.size
+        and homes[i] == k
+        and every j in 0..i { not are_twins(routines[j], routines[i]) }
+    })
+    and every k in 1..kept.size { kept[k - 1] < kept[k] }
+}
+
+// Whether all that has changed is that each call goes to its routine's home.
+spec fn is_redirected(routine: Routine, original: Routine, homes: [Size]) -> Bool {
+  routine.handlers == original.handlers
+    and routine.code.size == original.code.size
+    and every at, now in routine.code { is_moved(now, original.code[at], homes) }
+}
+
+spec fn is_moved(now: Instruction, was: Instruction, homes: [Size]) -> Bool {
+  now.op == was.op
+    and now.registers == was.registers
+    and now.target == was.target
+    and if was.op.number is :routine and homes.get(was.number) is some(home) {
+      now.number == home
+    } else {
+      now.number == was.number
+    }
+}
 
 // All that counts of a routine. Labels are already positions, and so are called routines.
 type Body { code: [Instruction], handlers: [Handler] }
 
+fn body_of(routine: Routine) -> Body { Body { code: routine.code, handlers: routine.handlers } }
+
 pub fn merge(given: Program) -> Merged {
+  claim result.given == given
+
+  // No code is lost, not even a dropped routine's, and a run starts in the same code.
+  claim every i, home in result.homes {
+    is_redirected(result.program().routines[home], given.routines[i], result.homes)
+  }
+
+  claim if not given.routines.is_empty() { result.homes[0] == 0 }
+
+  // A program with no twins stays just as it is.
+  claim if every i, a in given.routines {
+    every b in given.routines[..i] { not are_twins(a, b) }
+  } {
+    result.program() == given and result.dropped() == 0
+  }
+
   var homes_by_body = Map<Body, Size>(), kept = List<Size>(), homes = List<Size>()
   for i, routine in given.routines {
-    home = homes_by_body.get_or_insert(
-      Body { code: routine.code, handlers: routine.handlers },
-      kept.size,
-    )
+    invariant are_firsts(given.routines[..i], kept, homes)
+    invariant kept.size <= i
+    invariant if kept.size == i {
+      every j, home in homes { home == j }
+    }
+
+    invariant every k, first in kept { homes_by_body.get(body_of(given.routines[first])) == k }
+    invariant every body, home in homes_by_body {
+      home < kept.size and body == body_of(given.routines[kept[home]])
+    }
+
+    home = homes_by_body.get_or_insert(body_of(routine), kept.size)
     if home == kept.size { kept.push(i) }
     homes.push(home)
   }
@@ -29,6 +94,8 @@ pub fn merge(given: Program) -> Merged {
 }
 
 fn redirected(take routine: Routine, homes: [Size]) -> Routine {
+  claim is_redirected(result, old routine, homes)
+
   var changed = routine
   for edit instruction in changed.code {
     if instruction.op.number is :routine { instruction.number = i32(homes[instruction.number]) }
@@ -51,6 +118,17 @@ pub fn Merged.original(self, position: Position) -> Position {
 // Returns the same instruction in whichever twin of its routine is called at `caller`, or else the
 // position as it is. All three are in the given program.
 pub fn Merged.called_from(self, position: Position, caller: Position) -> Position {
+  claim result.at == position.at
+  claim {
+    call = @given.routines[caller.routine].code[caller.at]
+    if call.op.number is :routine
+        and are_twins(@given.routines[call.number], @given.routines[position.routine]) {
+      result.routine == call.number
+    } else {
+      result == position
+    }
+  }
+
   Instruction { op, number, .. } = @given.routines[caller.routine].code[caller.at]
   is_twin = op.number is :routine and @homes[number] == @homes[position.routine]
   if is_twin { Position { routine: number, at: position.at } } else { position }
