@@ -25,8 +25,8 @@ now it doesn't.
    places that running my program gives.
 10. `explain` describes the very file that `build` writes.
 11. `where` answers only for a file that's exactly what my program and table build now.
-12. A build keeps just the first of each set of twins. It's byte for byte what I'd get, with nothing
-    else dropped, by deleting the others myself and pointing their calls at the kept ones.
+12. A build keeps just the first of each set of twins. It's byte for byte the build of my program
+    with the others deleted, their calls pointed at the kept ones, and nothing more dropped.
 13. A program with no twins is built just as it is.
 
 Rules 2, 3 and 9 rest on the recipes being right, which a trusted one may not be, nor one whose

@@ -24,6 +24,20 @@ If recipes are missing or circular, nothing is written, and the message is like 
 
 The exit code is 1 for a refused build or a run that fails, and 2 for a bad argument or file.
 
+## Copied routines
+Two routines are twins if they have the same instructions in the same order, with the same
+registers, constants, jump targets and called routines, and the same handlers in the same order.
+Their names, labels, comments and spacing don't count. Calls have to name the very same routine, so
+calling two twins doesn't make the callers twins.
+
+A build keeps the first of each set of twins, and the others' calls go to that one. Later routines
+move up. The summary counts replaced instructions only in the routines that are kept:
+
+    old: 61 bytes, 2 instructions replaced, no helpers, 1 twin dropped
+
+Places in a build use the build's positions, and names and places in your program stay as it has
+them. `show` and `run` take a program just as it is.
+
 ## Tracing a build
 A place in assembly is `FILE:LINE`. In bytecode it's `ROUTINE:OFFSET`: the routine's position, and
 the offset of an instruction's first byte in that routine's code as the file has it, both from 0.
@@ -45,6 +59,10 @@ All of an expansion belongs to the instruction that it replaces. The build's nam
 GENERATION.tbc, its bytes just what the program and the table build now, and each place one where an
 instruction starts. Otherwise `where` prints no place, and exits with 2.
 
+Twins share their code, so **give `where` an error's places together, in the order that `run` lists
+them.** If the next place is a call of one of the twins, it names that twin. Otherwise it names the
+one that was kept, which has the same instruction but may not be the one that was running.
+
 `explain` says where a build's bytes go:
 
     $ backport explain p.asm t.table old
@@ -58,6 +76,8 @@ instruction starts. Otherwise `where` prints no place, and exits with 2.
     routine 2, helper rem: 13 bytes, 3 calls, saves 2 bytes, rem@11
 
 - A routine's bytes include its size field and its handlers. With the header, they make up the file.
+- A dropped twin has no lines. It's named after the one that's kept, as in
+  `routine 1, lunch: 26 bytes, also for dinner late`.
 - A replaced instruction has its place in the build, its place in the program, and its bytes of
   code. Then come the recipes that it uses, each with its line in the table, and the helpers that it
   calls, in order of first use. Last comes `borrows`, if it pushes a register.
@@ -147,7 +167,8 @@ its generation's instructions.
 
 ## How sure it is
 The numbers are those of the rules in NOTES.md. The proofs are about calls that return, and start
-from the program and the table as they were read. Reading their text is only tested.
+from the program and the table as they were read. Reading their text is only tested. Twins are
+dropped first, so in the proofs of rules 1 to 11 the program is the one without them.
 
 **1. Only supported instructions.** It's proved that a terminal which loads a generation's build
 finds only that generation's instructions, helpers included. The terminal here is the reference one.
@@ -199,7 +220,7 @@ instruction, that the program has it at that place, and that the generation lack
 chain, each link is a step of a recipe for the one before, no recipes can express any link, and the
 last really has no recipe or repeats. If it blames registers, the recipes are complete. Nothing is
 saved unless every generation has a build. The rest is only tested: the message's text, with its
-line or offset, that every instruction which is out of reach is named, that a build is refused just
+routine and its line or offset, that every instruction which is out of reach is named, that a build is refused just
 where the model finds no chain, and that none is with complete recipes and `mov`, `push`, `pop` and
 `jmp`.
 
@@ -212,10 +233,11 @@ differently. The messages, their order and the exit code are only tested too.
 
 **9. Errors lead back.** It's proved that a build's instructions are shared out in order among the
 program's, with none left over, and that one which is kept gets only itself. When `where` finds one
-of the program's instructions, it's proved to be the one whose share has that place. The rule itself
-is only tested, as are the places that `run` lists, the lines of assembly and the helpers' names.
-Random programs and their builds are run until they fail, in nested calls and nested helpers, and
-have to give the same places.
+of the program's instructions, it's proved to be the one whose share has that place. Given a caller,
+it's proved to move to the same instruction of the twin that's called there, and otherwise to stay.
+The rule itself is only tested, as are taking the next place as the caller, the places that `run`
+lists, the lines of assembly and the helpers' names. Random programs and their builds are run until
+they fail, in nested calls, twins and helpers, and have to give the same places.
 
 **10 and 11. The very file.** It's proved that `explain` is handed the build of the generation that
 you named, made by the same function as `build`'s, with the plan that those bytes were written from.
@@ -225,6 +247,13 @@ Its offsets and routine sizes come from reading those bytes back, and are proved
 neither command writes a file. Taking the generation from BUILD's name is only tested, and so are
 `explain`'s lines. Those of random builds have to account for every byte, call and push in the file,
 and the lists of recipes and the savings are compared with cases worked by hand.
+
+**12 and 13. Twins.** It's proved that just the first of each set of twins is kept, in order, and that
+nothing in those changes but their calls, each of which goes to the routine that it named or to that
+one's kept twin. A run starts in the same code, and a program with no twins stays just as it is.
+That `build` goes on with the result is only tested, as are the count in the summary and the names in
+`explain`. Random programs with copies are compared with deleting those from their text, and have to
+run as they did.
 
 It's also proved that no damaged bytecode file can crash the decoder. The 16 MiB limit is checked on
 every build, and tested with the built tool. That a file which can't be saved leaves the others as
@@ -242,3 +271,4 @@ size: 80,000 jumps crafted to push each other out of range in turn took 33 secon
 recipes takes about a millisecond. The slowest recipe to try, one for `call3` that always takes
 10,000 steps, took 3 seconds. For a build of 16 MiB and 3 million instructions, `where` took 2
 seconds and `explain` 3, each in 430 MB. `explain` may build the program again for each helper.
+Looking for twins among 2.4 million different routines took half a second.
