@@ -213,7 +213,7 @@ fn write(planner: Planner, chosen: Plan) -> Build {
 
   built = planner.carry_out(chosen)
   bytes = image.encode(built)
-  proof image.reads_back(built)
+  proof image.reads_back(built)  // So what a terminal loads has only supported instructions too.
   Build {
     bytes,
     supported: planner.supported(),

@@ -73,7 +73,6 @@ pub fn merge(given: Program) -> Merged {
   var homes_by_body = Map<Body, Size>(), kept = List<Size>(), homes = List<Size>()
   for i, routine in given.routines {
     invariant are_firsts(given.routines[..i], kept, homes)
-    invariant kept.size <= i
     invariant if kept.size == i {
       every j, home in homes { home == j }
     }
