@@ -3,11 +3,11 @@
 ## Open questions
 SPEC.md is a brief, so the bytecode, its file format and the table's syntax were all decided here.
 
-Twins share their code in a build, so a place there doesn't say which of them was running, and rule 9
-needs that. So `where` goes by the next place that it's given: if that's a call of one of the twins,
-it names that twin. Otherwise it names the kept one. Rule 9 then holds if you give it an error's places
-together, in `run`'s order. Should a place that's given without its caller list all of its twins? For
-now it doesn't.
+Twins share their code in a build, so a place there doesn't say which of them was running, and rule
+9 needs that. So `where` goes by the next place that it's given: if that's a call of one of the
+twins, it names that twin. Otherwise it names the kept one. Rule 9 then holds if you give it an
+error's places together, in `run`'s order. Should a place that's given without its caller list all
+of its twins? For now it doesn't.
 
 ## Rules that must always hold
 1. A terminal is never given an instruction that it doesn't understand.
@@ -34,9 +34,9 @@ mistake the trials miss.
 
 ## Other rules
 - A terminal holds 16 MiB. A larger build is refused, and so is a larger bytecode file.
-- Twins are found once, in the program as it's given. Routines that only become alike when their calls
-  are redirected both stay, so building from a build can drop more. Two that each call themselves
-  aren't twins.
+- Twins are found once, in the program as it's given. Routines that only become alike when their
+  calls are redirected both stay, so building from a build can drop more. Two that each call
+  themselves aren't twins.
 - The first routine can have twins, and so can an empty one. In bytecode, it doesn't count how many
   bytes a number or a jump was written in.
 - An instruction that the generation has is kept, even if a recipe would be smaller.

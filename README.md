@@ -220,9 +220,9 @@ instruction, that the program has it at that place, and that the generation lack
 chain, each link is a step of a recipe for the one before, no recipes can express any link, and the
 last really has no recipe or repeats. If it blames registers, the recipes are complete. Nothing is
 saved unless every generation has a build. The rest is only tested: the message's text, with its
-routine and its line or offset, that every instruction which is out of reach is named, that a build is refused just
-where the model finds no chain, and that none is with complete recipes and `mov`, `push`, `pop` and
-`jmp`.
+routine and its line or offset, that every instruction which is out of reach is named, that a build
+is refused just where the model finds no chain, and that none is with complete recipes and `mov`,
+`push`, `pop` and `jmp`.
 
 **7 and 8. Wrong recipes.** It's proved that nothing is built unless each recipe is trusted or
 matches its instruction in all of its trials, and that a recipe is called wrong only if it isn't
@@ -248,12 +248,12 @@ neither command writes a file. Taking the generation from BUILD's name is only t
 `explain`'s lines. Those of random builds have to account for every byte, call and push in the file,
 and the lists of recipes and the savings are compared with cases worked by hand.
 
-**12 and 13. Twins.** It's proved that just the first of each set of twins is kept, in order, and that
-nothing in those changes but their calls, each of which goes to the routine that it named or to that
-one's kept twin. A run starts in the same code, and a program with no twins stays just as it is.
-That `build` goes on with the result is only tested, as are the count in the summary and the names in
-`explain`. Random programs with copies are compared with deleting those from their text, and have to
-run as they did.
+**12 and 13. Twins.** It's proved that just the first of each set of twins is kept, in order, and
+that nothing in those changes but their calls, each of which goes to the routine that it named or to
+that one's kept twin. A run starts in the same code, and a program with no twins stays just as it
+is. That `build` goes on with the result is only tested, as are the count in the summary and the
+names in `explain`. Random programs with copies are compared with deleting those from their text,
+and have to run as they did.
 
 It's also proved that no damaged bytecode file can crash the decoder. The 16 MiB limit is checked on
 every build, and tested with the built tool. That a file which can't be saved leaves the others as
