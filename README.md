@@ -188,12 +188,13 @@ that's killed while it saves can leave the library's hidden drafts, as NOTES.md 
 - No step of a recipe overwrites an input, a scratch value or a result that's still to be read.
 - Each step is told all that's needed after it, so the same holds when it's replaced in turn.
 
-Putting the chosen registers into the steps that are written out, and moving a result into place,
-are only tested. The proofs take each instruction to read what src/registers.stet says, which is
-tested, and to fail and jump only as the table in src/bytecode.stet says, which is proved of the
-reference terminal. So they don't cover a recipe that raises an error where its instruction never
-could, or a recipe for `jmp`, `throw` or `halt` that runs past its own end. Such a recipe is refused
-if a trial shows that, unless it's trusted.
+Writing those steps into the build is only tested: their registers, their jumps, the handlers that
+pop a register after an error, and the move that puts a result in place. So is the list of the
+registers that each instruction reads.
+
+The proofs suppose that a recipe fails and jumps only where its instruction can. So they don't cover
+one that raises an error where its instruction never could, or one for `jmp`, `throw` or `halt` that
+runs past its own end. Such a recipe is refused if a trial shows that, unless it's trusted.
 
 **3. A build does what the program does.** It's proved that a file which loads has the instructions,
 jump targets and handler ranges that were encoded. Repairing those around expansions is only tested.
@@ -201,28 +202,35 @@ Builds of random programs print what the program does and end with the same erro
 example's recipes and with random ones. Many leave no register free, and their generations may lack
 `mov`, `jmp`, `jz`, `li`, `push` or `pop`.
 
-**4. The smallest chain.** It's proved that the search gives each place the smallest of the
-expansions that were listed for it, at every depth, and finds one if any can be built. That every
-recipe is listed, and its bytes rightly counted, is only tested. Real files are compared with an
-independent model that has scratch, moves, borrowing, constants, branches and handlers, for recipes
-that keep their scratch in use to the end. For other short recipes, it's tested against every choice
-of registers that none is borrowed needlessly. That jumps are as short as they can be is tested too.
+**4. The smallest chain.** The tool lists ways to expand each place, and then searches that list.
+It's proved that the search picks the smallest on the list, at every depth, and finds one if any on
+it can be built. That the list has every recipe, with its bytes rightly counted, is only tested, and
+so is that jumps are as short as they can be.
 
-**5. Helpers pay.** It's proved that without any one helper, or without them all, the tool's own
-build is impossible, or is a larger file, or has a lower bound that's above this file's size. That
-the bound is never too high, and that the file has just the helpers that are reported, is only
-tested. Files are also compared with the model's sizes, where there are no jumps or handlers, and
-with builds for a generation that can't call. The proof keeps the helpers in the tool's order. That
-no other order does better, if the recipes have no circle, is only tested.
+**The list doesn't have every choice of registers.** Where one recipe uses another and few registers
+are free, a build can have a needless `mov` or `push`, or be refused though it would fit. REVIEWS.md
+has an example. The tests compare chains with an independent model only for recipes that keep their
+scratch in use to the end. Other short recipes are compared with every choice of registers, but one
+at a time, and not in chains.
+
+**5. Helpers pay.** It's proved that without any one helper, or without them all, the tool either
+can't build the program or finds that the file would be larger. It may go by an estimate of that
+file's size. That the estimate is never too high, and that the build has just the helpers that are
+reported, is only tested. Files are also compared with the model's sizes, where there are no jumps
+or handlers, and with builds for a generation that can't call. The proof keeps the helpers in the
+tool's order. That no other order does better, if the recipes have no circle, is only tested.
 
 **6. Refusals.** It's proved that a build which is refused for its recipes names at least one
 instruction, that the program has it at that place, and that the generation lacks it. If it gives a
 chain, each link is a step of a recipe for the one before, no recipes can express any link, and the
-last really has no recipe or repeats. If it blames registers, the recipes are complete. Nothing is
-saved unless every generation has a build. The rest is only tested: the message's text, with its
-routine and its line or offset, that every instruction which is out of reach is named, that a build
-is refused just where the model finds no chain, and that none is with complete recipes and `mov`,
-`push`, `pop` and `jmp`.
+last really has no recipe or repeats. If it blames registers, it's proved that no recipe is missing,
+but not that the registers really run out (see 4). It's also proved that nothing is saved unless
+every generation has a build.
+
+The rest is only tested: the message's text, with its routine and its line or offset, and that every
+instruction which is out of reach is named. So is that a build is refused just where the model of 4
+finds no chain, and never if the recipes are complete and the generation has `mov`, `push`, `pop`
+and `jmp`.
 
 **7 and 8. Wrong recipes.** It's proved that nothing is built unless each recipe is trusted or
 matches its instruction in all of its trials, and that a recipe is called wrong only if it isn't
@@ -257,11 +265,11 @@ and have to run as they did.
 
 It's also proved that no damaged bytecode file can crash the decoder. The 16 MiB limit is checked on
 every build, and tested with the built tool. That a file which can't be saved leaves the others as
-they were is only tested.
+they were is only tested, and holds only for the first 200 files or 64 MiB.
 
 A still smaller build may exist. The set of helpers comes from adding or removing one at a time,
 and a helper always makes its result in a register apart from its inputs. NOTES.md's other rules
-say where the order of helpers or the choice of registers can cost bytes, or a refusal.
+give more cases where the order of helpers or the choice of registers costs bytes, or a build.
 
 On four cores, a million instructions build for four generations in 2 seconds, and a program that
 fills a terminal's 16 MiB in 6 seconds and 750 MB. Tables cost more: 1,000 long recipes that all
