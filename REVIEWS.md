@@ -1,5 +1,42 @@
 # Reviews
 
+## 2027-01-07, a second look, at 0abcd29
+No new bug. The code hasn't changed since the review below, so its bug is still open. I looked at
+other tables, trusted recipes, the choice of helpers, and odd text and arguments.
+
+### For the owner to decide
+README.md names both of these gaps.
+- **One wrong word in the example's own table passes the samples, and spoils a division.** In line
+  153 of examples/terminals.table, change `jge sign, zero, done` to `jge sign, t, done`. The table
+  is accepted, and gen1's build of `div` makes -8 / 4 into 2, not -2. It's rare: of about 2,100
+  small slips in that table, it's the only one that was accepted and gave a wrong answer. But the
+  `shl` slip below gets through too. Should the samples have more small numbers, such as 4 and -8?
+- **The set of helpers isn't always the best, but it costs little.** With the example's table, I
+  compared 12,000 builds of small programs with a copy of the tool that tries every set of up to ten
+  helpers. 24 were larger, each by 1 byte. With other tables, taking recipes away made 10 of 5,300
+  builds smaller, by up to 7 bytes, as where two `rem`s call a `div` helper and a `rem` helper would
+  be better. I'd leave this as it is.
+
+Neither page says that `run` prints nothing until the program ends. That only matters with a large
+`--steps`: a loop that prints took 785 MB for 400 million steps.
+
+### What I tried
+- 13,500 random programs with the example's recipes and some 65 more right ones, which lead in
+  circles, use memory, have steps that can fail, or stand in for `mov`, `jmp`, `jz` and `li`. About
+  5,300 built. Each had only supported instructions, and printed and ended as `run` did on its
+  program. 5,500 unhandled errors led back through `where`.
+- Renaming those programs' registers never changed a build's size. Shuffling the recipes changed 8
+  builds, by 1 byte each. No program that used four registers or fewer was refused for registers.
+- 4,000 tables of trusted nonsense, with empty recipes, loops and up to 15 registers, and 2,000
+  copies of the example with a few words swapped or odd characters put in. Nothing panicked,
+  `explain` added up, and `show` of a build built the same bytes again, unless it had twins.
+- Numbers, places and `--steps` at and past their limits, labels and routines named like keywords,
+  mixed line ends, and generation names as long as a file's may be.
+- Output folders with line breaks, invalid bytes or `..` in their names, or behind a link. No input
+  was overwritten. A rebuild kept a file's mode, and a limit on file size left the old set whole.
+- A million random instructions in 16,380 routines built in 5 seconds, and were explained in 10.
+  Recipes of 3,000 steps took 4 seconds with a program of 100,000 instructions.
+
 ## 2027-01-07, at c394536
 One bug, which costs bytes or a build. No build from right recipes gave a wrong answer.
 
