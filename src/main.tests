@@ -255,6 +255,34 @@ test "a recipe is refused if it fails where its instruction doesn't" with scenar
   })
 }
 
+test "a div that takes its sign from the wrong register is refused" with scenarios {
+  table = terminals.utf8_lossy().replace("jge sign, zero, done", "jge sign, t, done")
+  with_tool(() => {
+    write_file("bill.asm", bill)
+    write_file("t.table", table)
+    expect_bad_table(
+      run_command("build bill.asm t.table -o out"),
+      "t.table:129: this recipe for div is wrong: with a = -16 and b = 8, it sets d to 2,"
+        + " but div sets d to -2",
+    )
+  })
+}
+
+test "a shl that tests bit 8 twice, and never bit 16, is refused" with scenarios {
+  var table = "generation old; input output li band mul jz mov;; recipe shl d, a, b; mov d, a"
+  for i, (bit, factor) in [(1, 2), (2, 4), (4, 16), (8, 256), (8, 65536)] {
+    table.add("; li t, {bit}; band t, t, b; jz t, s{i}; li t, {factor}; mul d, d, t; s{i}:")
+  }
+
+  with_tool(() => {
+    expect_bad_table(
+      build_lines("input r0; input r1; shl r2, r0, r1; output r2", table),
+      "t.table:4: this recipe for shl is wrong: with a = 1 and b = -16, it sets d to 1,"
+        + " but shl sets d to 65536",
+    )
+  })
+}
+
 test "a recipe is tried even if no build needs it" with scenarios {
   table = "generation old; halt ret call3; generation new; old call1 call2;"
     + "; recipe call2 d, a, b, f; li zero, 0; call3 d, a, b, zero, f;"
