@@ -1,3 +1,5 @@
+import random
+import ./bytecode { Op }
 import ./samples { catalog_of }
 
 // Says what's wrong with one recipe, from after the colon.
@@ -81,6 +83,76 @@ test "so is one that's wrong for just one of them as an answer" {
     expect verdict("{head}; {head}; jeqi d {answer} x; jmp ok; x: halt; ok:")
       .ends_with("sets d to {answer}")
   }
+}
+
+const forty: List<i32> = Set.of(required + List.filled_by(33, i => i32(i - 16))).keys()
+
+// A recipe that halts if its values are these, and is otherwise right.
+fn wrong_only_for(op: Op, cases: [List<i32>]) -> Text {
+  names = ["a", "b", "c"][..Int(op.inputs)] + if op.number is :constant { ["k"] } else { [] }
+  var head = "{op} {if op.has_result { "d" } else { "" }} {names.join(" ")}"
+  if op.number is :routine { head.add(" f") }
+  if op.flow.jumps { head.add(" to") }
+
+  var source = copy head
+  if op.number is :constant { source.add("; li constant k") }
+  for i, values in cases {
+    for at, name in names {
+      source.add("; jeqi {if name == "k" { "constant" } else { name }} {values[at]} x{i}_{at}")
+      source.add("; jmp next{i}; x{i}_{at}:")
+    }
+
+    source.add("; halt; next{i}:")
+  }
+
+  "{source}; {head}"
+}
+
+fn taking(count: Int) -> List<Op> {
+  Op.all.filter(op => {
+    op is not :ret | :push and Int(op.inputs) + Int(op.number is :constant) == count
+  })
+}
+
+test "an instruction of one value is tried on each of 40 numbers" {
+  op = each(taking(1))
+  expect forty.size == 40
+  for a in forty { expect verdict(wrong_only_for(op, [[a]])).contains("= {a}") }
+}
+
+test "one of two values is tried on every combination of them" {
+  op = each(Op.sub, :muli)
+  for a in forty {
+    for b in forty {
+      expect verdict(wrong_only_for(op, [[a, b]])).contains("= {b}, it halts")
+    }
+  }
+}
+
+test "that goes for every such instruction" (seed: u32) {
+  var rng = random.new(seed)
+  (a, b) = (forty[rng.below(40)], forty[rng.below(40)])
+  for op in taking(2) {
+    expect verdict(wrong_only_for(op, [[a, b]])).starts_with("with a = {a}")
+  }
+}
+
+test "one of three values is still tried on just 13" {
+  op = each(taking(3))
+  expect verdict(wrong_only_for(op, [[3, 0, 0], [0, 3, 0], [0, 0, 3]])) == "right"
+}
+
+test "a recipe that the 13 samples refuse is reported by one of those, whatever its world" {
+  expect verdict(wrong_only_for(:add, [[0, 3], [7, 7]])).starts_with("with a = 7 and b = 7,")
+  expect verdict("call1 d a f; jeqi a 3 bad; call1 d a f; jeqi d 100 bad; jmp ok; bad: halt; ok:")
+    .starts_with("with a = 0 and a routine that returns 100,")
+}
+
+test "the smaller numbers are tried with every answer, and with a call that fails" {
+  expect verdict("load d a; load d a; jeqi a 3 x; jmp ok; x: jeqi d 100 y; jmp ok; y: halt; ok:")
+    .starts_with("with a = 3 and 100 at address 3,")
+  expect verdict("call1 d a f; jeqi a 3 x; call1 d a f; jmp ok; x: store a a; call1 d a f; ok:")
+    .starts_with("with a = 3 and a routine that fails")
 }
 
 test "the example's recipes are right, and so are the other tests' true ones" {

@@ -32,6 +32,14 @@ const right_recipes: [Str] = [
 
 const values: [i32] = [0, 1, -1, 2, 7, -7, 31, 32, 100, 65535, 65536, 2147483647, -2147483648]
 
+const small_values: List<i32> = List.filled_by(33, i => i32(i - 16))
+
+// The numbers that the instruction's inputs and its constant take.
+fn values_for(op: Op) -> List<i32> {
+  count = Int(op.inputs) + Int(op.number is :constant)
+  if count > 2 { values } else { Set.of(values + small_values).keys() }
+}
+
 pub data Drawn { op: Op, head: Text, steps: List<Text> }
 
 // Returns a recipe that a table can have, with up to two slips.
@@ -89,13 +97,13 @@ pub fn Drawn.table(self) -> Text {
 pub fn Drawn.program(self, constant: i32) -> Text { probe(@op, @head, constant) }
 
 pub fn Drawn.is_right(self) -> Bool {
-  constants = if @op.number is :constant { values } else { values[..1] }
+  constants: List<i32> = if @op.number is :constant { values_for(@op) } else { [0] }
   constants.all(constant => {
     @runs_alike(assembly.parse(@program(constant)), assembly.parse(probe(@op, @body(), constant)))
   })
 }
 
-const addresses: [i32] = [0, 1, 2, 3, 7, 31, 32, 100, 65534, 65535]
+const addresses: List<i32> = small_values[16..] + [31, 32, 100, 65534, 65535]
 
 // A program that runs this code, and then prints all that it can find out. It first reads three
 // inputs, the latest error, and a word for each of those addresses.
@@ -125,8 +133,9 @@ fn probe(op: Op, code: Str, constant: i32) -> Text {
 // Compares two probes on every combination of inputs, with more input to read and with none.
 pub fn Drawn.runs_alike(self, first: Program, second: Program) -> Bool {
   has_effects = (@steps + [@head]).any(step => with_effects.any(op => step.starts_with(op.name)))
-  for combination in 0..values.size.pow(Int(@op.inputs)) {
-    inputs = List.filled_by(3, i => values[combination / values.size.pow(i) % values.size])
+  tried = values_for(@op)
+  for combination in 0..tried.size.pow(Int(@op.inputs)) {
+    inputs = List.filled_by(3, i => tried[combination / tried.size.pow(i) % tried.size])
     for shift in 0..if has_effects { values.size } else { 1 } {
       for spare in [0, 2] {
         answers = List.filled_by(1 + addresses.size + spare, i => values[(shift + i) % values.size])
