@@ -150,7 +150,9 @@ differs from its instruction, nothing is written, the exit code is 2, and each g
 
 - The inputs and the constant take every combination of 0, 1, -1, 2, 7, -7, 31, 32, 100, 65535,
   65536, 2147483647 and -2147483648, so a table always gets the same verdict.
-- `input`, `load`, `caught` and calls each answer with each of those values too, though not in every
+- If an instruction takes one or two values, counting its constant, they then take every combination
+  of 40 numbers: those 13, and the rest from -16 to 16.
+- `input`, `load`, `caught` and calls each answer with each of the 13 too, though not in every
   combination with each other. They're also tried with no more input, and with a call that fails.
 - A trial compares the result, the way out and its error, what's printed, read and left in memory,
   and each call's r0, r1 and r2. One that hasn't ended after 10,000 steps counts as wrong.

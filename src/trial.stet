@@ -5,6 +5,10 @@ import ./recipe { Recipe }
 
 const samples: [i32] = [0, 1, -1, 2, 7, -7, 31, 32, 100, 65535, 65536, 2147483647, -2147483648]
 
+// An instruction with one or two values has so few combinations that it's tried on these too.
+const small_numbers: List<i32> =
+  List.filled_by(33, i => i32(i - 16)).filter(n => not samples.has(n))
+
 pub const max_steps = 10_000
 
 pub data Trial {
@@ -134,9 +138,17 @@ pub fn involves(recipe: Recipe, ops: [Op]) -> Bool {
 // How many of a trial's values the instruction takes.
 pub fn value_count(op: Op) -> Size { Int(op.inputs) + Int(op.number is :constant) }
 
-// Every combination of values, in each world that could make a difference.
+// Those of just the samples come first, so a mistake that they show is explained by one of them.
 fn trials(recipe: Recipe) -> List<Trial> {
-  choices = List.filled_by(3, i => if i < value_count(recipe.op) { samples } else { samples[..1] })
+  first = trials_of(recipe, samples)
+  if value_count(recipe.op) is not 1..=2 { return first }
+  more = trials_of(recipe, samples + small_numbers)
+  first + more.filter(trial => trial.values.any(value => not samples.has(value)))
+}
+
+// Every combination of these values, in each world that could make a difference.
+fn trials_of(recipe: Recipe, values: [i32]) -> List<Trial> {
+  choices = List.filled_by(3, i => if i < value_count(recipe.op) { values } else { values[..1] })
   can_be_failed = involves(recipe, [:input, :call1, :call2, :call3])
   worlds = if can_be_failed or involves(recipe, [:load, :store, :caught]) { world_count } else { 1 }
 
