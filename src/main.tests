@@ -651,7 +651,7 @@ test "bytecode loses its twins too, and keeps its own positions and names" with 
     expect run_command("build p.tbc t.table -o again") == run_command("build p.asm t.table -o out")
     expect io.read("again/old.tbc") == io.read("out/old.tbc")
     expect run_command("where p.tbc t.table out/old.tbc 1:0 2:3")
-      == printed(["1:0 in f1", "3:3 in f3"])
+      == printed(["1:0 in f1, or 2:0 in f2", "3:3 in f3"])
     expect run_command("explain p.tbc t.table old").stdout
       .ends_with("routine 2, f3: 27 bytes\n  2:3 3:3 max: 17 bytes, max@11\n")
 
@@ -709,10 +709,51 @@ test "an error in a dropped twin leads back to that twin, by the call that follo
       expect run_command("{command} 2:0 1:0 {call}") == printed(places)
     }
 
-    // Last, or before anything but a call of one of its twins, a place is in the kept routine.
+    // Last, or before anything but a call of one of its twins, a place could be in either.
     for next in ["", "0:7", "0:10", "2:0"] {
-      expect run_command("{command} 2:0 {next}").stdout.starts_with("p.asm:12 in food\n")
+      expect run_command("{command} 2:0 {next}").stdout
+        .starts_with("p.asm:12 in food, or p.asm:14 in drink\n")
     }
+  })
+}
+
+const meals_program = """
+  routine main
+    input r0
+    input r1
+    call2 r2, r0, r0, lunch
+    call2 r2, r0, r1, dinner
+    output r2
+
+  routine lunch
+    div r2, r0, r1
+    ret r2
+
+  routine dinner
+    div r2, r0, r1
+    ret r2
+
+  routine late
+    div r2, r0, r1
+    ret r2
+  """
+
+test "a place that could be in any of its twins names them all" with scenarios {
+  with_tool(() => {
+    write_file("p.asm", meals_program)
+    write_file("t.table", "generation old\n  input output call2 div ret\n")
+    expect run_command("build p.asm t.table -o out")
+      == printed(["old: 28 bytes, 0 instructions replaced, no helpers, 2 twins dropped"])
+    expect run_command("where p.asm t.table out/old.tbc 1:0 1:0 0:8 1:3") == printed([
+      "p.asm:9 in lunch, or p.asm:13 in dinner, or p.asm:17 in late",
+      "p.asm:13 in dinner",
+      "p.asm:5 in main",
+      "p.asm:10 in lunch, or p.asm:14 in dinner, or p.asm:18 in late",
+    ])
+
+    write_file("p.tbc", image.encode(assembly.parse(meals_program)))
+    expect run_command("where p.tbc t.table out/old.tbc 1:3")
+      == printed(["1:3 in f1, or 2:3 in f2, or 3:3 in f3"])
   })
 }
 
