@@ -4,6 +4,8 @@ import random
 import server/scenarios {
   CommandResult, main_host, read_file, read_file_bytes, run_command, write_file,
 }
+import ./bytecode { Op, Position }
+import ./samples
 import ./slips
 
 fn with_tool(scene: fn()) { scenarios.run(main, autostart: false, scene) }
@@ -754,6 +756,56 @@ test "a place that could be in any of its twins names them all" with scenarios {
     write_file("p.tbc", image.encode(assembly.parse(meals_program)))
     expect run_command("where p.tbc t.table out/old.tbc 1:3")
       == printed(["1:3 in f1, or 2:3 in f2, or 3:3 in f3"])
+  })
+}
+
+// What `where` should say of one of the program's instructions, going by the program alone.
+fn twin_lines(given: Source, position: Position, next: Position?) -> Text {
+  routines = given.program.routines
+  own = routines[position.routine]
+  var named = List
+    .filled_by(routines.size, i => i)
+    .filter(i => routines[i].code == own.code and routines[i].handlers == own.handlers)
+  call = next.map(it => routines[it.routine].code[it.at])
+  if call is some(it) and it.op.number is :routine and named.has(it.number) {
+    named = [it.number]
+  } else if named[0] == 0 {
+    named = [0]
+  }
+
+  named.map(routine => given.place_in_routine(Position { routine, at: position.at })).join(", or ")
+}
+
+test "where names just one twin only if the places show that it's that one" (seed: u32)
+    with scenarios {
+  var rng = random.new(seed)
+  drawn = samples.calling_program(edit rng)
+  program = samples.with_copies(edit rng, drawn)
+  merged = twins.merge(program)
+  offsets = image.load(image.encode(merged.program())).offsets
+
+  // The generation has every instruction, so each keeps its position. Many of these are calls.
+  positions = List.filled_by(30, _ => {
+    routine = rng.below(program.routines.size)
+    code = program.routines[routine].code
+    call = code.find_where(it => it.op.number is :routine)
+    Position {
+      routine,
+      at: if call is some(at) and rng.chance(0.5) { at } else { rng.below(code.size) },
+    }
+  })
+
+  places =
+    positions.map(it => "{merged.homes[it.routine]}:{offsets[merged.homes[it.routine]][it.at]}")
+  with_tool(() => {
+    write_file("p.asm", assembly.print(program))
+    write_file("t.table", "generation g\n{Op.all.map(op => op.name).join(" ")}")
+    expect run_command("build p.asm t.table -o out").exit_code == 0
+    (parsed, lines) = assembly.parse_with_lines(assembly.print(program))
+    given = Source { program: parsed, places: :lines("p.asm", lines) }
+    expect run_command("where p.asm t.table out/g.tbc {places.join(" ")}") == printed(
+      List.filled_by(positions.size, i => twin_lines(given, positions[i], positions.get(i + 1)))
+    )
   })
 }
 
