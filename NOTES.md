@@ -3,12 +3,6 @@
 ## Open questions
 SPEC.md is a brief, so the bytecode, its file format and the table's syntax were all decided here.
 
-Twins share their code in a build, so a place there doesn't say which of them was running, and rule
-9 needs that. So `where` goes by the next place that it's given: if that's a call of one of the
-twins, it names that twin. Otherwise it names the kept one. Rule 9 then holds if you give it an
-error's places together, in `run`'s order. Should a place that's given without its caller list all
-of its twins? For now it doesn't.
-
 ## Rules that must always hold
 1. A terminal is never given an instruction that it doesn't understand.
 2. An expansion never overwrites a value that my program still needs, even one that only an error
@@ -28,6 +22,8 @@ of its twins? For now it doesn't.
 12. A build keeps just the first of each set of twins. It's byte for byte the build of my program
     with the others deleted, their calls pointed at the kept ones, and nothing more dropped.
 13. A program with no twins is built just as it is.
+14. `where` never names just one twin unless the places given show that it's that one, or it's the
+    first routine.
 
 Rules 2, 3 and 9 rest on the recipes being right, which a trusted one may not be, nor one whose
 mistake the trials miss.

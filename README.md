@@ -60,8 +60,11 @@ GENERATION.tbc, its bytes just what the program and the table build now, and eac
 instruction starts. Otherwise `where` prints no place, and exits with 2.
 
 Twins share their code, so **give `where` an error's places together, in the order that `run` lists
-them.** If the next place is a call of one of the twins, it names that twin. Otherwise it names the
-one that was kept, which has the same instruction but may not be the one that was running.
+them.** If the next place is a call of one of the twins, it names that twin. Otherwise a place in the
+first routine names just that, since a run starts there. Any other names all of its twins, in your
+program's order:
+
+    p.asm:9 in lunch, or p.asm:13 in dinner, or p.asm:17 in late
 
 `explain` says where a build's bytes go:
 
@@ -241,12 +244,13 @@ above, that they see just what a program could, and where they give up. For that
 random slips are also run in whole programs, and have to be refused just if one prints or ends
 differently. The messages, their order and the exit code are only tested too.
 
-**9. Errors lead back.** It's proved that a build's instructions are shared out in order among the
+**9 and 14. Errors lead back.** It's proved that a build's instructions are shared out in order among the
 program's, with none left over, and that one which is kept gets only itself. When `where` finds one
-of the program's instructions, it's proved to be the one whose share has that place. Given a caller,
-it's proved to move to the same instruction of the twin that's called there, and otherwise to stay.
-The rule itself is only tested, as are taking the next place as the caller, the places that `run`
-lists, the lines of assembly and the helpers' names. Random programs and their builds are run until
+of the program's instructions, it's proved to be the one whose share has that place. The routines
+that it could be in are proved to be all of its twins, unless the caller calls one of them or they
+include the first routine, and then just that one. The rule itself is only tested, as are taking the
+next place as the caller, the printed line and its order, the places that `run` lists, the lines of
+assembly and the helpers' names. Random programs and their builds are run until
 they fail, in nested calls, twins and helpers, and have to give the same places.
 
 **10 and 11. The very file.** It's proved that `explain` is handed the build of the generation that

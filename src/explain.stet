@@ -4,15 +4,14 @@ import ./bytecode { Op, Position, Program }
 import ./catalog { Catalog }
 import ./source { Source }
 import ./trace { Trace }
-import ./twins { Merged }
 import ./usage
 
 pub fn each_line<E>(traced: Trace, given: Source, known: Catalog, visit: fn(Str) fails E) {
-  Trace { made, merged, planner, file, .. } = traced
-  twin_names = dropped_names(merged)
+  Trace { made, merged, twins, planner, file, .. } = traced
   var uses_by_node = Map<u32, Text>()
   for i, routine in planner.program.routines {
-    also = twin_names.get(i).map(names => ", also for {names.join(" ")}") else ""
+    dropped = twins.sharing(i)[1..].map(twin => merged.given.routines[twin].name[..])
+    also = if dropped.is_empty() { "" } else { ", also for {dropped.join(" ")}" }
     visit("routine {i}, {routine.name}: {bytes(file.sizes[i])}{also}")
     for place in planner.surveys[i].places {
       position = Position { routine: i, at: place.at }
@@ -39,18 +38,6 @@ pub fn each_line<E>(traced: Trace, given: Source, known: Catalog, visit: fn(Str)
     uses = usage.text(planner.helper_graph, body.choices, nodes, known)
     visit("routine {i}, helper {candidate.op}: {bytes(file.sizes[i])}, {calls}, {worth}{uses}")
   }
-}
-
-// The dropped twins of each routine of the build that has any.
-fn dropped_names(merged: Merged) -> Map<Size, List<Text>> {
-  var names = Map<Size, List<Text>>()
-  for i, home in merged.homes {
-    if merged.kept[home] != i {
-      names.get_or_insert(home, []).push(merged.given.routines[i].name)
-    }
-  }
-
-  names
 }
 
 fn bytes(count: Int) -> Text { count.with_noun("byte", "bytes") }

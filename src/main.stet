@@ -311,7 +311,10 @@ fn locate(program: cli.File, table_path: Path, build_path: Path, places: [Text])
   })
 
   io.with_stdout(add => {
-    for origin in traced.follow_calls(origins) { add("{origin.text(given)}\n") }
+    for i, origin in origins {
+      possible = traced.in_twins(origin, origins.get(i + 1))
+      add("{possible.map(it => it.text(given)).join(", or ")}\n")
+    }
   })
 
   0

@@ -5,11 +5,12 @@ import ./image { Loaded }
 import ./plan { Planner }
 import ./recipe { Recipe }
 import ./source { Source }
-import ./twins { Merged }
+import ./twins { Merged, Twins }
 
 pub type Trace {
   pub readonly made: read Build,
   pub readonly merged: read Merged,
+  pub readonly twins: Twins,
   pub readonly planner: Planner,
   pub readonly file: Loaded,  // The build's bytes, read back.
 
@@ -39,7 +40,7 @@ pub fn Trace.new(made: Build, merged: Merged, recipes: [Recipe]) -> Trace {
   planner = Planner(merged.program(), made.supported, recipes)
   starts = planner.starts(made.plan)
   file = image.load(made.bytes) catch _ { panic("a terminal can load any build") }
-  Trace { made, merged, planner, file, starts }
+  Trace { made, merged, twins: Twins(merged), planner, file, starts }
 }
 
 // Returns none if no instruction of the build starts at this place.
@@ -67,16 +68,13 @@ pub fn Trace.origin(self, routine: Int, offset: Int) -> Origin? {
   :instruction(@merged.original(Position { routine, at }))
 }
 
-// Twins share their code, so only a call says which of them was running. A failed run lists each
-// place just before the call that led to it.
-pub fn Trace.follow_calls(self, origins: [Origin]) -> List<Origin> {
-  List.filled_by(origins.size, i => {
-    if origins[i] is :instruction(position) and origins.get(i + 1) is some(:instruction(caller)) {
-      :instruction(@merged.called_from(position, caller))
-    } else {
-      origins[i]
-    }
-  })
+// Returns the origin in each twin that could have been running. Twins share their code, so only a
+// call tells them apart, and a failed run lists each place just before the call that led to it.
+pub fn Trace.in_twins(self, origin: Origin, next: Origin?) -> List<Origin> {
+  :instruction(position) = origin else return [origin]
+  caller: Position? = if next is some(:instruction(call)) { call } else { none }
+  @twins.could_be(position.routine, caller)
+    .map(routine => { Origin.instruction(Position { routine, at: position.at }) })
 }
 
 // The offsets in the build where one of the merged program's instructions starts and ends.

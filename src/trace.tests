@@ -60,7 +60,9 @@ fn checked_failures(edit rng: Rng, program: Program) -> List<List<Origin>> {
       traced.origin(it.routine, loaded.offsets[it.routine][it.at]) else panic("it has no origin")
     })
 
-    found = traced.follow_calls(in_kept)
+    // An error's places always show which twin it was.
+    found =
+      List.filled_by(in_kept.size, i => traced.in_twins(in_kept[i], in_kept.get(i + 1))).join([])
     expect found.filter(it => it is not :helper(_)) == expected.map(it => Origin.instruction(it))
     if not found.is_empty() { failures.push(found) }
   }

@@ -114,21 +114,68 @@ pub fn Merged.original(self, position: Position) -> Position {
   Position { routine: @kept[position.routine], at: position.at }
 }
 
-// Returns the same instruction in whichever twin of its routine is called at `caller`, or else the
-// position as it is. All three are in the given program.
-pub fn Merged.called_from(self, position: Position, caller: Position) -> Position {
-  claim result.at == position.at
+// Who has which twins. Only a trace needs this.
+pub type Twins {
+  pub readonly merged: read Merged,
+  dropped: Map<Size, List<Size>>,  // By the new position of the routine that was kept for them.
+}
+  claim lists_dropped(@dropped, @merged.kept, @merged.homes)
+
+spec fn lists_dropped(dropped: Map<Size, List<Size>>, kept: [Size], homes: [Size]) -> Bool {
+  (every i, home in homes {
+    kept.get(home) == i or (dropped.get(home) is some(twins) and twins.has(i))
+  })
+    and every home, twins in dropped {
+      every i in twins { homes.get(i) == home }
+    }
+}
+
+pub fn Twins.new(merged: Merged) -> Twins {
+  claim identical(result.merged, merged)
+
+  var dropped = Map<Size, List<Size>>()
+  for i, home in merged.homes {
+    invariant lists_dropped(dropped, merged.kept, merged.homes[..i])
+
+    if merged.kept[home] != i { dropped.get_or_insert(home, []).push(i) }
+  }
+
+  Twins { merged, dropped }
+}
+
+// The given positions of all the routines that share this one of the build, in order.
+pub fn Twins.sharing(self, home: Size) -> List<Size> {
+  claim every i: Size { result.has(i) == (@merged.homes.get(i) == home) }
+
+  var all: List<Size> = [@merged.kept[home]]
+  if @dropped.get(home) is some(twins) { all.extend(twins) }
+  all
+}
+
+// Which routines could have been running this one's code, if `caller` led to it. All of these are
+// in the given program.
+pub fn Twins.could_be(self, routine: Size, caller: Position?) -> List<Size> {
+  // A twin is only left out if the caller names another, or a run starts in this code.
   claim {
-    call = @given.routines[caller.routine].code[caller.at]
-    if call.op.number is :routine
-        and are_twins(@given.routines[call.number], @given.routines[position.routine]) {
-      result.routine == call.number
+    routines = @merged.given.routines
+    if caller is some(at)
+        and routines[at.routine].code[at.at].op.number is :routine
+        and are_twins(routines[routines[at.routine].code[at.at].number], routines[routine]) {
+      result.size == 1 and result[0] == routines[at.routine].code[at.at].number
+    } else if are_twins(routines[0], routines[routine]) {
+      result == [0]
     } else {
-      result == position
+      every i: Size {
+        result.has(i) == (i < routines.size and are_twins(routines[i], routines[routine]))
+      }
     }
   }
 
-  Instruction { op, number, .. } = @given.routines[caller.routine].code[caller.at]
-  is_twin = op.number is :routine and @homes[number] == @homes[position.routine]
-  if is_twin { Position { routine: number, at: position.at } } else { position }
+  home = @merged.homes[routine]
+  if caller is some(at) {
+    Instruction { op, number, .. } = @merged.given.routines[at.routine].code[at.at]
+    if op.number is :routine and @merged.homes[number] == home { return [number] }
+  }
+
+  if home == 0 { [0] } else { @sharing(home) }
 }

@@ -32,3 +32,7 @@ test "$(grep -c '^routine [0-9]*, a\([0-9]*\): [0-9]* bytes, also for b\1$' expl
 grep -q 'in b499999$' expected
 places=$("$PROGRAM" run out/gen1.tbc -499999 --steps 1000000000 2>&1 | awk '$1 == "at" { print $2 }')
 "$PROGRAM" where twins.asm "$table" out/gen1.tbc $places | grep -v '^helper' | diff expected -
+
+# Without its caller, a place could be in either twin.
+"$PROGRAM" where twins.asm "$table" out/gen1.tbc $(seq -f '%g:0' 490001 500000) > either
+test "$(grep -c '^twins.asm:[0-9]* in a\([0-9]*\), or twins.asm:[0-9]* in b\1$' either)" -eq 10000
