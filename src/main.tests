@@ -190,6 +190,26 @@ test "a build that can't be saved leaves the other generations' files as they we
   })
 }
 
+// A table of so many generations, from g1 up, and an old build for all but every seventh.
+fn write_many_old_builds(count: Int) {
+  write_file("p.asm", "routine main\nli r0, 2\noutput r0")
+  write_file("t", List.filled_by(count, i => "generation g{i + 1}\noutput li\n").join(""))
+  for i in 1..=count {
+    if i % 7 != 0 { write_file("out/g{i}.tbc", "old") }
+  }
+}
+
+test "a folder in the place of the 241st build leaves all the others as they were" with scenarios {
+  with_tool(() => {
+    write_many_old_builds(250)
+    io.remove("out/g241.tbc")
+    write_file("out/g241.tbc/keep", "mine\n")
+    before = files_on_disk()
+    expect run_command("build p.asm t -o out") == failure(2, "out/g241.tbc: it's a folder")
+    expect files_on_disk() == before
+  })
+}
+
 type Hindrance = read_only | link | folder | full_disk
 
 test "whatever hinders whichever generation's file, all are replaced or none" with scenarios {
