@@ -210,31 +210,86 @@ test "a folder in the place of the 241st build leaves all the others as they wer
   })
 }
 
-type Hindrance = read_only | link | folder | full_disk
+table Hindrance | message: Str {
+  read_only     | "access is denied"
+  link          | "access is denied"
+  dangling_link | "access is denied"
+  folder        | "it's a folder"
+}
 
-test "whatever hinders whichever generation's file, all are replaced or none" with scenarios {
+test "whatever is in whichever build's place, no file is written or replaced" with scenarios {
   hindrance = each(Hindrance.all)
-  hindered = each(0..3)
-  names = ["a", "b", "c"]
+  (count, hindered) = each((3, 1), (3, 2), (3, 3), (201, 201), (450, 200), (450, 450))
   with_tool(() => {
-    write_old_builds()
-    path: Path = "out/{names[hindered]}.tbc"
+    write_many_old_builds(count)
+    path: Path = "out/g{hindered}.tbc"
     match hindrance {
       :read_only => file_details.chmod(path, 0o444)
-      :link => {
+      :link | :dangling_link => {
         io.rename(path, "out/linked")
-        file_details.make_symlink("linked", path)
+        file_details.make_symlink(if hindrance is :link { "linked" } else { "gone" }, path)
       }
       :folder => {
         io.remove(path)
         io.make_folders(path)
       }
-      :full_disk => main_host().edit_disk(disk => { disk.free_bytes = 8 * hindered + 7 })
     }
 
     before = files_on_disk()
-    expect run_command("build p.asm t -o out").exit_code == 2
+    expect run_command("build p.asm t -o out") == failure(2, "{path}: {hindrance.message}")
     expect files_on_disk() == before
+  })
+}
+
+test "a disk that fills before any build is replaced leaves them all" with scenarios {
+  hindered = each(0..3)
+  with_tool(() => {
+    write_old_builds()
+    main_host().edit_disk(disk => { disk.free_bytes = 8 * hindered + 7 })
+    before = files_on_disk()
+    expect run_command("build p.asm t -o out")
+      == failure(2, "out/{["a", "b", "c"][hindered]}.tbc: the disk is full")
+    expect files_on_disk() == before
+  })
+}
+
+const mixed_warning = "; some builds may have been replaced, and others not\n"
+
+// Has each of a save's changes to the disk fail in turn, or every so many of them.
+test "a failed save leaves the old builds, or says that it may not have" with scenarios {
+  (count, stride) = each((3, 1), (210, 23))
+  with_tool(() => {
+    var failing = 0, mixed = 0
+    loop {
+      write_many_old_builds(count)
+      before = files_on_disk()
+      last = main_host().edit_disk(disk => {
+        disk.failing_changes = [failing]
+        disk.changes_tried + failing
+      })
+
+      result = run_command("build p.asm t -o out")
+      if main_host().edit_disk(disk => disk.changes_tried) <= last { break }
+      after = files_on_disk()
+      if result.exit_code != 0 and before.any((name, bytes) => after.get(name) != bytes) {
+        expect result.exit_code == 2 and result.stderr.ends_with(mixed_warning)
+        mixed += 1
+      }
+
+      failing += stride
+    }
+
+    expect mixed > 0
+  })
+}
+
+test "so does one that fills the disk after 200 builds" with scenarios {
+  with_tool(() => {
+    write_many_old_builds(450)
+    main_host().edit_disk(disk => { disk.free_bytes = 2500 })
+    result = run_command("build p.asm t -o out")
+    expect read_file("out/g1.tbc") != "old" and read_file("out/g450.tbc") == "old"
+    expect result.exit_code == 2 and result.stderr.ends_with(mixed_warning)
   })
 }
 
