@@ -24,6 +24,7 @@ SPEC.md is a brief, so the bytecode, its file format and the table's syntax were
 13. A program with no twins is built just as it is.
 14. `where` never names just one twin unless the places given show that it's that one, or it's the
     first routine.
+15. A failed save leaves my old builds as they were, or tells me that it may not have.
 
 Rules 2, 3 and 9 rest on the recipes being right, which a trusted one may not be, nor one whose
 mistake the trials miss.
@@ -72,13 +73,12 @@ mistake the trials miss.
 - A line of a program or a table ends at LF, CR or CR LF.
 - Names have only a to z, digits and `_`. Bytecode keeps none, so its routines are shown as main, f1,
   f2 and so on.
-- A build never overwrites its own program or table. All the files are written before any is put in
-  place, so one that can't be saved leaves the old set whole. A kill or a failing disk during the
-  renames that follow can still leave some old and some new, as can any failure after the first
-  64 MiB or 200 files. Building again mends that. A link in a build's place is refused.
+- A build never overwrites its own program or table.
+- A save that's killed can leave some builds old and some new, with no message. Building again mends
+  that.
 - A build leaves nothing in the folder but each chosen generation's file, and what was there before,
-  unless it's killed while it saves. That's a limit: it can leave hidden drafts whose names end in
-  `.saving~`, and they stay, since the tool removes nothing from your folder.
+  unless it's killed or the disk fails while it saves. That can leave hidden drafts whose names end
+  in `.saving~`, which a later build may remove.
 - `run` gives up after 10 million instructions, or as many as `--steps` says. Reaching a routine's
   end counts as one.
 - A run that gives up lists no places. One that fails lists every call in progress, however many.

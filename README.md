@@ -24,6 +24,12 @@ If recipes are missing or circular, nothing is written, and the message is like 
 
 The exit code is 1 for a refused build or a run that fails, and 2 for a bad argument or file.
 
+If something in any build's place can't be replaced, such as a folder, a link or a read-only file,
+no build is saved. If a save fails for another reason, the old builds are as they were, unless the
+message says otherwise:
+
+    backport: out/g252.tbc: the disk is full; some builds may have been replaced, and others not
+
 ## Copied routines
 Two routines are twins if they have the same instructions in the same order, with the same
 registers, constants, jump targets and called routines, and the same handlers in the same order.
@@ -177,8 +183,8 @@ dropped first, so in the proofs of rules 1 to 11 the program is the one without 
 
 **1. Only supported instructions.** It's proved that a terminal which loads a generation's build
 finds only that generation's instructions, helpers included. The terminal here is the reference one.
-It's also proved that the tool changes the disk only by making the chosen folder and by having
-Stet's library save one batch of files there, and that the batch has GENERATION.tbc for each
+It's also proved that the tool changes the disk only by making the chosen folder, by starting saves
+that it never finishes, and by having Stet's library save one batch of files there, and that the batch has GENERATION.tbc for each
 generation that was built, and no other name. The proof follows each build's bytes as far as
 `stage_file` in src/main.stet, but can't see into the `add => add(bytes)` that hands them to the
 library. So it's only tested that each file gets just those bytes, that the library leaves nothing
@@ -269,9 +275,12 @@ is. That `build` goes on with the result is only tested, as are the count in the
 names in `explain`. Random programs with copies are compared with deleting those from their text,
 and have to run as they did.
 
+**15. Failed saves.** It's proved that nothing is saved until the check of the builds' places has
+passed. That the check finds what's in the way is only tested, with up to 450 builds and 90 MB. So
+is the warning, by failing a save's changes to the disk one at a time.
+
 It's also proved that no damaged bytecode file can crash the decoder. The 16 MiB limit is checked on
-every build, and tested with the built tool. That a file which can't be saved leaves the others as
-they were is only tested, and holds only for the first 200 files or 64 MiB.
+every build, and tested with the built tool.
 
 A still smaller build may exist. The set of helpers comes from adding or removing one at a time,
 and a helper always makes its result in a register apart from its inputs. NOTES.md's other rules

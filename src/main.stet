@@ -1,6 +1,6 @@
 // The command line. This is the only module that reads or writes anything.
 import cli
-import file_changes { SaveBatch, SaveOptions }
+import file_changes { PendingFile, SaveBatch, SaveOptions }
 import io
 import parallel
 import system
@@ -167,11 +167,13 @@ fn save_all(folder: Path, generations: [Generation], builds: [Build], inputs: [P
   claim never uses files except [
     files.read,
     io.Folder.open_or_create,
+    check_places,
     file_changes.save_many,
     stage_builds,
   ]
 
   claim file_changes.save_many.calls.size <= 1
+  claim before file_changes.save_many(_) { check_places(_, generations) returned _ }
   claim if succeeds { stage_builds returned _ }
   claim before io.Folder.open_or_create(path) { identical(path, folder) }
   claim before stage_builds(_, into, staged_generations, staged_builds) {
@@ -187,9 +189,28 @@ fn save_all(folder: Path, generations: [Generation], builds: [Build], inputs: [P
     }
   }
 
-  // Every file is written before any is put in place, so a full disk leaves the old set whole.
   opened = io.Folder.open_or_create(folder)
-  file_changes.save_many((edit batch) => stage_builds(edit batch, opened, generations, builds))
+  check_places(opened, generations)
+  file_changes.save_many((edit batch) => {
+    stage_builds(edit batch, opened, generations, builds)
+  }) catch e {
+    if not e.may_be_partly_done { fail e }
+    fail BadInput { message: "{e.unquoted()}; some builds may have been replaced, and others not" }
+  }
+}
+
+const save_options = SaveOptions { mode: 0o666 }
+
+// A batch puts its files in place whenever it's full, before it has seen what's in the later ones'
+// way. So this starts each save and drops it, which fails just as the real one would.
+fn check_places(folder: io.Folder, generations: [Generation]) {
+  claim never uses files except [file_changes.with_uncommitted_file_in]
+  claim never uses PendingFile.commit
+  claim never uses PendingFile.commit_unsynced
+
+  for generation in generations {
+    file_changes.with_uncommitted_file_in(folder, file_name(generation), save_options, _ => {})
+  }
 }
 
 fn stage_builds(
@@ -228,7 +249,7 @@ fn stage_file(edit batch: SaveBatch, folder: io.Folder, name: Str, bytes: [u8]) 
   claim if succeeds { SaveBatch.stage returned _ }
   claim before SaveBatch.stage(_, into, staged, _, _) { identical(into, folder) and staged == name }
 
-  batch.stage(folder, name, SaveOptions { mode: 0o666 }, add => add(bytes))
+  batch.stage(folder, name, save_options, add => add(bytes))
 }
 
 fn file_name(generation: Generation) -> Text { "{generation.name}.tbc" }
