@@ -391,6 +391,26 @@ test "a right recipe that's too slow is refused, unless it's trusted" with scena
   })
 }
 
+test "a chain of recipes that fits the one free register needs no move or push" with scenarios {
+  outputs = List.filled_by(15, register => "output r{register}").join(";")
+  table = "generation bare; input output li add sub; generation stack; bare push pop"
+    + "; generation moves; bare mov; recipe neg d, a; li d, 0; sub d, d, a"
+    + "; recipe bnot d, a; neg t, a; li m, -1; add d, t, m"
+  with_tool(() => {
+    expect build_lines("input r0; bnot r0, r0; {outputs}", table) == printed([
+      "bare: 51 bytes, 1 instruction replaced, no helpers",
+      "stack: 51 bytes, 1 instruction replaced, no helpers",
+      "moves: 51 bytes, 1 instruction replaced, no helpers",
+    ])
+
+    expect run_command("run out/bare.tbc 5").stdout == "-6\n" + "0\n".repeat(14)
+    expect run_command("where p.asm t.table out/bare.tbc 0:11 0:14")
+      == printed(["p.asm:3 in main", "p.asm:4 in main"])
+    expect run_command("explain p.asm t.table bare").stdout
+      .ends_with("  0:2 p.asm:3 bnot: 12 bytes, bnot@10, neg@7\n")
+  })
+}
+
 test "a trusted recipe is built as it's written" with scenarios {
   program = "input r1; li r2, 10; check r1, r2; jmp done; output r2; done:; output r1"
   table = "generation old; input output li sub jz; recipe clear d; sub d, d, d"
