@@ -103,9 +103,18 @@ fn Model.by_recipe(edit self, way: Way, place: Place) -> Int? {
 }
 
 fn Model.by_borrowing_first(edit self, place: Place) -> Int? {
-  if place.free + place.operands == 16 { return none }
-  around = try borrowing_size(1, place, @means)
-  around + try @known(Place { ..place, free: place.free + 1 })
+  var sizes = List<Int>()
+  for count in 1..=16 - place.free - place.operands {
+    around = try borrowing_size(count, place, @means)
+    if @known(Place { ..place, free: place.free + count }) is some(size) {
+      sizes.push(around + size)
+    }
+
+    // With one way out, borrowing one at a time costs the same.
+    if not place.op.flow.jumps and not place.is_handled { break }
+  }
+
+  sizes.min()
 }
 
 // A call2 takes 4 bytes, and needs a register for its result even if that's not wanted.
@@ -316,7 +325,7 @@ fn make(edit rng: Rng, routines: [List<Place>], table: Str) -> build.Build {
 }
 
 // Each routine's bytes, counting every jump and handler at its shortest.
-fn short_sizes(program: Program) -> List<Int> {
+pub fn short_sizes(program: Program) -> List<Int> {
   program.routines.map(
     routine => 3 * routine.handlers.size + routine.code.sum(instruction => {
       number = instruction.number
