@@ -33,6 +33,10 @@ pub fn Registers.union(self, other: Registers) -> Registers {
   Registers { bits: @bits | other.bits }
 }
 
+pub fn Registers.intersection(self, other: Registers) -> Registers {
+  Registers { bits: @bits & other.bits }
+}
+
 pub fn Registers.without(self, other: Registers) -> Registers {
   Registers { bits: @bits & ~other.bits }
 }

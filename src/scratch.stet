@@ -2,7 +2,7 @@
 part proofs/scratch
 
 import ./bytecode { Instruction, Register, Renaming, register_count }
-import ./coloring
+import ./coloring { Budget }
 import ./liveness { Needs }
 import ./recipe { Recipe, clash, is_input, is_wanted, kept_for_handler, may_fail }
 import ./registers { Registers, all_registers, no_registers, only, written_by }
@@ -71,13 +71,14 @@ pub fn assignments(recipe: Recipe, instruction: Instruction, needs: Needs) -> Li
   found
 }
 
-// Returns an assignment that borrows just these registers, if there is one.
+// Returns the cheapest assignment that borrows just these registers, if there's one in the budget.
 fn search(
   recipe: Recipe,
   instruction: Instruction,
   needs: Needs,
   borrowed: [Register],
   may_move_result: Bool,
+  budget: Budget = Budget {},
 ) -> Assignment? {
   proved require recipe.op == instruction.op and every operand in 0..instruction.op.registers() {
     not borrowed.has(instruction.registers[operand])
@@ -103,7 +104,8 @@ fn search(
     options[0].bits &= written_by(instruction).bits
   }
 
-  Assignment { homes: try coloring.find(variables, options, recipe.conflicts), borrowed }
+  found = try coloring.find(variables, options, recipe.conflicts, budget)
+  Assignment { homes: found.homes, borrowed }
 }
 
 // The registers that the variable could have, if it were the only one.
