@@ -1,7 +1,7 @@
 // Makes one generation's build of a program.
 import ./bytecode { Op, Ops, Position, Program, uses_only }
 import ./image { max_bytes }
-import ./plan { Plan, Planner, has_gap, is_gap }
+import ./plan { Estimate, Plan, Planner, has_gap, is_gap }
 import ./recipe { Recipe }
 import ./refusal { Reason }
 import ./source { Source }
@@ -12,7 +12,7 @@ pub type Build {
   pub readonly supported: Ops,
   pub readonly replaced: Size,
   pub readonly helpers: Ops,
-  pub readonly plan: Plan,
+  pub readonly wanted: Ops,  // The helpers that its plan was asked for.
 }
   // A terminal that loads these bytes finds only instructions that it understands.
   claim if image.decode(@bytes) returns loaded {
@@ -22,9 +22,11 @@ pub type Build {
 // Whether the bytes are what this planner writes for the build's plan.
 pub spec fn Build.is_made_by(self, planner: Planner) -> Bool {
   @supported == planner.supported()
-    and @helpers == @plan.helpers
-    and @plan.least_size is not none
-    and if image.encode(planner.carry_out(@plan)) returns bytes { @bytes == bytes }
+    and if planner.plan(@wanted) returns planned {
+      @helpers == planned.helpers
+        and planned.can_build_for(@supported)
+        and if image.encode(planner.carry_out(planned)) returns bytes { @bytes == bytes }
+    }
 }
 
 pub spec fn Build.is_made_from(self, program: Program, recipes: [Recipe]) -> Bool {
@@ -83,12 +85,13 @@ pub fn make(program: Program, supported: Ops, recipes: [Recipe]) -> Build fails 
   }
 
   // Helpers that call each other may only pay together, or only apart, so search from both ends.
-  from_all = improve(planner, generous)
-  from_none = improve(planner, planner.plan(Ops {}))
+  from_all =
+    improve(planner, Estimate { helpers: generous.helpers, least_size: generous.least_size })
+  from_none = improve(planner, planner.estimate(Ops {}))
   best = if is_smaller(from_all, from_none) { from_all } else { from_none }
-  if not could_fit(best, max_bytes) { fail :too_large }
+  first = write_if_small(planner, best.helpers, max_bytes) else fail :too_large
 
-  made = drop_idle_helpers(planner, write(planner, best))
+  made = drop_idle_helpers(planner, first)
   if made.bytes.size > max_bytes { fail :too_large }
   made
 }
@@ -122,22 +125,20 @@ fn obstacles(
   found
 }
 
-fn is_smaller(first: Plan, second: Plan) -> Bool {
+fn is_smaller(first: Estimate, second: Estimate) -> Bool {
   size = first.least_size else return false
-  not could_fit(second, size)
+  not could_fit(second.least_size, size)
 }
 
-fn could_fit(planned: Plan, bytes: Size) -> Bool {
-  planned.least_size is some(size) and size <= bytes
-}
+fn could_fit(least_size: Size?, bytes: Size) -> Bool { least_size is some(size) and size <= bytes }
 
-// Adds or removes one helper at a time, for as long as that lowers the plan's size.
-fn improve(planner: Planner, take start: Plan) -> Plan {
+// Adds or removes one helper at a time, for as long as that lowers the estimate.
+fn improve(planner: Planner, start: Estimate) -> Estimate {
   var best = start
   loop {
     before = best.helpers
     for candidate in planner.candidates {
-      other = planner.plan(best.helpers.toggled(candidate.op))
+      other = planner.estimate(best.helpers.toggled(candidate.op))
       if is_smaller(other, best) { best = other }
     }
 
@@ -202,15 +203,16 @@ fn build_within(planner: Planner, helpers: Ops, bytes: Size) -> Build? {
     image.encode(planner.carry_out(planner.plan(helpers))).size > bytes
   }
 
-  planned = planner.plan(helpers)
-  if not could_fit(planned, bytes) { return none }
-  made = write(planner, planned)
+  made = try write_if_small(planner, helpers, bytes)
   if made.bytes.size <= bytes { made } else { none }
 }
 
-fn write(planner: Planner, chosen: Plan) -> Build {
-  claim result.is_made_by(planner) and result.helpers == chosen.helpers
+// Returns none if the plan already shows that there's no build, or none of at most so many bytes.
+fn write_if_small(planner: Planner, wanted: Ops, most: Size) -> Build? {
+  claim if result is some(made) { made.is_made_by(planner) and made.wanted == wanted }
 
+  chosen = planner.plan(wanted)
+  if not could_fit(chosen.least_size, most) { return none }
   built = planner.carry_out(chosen)
   bytes = image.encode(built)
   proof image.reads_back(built)  // So what a terminal loads has only supported instructions too.
@@ -219,7 +221,7 @@ fn write(planner: Planner, chosen: Plan) -> Build {
     supported: planner.supported(),
     replaced: planner.surveys.sum(survey => survey.places.size),
     helpers: chosen.helpers,
-    plan: chosen,
+    wanted,
   }
 }
 

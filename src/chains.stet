@@ -18,8 +18,9 @@ pub type Graph {
   pub readonly nodes: List<Node> = [],
   pub readonly expansions: List<Expansion> = [],
   tallies: List<Tally> = [],  // One for each expansion.
-  recipes: [Recipe],
-  first_helper: i32,  // The position that the first helper would have among the routines.
+  pub readonly recipes: Frozen<List<Recipe>>,
+  // The position that the first helper would have among the routines.
+  pub readonly first_helper: i32,
   ids: Map<Site, u32> = Map(),
 }
   claim every found, node in @ids { node < @nodes.size and @nodes[node].site == found }
@@ -41,6 +42,15 @@ pub type Graph {
 spec fn times_used(steps: [Step], node: Int) -> Int {
   steps.count(step => step.placement is some(part) and part.node == node)
 }
+
+// Whether this is the earlier graph, unless it has more nodes or more expansions.
+pub spec fn Graph.only_grew_from(self, earlier: Graph) -> Bool {
+  @extends(earlier)
+    and @expansions.size >= earlier.expansions.size
+    and (@size() > earlier.size() or identical(self, earlier))
+}
+
+pub fn Graph.size(self) -> Int { @nodes.size + @expansions.size }
 
 // Whether this is the earlier graph with more in it.
 pub spec fn Graph.extends(self, earlier: Graph) -> Bool {
@@ -94,16 +104,25 @@ pub const enormous = 1 << 30
 
 const shortest_handler = 3
 
+pub fn cleanup_size(fitted: Draft) -> Size {
+  if fitted.cleanup is none { 0 } else { shortest_handler }
+}
+
 pub fn Graph.new(supported: Ops, recipes: [Recipe], routine_count: Size) -> Graph {
-  Graph { supported, recipes, first_helper: i32(routine_count) }
+  Graph { supported, recipes: Frozen.of(copy recipes), first_helper: i32(routine_count) }
 }
 
 // Adds the site of an instruction that the generation lacks, and all that it leads to.
-pub fn Graph.add(edit self, instruction: Instruction, needs: Needs) -> Placement {
-  claim @extends(old self) and @has_placed(result, instruction, needs)
+pub fn Graph.add(
+  edit self,
+  instruction: Instruction,
+  number_size: Size,
+  needs: Needs,
+) -> Placement {
+  claim @only_grew_from(old self) and @has_placed(result, instruction, needs)
 
   var unexplored = @nodes.size
-  placement = @place(instruction, layout.number_size(instruction.op, instruction.number), needs)
+  placement = @place(instruction, number_size, needs)
   while unexplored < @nodes.size {
     @explore(unexplored)
     unexplored += 1
@@ -113,7 +132,7 @@ pub fn Graph.add(edit self, instruction: Instruction, needs: Needs) -> Placement
 }
 
 fn Graph.place(edit self, instruction: Instruction, number_size: Size, needs: Needs) -> Placement {
-  claim @extends(old self) and @has_placed(result, instruction, needs)
+  claim @only_grew_from(old self) and @has_placed(result, instruction, needs)
 
   (found, registers) = site.of(instruction, number_size, needs)
   node = @ids.get_or_insert(found, u32(@nodes.size))
@@ -122,11 +141,12 @@ fn Graph.place(edit self, instruction: Instruction, number_size: Size, needs: Ne
 }
 
 fn Graph.explore(edit self, node: Size) {
-  claim @extends(old self)
+  claim @only_grew_from(old self)
 
   Site { instruction, needs, .. } = @nodes[node].site
   if instruction.is_idle_move() { @add_expansion(node, Draft { steps: [], cleanup: none }) }
-  for i, candidate in @recipes {
+  recipes = copy @recipes
+  for i, candidate in recipes.value {
     if candidate.op != instruction.op { continue }
     for fitted in draft.fit(candidate, instruction, needs) {
       @add_expansion(node, fitted, recipe: i)
@@ -139,38 +159,31 @@ fn Graph.explore(edit self, node: Size) {
   }
 }
 
-fn Graph.add_expansion(edit self, node: Size, fitted: Draft, recipe: Size? = none) {
+// Any step's site that's new to the graph is left for the caller to explore.
+pub fn Graph.add_expansion(edit self, node: Size, fitted: Draft, recipe: Size? = none) {
   // Every expansion in the graph keeps the values that its site needs.
   proved require node < @nodes.size
     and fitted.keeps_needed_values(@nodes[node].site.instruction, @nodes[node].site.needs)
     and fitted.passes_needs_on(@nodes[node].site.needs)
-  claim @extends(old self)
+  claim @only_grew_from(old self)
 
   // The site of each step that the generation lacks needs all that the step does.
   claim @expansions.last() is some(added) and @has_placed_steps(added.steps, fitted.steps)
 
   parent = @nodes[node].site
-  var tally = Tally {
-    node: u32(node),
-    size: if fitted.cleanup is none { 0 } else { shortest_handler },
-  }
+  var tally = Tally { node: u32(node), size: cleanup_size(fitted) }
 
   var steps = List<Step>()
   for at, step in fitted.steps {
     invariant @has_placed_steps(steps, fitted.steps[..at])
-    invariant @extends(old self) and tally.node == node
+    invariant @extends(old self) and @expansions.size == old @expansions.size and tally.node == node
     invariant tally.unsized_parts == steps.count(done => done.placement is not none)
     invariant every done in steps {
       if done.placement is some(part) { part.node < @nodes.size }
     }
 
     draft.Step { instruction, number, needs } = step
-    number_size = match number {
-      :own => layout.number_size(instruction.op, instruction.number)
-      :inherited => Int(parent.number_size)
-      :helper => layout.number_size(instruction.op, @first_helper)
-    }
-
+    number_size = number.size(instruction, parent.number_size, @first_helper)
     if number is :helper { tally.helper = parent.instruction.op }
     var placement: Placement? = none
     if instruction.is_idle_move() {

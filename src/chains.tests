@@ -12,7 +12,7 @@ fn smallest(
 ) -> Int? {
   parsed = catalog.parse(source.replace(";", "\n"))
   var graph = Graph(parsed.generations[0].supported, parsed.recipes, 1)
-  placement = graph.add(Instruction { op, registers }, needs)
+  placement = graph.add(Instruction { op, registers }, 0, needs)
   graph.solve(Ops {})[placement.node]?.size
 }
 

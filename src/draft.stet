@@ -3,6 +3,7 @@
 part proofs/draft
 
 import ./bytecode { Handler, Instruction, Op, Register, Renaming, register_count }
+import ./coloring { Budget }
 import ./liveness { FlowGraph, Needs }
 import ./recipe { NumberSource, Recipe, may_fail }
 import ./registers { Registers, no_registers, only, reads, writes, written_by }
@@ -138,7 +139,7 @@ spec fn Draft.error_target(self, at: Int) -> Int {
   @steps.size + 2
 }
 
-// Returns a draft for each choice of registers that's worth comparing.
+// Returns a draft for each of a few choices of registers, which are often the best.
 pub fn fit(recipe: Recipe, instruction: Instruction, needs: Needs) -> List<Draft> {
   claim every fitted in result {
     fitted.keeps_needed_values(instruction, needs) and fitted.passes_needs_on(needs)
@@ -147,6 +148,30 @@ pub fn fit(recipe: Recipe, instruction: Instruction, needs: Needs) -> List<Draft
   scratch.assignments(recipe, instruction, needs).map(assignment => {
     wrap(recipe.code, recipe.numbers, assignment, instruction, needs)
   })
+}
+
+// Returns the draft that borrows so many registers and pays the least, if one is within the budget.
+pub fn cheapest(
+  recipe: Recipe,
+  instruction: Instruction,
+  needs: Needs,
+  borrowed: Size,
+  budget: Budget,
+) -> Draft? {
+  require recipe.op == instruction.op
+  claim if result is some(fitted) {
+    fitted.keeps_needed_values(instruction, needs) and fitted.passes_needs_on(needs)
+  }
+
+  var spare = needs.anywhere()
+  for register in instruction.registers[..instruction.op.registers()] {
+    spare = spare.without(only(register))
+  }
+
+  if spare.size() < borrowed { return none }
+  assignment =
+    try scratch.search(recipe, instruction, needs, spare.members()[..borrowed], true, budget)
+  wrap(recipe.code, recipe.numbers, assignment, instruction, needs)
 }
 
 // Borrows one more register around the instruction itself. Doing that once can be smaller than

@@ -7,7 +7,7 @@ import ./trace { Trace }
 import ./usage
 
 pub fn each_line<E>(traced: Trace, given: Source, known: Catalog, visit: fn(Str) fails E) {
-  Trace { made, merged, twins, planner, file, .. } = traced
+  Trace { made, merged, twins, planner, plan, file, .. } = traced
   var uses_by_node = Map<u32, Text>()
   for i, routine in planner.program.routines {
     dropped = twins.sharing(i)[1..].map(twin => merged.given.routines[twin].name[..])
@@ -19,7 +19,7 @@ pub fn each_line<E>(traced: Trace, given: Source, known: Catalog, visit: fn(Str)
       node = place.placement.node
       uses = uses_by_node.get_or_insert_by(
         node,
-        () => usage.text(planner.graph, made.plan.choices, [node], known),
+        () => usage.text(plan.graph, plan.choices, [node], known),
       )
       op = routine.code[place.at].op
       visit(
@@ -28,14 +28,13 @@ pub fn each_line<E>(traced: Trace, given: Source, known: Catalog, visit: fn(Str)
     }
   }
 
-  for k, body in made.plan.bodies {
+  for k, body in plan.bodies {
     i = planner.program.routines.size + k
     candidate = planner.candidates[body.candidate]
     calls = call_count(file.program, i).with_noun("call", "calls")
     worth =
       build.saving(planner, made, candidate.op).map(saved => "saves {bytes(saved)}") else "needed"
-    nodes = candidate.survey.places.map(place => place.placement.node)
-    uses = usage.text(planner.helper_graph, body.choices, nodes, known)
+    uses = usage.text(plan.helper_graph, body.choices, candidate.survey.nodes(), known)
     visit("routine {i}, helper {candidate.op}: {bytes(file.sizes[i])}, {calls}, {worth}{uses}")
   }
 }

@@ -4,20 +4,21 @@ import ./chains { Choice, Graph }
 import ./helper
 import ./layout
 import ./recipe { Recipe }
+import ./refit
 import ./rewrite { Place, Survey }
 
 // All that doesn't depend on which helpers there are.
 pub type Planner {
   pub readonly program: read Program,
   pub readonly surveys: List<Survey>,
-  pub readonly graph: Graph,
+  graph: Graph,
   places_by_node: List<Size>,
   kept_bytes: Size,  // Those of the instructions that the generation has, with short jumps.
 
   // A helper may only call those before it, so helpers never call each other in a circle.
   pub readonly candidates: List<Candidate>,
   // This is far smaller than `graph`, and is solved far more often.
-  pub readonly helper_graph: Graph,
+  helper_graph: Graph,
 }
   claim @helper_graph.supported == @graph.supported
   claim @surveys.size == @program.routines.size
@@ -36,12 +37,24 @@ pub data Candidate { op: Op, routine: Routine, survey: Survey }
 
 pub data Plan {
   helpers: Ops,
+
+  // The planner's graphs, with the choices of registers that are best for these helpers.
+  graph: Graph,
+  helper_graph: Graph,
+
   choices: List<Choice?>,
   bodies: List<Body>,
 
   // The build has at least this many bytes. It's none if some instruction can't be built.
   least_size: Size?,
 }
+
+pub fn Plan.can_build_for(self, supported: Ops) -> Bool {
+  @least_size is not none and @graph.supported == supported and @helper_graph.supported == supported
+}
+
+// The helpers and the least size of a plan that keeps to the choices that the planner already has.
+pub data Estimate { helpers: Ops, least_size: Size? }
 
 pub data Body { candidate: Size, choices: List<Choice?> }
 
@@ -64,10 +77,17 @@ pub fn Planner.new(program: Program, supported: Ops, recipes: [Recipe]) -> Plann
     for place in survey.places { places_by_node[place.placement.node] += 1 }
   }
 
+  // Most choices of registers that are best with no helpers are best with any.
+  _ = refit.solve(edit graph, used_nodes(places_by_node), Ops {})
+
   var helper_graph = Graph(supported, recipes, program.routines.size)
   candidates = find_candidates(graph, edit helper_graph)
   kept_bytes = program.routines.sum(routine => bytes_kept(routine, supported))
   Planner { program, surveys, graph, places_by_node, kept_bytes, candidates, helper_graph }
+}
+
+fn used_nodes(places_by_node: [Size]) -> List<u32> {
+  List.filled_by(places_by_node.size, node => u32(node)).filter(node => places_by_node[node] > 0)
 }
 
 // Each helper comes after all that it could call, as those reach fewer instructions than it does.
@@ -85,7 +105,7 @@ fn find_candidates(graph: Graph, edit helper_graph: Graph) -> List<Candidate> {
 
   reach = helper_graph.reach()
   loop {
-    choices = helper_graph.solve(earlier)
+    choices = refit.solve(edit helper_graph, waiting.flat_map(it => it.survey.nodes()), earlier)
     ranks = waiting.map(candidate => {
       reached = reach[Int(candidate.op)].bits.count_ones()
       candidate.size(graph.supported, choices).map(size => (reached, size))
@@ -133,26 +153,40 @@ pub fn Planner.plan(self, wanted: Ops) -> Plan {
   }
 
   claim if result.least_size is none { has_gap(@surveys, result.choices) }
+  claim result.can_build_for(@supported()) == (result.least_size is not none)
 
+  var graph = copy @graph, helper_graph = copy @helper_graph
   var helpers = Ops {}, bodies = List<Body>(), helper_bytes = 0
   for index, candidate in @candidates {
     if not wanted.has(candidate.op) { continue }
-    choices = @helper_graph.solve(helpers)
+    choices = refit.solve(edit helper_graph, candidate.survey.nodes(), helpers)
     size = candidate.size(@graph.supported, choices) else continue
     helper_bytes += size
     helpers.add(candidate.op)
     bodies.push(Body { candidate: index, choices })
   }
 
-  choices = @graph.solve(helpers)
-  least_size = @expanded_bytes(choices).map(expanded => @kept_bytes + expanded + helper_bytes)
-  Plan { helpers, choices, bodies, least_size }
+  choices = refit.solve(edit graph, used_nodes(@places_by_node), helpers)
+  least_size = @least_size(choices, helper_bytes)
+  Plan { helpers, graph, helper_graph, choices, bodies, least_size }
 }
 
-fn Planner.expanded_bytes(self, choices: [Choice?]) -> Size? {
+// This is far quicker than `plan`, and good enough to choose helpers by.
+pub fn Planner.estimate(self, wanted: Ops) -> Estimate {
+  var helpers = Ops {}, helper_bytes = 0
+  for candidate in @candidates {
+    if not wanted.has(candidate.op) { continue }
+    helper_bytes += candidate.size(@graph.supported, @helper_graph.solve(helpers)) else continue
+    helpers.add(candidate.op)
+  }
+
+  Estimate { helpers, least_size: @least_size(@graph.solve(helpers), helper_bytes) }
+}
+
+fn Planner.least_size(self, choices: [Choice?], helper_bytes: Size) -> Size? {
   claim if result is none { has_gap(@surveys, choices) }
 
-  var total = 0
+  var total = @kept_bytes + helper_bytes
   for node, places in @places_by_node {
     if places > 0 { total += places * (try choices[node]).size }
   }
@@ -162,23 +196,31 @@ fn Planner.expanded_bytes(self, choices: [Choice?]) -> Size? {
 
 // The helpers come after the program's own routines, so its calls stay as they are.
 pub fn Planner.carry_out(self, plan: Plan) -> Program {
-  require plan.least_size is not none
+  require plan.can_build_for(@supported())
   claim every routine in result.routines { uses_only(routine.code, @supported()) }
   claim result.routines.size == @program.routines.size + plan.bodies.size
   claim every i, routine in @program.routines {
     result.routines[i]
-      == rewrite.expand(routine, @surveys[i], @graph, plan.choices, @helper_positions(plan)).routine
+      == rewrite.expand(
+        routine,
+        @surveys[i],
+        plan.graph,
+        plan.choices,
+        @helper_positions(plan),
+      ).routine
   }
 
   positions = @helper_positions(plan)
   var routines = List<Routine>()
   for i, routine in @program.routines {
-    routines.push(rewrite.expand(routine, @surveys[i], @graph, plan.choices, positions).routine)
+    routines.push(rewrite.expand(routine, @surveys[i], plan.graph, plan.choices, positions).routine)
   }
 
   for body in plan.bodies {
     Candidate { routine, survey, .. } = @candidates[body.candidate]
-    routines.push(rewrite.expand(routine, survey, @helper_graph, body.choices, positions).routine)
+    routines.push(
+      rewrite.expand(routine, survey, plan.helper_graph, body.choices, positions).routine
+    )
   }
 
   Program { routines }
@@ -187,7 +229,7 @@ pub fn Planner.carry_out(self, plan: Plan) -> Program {
 // Where `carry_out` starts each instruction of each of the program's own routines.
 pub fn Planner.starts(self, plan: Plan) -> List<List<u32>> {
   claim result.size == @program.routines.size
-  claim if plan.least_size is not none {
+  claim if plan.can_build_for(@supported()) {
     if @carry_out(plan) returns built {
       every i, starts in result {
         rewrite.are_starts(starts, @program.routines[i].code, built.routines[i].code, @supported())
@@ -197,7 +239,7 @@ pub fn Planner.starts(self, plan: Plan) -> List<List<u32>> {
 
   positions = @helper_positions(plan)
   List.filled_by(@program.routines.size, i => {
-    rewrite.expand(@program.routines[i], @surveys[i], @graph, plan.choices, positions).starts
+    rewrite.expand(@program.routines[i], @surveys[i], plan.graph, plan.choices, positions).starts
   })
 }
 

@@ -2,12 +2,22 @@
 part proofs/recipe
 
 import ./bytecode { Instruction, Op, Register, register_count }
+import ./layout
 import ./liveness { FlowGraph }
 import ./registers { Registers, no_registers, only, reads, writes }
 
 // A step's number is its own, that of the instruction that's being replaced, or the position of
 // that instruction's helper.
 pub type NumberSource = own | inherited | helper
+
+// The bytes that a step's number takes, supposing that its helper would be the first.
+pub fn NumberSource.size(self, step: Instruction, inherited: Size, first_helper: i32) -> Size {
+  match self {
+    :own => layout.number_size(step.op, step.number)
+    :inherited => inherited
+    :helper => layout.number_size(step.op, first_helper)
+  }
+}
 
 // The registers in `code` stand for variables: the instruction's own operands in order, and then
 // scratch. A target of `code.size` is the next instruction, and `code.size + 1` the jump's target.

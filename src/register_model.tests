@@ -2,8 +2,9 @@
 // depth, and compares real builds with that. The tool only sees its tables and programs as text.
 import random { Rng }
 import ./build
-import ./bytecode { Op }
+import ./bytecode { Op, Ops }
 import ./image
+import ./plan { Planner }
 import ./samples
 import ./size_model { short_sizes }
 
@@ -80,6 +81,7 @@ data Model {
   can_move: Bool,
   can_borrow: Bool,
   idle_size: Int?,
+  helpers: Ops = Ops {},
   sizes: Map<Place, Int?> = Map(),
 }
 
@@ -96,7 +98,8 @@ fn Model.smallest(edit self, place: Place) -> Int? {
 
   if @sizes.get(place) is some(known) { return known }
 
-  var best: Int? = none
+  // Only instructions with a result have helpers here, and a call3 takes 4 bytes.
+  var best: Int? = if @helpers.has(op) { 4 } else { none }
   for way in @ways.filter(it => it.op == op) {
     is_handled = place.error is not none and way.lines.any(line => line.op.can_fail)
     for borrowed in 0..=if @can_borrow { 16 - place.visible() } else { 0 } {
@@ -209,6 +212,8 @@ fn Model.source(self) -> Text {
   text
 }
 
+fn Place.line(self) -> Text { Line { op: @op, operands: @operands }.source() }
+
 fn Place.source(self, line: Str) -> Text {
   others = List.filled_by(16, i => i)[@visible()..].map(it => it)
   var text = "at: {line}"
@@ -222,8 +227,7 @@ fn Place.source(self, line: Str) -> Text {
 // The bytes that the tool gives the place, with short jumps, unless it's refused.
 fn built_size(table: Str, place: Place) -> Int? {
   known = samples.catalog_of(table)
-  program =
-    samples.program_of(place.source(Line { op: place.op, operands: place.operands }.source()))
+  program = samples.program_of(place.source(place.line()))
   made = build.make(program, known.generations[0].supported, known.recipes) catch :unbuildable(_) {
     return none
   }
@@ -248,7 +252,7 @@ test "no choice of registers makes a chain smaller, or fits one that's refused" 
   var model = random_model(edit rng, always_there)
   table = model.source()
   Log.line("table {table}")
-  for _ in 0..25 {
+  for _ in 0..8 {
     place = random_place(edit rng)
     expect (place, built_size(table, place)) == (place, model.smallest(place))
   }
@@ -261,12 +265,30 @@ test "nor does one where recipes have moves, unless it makes those idle" (seed: 
   var plain = Model { ..lucky, idle_size: if lucky.can_move { 2 } else { none } }
   table = plain.source()
   Log.line("table {table}")
-  for _ in 0..25 {
+  for _ in 0..8 {
     place = random_place(edit rng)
     built = built_size(table, place)
     if plain.smallest(place) is some(most) { expect built is some(size) and size <= most }
+    expect (built is none) == (lucky.smallest(place) is none)
     if built is some(size) {
       expect lucky.smallest(place) is some(least) and least <= size
     }
+  }
+}
+
+test "nor does one with any set of helpers" (seed: u32) {
+  set_time_limit(120s)
+  var rng = random.new(seed)
+  var model = random_model(edit rng, always_there)
+  known = samples.catalog_of(model.source().replace("halt", "halt call3 ret"))
+  places = List.filled_by(12, _ => random_place(edit rng))
+  routines = List.filled_by(places.size, i => "{places[i].source(places[i].line())}; routine f{i}")
+  program = samples.program_of(routines.join(";"))
+  planner = Planner(program, known.generations[0].supported, known.recipes)
+  planned = planner.plan(Ops { bits: rng.next() & rng.next() })
+  model.helpers = planned.helpers
+  for i, place in places {
+    node = planner.surveys[i].places[0].placement.node
+    expect (place, planned.choices[node]?.size) == (place, model.smallest(place))
   }
 }

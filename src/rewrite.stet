@@ -1,6 +1,7 @@
 // Writes a routine out with its missing instructions expanded, and its jumps and handlers repaired.
 import ./bytecode { Handler, Instruction, Ops, Register, Routine, uses_only }
 import ./chains { Choice, Graph, Placement }
+import ./layout
 import ./liveness { FlowGraph, is_error_target }
 import ./registers { no_registers }
 
@@ -11,6 +12,8 @@ pub data Survey {
 }
 
 pub data Place { at: u32, placement: Placement }
+
+pub fn Survey.nodes(self) -> List<u32> { @places.map(place => place.placement.node) }
 
 // Whether the place's site needs each register that the routine can go on to read, by any way out.
 spec fn knows_needs(graph: Graph, flow: FlowGraph, place: Place) -> Bool {
@@ -68,7 +71,9 @@ pub fn survey(edit graph: Graph, routine: Routine) -> Survey {
     }
 
     if graph.supported.has(instruction.op) { continue }
-    places.push(Place { at: u32(at), placement: graph.add(instruction, flow.needs(live, at)) })
+    number_size = layout.number_size(instruction.op, instruction.number)
+    placement = graph.add(instruction, number_size, flow.needs(live, at))
+    places.push(Place { at: u32(at), placement })
   }
 
   Survey { places, error_targets }

@@ -20,7 +20,7 @@ type Allocator {
 }
 
 // Whether the recipe can run on these registers and lose no value.
-spec fn Assignment.suits(self, recipe: Recipe, instruction: Instruction, needs: Needs) -> Bool {
+pub spec fn Assignment.suits(self, recipe: Recipe, instruction: Instruction, needs: Needs) -> Bool {
   // A recipe only writes to a register whose value is needed afterward if it has borrowed it.
   (every variable in 0..min(recipe.variable_count, register_count) {
     if not is_input(instruction.op, variable) {
@@ -72,7 +72,7 @@ pub fn assignments(recipe: Recipe, instruction: Instruction, needs: Needs) -> Li
 }
 
 // Returns the cheapest assignment that borrows just these registers, if there's one in the budget.
-fn search(
+pub fn search(
   recipe: Recipe,
   instruction: Instruction,
   needs: Needs,

@@ -2,7 +2,7 @@
 import ./build { Build }
 import ./bytecode { Op, Position }
 import ./image { Loaded }
-import ./plan { Planner }
+import ./plan { Plan, Planner }
 import ./recipe { Recipe }
 import ./source { Source }
 import ./twins { Merged, Twins }
@@ -12,6 +12,7 @@ pub type Trace {
   pub readonly merged: read Merged,
   pub readonly twins: Twins,
   pub readonly planner: Planner,
+  pub readonly plan: Plan,
   pub readonly file: Loaded,  // The build's bytes, read back.
 
   // For each routine that's kept, the position in the build where each instruction starts.
@@ -19,8 +20,9 @@ pub type Trace {
 }
   // It's the very file and the very plan of the build.
   claim @made.is_made_by(@planner) and @planner.program == @merged.program()
+  claim if @planner.plan(@made.wanted) returns plan { identical(@plan, plan) }
   claim image.load(@made.bytes) returns loaded and @file == loaded
-  claim if @planner.starts(@made.plan) returns starts { @starts == starts }
+  claim if @planner.starts(@plan) returns starts { @starts == starts }
 
 // An instruction's position is that in the given program, which has its twins.
 pub type Origin = instruction(Position) | helper(Op)
@@ -38,9 +40,10 @@ pub fn Trace.new(made: Build, merged: Merged, recipes: [Recipe]) -> Trace {
   claim identical(result.made, made) and identical(result.merged, merged)
 
   planner = Planner(merged.program(), made.supported, recipes)
-  starts = planner.starts(made.plan)
+  plan = planner.plan(made.wanted)
+  starts = planner.starts(plan)
   file = image.load(made.bytes) catch _ { panic("a terminal can load any build") }
-  Trace { made, merged, twins: Twins(merged), planner, file, starts }
+  Trace { made, merged, twins: Twins(merged), planner, plan, file, starts }
 }
 
 // Returns none if no instruction of the build starts at this place.
@@ -86,6 +89,6 @@ pub fn Trace.span(self, position: Position) -> (u32, u32) {
 
 // Returns none for one of the program's own routines.
 fn Trace.helper_at(self, routine: Size) -> Op? {
-  body = try @made.plan.bodies.get(routine - @planner.program.routines.size)
+  body = try @plan.bodies.get(routine - @planner.program.routines.size)
   @planner.candidates[body.candidate].op
 }

@@ -10,7 +10,8 @@ fn used_by(source: Str, lines: Str, helpers: [Op] = []) -> Text {
   var wanted = Ops {}
   for op in helpers { wanted.add(op) }
   node = planner.surveys[0].places[0].placement.node
-  text(planner.graph, planner.plan(wanted).choices, [node], known)
+  planned = planner.plan(wanted)
+  text(planned.graph, planned.choices, [node], known)
 }
 
 test "each recipe is named once, before those for its steps" {
