@@ -116,6 +116,14 @@ test "nothing is borrowed or refused where the result and the scratch can change
     == program_of("clear r1; jge r0 r1 done; sub r0 r1 r0; done: mov r1 r0; {outputs}")
 }
 
+test "a step that ignores its input takes whichever register suits its own recipe" {
+  lines = "generation g; band add sub output; recipe clear d; bxor d unset unset"
+    + "; recipe bxor d a b; band t a b; add t t t; sub t a t; add d t b"
+  outputs = List.filled_by(16, register => "output r{register}").join(";")
+  expect built_for_table("clear r0; {outputs}", lines)
+    == program_of("band r0 r1 r1; add r0 r0 r0; sub r0 r1 r0; add r0 r0 r1; {outputs}")
+}
+
 // Recipes in which each instruction takes 30 of the next.
 fn tower(ops: [Op], operands: Str) -> Text {
   var lines = ""

@@ -6,7 +6,7 @@ import ./bytecode { Handler, Instruction, Op, Register, Renaming, register_count
 import ./coloring { Budget }
 import ./liveness { FlowGraph, Needs }
 import ./recipe { NumberSource, Recipe, may_fail }
-import ./registers { Registers, no_registers, only, reads, writes, written_by }
+import ./registers { Registers, no_registers, only, read_by, reads, writes, written_by }
 import ./scratch { Assignment, handler_needs, outlasts, spares_needs }
 
 // As in a recipe, `steps.size` is the next instruction and `steps.size + 1` the jump's target.
@@ -172,6 +172,18 @@ pub fn cheapest(
   assignment =
     try scratch.search(recipe, instruction, needs, spare.members()[..borrowed], true, budget)
   wrap(recipe.code, recipe.numbers, assignment, instruction, needs)
+}
+
+// An instruction that ignores its inputs, as `sub d, a, a` does, may as well have this register.
+pub fn with_input(instruction: Instruction, needs: Needs, input: Register) -> Draft {
+  require instruction.op is :sub | :bxor and read_by(instruction).is_empty()
+  require needs.jump.is_empty()
+  claim result.keeps_needed_values(instruction, needs) and result.passes_needs_on(needs)
+
+  var homes: Renaming = [input; register_count]
+  homes[0] = instruction.registers[0]
+  itself = Instruction { op: instruction.op, registers: [0, 1, 1, 0] }
+  wrap([itself], [:own], Assignment { homes, borrowed: [] }, instruction, needs)
 }
 
 // Borrows one more register around the instruction itself. Doing that once can be smaller than

@@ -71,7 +71,7 @@ fn Round.is_cramped(edit self, graph: Graph, node: u32) -> Bool {
 fn Round.improve(edit self, edit graph: Graph, node: u32) {
   claim graph.only_grew_from(old graph)
 
-  Site { instruction, number_size, .. } = graph.nodes[node].site
+  Site { instruction, number_size, needs } = graph.nodes[node].site
   op = instruction.op
   var size = @size_of(node)
   if size <= @plain.of(op, number_size) and not @is_cramped(graph, node) { return }
@@ -79,6 +79,12 @@ fn Round.improve(edit self, edit graph: Graph, node: u32) {
   recipes = copy graph.recipes
   for i, way in recipes.value {
     if way.op == op { size = @refit(edit graph, node, way, i, size) }
+  }
+
+  if op is :sub | :bxor and read_by(instruction).is_empty() {
+    for input in u8(0)..register_count {
+      size = @offer(edit graph, node, draft.with_input(instruction, needs, input), none, size)
+    }
   }
 
   if @helpers.has(op) and helper.call_recipe(op, graph.supported) is some(call) {
@@ -89,7 +95,7 @@ fn Round.improve(edit self, edit graph: Graph, node: u32) {
 // A push and a pop.
 const least_to_borrow = 4
 
-// Adds the recipe's smallest draft, if that's smaller than `size`. Returns the smaller of the two.
+// Offers the recipe's smallest draft.
 fn Round.refit(
   edit self,
   edit graph: Graph,
@@ -112,18 +118,15 @@ fn Round.refit(
     tolls = prices.tolls.map((step, sizes) => Toll { step, sizes })
     budget = Budget { tolls, limit: least - prices.fixed }
     fitted = draft.cheapest(way, instruction, needs, borrowed, budget) else continue
-    fitted_size = @draft_size(edit graph, found, fitted)
-    if fitted_size < least {
-      graph.add_expansion(node, fitted, position)
-      least = fitted_size
-    }
+    least = @offer(edit graph, node, fitted, position, least)
   }
 
   least
 }
 
 // `sample` is any one of the recipe's drafts. They all have as many values live at a step, so all
-// that can differ there is which register the result shares.
+// that can differ there is which register the result shares. An ignored input can differ too, but
+// `improve` makes all of those sites equally small.
 fn Round.price(
   edit self,
   edit graph: Graph,
@@ -208,12 +211,25 @@ fn Prices.add(edit self, step: Tolled, sizes: [Size?; 8]) {
   for case, size in sizes { total[case] += size.map(it => it - least) else enormous }
 }
 
-fn Round.draft_size(edit self, edit graph: Graph, parent: Site, fitted: Draft) -> Size {
+// Adds the draft if it's smaller than `to_beat`, and returns the smaller of the two sizes.
+fn Round.offer(
+  edit self,
+  edit graph: Graph,
+  node: u32,
+  fitted: Draft,
+  position: Size?,
+  to_beat: Size,
+) -> Size {
+  proved require node < graph.nodes.size
+    and fitted.keeps_needed_values(graph.nodes[node].site.instruction, graph.nodes[node].site.needs)
+    and fitted.passes_needs_on(graph.nodes[node].site.needs)
   claim graph.only_grew_from(old graph)
 
+  parent = graph.nodes[node].site
   var size = chains.cleanup_size(fitted)
   for step in fitted.steps { size += @step_size(edit graph, parent, step) }
-  size
+  if size < to_beat { graph.add_expansion(node, fitted, position) }
+  min(size, to_beat)
 }
 
 // If the generation lacks the step, its site is added to the graph and improved in turn.
