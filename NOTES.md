@@ -3,13 +3,22 @@
 ## Open questions
 SPEC.md is a brief, so the bytecode, its file format and the table's syntax were all decided here.
 
+"Another choice of registers" is taken to give each of a recipe's names one register throughout. So
+`li d, 0` and `sub d, d, a` still take a `mov` for `neg r0, r0`, though moving `d` between registers
+would avoid it. Should a name be able to move?
+
+Besides the two limits that were allowed, README.md lists two rare ones: a recipe's step that can
+never run, and the register of a helper's result. May those stay?
+
 ## Rules that must always hold
 1. A terminal is never given an instruction that it doesn't understand.
 2. An expansion never overwrites a value that my program still needs, even one that only an error
    handler reads.
 3. A build does what my program does: its jumps land where they did, and each error reaches the
    handler that it did.
-4. A missing instruction is replaced by the smallest chain of recipes for that place.
+4. A missing instruction is replaced by the smallest chain of recipes for that place. Apart from
+   README.md's limits, no other choice of registers would make that smaller, or fit where it's
+   refused.
 5. A helper is in a build only if the file would be larger without it, or couldn't be built.
 6. If recipes are missing or circular, I get no build, and I'm told which instruction it was.
 7. A recipe that differs from its instruction in a trial never gets into a build, unless I marked it
@@ -48,10 +57,6 @@ mistake the trials miss.
   as if that were the first helper.
 - A build is also refused if a place has no free register, and the generation can't borrow one. That
   takes `push` and `pop`, and `jmp` too for a branch or under a handler.
-- A register that any way out of an instruction needs may be kept on all of them. With r15 read only
-  by the handler and no other register free, `rem r0, r0, r2` borrows, or is refused without `push`.
-- If a recipe would write its result over an input or a handler's value too early, it takes a `mov`.
-  A `mov` that another choice of registers would make idle may stay.
 - A recipe's trial may take exactly 10,000 steps. A call is one step, and reaching the recipe's end
   is none.
 - A recipe may use memory if it puts back what was there, before any call and on every way out, even

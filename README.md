@@ -66,9 +66,9 @@ GENERATION.tbc, its bytes just what the program and the table build now, and eac
 instruction starts. Otherwise `where` prints no place, and exits with 2.
 
 Twins share their code, so **give `where` an error's places together, in the order that `run` lists
-them.** If the next place is a call of one of the twins, it names that twin. Otherwise a place in the
-first routine names just that, since a run starts there. Any other names all of its twins, in your
-program's order:
+them.** If the next place is a call of one of the twins, it names that twin. Otherwise a place in
+the first routine names just that, since a run starts there. Any other names all of its twins, in
+your program's order:
 
     p.asm:9 in lunch, or p.asm:13 in dinner, or p.asm:17 in late
 
@@ -151,6 +151,20 @@ and `bxor t, t, t` may clear one. You needn't care whether `d` is also `a`, or w
 An instruction may have several recipes, and each place gets the chain that's smallest there. If no
 register is free, one is pushed, and popped again on every way out, including errors.
 
+### Choosing registers
+A place is never refused or made larger where another choice of registers would fit the same chain,
+however deep that is. In a choice, each use of a recipe gives each of its names one register,
+borrows any registers from its start to its end, and leaves its result in the instruction's own
+register, even if nothing reads it. If the result had to be built elsewhere, that takes a `mov`.
+
+These limits remain:
+- **A register that one way out needs may be kept on all of them.** With r15 read only by the
+  handler and no other register free, `rem r0, r0, r2` borrows, or is refused without `push`.
+- **A recipe's own `mov` may not be made idle.** It isn't if its source is needed afterward, and may
+  not be in a chain that needs no added `mov` or `push`.
+- A recipe with a step that can never run may miss its best choice, if that step is replaced too.
+- A helper's own code always makes its result in a register apart from its inputs.
+
 ### Wrong recipes
 `build` first tries every recipe on the reference terminal, even one that no build needs. If any
 differs from its instruction, nothing is written, the exit code is 2, and each gets one line:
@@ -184,12 +198,13 @@ dropped first, so in the proofs of rules 1 to 11 the program is the one without 
 **1. Only supported instructions.** It's proved that a terminal which loads a generation's build
 finds only that generation's instructions, helpers included. The terminal here is the reference one.
 It's also proved that the tool changes the disk only by making the chosen folder, by starting saves
-that it never finishes, and by having Stet's library save one batch of files there, and that the batch has GENERATION.tbc for each
-generation that was built, and no other name. The proof follows each build's bytes as far as
-`stage_file` in src/main.stet, but can't see into the `add => add(bytes)` that hands them to the
-library. So it's only tested that each file gets just those bytes, that the library leaves nothing
-else behind, and that the file does load. That test compares the whole disk after a build. A build
-that's killed while it saves can leave the library's hidden drafts, as NOTES.md says.
+that it never finishes, and by having Stet's library save one batch of files there, and that the
+batch has GENERATION.tbc for each generation that was built, and no other name. The proof follows
+each build's bytes as far as `stage_file` in src/main.stet, but can't see into the closure that
+hands them to the library. So it's only tested that each file gets just those bytes, that the
+library leaves nothing else behind, and that the file does load. That test compares the whole disk
+after a build. A build that's killed while it saves can leave the library's hidden drafts, as
+NOTES.md says.
 
 **2. Needed values are kept.** Each of these is proved:
 - Every register that some path goes on to read is known to be needed, even if only a handler reads
@@ -213,16 +228,15 @@ Builds of random programs print what the program does and end with the same erro
 example's recipes and with random ones. Many leave no register free, and their generations may lack
 `mov`, `jmp`, `jz`, `li`, `push` or `pop`.
 
-**4. The smallest chain.** The tool lists ways to expand each place, and then searches that list.
-It's proved that the search picks the smallest on the list, at every depth, and finds one if any on
-it can be built. That the list has every recipe, with its bytes rightly counted, is only tested, and
-so is that jumps are as short as they can be.
+**4. The smallest chain.** The tool lists ways to expand each place, searches that list, and adds to
+it wherever other registers would do better. It's proved that the search picks the smallest on the
+final list, at every depth, and finds one if any on it can be built. That the list has every recipe
+and the best registers, with their bytes rightly counted, is only tested, and so is that jumps are
+as short as they can be.
 
-**The list doesn't have every choice of registers.** Where one recipe uses another and few registers
-are free, a build can have a needless `mov` or `push`, or be refused though it would fit. REVIEWS.md
-has an example. The tests compare chains with an independent model only for recipes that keep their
-scratch in use to the end. Other short recipes are compared with every choice of registers, but one
-at a time, and not in chains.
+Chains of up to eight short random recipes are compared with a model that tries every register for
+every name, with moves, borrowing, handlers and any set of helpers. Those recipes can jump out, but
+have no labels of their own.
 
 **5. Helpers pay.** It's proved that without any one helper, or without them all, the tool either
 can't build the program or finds that the file would be larger. It may go by an estimate of that
@@ -250,14 +264,14 @@ above, that they see just what a program could, and where they give up. For that
 random slips are also run in whole programs, and have to be refused just if one prints or ends
 differently. The messages, their order and the exit code are only tested too.
 
-**9 and 14. Errors lead back.** It's proved that a build's instructions are shared out in order among the
-program's, with none left over, and that one which is kept gets only itself. When `where` finds one
-of the program's instructions, it's proved to be the one whose share has that place. The routines
-that it could be in are proved to be all of its twins, unless the caller calls one of them or they
-include the first routine, and then just that one. The rule itself is only tested, as are taking the
-next place as the caller, the printed line and its order, the places that `run` lists, the lines of
-assembly and the helpers' names. Random programs and their builds are run until
-they fail, in nested calls, twins and helpers, and have to give the same places.
+**9 and 14. Errors lead back.** It's proved that a build's instructions are shared out in order
+among the program's, with none left over, and that one which is kept gets only itself. When `where`
+finds one of the program's instructions, it's proved to be the one whose share has that place. The
+routines that it could be in are proved to be all of its twins, unless the caller calls one of them
+or they include the first routine, and then just that one. The rule itself is only tested, as are
+taking the next place as the caller, the printed line and its order, the places that `run` lists,
+the lines of assembly and the helpers' names. Random programs and their builds are run until they
+fail, in nested calls, twins and helpers, and have to give the same places.
 
 **10 and 11. The very file.** It's proved that `explain` is handed the build of the generation that
 you named, made by the same function as `build`'s, with the plan that those bytes were written from.
@@ -282,16 +296,17 @@ is the warning, by failing a save's changes to the disk one at a time.
 It's also proved that no damaged bytecode file can crash the decoder. The 16 MiB limit is checked on
 every build, and tested with the built tool.
 
-A still smaller build may exist. The set of helpers comes from adding or removing one at a time,
-and a helper always makes its result in a register apart from its inputs. NOTES.md's other rules
-give more cases where the order of helpers or the choice of registers costs bytes, or a build.
+A still smaller build may exist. The set of helpers comes from adding or removing one at a time, and
+NOTES.md says where their order can cost bytes.
 
 On four cores, a million instructions build for four generations in 2 seconds, and a program that
 fills a terminal's 16 MiB in 6 seconds and 750 MB. Tables cost more: 1,000 long recipes that all
-lead to each other took 18 seconds. Two odd inputs take time that grows with the square of their
-size: 80,000 jumps crafted to push each other out of range in turn took 33 seconds to build, and
-100,000 errors among as many handlers in one routine took 4 seconds to `run`. Trying the example's
-recipes takes about a millisecond. The slowest recipe to try, one for `call3` that always takes
-10,000 steps, took 3 seconds. For a build of 16 MiB and 3 million instructions, `where` took 2
-seconds and `explain` 3, each in 430 MB. `explain` may build the program again for each helper.
-Looking for twins among 2.4 million different routines took half a second.
+lead to each other took 43 seconds. Choosing a recipe's registers can take time that's exponential
+in its names: one that passes a value among 13 names at random, by 1,000 steps that are all
+replaced, took 9 seconds. Two odd inputs take time that grows with the square of their size: 80,000
+jumps crafted to push each other out of range in turn took 33 seconds to build, and 100,000 errors
+among as many handlers in one routine took 4 seconds to `run`. Trying the example's recipes takes
+about 7 milliseconds. The slowest recipe to try, one for `call3` that always takes 10,000 steps,
+took 3 seconds. For a build of 16 MiB and 3 million instructions, `where` took 2 seconds and
+`explain` 3, each in 430 MB. `explain` may build the program again for each helper. Looking for
+twins among 2.4 million different routines took half a second.
