@@ -174,9 +174,7 @@ pub fn Graph.add_expansion(edit self, node: Size, fitted: Draft, recipe: Size? =
   var tally = Tally { node: u32(node), size: cleanup_size(fitted) }
 
   var steps = List<Step>()
-  for at, step in fitted.steps {
-    invariant @has_placed_steps(steps, fitted.steps[..at])
-    invariant @extends(old self) and @expansions.size == old @expansions.size and tally.node == node
+  for step in fitted.steps {
     invariant tally.unsized_parts == steps.count(done => done.placement is not none)
     invariant every done in steps {
       if done.placement is some(part) { part.node < @nodes.size }

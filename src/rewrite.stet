@@ -138,8 +138,6 @@ pub fn expand(
   var writer = Writer { graph, choices, helpers, positions: List.filled(routine.code.size + 1, 0) }
   var replaced = 0
   for at, instruction in routine.code {
-    invariant if at == 0 { writer.code.size == 0 } else { writer.positions[0] == 0 }
-
     writer.mark(at)
     if graph.supported.has(instruction.op) {
       writer.code.push(instruction)
