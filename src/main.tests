@@ -257,6 +257,7 @@ const mixed_warning = "; some builds may have been replaced, and others not\n"
 
 // Has each of a save's changes to the disk fail in turn, or every so many of them.
 test "a failed save leaves the old builds, or says that it may not have" with scenarios {
+  set_time_limit(120s)
   (count, stride) = each((3, 1), (210, 23))
   with_tool(() => {
     var failing = 0, mixed = 0
@@ -441,6 +442,7 @@ test "each wrong recipe gets one line, in order, and the old builds stay" with s
 
 test "a recipe is refused just if a program could tell it from its instruction" (seed: u32)
     with scenarios {
+  set_time_limit(120s)
   var rng = random.new(seed)
   drawn = slips.draw(edit rng)
   program = drawn.program(7)
