@@ -152,18 +152,11 @@ An instruction may have several recipes, and each place gets the chain that's sm
 register is free, one is pushed, and popped again on every way out, including errors.
 
 ### Choosing registers
-A place is never refused or made larger where another choice of registers would fit the same chain,
-however deep that is. In a choice, each use of a recipe gives each of its names one register,
-borrows any registers from its start to its end, and leaves its result in the instruction's own
-register, even if nothing reads it. If the result had to be built elsewhere, that takes a `mov`.
-
-These limits remain:
-- **A register that one way out needs may be kept on all of them.** With r15 read only by the
-  handler and no other register free, `rem r0, r0, r2` borrows, or is refused without `push`.
-- **A recipe's own `mov` may not be made idle.** It isn't if its source is needed afterward, and may
-  not be in a chain that needs no added `mov` or `push`.
-- A recipe with a step that can never run may miss its best choice, if that step is replaced too.
-- A helper's own code always makes its result in a register apart from its inputs.
+Apart from the [known limits](#known-limits), a place is never refused or made larger where another
+choice of registers would fit the same chain, however deep that is. In a choice, each use of a
+recipe gives each of its names one register throughout, borrows any registers from its start to its
+end, and leaves its result in the instruction's own register, even if nothing reads it. If the
+result had to be built elsewhere, that takes a `mov`.
 
 ### Wrong recipes
 `build` first tries every recipe on the reference terminal, even one that no build needs. If any
@@ -180,8 +173,6 @@ differs from its instruction, nothing is written, the exit code is 2, and each g
 - A trial compares the result, the way out and its error, what's printed, read and left in memory,
   and each call's r0, r1 and r2. One that hasn't ended after 10,000 steps counts as wrong.
 
-**Samples can miss a mistake.** A recipe that's wrong only for other values can still spoil a build.
-
 A recipe that begins `trusted recipe` isn't tried, and is otherwise like any other. Use that for a
 deliberate one, such as an empty `trusted recipe check a, b`, or a right one that's very slow.
 **Nothing is promised about what a trusted recipe does.** If it's wrong, the build may not do what
@@ -191,122 +182,50 @@ end of a `jmp`, `throw` or `halt`, needed registers may be overwritten too. The 
 its generation's instructions.
 
 ## How sure it is
-The numbers are those of the rules in NOTES.md. The proofs are about calls that return, and start
-from the program and the table as they were read. Reading their text is only tested. Twins are
-dropped first, so in the proofs of rules 1 to 11 the program is the one without them.
+`stet prove` checks the proofs. They start from the program and the table as they were read, and
+suppose that the tool doesn't crash or run forever.
 
-**1. Only supported instructions.** It's proved that a terminal which loads a generation's build
-finds only that generation's instructions, helpers included. The terminal here is the reference one.
-It's also proved that the tool changes the disk only by making the chosen folder, by starting saves
-that it never finishes, and by having Stet's library save one batch of files there, and that the
-batch has GENERATION.tbc for each generation that was built, and no other name. The proof follows
-each build's bytes as far as `stage_file` in src/main.stet, but can't see into the closure that
-hands them to the library. So it's only tested that each file gets just those bytes, that the
-library leaves nothing else behind, and that the file does load. That test compares the whole disk
-after a build. A build that's killed while it saves can leave the library's hidden drafts, as
-NOTES.md says.
+**This is proved:**
+- A build that loads has only instructions that its generation understands.
+- A recipe that's been fitted to a place leaves each needed register alone or restores it, on every
+  way out, provided that it fails and jumps only where its instruction can.
+- Of the expansions that the tool has listed for a place, it picks the smallest.
+- Without any one helper, the tool can't build the program, or finds or estimates a larger file.
+- An instruction that a refusal names really is missing, and so is any recipe that it says is
+  missing. A circle that it reports is real too.
+- Nothing is built unless every recipe is trusted or passes its trials.
+- Dropping twins keeps the first of each set, and changes nothing in those but their calls.
+- Nothing is saved unless every chosen generation has a build, and only `build` writes files.
+- `where` answers only for a file that has just the bytes that the program and the table build now.
+- No damaged bytecode file can crash the decoder.
 
-**2. Needed values are kept.** Each of these is proved:
-- Every register that some path goes on to read is known to be needed, even if only a handler reads
-  it.
-- On every path through a recipe that's been fitted to a place, a needed register is left alone, or
-  is pushed first and popped on the way out. That covers jumps out and errors.
-- No step of a recipe overwrites an input, a scratch value or a result that's still to be read.
-- Each step is told all that's needed after it, so the same holds when it's replaced in turn.
+**This is only tested,** mostly on random programs and against slow models:
+- **A build does what your program does.** No proof covers which registers each instruction reads,
+  writing the fitted recipes into the build, or repairing the jumps and handlers around them.
+- The tool lists every recipe with its best registers, and counts and estimates bytes rightly.
+- A refusal names every instruction that can't be built, and blames registers only if they run out.
+- The trials cover the values above, and see all that a program could.
+- The build is made from the program without its twins, and a terminal can load it.
+- Each file gets its build's bytes, and a failed save leaves the old builds or warns you.
+- `where` leads back to the right lines, and `explain` accounts for every byte.
+- Programs and tables are read as described here, and the messages and exit codes are right.
 
-Writing those steps into the build is only tested: their registers, their jumps, the handlers that
-pop a register after an error, and the move that puts a result in place. So is the list of the
-registers that each instruction reads.
-
-The proofs suppose that a recipe fails and jumps only where its instruction can. So they don't cover
-one that raises an error where its instruction never could, or one for `jmp`, `throw` or `halt` that
-runs past its own end. Such a recipe is refused if a trial shows that, unless it's trusted.
-
-**3. A build does what the program does.** It's proved that a file which loads has the instructions,
-jump targets and handler ranges that were encoded. Repairing those around expansions is only tested.
-Builds of random programs print what the program does and end with the same error, with the
-example's recipes and with random ones. Many leave no register free, and their generations may lack
-`mov`, `jmp`, `jz`, `li`, `push` or `pop`.
-
-**4. The smallest chain.** The tool lists ways to expand each place, searches that list, and adds to
-it wherever other registers would do better. It's proved that the search picks the smallest on the
-final list, at every depth, and finds one if any on it can be built. That the list has every recipe
-and the best registers, with their bytes rightly counted, is only tested, and so is that jumps are
-as short as they can be.
-
-Chains of up to eight short random recipes are compared with a model that tries every register for
-every name, with moves, borrowing, handlers and any set of helpers. Those recipes can jump out, but
-have no labels of their own.
-
-**5. Helpers pay.** It's proved that without any one helper, or without them all, the tool either
-can't build the program or finds that the file would be larger. It may go by an estimate of that
-file's size. That the estimate is never too high, and that the build has just the helpers that are
-reported, is only tested. Files are also compared with the model's sizes, where there are no jumps
-or handlers, and with builds for a generation that can't call. The proof keeps the helpers in the
-tool's order. That no other order does better, if the recipes have no circle, is only tested.
-
-**6. Refusals.** It's proved that a build which is refused for its recipes names at least one
-instruction, that the program has it at that place, and that the generation lacks it. If it gives a
-chain, each link is a step of a recipe for the one before, no recipes can express any link, and the
-last really has no recipe or repeats. If it blames registers, it's proved that no recipe is missing,
-but not that the registers really run out (see 4). It's also proved that nothing is saved unless
-every generation has a build.
-
-The rest is only tested: the message's text, with its routine and its line or offset, and that every
-instruction which is out of reach is named. So is that a build is refused just where the model of 4
-finds no chain, and never if the recipes are complete and the generation has `mov`, `push`, `pop`
-and `jmp`.
-
-**7 and 8. Wrong recipes.** It's proved that nothing is built unless each recipe is trusted or
-matches its instruction in all of its trials, and that a recipe is called wrong only if it isn't
-trusted and differs in one. The trials themselves are only tested: that they have every combination
-above, that they see just what a program could, and where they give up. For that, recipes with
-random slips are also run in whole programs, and have to be refused just if one prints or ends
-differently. The messages, their order and the exit code are only tested too.
-
-**9 and 14. Errors lead back.** It's proved that a build's instructions are shared out in order
-among the program's, with none left over, and that one which is kept gets only itself. When `where`
-finds one of the program's instructions, it's proved to be the one whose share has that place. The
-routines that it could be in are proved to be all of its twins, unless the caller calls one of them
-or they include the first routine, and then just that one. The rule itself is only tested, as are
-taking the next place as the caller, the printed line and its order, the places that `run` lists,
-the lines of assembly and the helpers' names. Random programs and their builds are run until they
-fail, in nested calls, twins and helpers, and have to give the same places.
-
-**10 and 11. The very file.** It's proved that `explain` is handed the build of the generation that
-you named, made by the same function as `build`'s, with the plan that those bytes were written from.
-Its offsets and routine sizes come from reading those bytes back, and are proved to be the file's.
-(For a file from elsewhere whose numbers are padded, offsets are only tested.) It's proved that
-`where` prints nothing on standard output unless BUILD had just the bytes that it built, and that
-neither command writes a file. Taking the generation from BUILD's name is only tested, and so are
-`explain`'s lines. Those of random builds have to account for every byte, call and push in the file,
-and the lists of recipes and the savings are compared with cases worked by hand.
-
-**12 and 13. Twins.** It's proved that just the first of each set of twins is kept, in order, and
-that nothing in those changes but their calls, each of which goes to the routine that it named or to
-that one's kept twin. A run starts in the same code, and a program with no twins stays just as it
-is. That `build` goes on with the result is only tested, as are the count in the summary and the
-names in `explain`. Random programs with copies are compared with deleting those from their text,
-and have to run as they did.
-
-**15. Failed saves.** It's proved that nothing is saved until the check of the builds' places has
-passed. That the check finds what's in the way is only tested, with up to 450 builds and 90 MB. So
-is the warning, by failing a save's changes to the disk one at a time.
-
-It's also proved that no damaged bytecode file can crash the decoder. The 16 MiB limit is checked on
-every build, and tested with the built tool.
-
-A still smaller build may exist. The set of helpers comes from adding or removing one at a time, and
-NOTES.md says where their order can cost bytes.
-
-On four cores, a million instructions build for four generations in 2 seconds, and a program that
-fills a terminal's 16 MiB in 6 seconds and 750 MB. Tables cost more: 1,000 long recipes that all
-lead to each other took 43 seconds. Choosing a recipe's registers can take time that's exponential
-in its names: one that passes a value among 13 names at random, by 1,000 steps that are all
-replaced, took 9 seconds. Two odd inputs take time that grows with the square of their size: 80,000
-jumps crafted to push each other out of range in turn took 33 seconds to build, and 100,000 errors
-among as many handlers in one routine took 4 seconds to `run`. Trying the example's recipes takes
-about 7 milliseconds. The slowest recipe to try, one for `call3` that always takes 10,000 steps,
-took 3 seconds. For a build of 16 MiB and 3 million instructions, `where` took 2 seconds and
-`explain` 3, each in 430 MB. `explain` may build the program again for each helper. Looking for
-twins among 2.4 million different routines took half a second.
+## Known limits
+- **The trials can miss a mistake.** A recipe that's wrong only for other values can spoil a build,
+  and so can a trusted one.
+- A terminal holds 16 MiB, so a larger build is refused.
+- A save that's killed can leave some builds old and some new, with no message. Build again to mend
+  that.
+- A smaller build may exist, since helpers are added or removed one at a time. Where recipes lead in
+  a circle, another order of the helpers can also save bytes.
+- The best choice of registers can be missed in four ways:
+  - A register that one way out needs may be kept on all of them. With r15 read only by the handler
+    and no other register free, `rem r0, r0, r2` borrows, or is refused without `push`.
+  - A recipe's own `mov` may not be made idle by giving both of its names one register. It isn't if
+    its source is needed afterward, and may not be in a chain that needs no added `mov` or `push`.
+  - A recipe with a step that can never run may miss its best choice, if that step is replaced too.
+  - A helper's own code always makes its result in a register apart from its inputs.
+- The largest programs build in seconds, but odd inputs are slow. Choosing a recipe's registers can
+  take time that's exponential in its names, and a thousand long recipes that all lead to each other
+  take most of a minute. Time also grows with the square of the size for jumps that push each other
+  out of range in turn, and for a `run` that raises many errors among many handlers.
