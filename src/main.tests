@@ -40,6 +40,19 @@ test "run prints a program's output, and says if it didn't finish" with scenario
   })
 }
 
+test "a run that gives up still prints its output, and the routine's end takes a step"
+    with scenarios {
+  with_tool(() => {
+    write_file("p.asm", "routine main\nli r0, 7\noutput r0")
+    expect run_command("run p.asm --steps 2") == CommandResult {
+      ..failure(1, "the program was still running after 2 steps"),
+      stdout: "7\n",
+    }
+
+    expect run_command("run p.asm --steps 3") == printed(["7"])
+  })
+}
+
 test "a failed run lists every call that was in progress" with scenarios {
   with_tool(() => {
     write_file(
@@ -412,6 +425,76 @@ test "a chain of recipes that fits the one free register needs no move or push" 
   })
 }
 
+test "a recipe's name keeps one register throughout, though moving it would save a mov"
+    with scenarios {
+  table = "generation old; input output li sub mov;; recipe neg d, a; li d, 0; sub d, d, a"
+  with_tool(() => {
+    expect build_lines("input r0; neg r0, r0; output r0", table)
+      == printed(["old: 19 bytes, 1 instruction replaced, no helpers"])
+  })
+}
+
+test "a refusal names the circle that its recipes lead in" with scenarios {
+  table = "generation old; input output jmp;"
+    + "; recipe jz a, to; jnz a, done; jmp to; done:;"
+    + "; recipe jnz a, to; jz a, done; jmp to; done:"
+  with_tool(() => {
+    expect build_lines("input r0; jz r0, end; output r0; end:", table) == failure(
+      1,
+      "old: can't build jz (instruction 2 of main, p.asm:3):"
+        + " its recipes are circular (jz -> jnz -> jz)",
+    )
+  })
+}
+
+const handled_rem = "handle start, end, failed; li r0, 42; input r1; input r2"
+  + "; start:; rem r0, r1, r2; end:; output r0; halt; failed:; output r0"
+
+test "a handler finds its register as it was, though the recipe writes its result early"
+    with scenarios {
+  table = "generation old; halt input output li mov sub mul div;"
+    + "; recipe rem d, a, b; mov d, a; div t, a, b; mul t, t, b; sub d, d, t"
+  with_tool(() => {
+    expect build_lines(handled_rem, table)
+      == printed(["old: 35 bytes, 1 instruction replaced, no helpers"])
+    expect run_command("run out/old.tbc 7 0") == printed(["42"])
+  })
+}
+
+test "show names a handler's labels by their positions" with scenarios {
+  with_tool(() => {
+    write_file("p.asm", "routine main; {handled_rem}".replace(";", "\n"))
+    expect run_command("show p.asm") == printed([
+      "routine main",
+      "  handle at3, at4, at6",
+      "  li r0, 42",
+      "  input r1",
+      "  input r2",
+      "at3:",
+      "  rem r0, r1, r2",
+      "at4:",
+      "  output r0",
+      "  halt",
+      "at6:",
+      "  output r0",
+    ])
+  })
+}
+
+test "chosen generations come in the table's order, whatever their names and line ends"
+    with scenarios {
+  table = "generation bare; input; generation trusted; halt; generation new; trusted nop"
+    + "; recipe nop;"
+  with_tool(() => {
+    write_file("p.asm", "routine main; nop; halt;".replace(";", "\r\n"))
+    write_file("t.table", table.replace(";", "\r\n"))
+    expect run_command("build p.asm t.table -o out --only new --only trusted") == printed([
+      "trusted: 8 bytes, 1 instruction replaced, no helpers",
+      "new: 9 bytes, 0 instructions replaced, no helpers",
+    ])
+  })
+}
+
 test "a trusted recipe is built as it's written" with scenarios {
   program = "input r1; li r2, 10; check r1, r2; jmp done; output r2; done:; output r1"
   table = "generation old; input output li sub jz; recipe clear d; sub d, d, d"
@@ -622,6 +705,20 @@ test "explain lists expansions that are empty, and those that borrow" with scena
       "  0:2 p.asm:3 mov: 0 bytes",
       "  0:2 p.asm:4 check: 0 bytes, check@11",
       "  0:2 p.asm:5 neg: 10 bytes, neg@4, clear@8, borrows",
+    ])
+  })
+}
+
+test "explain says that a helper is needed if no register is free" with scenarios {
+  outputs = List.filled_by(16, register => "output r{register}").join(";")
+  table = "generation old; output li sub call1 ret;; recipe neg d, a; li zero, 0; sub d, zero, a"
+  with_tool(() => {
+    expect build_lines("neg r0, r0; {outputs}", table).exit_code == 0
+    expect run_command("explain p.asm t.table old") == printed([
+      "old: 52 bytes, 1 instruction replaced, helpers for neg",
+      "routine 0, main: 37 bytes",
+      "  0:0 p.asm:2 neg: 3 bytes, helper neg",
+      "routine 1, helper neg: 10 bytes, 1 call, needed, neg@4",
     ])
   })
 }
