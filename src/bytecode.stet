@@ -102,6 +102,12 @@ pub data Instruction {
 
 pub fn Instruction.is_idle_move(self) -> Bool { @op is :mov and @registers[0] == @registers[1] }
 
+// `sub d, a, a` and `bxor d, a, a` give 0 whatever `a` holds, so a recipe may use them on a
+// register that it hasn't set.
+pub fn Instruction.cancels_its_inputs(self) -> Bool {
+  @op is :sub | :bxor and @registers[1] == @registers[2]
+}
+
 // For each register, the one that takes its place.
 pub type Renaming = [Register; register_count]
 

@@ -174,10 +174,9 @@ pub fn cheapest(
   wrap(recipe.code, recipe.numbers, assignment, instruction, needs)
 }
 
-// An instruction that ignores its inputs, as `sub d, a, a` does, may as well have this register.
+// An instruction whose inputs cancel may as well read this register.
 pub fn with_input(instruction: Instruction, needs: Needs, input: Register) -> Draft {
-  require instruction.op is :sub | :bxor and read_by(instruction).is_empty()
-  require needs.jump.is_empty()
+  require instruction.cancels_its_inputs() and needs.jump.is_empty()
   claim result.keeps_needed_values(instruction, needs) and result.passes_needs_on(needs)
 
   var homes: Renaming = [input; register_count]

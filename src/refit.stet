@@ -81,7 +81,7 @@ fn Round.improve(edit self, edit graph: Graph, node: u32) {
     if way.op == op { size = @refit(edit graph, node, way, i, size) }
   }
 
-  if op is :sub | :bxor and read_by(instruction).is_empty() {
+  if instruction.cancels_its_inputs() {
     for input in u8(0)..register_count {
       size = @offer(edit graph, node, draft.with_input(instruction, needs, input), none, size)
     }
@@ -125,8 +125,8 @@ fn Round.refit(
 }
 
 // `sample` is any one of the recipe's drafts. They all have as many values live at a step, so all
-// that can differ there is which register the result shares. An ignored input can differ too, but
-// `improve` makes all of those sites equally small.
+// that can differ there is which register the result shares. An input that cancels can differ too,
+// but `improve` makes all of those sites equally small.
 fn Round.price(
   edit self,
   edit graph: Graph,

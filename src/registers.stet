@@ -68,13 +68,8 @@ pub fn written_by(instruction: Instruction) -> Registers {
 pub fn read_by(instruction: Instruction) -> Registers {
   claim every register: Register { result.has(register) == reads(instruction, register) }
 
+  if instruction.cancels_its_inputs() { return no_registers }
   op = instruction.op
-
-  // These give 0 whatever the register holds, so a recipe may use them on one that it hasn't set.
-  if op is :sub | :bxor and instruction.registers[1] == instruction.registers[2] {
-    return no_registers
-  }
-
   var inputs = no_registers
   for i in Int(op.has_result)..op.registers() { inputs.add(instruction.registers[i]) }
   inputs
