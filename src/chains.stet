@@ -83,7 +83,7 @@ pub data Node { site: Site, users: List<u32> = [] }
 pub data Placement { node: u32, registers: Renaming }
 
 // `recipe` is a position among the table's recipes. The tool's own expansions have none.
-pub data Expansion { steps: List<Step>, cleanup: Handler?, recipe: Size? }
+pub data Expansion { steps: List<Step>, cleanup: Handler?, recipe: Size?, has_added_steps: Bool }
 
 // What `solve` needs to know of an expansion. Its parts are the steps that the generation lacks.
 type Tally {
@@ -180,7 +180,7 @@ pub fn Graph.add_expansion(edit self, node: Size, fitted: Draft, recipe: Size? =
       if done.placement is some(part) { part.node < @nodes.size }
     }
 
-    draft.Step { instruction, number, needs } = step
+    draft.Step { instruction, number, needs, .. } = step
     number_size = number.size(instruction, parent.number_size, @first_helper)
     if number is :helper { tally.helper = parent.instruction.op }
     var placement: Placement? = none
@@ -197,7 +197,8 @@ pub fn Graph.add_expansion(edit self, node: Size, fitted: Draft, recipe: Size? =
   }
 
   add_user(edit @nodes, u32(@expansions.size), steps)
-  @expansions.push(Expansion { steps, cleanup: fitted.cleanup, recipe })
+  has_added_steps = fitted.has_added_steps()
+  @expansions.push(Expansion { steps, cleanup: fitted.cleanup, recipe, has_added_steps })
   @tallies.push(tally)
 }
 

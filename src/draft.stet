@@ -16,7 +16,16 @@ pub data Draft {
   cleanup: Handler?,  // Restores borrowed registers before an error goes on to its handler.
 }
 
-pub data Step { instruction: Instruction, number: NumberSource, needs: Needs }
+pub data Step { instruction: Instruction, number: NumberSource, needs: Needs, role: Role }
+
+// Why a draft has a step.
+pub type Role =
+  | body(at: u32)  // It's the step at this position in the recipe.
+  | result_move    // The result was built in another register.
+  | borrowing      // It's a push, a pop, or the jump that follows a way out's pops.
+
+// Whether registers were so short that the recipe needed a move or a push.
+pub fn Draft.has_added_steps(self) -> Bool { @steps.any(step => step.role is not :body(_)) }
 
 // On every path through the draft, each needed register is left alone, or is pushed before it's
 // written and popped before the path leaves. The stack ends as it began.
@@ -155,7 +164,7 @@ pub fn cheapest(
   recipe: Recipe,
   instruction: Instruction,
   needs: Needs,
-  borrowed: Size,
+  borrow_count: Size,
   budget: Budget,
 ) -> Draft? {
   require recipe.op == instruction.op
@@ -168,9 +177,9 @@ pub fn cheapest(
     spare = spare.without(only(register))
   }
 
-  if spare.size() < borrowed { return none }
-  assignment =
-    try scratch.search(recipe, instruction, needs, spare.members()[..borrowed], true, budget)
+  if spare.size() < borrow_count { return none }
+  borrowed = spare.members()[..borrow_count]
+  assignment = try scratch.search(recipe, instruction, needs, borrowed, true, budget)
   wrap(recipe.code, recipe.numbers, assignment, instruction, needs)
 }
 
@@ -320,7 +329,15 @@ fn wrap(
   live = graph.live(exits)
   draft = Draft {
     steps: List.filled_by(code.size, at => {
-      Step { instruction: code[at], number: numbers[at], needs: graph.needs(live, at) }
+      role: Role = if body_start <= at < body_end {
+        :body(u32(at - body_start))
+      } else if moves_result and at == body_end {
+        :result_move
+      } else {
+        :borrowing
+      }
+
+      Step { instruction: code[at], number: numbers[at], needs: graph.needs(live, at), role }
     }),
     cleanup: if has_cleanup {
       Handler { start: body_start, end: body_end, target: cleanup }

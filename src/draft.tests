@@ -53,6 +53,16 @@ test "a result isn't written early if the handler needs its old value" {
     == "mov r3 r1; div r4 r1 r2; mul r4 r4 r2; sub r3 r3 r4; mov r0 r3"
 }
 
+test "each step says whether it's the recipe's own, the result's move or part of borrowing" {
+  recipes = catalog.parse("generation g\nrecipe neg d a\nli d 0\nsub d d a").recipes
+  in_place = fit(recipes[0], Instruction { op: :neg }, Needs { next: everything })[0]
+  expect in_place.steps.map(step => step.role)
+    == [:borrowing, :body(0), :body(1), :result_move, :borrowing]
+
+  apart = fit(recipes[0], Instruction { op: :neg, registers: [0, 1, 0, 0] }, Needs {})[0]
+  expect in_place.has_added_steps() and not apart.has_added_steps()
+}
+
 test "a step's own expansion is told what the jump's target needs" {
   recipes = catalog.parse("generation g\nrecipe jge a b to\nlt t a b\njz t to").recipes
   branch = Instruction { op: :jge, registers: [0, 1, 0, 0] }

@@ -60,9 +60,8 @@ fn Round.size_of(self, node: u32) -> Size {
 fn Round.is_cramped(edit self, graph: Graph, node: u32) -> Bool {
   if @cramped.get(node) is some(known) { return known }
   choice = @choices[node] else return true
-  Expansion { steps, recipe, .. } = graph.expansions[choice.expansion]
-  own_steps = recipe.map(i => graph.recipes.value[i].code.size) else 1
-  found = steps.size > own_steps
+  Expansion { steps, has_added_steps, .. } = graph.expansions[choice.expansion]
+  found = has_added_steps
     or steps.any(step => step.placement is some(part) and @is_cramped(graph, part.node))
   @cramped[node] = found
   found
@@ -111,13 +110,13 @@ fn Round.refit(
   ideal = @lucky.of_recipe(way, number_size)
   can_borrow = graph.supported.has(:push) and graph.supported.has(:pop)
   var least = size
-  for borrowed in 0..if can_borrow { register_count } else { 1 } {
-    if ideal + least_to_borrow * borrowed >= least { break }
-    sample = draft.cheapest(way, instruction, needs, borrowed, Budget {}) else continue
-    prices = @price(edit graph, found, way, borrowed, sample)
+  for borrow_count in 0..if can_borrow { register_count } else { 1 } {
+    if ideal + least_to_borrow * borrow_count >= least { break }
+    sample = draft.cheapest(way, instruction, needs, borrow_count, Budget {}) else continue
+    prices = @price(edit graph, found, way, sample)
     tolls = prices.tolls.map((step, sizes) => Toll { step, sizes })
     budget = Budget { tolls, limit: least - prices.fixed }
-    fitted = draft.cheapest(way, instruction, needs, borrowed, budget) else continue
+    fitted = draft.cheapest(way, instruction, needs, borrow_count, budget) else continue
     least = @offer(edit graph, node, fitted, position, least)
   }
 
@@ -127,32 +126,29 @@ fn Round.refit(
 // `sample` is any one of the recipe's drafts. They all have as many values live at a step, so all
 // that can differ there is which register the result shares. An input that cancels can differ too,
 // but `improve` makes all of those sites equally small.
-fn Round.price(
-  edit self,
-  edit graph: Graph,
-  parent: Site,
-  way: Recipe,
-  borrowed: Size,
-  sample: Draft,
-) -> Prices {
+fn Round.price(edit self, edit graph: Graph, parent: Site, way: Recipe, sample: Draft) -> Prices {
   claim graph.only_grew_from(old graph)
 
   var prices = Prices { fixed: chains.cleanup_size(sample) }
-  for at, step in sample.steps {
-    if way.code.get(at - borrowed) is some(named) and named.op.has_result {
-      @price_step(edit graph, edit prices, parent, way, named, step)
-    } else if step.instruction.op is not :mov {
-      prices.fixed += @step_size(edit graph, parent, step)
+  for step in sample.steps {
+    match step.role {
+      :body(at) if step.instruction.op.has_result =>
+        @price_step(edit graph, edit prices, parent, way, way.code[at], step)
+      :body(_) | :borrowing => prices.fixed += @step_size(edit graph, parent, step)
+      :result_move => {}  // This is priced below, whether or not the sample has one.
     }
   }
 
   // A result that's built in any other register takes a move.
   var next = parent.needs.next
-  for push in sample.steps[..borrowed] { next = next.without(only(push.instruction.registers[0])) }
+  for step in sample.steps {
+    if step.instruction.op is :push { next = next.without(only(step.instruction.registers[0])) }
+  }
+
   if way.op.has_result and all_registers.without(next).lowest() is some(other) {
     home = parent.instruction.registers[0]
     instruction = Instruction { op: :mov, registers: [home, other, 0, 0] }
-    move = Step { instruction, number: :own, needs: Needs { next } }
+    move = Step { instruction, number: :own, needs: Needs { next }, role: :result_move }
     var sizes: [Size?; 8] = [none; 8]
     sizes[..2].copy_from([@step_size(edit graph, parent, move), 0])
     prices.add(Tolled { result: 0, inputs: no_registers, watched: only(home) }, sizes)
@@ -192,7 +188,7 @@ fn Round.price_step(
     case = tolled.case(homes)
     if sizes[case] is not none { continue }
     needs = Needs { ..step.needs, next: kept.union(only(register)) }
-    moved = Step { instruction: named.renamed(homes), number: step.number, needs }
+    moved = Step { ..step, instruction: named.renamed(homes), needs }
     sizes[case] = @step_size(edit graph, parent, moved)
   }
 
@@ -236,7 +232,7 @@ fn Round.offer(
 fn Round.step_size(edit self, edit graph: Graph, parent: Site, step: Step) -> Size {
   claim graph.only_grew_from(old graph)
 
-  Step { instruction, number, needs } = step
+  Step { instruction, number, needs, .. } = step
   number_size = number.size(instruction, parent.number_size, graph.first_helper)
   if instruction.is_idle_move() { return 0 }
   if graph.supported.has(instruction.op) {
