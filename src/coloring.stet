@@ -1,38 +1,18 @@
 // Searches all the ways to give variables their registers. It's graph coloring, which is hard in
 // general, but a recipe has at most 15 variables.
 import ./bytecode { Register, Renaming, register_count }
+import ./costs { StepCost }
 import ./recipe { clash }
 import ./registers { Registers, no_registers, only }
 
 // A set for each variable.
 pub type Sets = [Registers; register_count]
 
-// Bytes that depend on where a step's result is. There's a size for each case.
-pub data Toll { step: Tolled, sizes: [Size; 8] }
+pub type Goal =
+  | any_choice
+  | fewest_extra_bytes(costs: [StepCost], below: Int)  // Only fewer bytes than `below` will do.
 
-// The variables that a step writes and reads, and registers in which its result is a case apart.
-pub data Tolled { result: Register, inputs: Registers, watched: Registers }
-
-fn Tolled.variables(self) -> Registers { @inputs.union(only(@result)) }
-
-// A case says which input has the result's register, if any, and whether that one is watched.
-pub fn Tolled.case(self, homes: Renaming) -> Size {
-  home = homes[@result]
-  case = Int(@watched.has(home))
-  var left = @inputs, seen = 0
-  while left.lowest() is some(input) {
-    seen += 1
-    if homes[input] == home { return case + 2 * seen }
-    left = left.without(only(input))
-  }
-
-  case
-}
-
-// What the tolls of a choice have to come to less than.
-pub data Budget { tolls: [Toll] = [], limit: Int = 1 }
-
-pub data Coloring { homes: Renaming, paid: Int }
+pub data Coloring { homes: Renaming, extra_bytes: Int }
 
 spec fn is_valid(homes: Renaming, variables: Registers, options: Sets, conflicts: Sets) -> Bool {
   every a: Register {
@@ -45,13 +25,18 @@ spec fn is_valid(homes: Renaming, variables: Registers, options: Sets, conflicts
 }
 
 // Gives each variable one of its options, and none the same as a variable that it conflicts with.
-// Returns the way that pays the least, or none if there's no way within the budget.
-pub fn find(variables: Registers, options: Sets, conflicts: Sets, budget: Budget) -> Coloring? {
+// Returns none if there's no way that meets the goal.
+pub fn find(variables: Registers, options: Sets, conflicts: Sets, goal: Goal) -> Coloring? {
   claim if result is some(found) { is_valid(found.homes, variables, options, conflicts) }
 
-  var start = Partial { tolls: budget.tolls }
+  (step_costs, limit): ([StepCost], Int) = match goal {
+    :any_choice => ([], 1)  // With no costs, the first choice comes to 0 and can't be beaten.
+    :fewest_extra_bytes(step_costs, below) => (step_costs, below)
+  }
+
+  var start = Partial { step_costs }
   start.look_ahead(variables, variables)
-  complete(start, variables, options, conflicts, budget.limit)
+  complete(start, variables, options, conflicts, limit)
 }
 
 // The same, for the variables that are still to be placed.
@@ -67,7 +52,7 @@ fn complete(
   least = partial.least(variables, options)
   if least >= limit { return none }
   next = hardest(variables, options, conflicts)
-    else return Coloring { homes: partial.homes, paid: partial.paid }
+    else return Coloring { homes: partial.homes, extra_bytes: partial.extra_bytes }
 
   rest = variables.without(only(next))
   least_for_rest = partial.least(rest, options)
@@ -87,60 +72,61 @@ fn complete(
     var found = complete(partial.placing(next, register, rest), rest, narrowed, conflicts, to_beat)
       else continue
     found.homes[next] = register
-    to_beat = found.paid
+    to_beat = found.extra_bytes
     best = found
   }
 
   best
 }
 
-// The variables that have been placed, and what that says of the tolls.
+// The variables that have been placed, and what that says of the extra bytes.
 type Partial {
-  tolls: [Toll],
+  step_costs: [StepCost],
   homes: Renaming = [0; register_count],
-  paid: Int = 0,
+  extra_bytes: Int = 0,  // Those of the steps whose variables have all been placed.
 
-  // For each register and variable, the tolls that wait for just that variable, if it goes there.
+  // For each register and variable, the extra bytes if the variable goes there. This counts the
+  // steps that have no other variable still to be placed.
   ahead: [[Int; register_count]; register_count] = [[0; register_count]; register_count],
 }
 
 fn Partial.placing(self, variable: Register, register: Register, unplaced: Registers) -> Partial {
   var after = self
   after.homes[variable] = register
-  after.paid += @ahead[register][variable]
+  after.extra_bytes += @ahead[register][variable]
   after.look_ahead(only(variable), unplaced)
   after
 }
 
-// Counts the tolls on any of these variables that wait for just one more.
+// Adds to `ahead` the steps that have a `changed` variable, and just one still to be placed.
 fn Partial.look_ahead(edit self, changed: Registers, unplaced: Registers) {
-  for toll in @tolls {
-    if not toll.step.variables().overlaps(changed) { continue }
-    waiting = toll.step.variables().intersection(unplaced)
+  for cost in @step_costs {
+    if not cost.step.all().overlaps(changed) { continue }
+    waiting = cost.step.all().intersection(unplaced)
     last = waiting.lowest() else continue
     if waiting != only(last) { continue }
     var homes = copy @homes
     for register in u8(0)..register_count {
       homes[last] = register
-      @ahead[register][last] += toll.sizes[toll.step.case(homes)]
+      @ahead[register][last] += cost.extra_with(homes)
     }
   }
 }
 
-// No way to place these variables pays less than this.
+// No way to place these variables takes fewer extra bytes than this.
 fn Partial.least(self, unplaced: Registers, options: Sets) -> Int {
-  @paid + unplaced.members().sum(variable => {
+  @extra_bytes + unplaced.members().sum(variable => {
     options[variable].members().map(register => @ahead[register][variable]).min() else 0
   })
 }
 
-// Whether no toll that's still to be paid can tell the two registers apart.
+// Whether no step that's still to be counted can tell the two registers apart.
 fn Partial.are_alike(self, a: Register, b: Register, unplaced: Registers) -> Bool {
   unplaced.members().all(variable => @ahead[a][variable] == @ahead[b][variable])
-    and @tolls.all(toll => {
-      variables = toll.step.variables()
+    and @step_costs.all(cost => {
+      variables = cost.step.all()
       variables.intersection(unplaced).size() < 2
-        or (toll.step.watched.has(a) == toll.step.watched.has(b)
+        or (cost.step.watched.has(a) == cost.step.watched.has(b)
           and not variables.without(unplaced)
             .members()
             .any(it => @homes[it] == a or @homes[it] == b))

@@ -1,9 +1,10 @@
 import random { Rng }
+import ./costs { ByCase, StepVariables, all_cases }
 
 const count = 5
 
 // Each variable has some of the first four registers as its options.
-data Problem { options: Sets, conflicts: Sets, tolls: List<Toll> }
+data Problem { options: Sets, conflicts: Sets, step_costs: List<StepCost> }
 
 fn random_problem(edit rng: Rng) -> Problem {
   var options = [no_registers; register_count], conflicts = [no_registers; register_count]
@@ -16,48 +17,48 @@ fn random_problem(edit rng: Rng) -> Problem {
     }
   }
 
-  tolls = List.filled_by(rng.below(7), _ => {
+  step_costs = List.filled_by(rng.below(7), _ => {
     var inputs = no_registers
     for _ in 0..rng.below(4) { inputs.add(u8(rng.below(count))) }
-    step = Tolled {
+    step = StepVariables {
       result: u8(rng.below(count)),
       inputs,
       watched: Registers { bits: u16(rng.below(2) * rng.below(16)) },
     }
 
-    var sizes: [Size; 8] = [0; 8]
-    for edit size in sizes { size = rng.below(5) }
-    Toll { step, sizes }
+    var extra = ByCase<Size>.filled(0)
+    for case in all_cases { extra.at(case) = rng.below(5) }
+    StepCost { step, extra }
   })
 
-  Problem { options, conflicts, tolls }
+  Problem { options, conflicts, step_costs }
 }
 
 // Returns none if the choice isn't allowed.
-fn Problem.paid(self, homes: Renaming) -> Int? {
+fn Problem.extra_bytes(self, homes: Renaming) -> Int? {
   for a in u8(0)..count {
     if not @options[a].has(homes[a]) { return none }
     if @conflicts[a].members().any(b => homes[b] == homes[a]) { return none }
   }
 
-  @tolls.sum(toll => toll.sizes[toll.step.case(homes)])
+  @step_costs.sum(cost => cost.extra_with(homes))
 }
 
-test "the choice that's found pays the least of all, if that's within the budget" (seed: u32) {
+test "the choice that's found has the fewest extra bytes, if they're below the limit" (seed: u32) {
   var rng = random.new(seed)
   for _ in 0..20 {
     problem = random_problem(edit rng)
     limit = 1 + rng.below(20)
-    every_price = List.filled_by(4.pow(count), choice => {
+    every_total = List.filled_by(4.pow(count), choice => {
       var homes: Renaming = [0; register_count]
       for variable in 0..count { homes[variable] = u8((choice >> (2 * variable)) & 3) }
-      problem.paid(homes)
+      problem.extra_bytes(homes)
     })
 
-    least = every_price.filter_map(it => it).filter(it => it < limit).min()
-    budget = Budget { tolls: problem.tolls, limit }
-    found = find(Registers { bits: 31 }, problem.options, problem.conflicts, budget)
-    expect found?.paid == least
-    if found is some(it) { expect problem.paid(it.homes) == least }
+    least = every_total.filter_map(it => it).filter(it => it < limit).min()
+    goal = Goal.fewest_extra_bytes(problem.step_costs, limit)
+    found = find(Registers { bits: 31 }, problem.options, problem.conflicts, goal)
+    expect found?.extra_bytes == least
+    if found is some(it) { expect problem.extra_bytes(it.homes) == least }
   }
 }

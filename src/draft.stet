@@ -3,7 +3,7 @@
 part proofs/draft
 
 import ./bytecode { Handler, Instruction, Op, Register, Renaming, register_count }
-import ./coloring { Budget }
+import ./coloring { Goal }
 import ./liveness { FlowGraph, Needs }
 import ./recipe { NumberSource, Recipe, may_fail }
 import ./registers { Registers, no_registers, only, read_by, reads, writes, written_by }
@@ -159,13 +159,13 @@ pub fn fit(recipe: Recipe, instruction: Instruction, needs: Needs) -> List<Draft
   })
 }
 
-// Returns the draft that borrows so many registers and pays the least, if one is within the budget.
+// Returns a draft that borrows so many registers, if there's one that meets the goal.
 pub fn cheapest(
   recipe: Recipe,
   instruction: Instruction,
   needs: Needs,
   borrow_count: Size,
-  budget: Budget,
+  goal: Goal,
 ) -> Draft? {
   require recipe.op == instruction.op
   claim if result is some(fitted) {
@@ -179,7 +179,7 @@ pub fn cheapest(
 
   if spare.size() < borrow_count { return none }
   borrowed = spare.members()[..borrow_count]
-  assignment = try scratch.search(recipe, instruction, needs, borrowed, true, budget)
+  assignment = try scratch.search(recipe, instruction, needs, borrowed, true, goal)
   wrap(recipe.code, recipe.numbers, assignment, instruction, needs)
 }
 

@@ -6,7 +6,8 @@
 // again until no site gets smaller.
 import ./bytecode { Instruction, Ops, Renaming, register_count }
 import ./chains { Choice, Expansion, Graph, enormous }
-import ./coloring { Budget, Toll, Tolled }
+import ./coloring { Goal }
+import ./costs { ByCase, Case, RecipeCost, StepVariables }
 import ./draft { Draft, Step }
 import ./helper
 import ./ideal { Ideals }
@@ -22,13 +23,13 @@ pub fn solve(edit graph: Graph, wanted: [u32], helpers: Ops) -> List<Choice?> {
   claim graph.only_grew_from(old graph)
   claim result == graph.solve(helpers)
 
-  plain = Ideals(graph, helpers, are_moves_idle: false)
-  lucky = Ideals(graph, helpers, are_moves_idle: true)
+  ideal_with_moves = Ideals(graph, helpers, are_moves_idle: false)
+  ideal_without_moves = Ideals(graph, helpers, are_moves_idle: true)
   loop {
     invariant graph.only_grew_from(old graph)
 
     choices = graph.solve(helpers)
-    var round = Round { helpers, plain, lucky, choices }
+    var round = Round { helpers, ideal_with_moves, ideal_without_moves, choices }
     for node in wanted { round.visit(node) }
     before = graph.size()
     while round.waiting.pop() is some(node) { round.improve(edit graph, node) }
@@ -38,9 +39,9 @@ pub fn solve(edit graph: Graph, wanted: [u32], helpers: Ops) -> List<Choice?> {
 
 type Round {
   helpers: Ops,
-  plain: read Ideals,
-  lucky: read Ideals,  // No chain is smaller than these.
-  choices: [Choice?],  // A node that's added in this round has none until the next.
+  ideal_with_moves: read Ideals,     // A chain this small is left alone, unless it's cramped.
+  ideal_without_moves: read Ideals,  // No chain is smaller than these.
+  choices: [Choice?],                // A node that's added in this round has none until the next.
   visited: Set<u32> = Set(),
   waiting: List<u32> = [],
   cramped: Map<u32, Bool> = Map(),
@@ -73,11 +74,11 @@ fn Round.improve(edit self, edit graph: Graph, node: u32) {
   Site { instruction, number_size, needs } = graph.nodes[node].site
   op = instruction.op
   var size = @size_of(node)
-  if size <= @plain.of(op, number_size) and not @is_cramped(graph, node) { return }
+  if size <= @ideal_with_moves.of(op, number_size) and not @is_cramped(graph, node) { return }
 
   recipes = copy graph.recipes
   for i, way in recipes.value {
-    if way.op == op { size = @refit(edit graph, node, way, i, size) }
+    if way.op == op { size = @try_recipe(edit graph, node, way, i, size) }
   }
 
   if instruction.cancels_its_inputs() {
@@ -87,81 +88,74 @@ fn Round.improve(edit self, edit graph: Graph, node: u32) {
   }
 
   if @helpers.has(op) and helper.call_recipe(op, graph.supported) is some(call) {
-    _ = @refit(edit graph, node, call, none, size)
+    _ = @try_recipe(edit graph, node, call, none, size)
   }
 }
 
 // A push and a pop.
 const least_to_borrow = 4
 
-// Offers the recipe's smallest draft.
-fn Round.refit(
+// Offers the recipe's smallest draft, and returns the smaller of its size and `to_beat`.
+fn Round.try_recipe(
   edit self,
   edit graph: Graph,
   node: u32,
   way: Recipe,
   position: Size?,
-  size: Size,
+  to_beat: Size,
 ) -> Size {
   claim graph.only_grew_from(old graph)
 
   found = graph.nodes[node].site
   Site { instruction, number_size, needs } = found
-  ideal = @lucky.of_recipe(way, number_size)
+  ideal = @ideal_without_moves.of_recipe(way, number_size)
   can_borrow = graph.supported.has(:push) and graph.supported.has(:pop)
-  var least = size
+  var least = to_beat
   for borrow_count in 0..if can_borrow { register_count } else { 1 } {
     if ideal + least_to_borrow * borrow_count >= least { break }
-    sample = draft.cheapest(way, instruction, needs, borrow_count, Budget {}) else continue
-    prices = @price(edit graph, found, way, sample)
-    tolls = prices.tolls.map((step, sizes) => Toll { step, sizes })
-    budget = Budget { tolls, limit: least - prices.fixed }
-    fitted = draft.cheapest(way, instruction, needs, borrow_count, budget) else continue
+    sample = draft.cheapest(way, instruction, needs, borrow_count, :any_choice) else continue
+    cost = @measure(edit graph, found, way, sample)
+    step_costs = cost.step_costs()
+    goal = Goal.fewest_extra_bytes(step_costs, least - cost.fixed)
+    fitted = draft.cheapest(way, instruction, needs, borrow_count, goal) else continue
     least = @offer(edit graph, node, fitted, position, least)
   }
 
   least
 }
 
-// `sample` is any one of the recipe's drafts. They all have as many values live at a step, so all
-// that can differ there is which register the result shares. An input that cancels can differ too,
-// but `improve` makes all of those sites equally small.
-fn Round.price(edit self, edit graph: Graph, parent: Site, way: Recipe, sample: Draft) -> Prices {
+// Works out the costs of all the recipe's drafts that borrow as many registers as `sample` does.
+// They leave out which register a canceled input has, as `improve` makes all of those equally
+// small.
+fn Round.measure(
+  edit self,
+  edit graph: Graph,
+  parent: Site,
+  way: Recipe,
+  sample: Draft,
+) -> RecipeCost {
   claim graph.only_grew_from(old graph)
 
-  var prices = Prices { fixed: chains.cleanup_size(sample) }
+  var cost = RecipeCost()
+  cost.add_fixed(chains.cleanup_size(sample))
   for step in sample.steps {
     match step.role {
       :body(at) if step.instruction.op.has_result =>
-        @price_step(edit graph, edit prices, parent, way, way.code[at], step)
-      :body(_) | :borrowing => prices.fixed += @step_size(edit graph, parent, step)
-      :result_move => {}  // This is priced below, whether or not the sample has one.
+        @measure_step(edit graph, edit cost, parent, way, way.code[at], step)
+      :body(_) | :borrowing => cost.add_fixed(@step_size(edit graph, parent, step))
+      :result_move => {}  // This comes next, whether or not the sample has one.
     }
   }
 
-  // A result that's built in any other register takes a move.
-  var next = parent.needs.next
-  for step in sample.steps {
-    if step.instruction.op is :push { next = next.without(only(step.instruction.registers[0])) }
-  }
-
-  if way.op.has_result and all_registers.without(next).lowest() is some(other) {
-    home = parent.instruction.registers[0]
-    instruction = Instruction { op: :mov, registers: [home, other, 0, 0] }
-    move = Step { instruction, number: :own, needs: Needs { next }, role: :result_move }
-    var sizes: [Size?; 8] = [none; 8]
-    sizes[..2].copy_from([@step_size(edit graph, parent, move), 0])
-    prices.add(Tolled { result: 0, inputs: no_registers, watched: only(home) }, sizes)
-  }
-
-  prices
+  if way.op.has_result { @measure_result_move(edit graph, edit cost, parent, sample) }
+  cost
 }
 
 // Tries the step's result in each register that it could have. `named` is the step in its recipe.
-fn Round.price_step(
+fn Round.measure_step(
   edit self,
   edit graph: Graph,
-  edit prices: Prices,
+  edit cost: RecipeCost,
   parent: Site,
   way: Recipe,
   named: Instruction,
@@ -171,40 +165,55 @@ fn Round.price_step(
 
   result = named.registers[0]
   watched = step.needs.error else no_registers
-  tolled = Tolled { result, inputs: read_by(named), watched }
+  variables = StepVariables { result, inputs: read_by(named), watched }
   var homes: Renaming = [0; register_count]
   for i in 0..named.op.registers() { homes[named.registers[i]] = step.instruction.registers[i] }
 
   kept = step.needs.next.without(written_by(step.instruction))
   var taken =
     kept.union(if way.conflicts[result].has(kept_for_handler) { watched } else { no_registers })
-  for input in tolled.inputs.members() {
+  for input in variables.inputs.members() {
     if way.conflicts[result].has(input) { taken.add(homes[input]) }
   }
 
-  var sizes: [Size?; 8] = [none; 8]
+  var sizes = ByCase<Size?>.filled(none)
   for register in all_registers.without(taken).members() {
     homes[result] = register
-    case = tolled.case(homes)
-    if sizes[case] is not none { continue }
+    case = variables.case(homes)
+    if sizes.at(case) is not none { continue }
     needs = Needs { ..step.needs, next: kept.union(only(register)) }
     moved = Step { ..step, instruction: named.renamed(homes), needs }
-    sizes[case] = @step_size(edit graph, parent, moved)
+    sizes.at(case) = @step_size(edit graph, parent, moved)
   }
 
-  prices.add(tolled, sizes)
+  cost.add_step(variables, sizes)
 }
 
-// The bytes that a recipe takes whatever its registers, and the tolls on top of those.
-type Prices { fixed: Int, tolls: Map<Tolled, [Size; 8]> = Map() }
+// A result that's built anywhere but in the instruction's own register takes a move. So this counts
+// as a step that watches that register.
+fn Round.measure_result_move(
+  edit self,
+  edit graph: Graph,
+  edit cost: RecipeCost,
+  parent: Site,
+  sample: Draft,
+) {
+  claim graph.only_grew_from(old graph)
 
-// A case has no size if it can't arise.
-fn Prices.add(edit self, step: Tolled, sizes: [Size?; 8]) {
-  least = sizes.filter_map(size => size).min() else enormous
-  @fixed += least
-  if sizes.all(size => size is none or size == least) { return }
-  edit total = @tolls.get_or_insert(step, [0; 8])
-  for case, size in sizes { total[case] += size.map(it => it - least) else enormous }
+  var next = parent.needs.next
+  for step in sample.steps {
+    if step.instruction.op is :push { next = next.without(only(step.instruction.registers[0])) }
+  }
+
+  other = all_registers.without(next).lowest() else return
+  home = parent.instruction.registers[0]
+  instruction = Instruction { op: :mov, registers: [home, other, 0, 0] }
+  move = Step { instruction, number: :own, needs: Needs { next }, role: :result_move }
+
+  var sizes = ByCase<Size?>.filled(none)
+  sizes.at(Case { shares: :no_input, is_watched: true }) = 0
+  sizes.at(Case { shares: :no_input, is_watched: false }) = @step_size(edit graph, parent, move)
+  cost.add_step(StepVariables { result: 0, inputs: no_registers, watched: only(home) }, sizes)
 }
 
 // Adds the draft if it's smaller than `to_beat`, and returns the smaller of the two sizes.

@@ -2,7 +2,7 @@
 part proofs/scratch
 
 import ./bytecode { Instruction, Register, Renaming, register_count }
-import ./coloring { Budget }
+import ./coloring { Goal }
 import ./liveness { Needs }
 import ./recipe { Recipe, clash, is_input, is_wanted, kept_for_handler, may_fail }
 import ./registers { Registers, all_registers, no_registers, only, written_by }
@@ -71,14 +71,14 @@ pub fn assignments(recipe: Recipe, instruction: Instruction, needs: Needs) -> Li
   found
 }
 
-// Returns the cheapest assignment that borrows just these registers, if there's one in the budget.
+// Returns an assignment that borrows just these registers, if there's one that meets the goal.
 pub fn search(
   recipe: Recipe,
   instruction: Instruction,
   needs: Needs,
   borrowed: [Register],
   may_move_result: Bool,
-  budget: Budget = Budget {},
+  goal: Goal = :any_choice,
 ) -> Assignment? {
   proved require recipe.op == instruction.op and every operand in 0..instruction.op.registers() {
     not borrowed.has(instruction.registers[operand])
@@ -104,7 +104,7 @@ pub fn search(
     options[0].bits &= written_by(instruction).bits
   }
 
-  found = try coloring.find(variables, options, recipe.conflicts, budget)
+  found = try coloring.find(variables, options, recipe.conflicts, goal)
   Assignment { homes: found.homes, borrowed }
 }
 
