@@ -99,9 +99,6 @@ pub data Step { instruction: Instruction, number: NumberSource, placement: Place
 // A node's smallest expansion, and its size with short jumps.
 pub data Choice { expansion: Size, size: Size }
 
-// Sizes stop growing here. Nested recipes can multiply a size beyond any integer.
-pub const enormous = 1 << 30
-
 const shortest_handler = 3
 
 pub fn cleanup_size(fitted: Draft) -> Size {
@@ -148,14 +145,14 @@ fn Graph.explore(edit self, node: Size) {
   recipes = copy @recipes
   for i, candidate in recipes.value {
     if candidate.op != instruction.op { continue }
-    for fitted in draft.fit(candidate, instruction, needs) {
+    for fitted in draft.fit_quickly(candidate, instruction, needs) {
       @add_expansion(node, fitted, recipe: i)
     }
   }
 
   if draft.make_room(instruction, needs) is some(roomier) { @add_expansion(node, roomier) }
   if helper.call_recipe(instruction.op, @supported) is some(call) {
-    for fitted in draft.fit(call, instruction, needs) { @add_expansion(node, fitted) }
+    for fitted in draft.fit_quickly(call, instruction, needs) { @add_expansion(node, fitted) }
   }
 }
 
@@ -257,7 +254,7 @@ spec fn Graph.size_of(self, expansion: Int, helpers: Ops, choices: [Choice?]) ->
     return none
   }
 
-  min(tally.size + parts_size(steps, choices), enormous)
+  min(tally.size + parts_size(steps, choices), layout.enormous)
 }
 
 // Returns a choice for each node that can be built with these helpers.
@@ -336,7 +333,7 @@ type Search {
   settled: ProofOnly<List<Choice?>>,       // The choices that are final.
   floor: ProofOnly<Size> = proof_only(0),  // The size of the latest of those.
 }
-  claim @settled.size == @choices.size and @floor <= enormous
+  claim @settled.size == @choices.size and @floor <= layout.enormous
   claim is_heap(@queue.items(), (a, b) => a < b)
   claim every offer in @queue.items() {
     offer.0 >= @floor
@@ -348,7 +345,7 @@ type Search {
   claim every node, chosen in @choices {
     (if @settled[node] is some(final) { chosen == final and final.size <= @floor })
       and if chosen is some(choice) {
-        choice.size <= enormous
+        choice.size <= layout.enormous
           and @queue.items().count(offer => offer.0 == choice.size and offer.1 == node)
             == Int(@settled[node] is none)
       }
@@ -366,7 +363,7 @@ fn Search.offer(edit self, expansion: Size, tally: Tally) {
   claim if @can_use(tally) {
     tally.node < @choices.size
       and @choices[tally.node] is some(best)
-      and best.size <= min(tally.size, enormous)
+      and best.size <= min(tally.size, layout.enormous)
   }
 
   claim every node, chosen in @choices {
@@ -375,12 +372,12 @@ fn Search.offer(edit self, expansion: Size, tally: Tally) {
         and @can_use(tally)
         and chosen is some(choice)
         and choice.expansion == expansion
-        and choice.size == min(tally.size, enormous)
+        and choice.size == min(tally.size, layout.enormous)
         and if (old @choices)[node] is some(worse) { choice.size < worse.size })
   }
 
   if tally.unsized_parts > 0 or (tally.helper is some(op) and not @helpers.has(op)) { return }
-  size = min(tally.size, enormous)
+  size = min(tally.size, layout.enormous)
   if @choices[tally.node] is some(best) and best.size <= size { return }
   @choices[tally.node] = Choice { expansion, size }
   @queue.push((size, tally.node), (a, b) => a < b)

@@ -1,5 +1,5 @@
 // Searches all the ways to give variables their registers. It's graph coloring, which is hard in
-// general, but a recipe has at most 15 variables.
+// general, but a recipe has at most 15 variables. The top of refit.stet says how it's used.
 import ./bytecode { Register, Renaming, register_count }
 import ./costs { StepCost }
 import ./recipe { clash }

@@ -4,8 +4,9 @@
 // All the choices that borrow as many registers have as many values live at a step. So all that can
 // change a step's bytes is which register its result has, and that comes down to a `Case`.
 import ./bytecode { Register, Renaming }
-import ./chains { enormous }
+import ./chains
 import ./registers { Registers, only }
+import ./layout
 
 // The variables that a step writes and reads. Its bytes may also differ if its result is in one of
 // the `watched` registers, such as those that a handler reads.
@@ -60,12 +61,12 @@ pub fn RecipeCost.add_fixed(edit self, size: Size) { @fixed += size }
 
 // A case has no size if it can't arise.
 pub fn RecipeCost.add_step(edit self, step: StepVariables, sizes: ByCase<Size?>) {
-  least = all_cases.filter_map(case => sizes.at(case)).min() else enormous
+  least = all_cases.filter_map(case => sizes.at(case)).min() else layout.enormous
   @fixed += least
   if all_cases.all(case => sizes.at(case) is none or sizes.at(case) == least) { return }
   edit extra = @extras.get_or_insert(step, ByCase.filled(0))
   for case in all_cases {
-    extra.at(case) += sizes.at(case).map(size => size - least) else enormous
+    extra.at(case) += sizes.at(case).map(size => size - least) else layout.enormous
   }
 }
 

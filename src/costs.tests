@@ -1,4 +1,5 @@
 import ./bytecode { register_count }
+import ./layout
 
 // Variable 0 is the result, 1, 4 and 6 are the inputs, and r9 is watched.
 const sample = StepVariables { result: 0, inputs: Registers { bits: 0b101_0010 }, watched: only(9) }
@@ -28,5 +29,5 @@ test "a step's least size is fixed, the rest is extra, and a case that can't ari
 
   [StepCost { extra, .. }] = cost.step_costs() else panic("there's one step")
   expect (cost.fixed, extra.at(apart), extra.at(shared)) == (5, 0, 2)
-  expect extra.at(case_with_result_in(9)) == enormous
+  expect extra.at(case_with_result_in(9)) == layout.enormous
 }

@@ -1,5 +1,6 @@
 // A recipe fitted to one place: its steps on real registers, with the moves, pushes and pops that
-// keep needed values safe. A step may still be one that the generation lacks.
+// keep needed values safe. A step may still be one that the generation lacks. The top of
+// refit.stet says how the registers are chosen.
 part proofs/draft
 
 import ./bytecode { Handler, Instruction, Op, Register, Renaming, register_count }
@@ -149,7 +150,7 @@ spec fn Draft.error_target(self, at: Int) -> Int {
 }
 
 // Returns a draft for each of a few choices of registers, which are often the best.
-pub fn fit(recipe: Recipe, instruction: Instruction, needs: Needs) -> List<Draft> {
+pub fn fit_quickly(recipe: Recipe, instruction: Instruction, needs: Needs) -> List<Draft> {
   claim every fitted in result {
     fitted.keeps_needed_values(instruction, needs) and fitted.passes_needs_on(needs)
   }
@@ -160,7 +161,7 @@ pub fn fit(recipe: Recipe, instruction: Instruction, needs: Needs) -> List<Draft
 }
 
 // Returns a draft that borrows so many registers, if there's one that meets the goal.
-pub fn cheapest(
+pub fn fit_by_search(
   recipe: Recipe,
   instruction: Instruction,
   needs: Needs,

@@ -14,7 +14,7 @@ const everything = Registers { bits: 0xffff }
 fn fitted(recipe: Str, line: Str, needs: Needs) -> Text {
   recipes = catalog.parse("generation g\nrecipe {recipe.replace(";", "\n")}").recipes
   instruction = assembly.parse("routine main\nto: {line}").routines[0].code[0]
-  [draft] = fit(recipes[0], instruction, needs) else panic("no other choice borrows less")
+  [draft] = fit_quickly(recipes[0], instruction, needs) else panic("no other choice borrows less")
   var lines = draft.steps.map(step => {
     Instruction { op, registers, target, .. } = step.instruction
     words = ["{op}"] + registers[..op.registers()].map(register => "r{register}")
@@ -55,18 +55,18 @@ test "a result isn't written early if the handler needs its old value" {
 
 test "each step says whether it's the recipe's own, the result's move or part of borrowing" {
   recipes = catalog.parse("generation g\nrecipe neg d a\nli d 0\nsub d d a").recipes
-  in_place = fit(recipes[0], Instruction { op: :neg }, Needs { next: everything })[0]
+  in_place = fit_quickly(recipes[0], Instruction { op: :neg }, Needs { next: everything })[0]
   expect in_place.steps.map(step => step.role)
     == [:borrowing, :body(0), :body(1), :result_move, :borrowing]
 
-  apart = fit(recipes[0], Instruction { op: :neg, registers: [0, 1, 0, 0] }, Needs {})[0]
+  apart = fit_quickly(recipes[0], Instruction { op: :neg, registers: [0, 1, 0, 0] }, Needs {})[0]
   expect in_place.has_added_steps() and not apart.has_added_steps()
 }
 
 test "a step's own expansion is told what the jump's target needs" {
   recipes = catalog.parse("generation g\nrecipe jge a b to\nlt t a b\njz t to").recipes
   branch = Instruction { op: :jge, registers: [0, 1, 0, 0] }
-  draft = fit(recipes[0], branch, Needs { next: set_of([2]), jump: set_of([3]) })[0]
+  draft = fit_quickly(recipes[0], branch, Needs { next: set_of([2]), jump: set_of([3]) })[0]
   expect draft.steps.map(step => step.needs)
     == [Needs { next: set_of([2, 3, 4]) }, Needs { next: set_of([2]), jump: set_of([3]) }]
 }

@@ -1,7 +1,7 @@
 // The size that each instruction would have if there were always registers to spare, so that no
-// expansion added a move or a push.
+// expansion added a move or a push. refit.stet uses these to skip searches that can't help.
 import ./bytecode { Op, Ops }
-import ./chains { Graph, enormous }
+import ./chains { Graph }
 import ./helper
 import ./layout
 import ./recipe { Recipe }
@@ -17,7 +17,7 @@ pub type Ideals {
 
 pub fn Ideals.new(graph: Graph, helpers: Ops, are_moves_idle: Bool) -> Ideals {
   var ideals = Ideals {
-    sizes: List.filled(Op.all.size, [enormous; max_number_size + 1]),
+    sizes: List.filled(Op.all.size, [layout.enormous; max_number_size + 1]),
     first_helper: graph.first_helper,
     are_moves_idle,
   }

@@ -185,3 +185,6 @@ fn Jump.grow_to_reach(edit self, distance: Int) -> Bool {
   needed = signed_size(distance) - 1
   replace(edit @extra_bytes, needed) != needed
 }
+
+// Sizes stop growing here. Nested recipes can multiply a size beyond any integer.
+pub const enormous = 1 << 30

@@ -1,11 +1,28 @@
 // Finds the choices of registers that make chains smaller, and adds them to the graph.
 //
-// A graph starts with a few choices for each recipe, made without regard to its steps' own recipes.
-// There are far too many to list the rest. So this looks only at the sites where registers have
-// cost something, searches for each one's best choice at its steps' present sizes, and does that
-// again until no site gets smaller.
+// ## How registers are chosen
+//
+// A recipe's names are its variables, and each needs a register at the site where it's used.
+// scratch.stet assigns them, and draft.stet adds the move, pushes and pops that the assignment
+// needs. Those two are proved to keep needed values safe, whichever way the registers were chosen.
+// Everything else here only decides how small a chain is, or whether one is found.
+//
+// 1. The quick way, `draft.fit_quickly`, gives every site in the graph its first expansions.
+//    scratch.stet assigns registers greedily, and if that borrows any, asks coloring.stet for any
+//    choice that borrows fewer. This ignores what the steps' own recipes will then take.
+// 2. The search, which is this module, mends the sites where that has cost something. There are far
+//    too many choices to add them all, so for each site it does this:
+//    - It leaves the site alone if its chain has no added step, and is as small as ideal.stet says
+//      it would be with registers to spare.
+//    - For each recipe and each number of borrowed registers, it measures what the steps take with
+//      their results in different registers. costs.stet has the form of those measurements.
+//    - It passes them to `draft.fit_by_search`, which has coloring.stet find the cheapest choice,
+//      and it adds that draft to the graph if it's smaller.
+//
+// Measuring a step can add its site to the graph, and a smaller site changes its users' costs. So
+// the search goes in rounds, until one adds nothing.
 import ./bytecode { Instruction, Ops, Renaming, register_count }
-import ./chains { Choice, Expansion, Graph, enormous }
+import ./chains { Choice, Expansion, Graph }
 import ./coloring { Goal }
 import ./costs { ByCase, Case, RecipeCost, StepVariables }
 import ./draft { Draft, Step }
@@ -54,7 +71,7 @@ fn Round.visit(edit self, node: u32) {
 }
 
 fn Round.size_of(self, node: u32) -> Size {
-  if @choices.get(node) is some(some(choice)) { choice.size } else { enormous }
+  if @choices.get(node) is some(some(choice)) { choice.size } else { layout.enormous }
 }
 
 // Whether the node has no chain, or one to which a move or a push was added.
@@ -113,11 +130,11 @@ fn Round.try_recipe(
   var least = to_beat
   for borrow_count in 0..if can_borrow { register_count } else { 1 } {
     if ideal + least_to_borrow * borrow_count >= least { break }
-    sample = draft.cheapest(way, instruction, needs, borrow_count, :any_choice) else continue
+    sample = draft.fit_by_search(way, instruction, needs, borrow_count, :any_choice) else continue
     cost = @measure(edit graph, found, way, sample)
     step_costs = cost.step_costs()
     goal = Goal.fewest_extra_bytes(step_costs, least - cost.fixed)
-    fitted = draft.cheapest(way, instruction, needs, borrow_count, goal) else continue
+    fitted = draft.fit_by_search(way, instruction, needs, borrow_count, goal) else continue
     least = @offer(edit graph, node, fitted, position, least)
   }
 

@@ -1,4 +1,5 @@
-// Finds a register for each of a recipe's variables, at one place in a program.
+// Finds a register for each of a recipe's variables, at one place in a program, either greedily or
+// by a search. The top of refit.stet says when each is used.
 part proofs/scratch
 
 import ./bytecode { Instruction, Register, Renaming, register_count }

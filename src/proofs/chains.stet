@@ -62,7 +62,7 @@ spec fn Search.has_weighed(self, tallies: [Tally]) -> Bool {
     if @can_use(tally) {
       tally.node < @choices.size
         and @choices[tally.node] is some(best)
-        and best.size <= min(tally.size, enormous)
+        and best.size <= min(tally.size, layout.enormous)
     }
   })
     and every node, chosen in @choices {
@@ -70,7 +70,7 @@ spec fn Search.has_weighed(self, tallies: [Tally]) -> Bool {
         choice.expansion < tallies.size
           and tallies[choice.expansion].node == node
           and @can_use(tallies[choice.expansion])
-          and choice.size == min(tallies[choice.expansion].size, enormous)
+          and choice.size == min(tallies[choice.expansion].size, layout.enormous)
       }
     }
 }
