@@ -43,7 +43,8 @@ spec fn times_used(steps: [Step], node: Int) -> Int {
   steps.count(step => step.placement is some(part) and part.node == node)
 }
 
-// Whether this is the earlier graph, unless it has more nodes or more expansions.
+// Whether this graph extends the earlier one, and can only differ from it by being larger. So if
+// `size()` is as it was, nothing has changed, and choices that were solved before still hold.
 pub spec fn Graph.only_grew_from(self, earlier: Graph) -> Bool {
   @extends(earlier)
     and @expansions.size >= earlier.expansions.size
@@ -52,7 +53,7 @@ pub spec fn Graph.only_grew_from(self, earlier: Graph) -> Bool {
 
 pub fn Graph.size(self) -> Int { @nodes.size + @expansions.size }
 
-// Whether this is the earlier graph with more in it.
+// Whether this has the earlier graph's generation, and its sites at the same nodes.
 pub spec fn Graph.extends(self, earlier: Graph) -> Bool {
   @supported == earlier.supported
     and @nodes.size >= earlier.nodes.size
@@ -156,6 +157,22 @@ fn Graph.explore(edit self, node: Size) {
   }
 }
 
+// The size of a step that the generation lacks depends on its own site, and so on its number's
+// size.
+pub type StepSize = known(Size) | lacking(number_size: Size)
+
+// `parent` is the site that the step helps to replace. Jumps count at their shortest.
+pub fn Graph.step_size(self, parent: Site, step: draft.Step) -> StepSize {
+  draft.Step { instruction, number, .. } = step
+
+  // This is never written out, but stays among the steps so that they keep their positions.
+  if instruction.is_idle_move() { return :known(0) }
+
+  number_size = number.size(instruction, parent.number_size, @first_helper)
+  if not @supported.has(instruction.op) { return :lacking(number_size) }
+  :known(layout.shortest_size(instruction.op, number_size))
+}
+
 // Any step's site that's new to the graph is left for the caller to explore.
 pub fn Graph.add_expansion(edit self, node: Size, fitted: Draft, recipe: Size? = none) {
   // Every expansion in the graph keeps the values that its site needs.
@@ -178,16 +195,14 @@ pub fn Graph.add_expansion(edit self, node: Size, fitted: Draft, recipe: Size? =
     }
 
     draft.Step { instruction, number, needs, .. } = step
-    number_size = number.size(instruction, parent.number_size, @first_helper)
     if number is :helper { tally.helper = parent.instruction.op }
     var placement: Placement? = none
-    if instruction.is_idle_move() {
-      // This is never written out, but stays so that the steps keep their positions.
-    } else if @supported.has(instruction.op) {
-      tally.size += layout.shortest_size(instruction.op, number_size)
-    } else {
-      placement = @place(instruction, number_size, needs)
-      tally.unsized_parts += 1
+    match @step_size(parent, step) {
+      :known(size) => tally.size += size
+      :lacking(number_size) => {
+        placement = @place(instruction, number_size, needs)
+        tally.unsized_parts += 1
+      }
     }
 
     steps.push(Step { instruction, number, placement })

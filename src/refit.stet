@@ -258,14 +258,12 @@ fn Round.offer(
 fn Round.step_size(edit self, edit graph: Graph, parent: Site, step: Step) -> Size {
   claim graph.only_grew_from(old graph)
 
-  Step { instruction, number, needs, .. } = step
-  number_size = number.size(instruction, parent.number_size, graph.first_helper)
-  if instruction.is_idle_move() { return 0 }
-  if graph.supported.has(instruction.op) {
-    return layout.shortest_size(instruction.op, number_size)
+  match graph.step_size(parent, step) {
+    :known(size) => size
+    :lacking(number_size) => {
+      node = graph.add(step.instruction, number_size, step.needs).node
+      @visit(node)
+      @size_of(node)
+    }
   }
-
-  node = graph.add(instruction, number_size, needs).node
-  @visit(node)
-  @size_of(node)
 }
