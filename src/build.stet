@@ -1,7 +1,7 @@
 // Makes one generation's build of a program.
 import ./bytecode { Op, Ops, Position, Program, uses_only }
 import ./image { max_bytes }
-import ./plan { Estimate, Plan, Planner, has_gap, is_gap }
+import ./plan { Plan, Planner, has_gap, is_gap }
 import ./recipe { Recipe }
 import ./refusal { Reason }
 import ./source { Source }
@@ -85,9 +85,8 @@ pub fn make(program: Program, supported: Ops, recipes: [Recipe]) -> Build fails 
   }
 
   // Helpers that call each other may only pay together, or only apart, so search from both ends.
-  from_all =
-    improve(planner, Estimate { helpers: generous.helpers, least_size: generous.least_size })
-  from_none = improve(planner, planner.estimate(Ops {}))
+  from_all = improve(planner, generous)
+  from_none = improve(planner, planner.plan(Ops {}, :quick))
   best = if is_smaller(from_all, from_none) { from_all } else { from_none }
   first = write_if_small(planner, best.helpers, max_bytes) else fail :too_large
 
@@ -125,20 +124,20 @@ fn obstacles(
   found
 }
 
-fn is_smaller(first: Estimate, second: Estimate) -> Bool {
+fn is_smaller(first: Plan, second: Plan) -> Bool {
   size = first.least_size else return false
   not could_fit(second.least_size, size)
 }
 
 fn could_fit(least_size: Size?, bytes: Size) -> Bool { least_size is some(size) and size <= bytes }
 
-// Adds or removes one helper at a time, for as long as that lowers the estimate.
-fn improve(planner: Planner, start: Estimate) -> Estimate {
+// Adds or removes one helper at a time, for as long as that lowers a quick plan's size.
+fn improve(planner: Planner, take start: Plan) -> Plan {
   var best = start
   loop {
     before = best.helpers
     for candidate in planner.candidates {
-      other = planner.estimate(best.helpers.toggled(candidate.op))
+      other = planner.plan(best.helpers.toggled(candidate.op), :quick)
       if is_smaller(other, best) { best = other }
     }
 

@@ -11,14 +11,14 @@ import ./rewrite { Place, Survey }
 pub type Planner {
   pub readonly program: read Program,
   pub readonly surveys: List<Survey>,
-  graph: Graph,
+  graph: Frozen<Graph>,
   places_by_node: List<Size>,
   kept_bytes: Size,  // Those of the instructions that the generation has, with short jumps.
 
   // A helper may only call those before it, so helpers never call each other in a circle.
   pub readonly candidates: List<Candidate>,
   // This is far smaller than `graph`, and is solved far more often.
-  helper_graph: Graph,
+  helper_graph: Frozen<Graph>,
 }
   claim @helper_graph.supported == @graph.supported
   claim @surveys.size == @program.routines.size
@@ -38,9 +38,10 @@ pub data Candidate { op: Op, routine: Routine, survey: Survey }
 pub data Plan {
   helpers: Ops,
 
-  // The planner's graphs, with the choices of registers that are best for these helpers.
-  graph: Graph,
-  helper_graph: Graph,
+  // The planner's graphs, with any choices of registers that were found for these helpers. A quick
+  // plan finds none, so it shares them with the planner.
+  graph: Frozen<Graph>,
+  helper_graph: Frozen<Graph>,
 
   choices: List<Choice?>,
   bodies: List<Body>,
@@ -53,8 +54,9 @@ pub fn Plan.can_build_for(self, supported: Ops) -> Bool {
   @least_size is not none and @graph.supported == supported and @helper_graph.supported == supported
 }
 
-// The helpers and the least size of a plan that keeps to the choices that the planner already has.
-pub data Estimate { helpers: Ops, least_size: Size? }
+pub type Effort =
+  | thorough  // Searches for the registers that are best with the plan's helpers.
+  | quick     // Keeps to those that the planner has, which is good enough to choose helpers by.
 
 pub data Body { candidate: Size, choices: List<Choice?> }
 
@@ -83,7 +85,15 @@ pub fn Planner.new(program: Program, supported: Ops, recipes: [Recipe]) -> Plann
   var helper_graph = Graph(supported, recipes, program.routines.size)
   candidates = find_candidates(graph, edit helper_graph)
   kept_bytes = program.routines.sum(routine => bytes_kept(routine, supported))
-  Planner { program, surveys, graph, places_by_node, kept_bytes, candidates, helper_graph }
+  Planner {
+    program,
+    surveys,
+    graph: Frozen.of(graph),
+    places_by_node,
+    kept_bytes,
+    candidates,
+    helper_graph: Frozen.of(helper_graph),
+  }
 }
 
 fn used_nodes(places_by_node: [Size]) -> List<u32> {
@@ -147,7 +157,7 @@ pub spec fn is_gap(place: Place, choices: [Choice?]) -> Bool {
 }
 
 // A wanted helper is left out if it can't be built without one that isn't wanted.
-pub fn Planner.plan(self, wanted: Ops) -> Plan {
+pub fn Planner.plan(self, wanted: Ops, effort: Effort = :thorough) -> Plan {
   claim every op: Op {
     if result.helpers.has(op) { wanted.has(op) }
   }
@@ -159,28 +169,25 @@ pub fn Planner.plan(self, wanted: Ops) -> Plan {
   var helpers = Ops {}, bodies = List<Body>(), helper_bytes = 0
   for index, candidate in @candidates {
     if not wanted.has(candidate.op) { continue }
-    choices = refit.solve(edit helper_graph, candidate.survey.nodes(), helpers)
+    choices = solve(edit helper_graph, candidate.survey.nodes(), helpers, effort)
     size = candidate.size(@graph.supported, choices) else continue
     helper_bytes += size
     helpers.add(candidate.op)
     bodies.push(Body { candidate: index, choices })
   }
 
-  choices = refit.solve(edit graph, used_nodes(@places_by_node), helpers)
+  choices = solve(edit graph, used_nodes(@places_by_node), helpers, effort)
   least_size = @least_size(choices, helper_bytes)
   Plan { helpers, graph, helper_graph, choices, bodies, least_size }
 }
 
-// This is far quicker than `plan`, and good enough to choose helpers by.
-pub fn Planner.estimate(self, wanted: Ops) -> Estimate {
-  var helpers = Ops {}, helper_bytes = 0
-  for candidate in @candidates {
-    if not wanted.has(candidate.op) { continue }
-    helper_bytes += candidate.size(@graph.supported, @helper_graph.solve(helpers)) else continue
-    helpers.add(candidate.op)
-  }
+fn solve(edit graph: Frozen<Graph>, nodes: [u32], helpers: Ops, effort: Effort) -> List<Choice?> {
+  claim graph.extends((old graph).value) and result.size == graph.nodes.size
 
-  Estimate { helpers, least_size: @least_size(@graph.solve(helpers), helper_bytes) }
+  match effort {
+    :thorough => graph.edit_value(own => refit.solve(edit own, nodes, helpers))
+    :quick => graph.solve(helpers)
+  }
 }
 
 fn Planner.least_size(self, choices: [Choice?], helper_bytes: Size) -> Size? {
