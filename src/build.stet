@@ -12,7 +12,10 @@ pub type Build {
   pub readonly supported: Ops,
   pub readonly replaced: Size,
   pub readonly helpers: Ops,
-  pub readonly wanted: Ops,  // The helpers that its plan was asked for.
+
+  // A trace makes the build's plan again, so it has to ask for the same helpers. `helpers` won't
+  // do, since trying one that was then left out can change which registers the others get.
+  pub readonly wanted: Ops,
 }
   // A terminal that loads these bytes finds only instructions that it understands.
   claim if image.decode(@bytes) returns loaded {
@@ -88,9 +91,11 @@ pub fn make(program: Program, supported: Ops, recipes: [Recipe]) -> Build fails 
   from_all = improve(planner, generous)
   from_none = improve(planner, planner.plan(Ops {}, :quick))
   best = if is_smaller(from_all, from_none) { from_all } else { from_none }
-  first = write_if_small(planner, best.helpers, max_bytes) else fail :too_large
+  chosen = planner.plan(best.helpers)
+  if not chosen.could_fit(max_bytes) { fail :too_large }
 
-  made = drop_idle_helpers(planner, first)
+  // The first build may be too large, and still fit once its idle helpers are gone.
+  made = drop_idle_helpers(planner, Build(planner, chosen))
   if made.bytes.size > max_bytes { fail :too_large }
   made
 }
@@ -126,10 +131,8 @@ fn obstacles(
 
 fn is_smaller(first: Plan, second: Plan) -> Bool {
   size = first.least_size else return false
-  not could_fit(second.least_size, size)
+  not second.could_fit(size)
 }
-
-fn could_fit(least_size: Size?, bytes: Size) -> Bool { least_size is some(size) and size <= bytes }
 
 // Adds or removes one helper at a time, for as long as that lowers a quick plan's size.
 fn improve(planner: Planner, take start: Plan) -> Plan {
@@ -202,16 +205,18 @@ fn build_within(planner: Planner, helpers: Ops, bytes: Size) -> Build? {
     image.encode(planner.carry_out(planner.plan(helpers))).size > bytes
   }
 
-  made = try write_if_small(planner, helpers, bytes)
+  chosen = planner.plan(helpers)
+  if not chosen.could_fit(bytes) { return none }
+  made = Build(planner, chosen)
   if made.bytes.size <= bytes { made } else { none }
 }
 
-// Returns none if the plan already shows that there's no build, or none of at most so many bytes.
-fn write_if_small(planner: Planner, wanted: Ops, most: Size) -> Build? {
-  claim if result is some(made) { made.is_made_by(planner) and made.wanted == wanted }
+// This takes the plan, so that its graphs are freed before the next one is made.
+fn Build.new(planner: Planner, take chosen: Plan) -> Build {
+  proved require chosen.can_build_for(planner.supported())
+    and if planner.plan(chosen.wanted) returns planned { identical(planned, chosen) }
+  claim result.is_made_by(planner) and result.wanted == (old chosen).wanted
 
-  chosen = planner.plan(wanted)
-  if not could_fit(chosen.least_size, most) { return none }
   built = planner.carry_out(chosen)
   bytes = image.encode(built)
   proof image.reads_back(built)  // So what a terminal loads has only supported instructions too.
@@ -220,7 +225,7 @@ fn write_if_small(planner: Planner, wanted: Ops, most: Size) -> Build? {
     supported: planner.supported(),
     replaced: planner.surveys.sum(survey => survey.places.size),
     helpers: chosen.helpers,
-    wanted,
+    wanted: chosen.wanted,
   }
 }
 

@@ -197,7 +197,7 @@ test "each helper makes the file smaller, and so do all of them together" (seed:
   supported = samples.random_support(edit rng, example.generations[0].supported)
   made = make(program, supported, example.recipes)
   planner = Planner(program, supported, example.recipes)
-  expect could_fit(planner.plan(made.helpers).least_size, made.bytes.size)
+  expect planner.plan(made.helpers).could_fit(made.bytes.size)
   for op in Op.all.filter(op => made.helpers.has(op)) {
     for fewer in [made.helpers.toggled(op), Ops {}] {
       expect image.encode(planner.carry_out(planner.plan(fewer))).size > made.bytes.size

@@ -36,7 +36,8 @@ pub fn Planner.supported(self) -> Ops { @graph.supported }
 pub data Candidate { op: Op, routine: Routine, survey: Survey }
 
 pub data Plan {
-  helpers: Ops,
+  wanted: Ops,
+  helpers: Ops,  // A wanted helper is left out if it can't be built without one that isn't wanted.
 
   // The planner's graphs, with any choices of registers that were found for these helpers. A quick
   // plan finds none, so it shares them with the planner.
@@ -53,6 +54,10 @@ pub data Plan {
 pub fn Plan.can_build_for(self, supported: Ops) -> Bool {
   @least_size is not none and @graph.supported == supported and @helper_graph.supported == supported
 }
+
+// Returns false if the plan already shows that there's no build of at most so many bytes. Otherwise
+// only the file can tell, since a plan counts each jump at its shortest.
+pub fn Plan.could_fit(self, bytes: Size) -> Bool { @least_size is some(size) and size <= bytes }
 
 pub type Effort =
   | thorough  // Searches for the registers that are best with the plan's helpers.
@@ -156,9 +161,8 @@ pub spec fn is_gap(place: Place, choices: [Choice?]) -> Bool {
   place.placement.node < choices.size and choices[place.placement.node] is none
 }
 
-// A wanted helper is left out if it can't be built without one that isn't wanted.
 pub fn Planner.plan(self, wanted: Ops, effort: Effort = :thorough) -> Plan {
-  claim every op: Op {
+  claim result.wanted == wanted and every op: Op {
     if result.helpers.has(op) { wanted.has(op) }
   }
 
@@ -178,7 +182,7 @@ pub fn Planner.plan(self, wanted: Ops, effort: Effort = :thorough) -> Plan {
 
   choices = solve(edit graph, used_nodes(@places_by_node), helpers, effort)
   least_size = @least_size(choices, helper_bytes)
-  Plan { helpers, graph, helper_graph, choices, bodies, least_size }
+  Plan { wanted, helpers, graph, helper_graph, choices, bodies, least_size }
 }
 
 fn solve(edit graph: Frozen<Graph>, nodes: [u32], helpers: Ops, effort: Effort) -> List<Choice?> {
