@@ -8,6 +8,7 @@ import ./build { Build, Refusal }
 import ./catalog { Catalog, Generation }
 import ./explain
 import ./image
+import ./locate
 import ./machine
 import ./mistakes
 import ./save { SaveError, save_all }
@@ -202,7 +203,7 @@ fn build_one(given: Source, merged: Merged, known: Catalog, name: Text) -> Build
   }
 }
 
-fn locate(program: cli.File, table_path: Path, build_path: Path, places: [Text]) -> u8 {
+fn locate_places(program: cli.File, table_path: Path, build_path: Path, places: [Text]) -> u8 {
   // Nothing is printed unless the file has just the bytes that are built now.
   claim before io.with_stdout(_) {
     any build_one(_, _, _, _) returned made {
@@ -212,7 +213,7 @@ fn locate(program: cli.File, table_path: Path, build_path: Path, places: [Text])
 
   given = read_source(program)
   known = read_catalog(table_path)
-  name = generation_of("{build_path}")
+  name = locate.generation_of("{build_path}")
     else fail BadInput { message: "{build_path}: a build's name is GENERATION.tbc" }
 
   merged = twins.merge(given.program)
@@ -224,27 +225,12 @@ fn locate(program: cli.File, table_path: Path, build_path: Path, places: [Text])
   }
 
   traced = Trace(made, merged, known.recipes)
-  origins = places.map(place => {
-    (routine, offset) = source.parse_place(place)
-      else fail BadInput { message: "'{place}' isn't a place: expected ROUTINE:OFFSET" }
-    traced.origin(routine, offset)
-      else fail BadInput { message: "{build_path}: no instruction starts at {place}" }
-  })
+  origins = locate.origins(traced, places) catch e {
+    fail BadInput { message: e.message("{build_path}") }
+  }
 
-  io.with_stdout(add => {
-    for i, origin in origins {
-      possible = traced.in_twins(origin, origins.get(i + 1))
-      add("{possible.map(it => it.text(given)).join(", or ")}\n")
-    }
-  })
-
+  io.with_stdout(add => locate.each_line(traced, given, origins, line => add("{line}\n")))
   0
-}
-
-fn generation_of(build_path: Str) -> Text? {
-  (before, after) = build_path.cut_last('/')
-  name = after else before
-  try name.strip_suffix(".tbc")
 }
 
 fn holds(path: Path, bytes: [u8]) -> Bool {
@@ -280,7 +266,8 @@ fn perform(command: Command) -> u8 {
     :build(program, recipes, options) => build_all(program, recipes.path(), options)
     :show(program) => show(program)
     :run(program, input, options) => run(program, input, options.steps)
-    :where(program, recipes, built, places) => locate(program, recipes.path(), built.path(), places)
+    :where(program, recipes, built, places) =>
+      locate_places(program, recipes.path(), built.path(), places)
     :explain(program, recipes, generation) => explain_build(program, recipes.path(), generation)
   }
 }

@@ -18,9 +18,3 @@ pub fn Source.place(self, position: Position) -> Text {
 pub fn Source.place_in_routine(self, position: Position) -> Text {
   "{@place(position)} in {@program.routines[position.routine].name}"
 }
-
-// Reads ROUTINE:OFFSET.
-pub fn parse_place(text: Str) -> (Int, Int)? {
-  (routine, offset) = text.cut(':')
-  (try Size.of(try routine.parse_digits(10)), try Size.of(try (try offset).parse_digits(10)))
-}
