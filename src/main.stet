@@ -68,7 +68,7 @@ fn read_source(file: cli.File) -> Source {
   }
 
   text = bytes.utf8() else fail BadInput { message: "{path}: it's neither bytecode nor text" }
-  (program, lines) = assembly.parse_with_lines(text) catch e { fail located(path, e) }
+  (program, lines) = assembly.parse_with_lines(text) catch e { fail bad_syntax(path, e) }
 
   // A place has the name as it was given, where a Path would drop a "./" in the middle.
   Source { program, places: :lines("{system.unquoted_line(file.text())}", lines) }
@@ -79,14 +79,23 @@ fn read_catalog(path: Path) -> Catalog {
   claim if succeeds { mistakes.is_cleared(result) }
 
   text = io.read_text(path)
-  known = catalog.parse(text) catch e { fail located(path, e) }
+  known = catalog.parse(text) catch e { fail bad_syntax(path, e) }
   wrong = mistakes.find(known)
   for mistake in wrong { _ = report(2, "{path}:{mistake.line}: {mistake.message}") }
   if not wrong.is_empty() { fail Reported { exit_code: 2 } }
   known
 }
 
-fn located(path: Path, error: syntax.SyntaxError) -> BadInput {
+// A program, and a table whose recipes have been tried.
+type Inputs { given: Source, known: Catalog }
+  claim mistakes.is_cleared(@known)
+
+fn read_inputs(program: cli.File, table_path: Path) -> Inputs {
+  given = read_source(program)
+  Inputs { given, known: read_catalog(table_path) }
+}
+
+fn bad_syntax(path: Path, error: syntax.SyntaxError) -> BadInput {
   BadInput { message: "{path}:{error.line}: {error.message}" }
 }
 
@@ -126,8 +135,7 @@ fn build_all(program: cli.File, table_path: Path, options: BuildOptions) -> u8 {
   claim save_all.calls.size <= 1
   claim before save_all(folder, _, _, _) { identical(folder, options.out.path()) }
 
-  given = read_source(program)
-  known = read_catalog(table_path)
+  Inputs { given, known } = read_inputs(program, table_path)
   generations = chosen_generations(known, options.only)
   merged = twins.merge(given.program)
   attempts = parallel.map(generations, generation => attempt(merged, generation, known))
@@ -184,52 +192,63 @@ fn run(program: cli.File, input: [i32], max_steps: Size) -> u8 {
   }
 }
 
+// One generation's build, made again so that `where` or `explain` can trace it.
+type Rebuilt { inputs: read Inputs, merged: Merged, made: Build }
+  claim @merged.given == @inputs.given.program
+  claim @made.is_made_from(@merged.program(), @inputs.known.recipes)
+
 // Makes what `build --only` would save.
-fn build_one(given: Source, merged: Merged, known: Catalog, name: Text) -> Build {
-  proved require mistakes.is_cleared(known) and merged.given == given.program
+fn rebuild(inputs: Inputs, name: Text) -> Rebuilt {
   claim if succeeds {
-    result.is_made_from(merged.program(), known.recipes) and any generation in known.generations {
-      generation.name == name and generation.supported == result.supported
+    identical(result.inputs, inputs) and any generation in inputs.known.generations {
+      generation.name == name and generation.supported == result.made.supported
     }
   }
 
-  generation = chosen_generations(known, [name])[0]
-  match attempt(merged, generation, known) {
-    :built(made) => made
+  merged = twins.merge(inputs.given.program)
+  generation = chosen_generations(inputs.known, [name])[0]
+  match attempt(merged, generation, inputs.known) {
+    :built(made) => Rebuilt { inputs, merged, made }
     :refused(refusal) => {
-      report_refusal(name, refusal, given, merged)
+      report_refusal(name, refusal, inputs.given, merged)
       fail Reported { exit_code: 1 }
     }
   }
 }
 
+fn Rebuilt.trace(self) -> Trace {
+  claim identical(result.made, @made)
+
+  Trace(@made, @merged, @inputs.known.recipes)
+}
+
 fn locate_places(program: cli.File, table_path: Path, build_path: Path, places: [Text]) -> u8 {
   // Nothing is printed unless the file has just the bytes that are built now.
   claim before io.with_stdout(_) {
-    any build_one(_, _, _, _) returned made {
-      any io.read(path, _) returned found { identical(path, build_path) and found == made.bytes }
+    any rebuild(_, _) returned rebuilt {
+      any io.read(path, _) returned found {
+        identical(path, build_path) and found == rebuilt.made.bytes
+      }
     }
   }
 
-  given = read_source(program)
-  known = read_catalog(table_path)
+  inputs = read_inputs(program, table_path)
   name = locate.generation_of("{build_path}")
     else fail BadInput { message: "{build_path}: a build's name is GENERATION.tbc" }
 
-  merged = twins.merge(given.program)
-  made = build_one(given, merged, known, name)
-  if not holds(build_path, made.bytes) {
+  rebuilt = rebuild(inputs, name)
+  if not holds(build_path, rebuilt.made.bytes) {
     fail BadInput {
       message: "{build_path}: this isn't the build of {program.path()} with {table_path}",
     }
   }
 
-  traced = Trace(made, merged, known.recipes)
+  traced = rebuilt.trace()
   origins = locate.origins(traced, places) catch e {
     fail BadInput { message: e.message("{build_path}") }
   }
 
-  io.with_stdout(add => locate.each_line(traced, given, origins, line => add("{line}\n")))
+  io.with_stdout(add => locate.each_line(traced, inputs.given, origins, line => add("{line}\n")))
   0
 }
 
@@ -243,19 +262,17 @@ fn holds(path: Path, bytes: [u8]) -> Bool {
 
 fn explain_build(program: cli.File, table_path: Path, generation: Text) -> u8 {
   claim before explain.each_line(explained, _, _, _) {
-    any build_one(_, _, _, name) returned built {
-      name == generation and identical(explained.made, built)
+    any rebuild(_, name) returned rebuilt {
+      name == generation and identical(explained.made, rebuilt.made)
     }
   }
 
-  given = read_source(program)
-  known = read_catalog(table_path)
-  merged = twins.merge(given.program)
-  made = build_one(given, merged, known, generation)
-  traced = Trace(made, merged, known.recipes)
+  inputs = read_inputs(program, table_path)
+  rebuilt = rebuild(inputs, generation)
+  traced = rebuilt.trace()
   io.with_stdout(add => {
-    add("{generation}: {made.summary(merged)}\n")
-    explain.each_line(traced, given, known, line => add("{line}\n"))
+    add("{generation}: {rebuilt.made.summary(rebuilt.merged)}\n")
+    explain.each_line(traced, inputs.given, inputs.known, line => add("{line}\n"))
   })
 
   0
