@@ -113,15 +113,15 @@ fn obstacles(
 
   var found = List<Obstacle>()
   for i, routine in program.routines {
-    for done, place in planner.surveys[i].places {
-      invariant every it in planner.surveys[i].places[..done] {
+    for done, lacked in planner.surveys[i].missing {
+      invariant every it in planner.surveys[i].missing[..done] {
         not is_gap(it, failed.choices) or not found.is_empty()
       }
 
-      op = routine.code[place.at].op
-      if failed.choices[place.placement.node] is none and not found.any(known => known.op == op) {
-        reason = refusal.explain(op, supported, recipes)
-        found.push(Obstacle { op, routine: i, at: place.at, reason })
+      op = routine.code[lacked.at].op
+      if failed.choices[lacked.site_ref.node] is none and not found.any(known => known.op == op) {
+        reason = refusal.reason_for(op, supported, recipes)
+        found.push(Obstacle { op, routine: i, at: lacked.at, reason })
       }
     }
   }
@@ -223,7 +223,7 @@ fn Build.new(planner: Planner, take chosen: Plan) -> Build {
   Build {
     bytes,
     supported: planner.supported(),
-    replaced: planner.surveys.sum(survey => survey.places.size),
+    replaced: planner.surveys.sum(survey => survey.missing.size),
     helpers: chosen.helpers,
     wanted: chosen.wanted,
   }

@@ -27,9 +27,9 @@ pub type Graph {
   claim @tallies.size == @expansions.size
   claim every i, expansion in @expansions {
     @tallies[i].node < @nodes.size
-      and @tallies[i].unsized_parts == expansion.steps.count(step => step.placement is not none)
+      and @tallies[i].unsized_parts == expansion.steps.count(step => step.site_ref is not none)
       and every step in expansion.steps {
-        if step.placement is some(part) { part.node < @nodes.size }
+        if step.site_ref is some(part) { part.node < @nodes.size }
       }
   }
   claim every node in 0..@nodes.size {
@@ -40,7 +40,7 @@ pub type Graph {
   }
 
 spec fn times_used(steps: [Step], node: Int) -> Int {
-  steps.count(step => step.placement is some(part) and part.node == node)
+  steps.count(step => step.site_ref is some(part) and part.node == node)
 }
 
 // Whether this graph extends the earlier one, and can only differ from it by being larger. So if
@@ -60,20 +60,20 @@ pub spec fn Graph.extends(self, earlier: Graph) -> Bool {
     and every node in 0..earlier.nodes.size { @nodes[node].site == earlier.nodes[node].site }
 }
 
-pub spec fn Graph.has_placed(
+pub spec fn Graph.refers_to(
   self,
-  placement: Placement,
+  site_ref: SiteRef,
   instruction: Instruction,
   needs: Needs,
 ) -> Bool {
-  placement.node < @nodes.size
-    and @nodes[placement.node].site.stands_for(placement.registers, instruction, needs)
+  site_ref.node < @nodes.size
+    and @nodes[site_ref.node].site.stands_for(site_ref.registers, instruction, needs)
 }
 
-spec fn Graph.has_placed_steps(self, steps: [Step], drafted: [draft.Step]) -> Bool {
+spec fn Graph.refers_to_steps(self, steps: [Step], drafted: [draft.Step]) -> Bool {
   steps.size == drafted.size and every at, step in steps {
     step.instruction == drafted[at].instruction
-      and if step.placement is some(part) { @has_placed(part, step.instruction, drafted[at].needs) }
+      and if step.site_ref is some(part) { @refers_to(part, step.instruction, drafted[at].needs) }
   }
 }
 
@@ -81,7 +81,7 @@ spec fn Graph.has_placed_steps(self, steps: [Step], drafted: [draft.Step]) -> Bo
 pub data Node { site: Site, users: List<u32> = [] }
 
 // A site's node, and the real register for each of the site's own.
-pub data Placement { node: u32, registers: Renaming }
+pub data SiteRef { node: u32, registers: Renaming }
 
 // `recipe` is a position among the table's recipes. The tool's own expansions have none.
 pub data Expansion { steps: List<Step>, cleanup: Handler?, recipe: Size?, has_added_steps: Bool }
@@ -94,8 +94,8 @@ type Tally {
   helper: Op? = none,
 }
 
-// A step has a placement if the generation lacks it.
-pub data Step { instruction: Instruction, number: NumberSource, placement: Placement? }
+// A step refers to a site if the generation lacks it.
+pub data Step { instruction: Instruction, number: NumberSource, site_ref: SiteRef? }
 
 // A node's smallest expansion, and its size with short jumps.
 pub data Choice { expansion: Size, size: Size }
@@ -111,31 +111,31 @@ pub fn Graph.new(supported: Ops, recipes: [Recipe], routine_count: Size) -> Grap
 }
 
 // Adds the site of an instruction that the generation lacks, and all that it leads to.
-pub fn Graph.add(
-  edit self,
-  instruction: Instruction,
-  number_size: Size,
-  needs: Needs,
-) -> Placement {
-  claim @only_grew_from(old self) and @has_placed(result, instruction, needs)
+pub fn Graph.add(edit self, instruction: Instruction, number_size: Size, needs: Needs) -> SiteRef {
+  claim @only_grew_from(old self) and @refers_to(result, instruction, needs)
 
   var unexplored = @nodes.size
-  placement = @place(instruction, number_size, needs)
+  site_ref = @find_or_add(instruction, number_size, needs)
   while unexplored < @nodes.size {
     @explore(unexplored)
     unexplored += 1
   }
 
-  placement
+  site_ref
 }
 
-fn Graph.place(edit self, instruction: Instruction, number_size: Size, needs: Needs) -> Placement {
-  claim @only_grew_from(old self) and @has_placed(result, instruction, needs)
+fn Graph.find_or_add(
+  edit self,
+  instruction: Instruction,
+  number_size: Size,
+  needs: Needs,
+) -> SiteRef {
+  claim @only_grew_from(old self) and @refers_to(result, instruction, needs)
 
   (found, registers) = site.of(instruction, number_size, needs)
   node = @ids.get_or_insert(found, u32(@nodes.size))
   if node == @nodes.size { @nodes.push(Node { site: found }) }
-  Placement { node, registers }
+  SiteRef { node, registers }
 }
 
 fn Graph.explore(edit self, node: Size) {
@@ -182,30 +182,30 @@ pub fn Graph.add_expansion(edit self, node: Size, fitted: Draft, recipe: Size? =
   claim @only_grew_from(old self)
 
   // The site of each step that the generation lacks needs all that the step does.
-  claim @expansions.last() is some(added) and @has_placed_steps(added.steps, fitted.steps)
+  claim @expansions.last() is some(added) and @refers_to_steps(added.steps, fitted.steps)
 
   parent = @nodes[node].site
   var tally = Tally { node: u32(node), size: cleanup_size(fitted) }
 
   var steps = List<Step>()
   for step in fitted.steps {
-    invariant tally.unsized_parts == steps.count(done => done.placement is not none)
+    invariant tally.unsized_parts == steps.count(done => done.site_ref is not none)
     invariant every done in steps {
-      if done.placement is some(part) { part.node < @nodes.size }
+      if done.site_ref is some(part) { part.node < @nodes.size }
     }
 
     draft.Step { instruction, number, needs, .. } = step
     if number is :helper { tally.helper = parent.instruction.op }
-    var placement: Placement? = none
+    var site_ref: SiteRef? = none
     match @step_size(parent, step) {
       :known(size) => tally.size += size
       :lacking(number_size) => {
-        placement = @place(instruction, number_size, needs)
+        site_ref = @find_or_add(instruction, number_size, needs)
         tally.unsized_parts += 1
       }
     }
 
-    steps.push(Step { instruction, number, placement })
+    steps.push(Step { instruction, number, site_ref })
   }
 
   add_user(edit @nodes, u32(@expansions.size), steps)
@@ -224,7 +224,7 @@ fn add_user(edit nodes: [Node], user: u32, steps: [Step]) {
       has_user_added(nodes[node], (old nodes)[node], user, times_used(steps[..at], node))
     }
 
-    if step.placement is some(part) { nodes[part.node].users.push(user) }
+    if step.site_ref is some(part) { nodes[part.node].users.push(user) }
   }
 }
 
@@ -234,7 +234,7 @@ pub fn Graph.reach(self) -> List<Ops> {
   for i, expansion in @expansions {
     op = @nodes[@tallies[i].node].site.instruction.op
     for step in expansion.steps {
-      if step.placement is not none { reach[Int(op)].add(step.instruction.op) }
+      if step.site_ref is not none { reach[Int(op)].add(step.instruction.op) }
     }
   }
 
@@ -249,11 +249,11 @@ pub fn Graph.reach(self) -> List<Ops> {
 }
 
 spec fn choice_for(step: Step, choices: [Choice?]) -> Choice? {
-  if step.placement is some(part) and part.node < choices.size { choices[part.node] } else { none }
+  if step.site_ref is some(part) and part.node < choices.size { choices[part.node] } else { none }
 }
 
 spec fn unsized_count(steps: [Step], choices: [Choice?]) -> Int {
-  steps.count(step => step.placement is not none and choice_for(step, choices) is none)
+  steps.count(step => step.site_ref is not none and choice_for(step, choices) is none)
 }
 
 spec fn parts_size(steps: [Step], choices: [Choice?]) -> Int {

@@ -12,8 +12,8 @@ fn smallest(
 ) -> Int? {
   parsed = catalog.parse(source.replace(";", "\n"))
   var graph = Graph(parsed.generations[0].supported, parsed.recipes, 1)
-  placement = graph.add(Instruction { op, registers }, 0, needs)
-  graph.solve(Ops {})[placement.node]?.size
+  site_ref = graph.add(Instruction { op, registers }, 0, needs)
+  graph.solve(Ops {})[site_ref.node]?.size
 }
 
 test "a longer chain wins if it's fewer bytes" {

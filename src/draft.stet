@@ -32,14 +32,15 @@ pub fn Draft.has_added_steps(self) -> Bool { @steps.any(step => step.role is not
 // written and popped before the path leaves. The stack ends as it began.
 pub spec fn Draft.keeps_needed_values(self, instruction: Instruction, needs: Needs) -> Bool {
   every steps: Size {
-    @keeps_from(Place { instruction, needs }, 0, [], no_registers, false, steps)
+    @keeps_from(Replaced { instruction, needs }, 0, [], no_registers, false, steps)
   }
 }
 
-spec data Place { instruction: Instruction, needs: Needs }
+// The instruction that a draft takes the place of, and what's needed after it.
+spec data Replaced { instruction: Instruction, needs: Needs }
 
 // Exits 0, 1 and 2 lead to the next instruction, the jump's target and the handler.
-spec fn Place.needs_at(self, exit: Int, has_failed: Bool, register: Register) -> Bool {
+spec fn Replaced.needs_at(self, exit: Int, has_failed: Bool, register: Register) -> Bool {
   (exit == 0 and @needs.next.has(register) and not writes(@instruction, register))
     or (exit == 1 and @needs.jump.has(register))
     or (has_failed and handler_needs(@needs, register))
@@ -49,7 +50,7 @@ spec fn Place.needs_at(self, exit: Int, has_failed: Bool, register: Register) ->
 // and `spoiled` those that may no longer hold what they did before the draft.
 spec fn Draft.keeps_from(
   self,
-  place: Place,
+  replaced: Replaced,
   at: Int,
   stack: [Register],
   spoiled: Registers,
@@ -59,10 +60,12 @@ spec fn Draft.keeps_from(
   decreases steps
 
   exit = at - @steps.size
-  if exit == 0 and not place.instruction.op.flow.continues { return true }  // The recipe is wrong.
+
+  // The recipe is wrong.
+  if exit == 0 and not replaced.instruction.op.flow.continues { return true }
   if exit >= 0 {
     return stack.is_empty() and every register: Register {
-      not (spoiled.has(register) and place.needs_at(exit, has_failed, register))
+      not (spoiled.has(register) and replaced.needs_at(exit, has_failed, register))
     }
   }
 
@@ -72,13 +75,13 @@ spec fn Draft.keeps_from(
   first = step.registers[0]
   if op is :push {
     return not spoiled.has(first)
-      and @keeps_from(place, at + 1, stack + [first], spoiled, has_failed, steps - 1)
+      and @keeps_from(replaced, at + 1, stack + [first], spoiled, has_failed, steps - 1)
   }
 
   if op is :pop {
     return stack.last() == first
       and @keeps_from(
-        place,
+        replaced,
         at + 1,
         stack[..stack.size - 1],
         spoiled.without(only(first)),
@@ -89,13 +92,13 @@ spec fn Draft.keeps_from(
 
   written = spoiled.union(written_by(step))
   (if op.flow.continues {
-    @keeps_from(place, at + 1, stack, written, has_failed, steps - 1)
+    @keeps_from(replaced, at + 1, stack, written, has_failed, steps - 1)
   })
     and (if op.flow.jumps {
-      @keeps_from(place, step.target, stack, spoiled, has_failed, steps - 1)
+      @keeps_from(replaced, step.target, stack, spoiled, has_failed, steps - 1)
     })
-    and if op.can_fail and place.needs.error is not none {
-      @keeps_from(place, @error_target(at), stack, spoiled, true, steps - 1)
+    and if op.can_fail and replaced.needs.error is not none {
+      @keeps_from(replaced, @error_target(at), stack, spoiled, true, steps - 1)
     }
 }
 
@@ -347,10 +350,12 @@ fn wrap(
     },
   }
 
-  spec place = Place { instruction, needs }
+  spec replaced = Replaced { instruction, needs }
   prove code_of(draft) == code
-  prove every steps: Size { draft.keeps_from(place, 0, [], no_registers, false, steps) } by {
-    pushes_keep(draft, place, body, assignment, 0, steps)
+  prove every steps: Size {
+    draft.keeps_from(replaced, 0, [], no_registers, false, steps)
+  } by {
+    pushes_keep(draft, replaced, body, assignment, 0, steps)
   }
 
   prove has_error_targets(draft, needs, graph)

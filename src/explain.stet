@@ -13,15 +13,15 @@ pub fn each_line<E>(traced: Trace, given: Source, known: Catalog, visit: fn(Str)
     dropped = twins.sharing(i)[1..].map(twin => merged.given.routines[twin].name[..])
     also = if dropped.is_empty() { "" } else { ", also for {dropped.join(" ")}" }
     visit("routine {i}, {routine.name}: {bytes(file.sizes[i])}{also}")
-    for place in planner.surveys[i].places {
-      position = Position { routine: i, at: place.at }
+    for lacked in planner.surveys[i].missing {
+      position = Position { routine: i, at: lacked.at }
       (start, end) = traced.span(position)
-      node = place.placement.node
+      node = lacked.site_ref.node
       uses = uses_by_node.get_or_insert_by(
         node,
         () => usage.text(plan.graph, plan.choices, [node], known),
       )
-      op = routine.code[place.at].op
+      op = routine.code[lacked.at].op
       visit(
         "  {i}:{start} {given.place(merged.original(position))} {op}: {bytes(end - start)}{uses}"
       )

@@ -13,7 +13,7 @@ fn lines_for(text: Str, supported: Ops, known: Catalog) -> List<Text> {
   var lines = List<Text>()
   each_line(
     traced,
-    Source { program, places: :lines("p", numbers) },
+    Source { program, numbering: :lines("p", numbers) },
     known,
     line => lines.push(line),
   )

@@ -1,6 +1,6 @@
 import ./bytecode { Handler, Op, Register, register_count }
 
-type Place = u32 where it < 12
+type Target = u32 where it < 12
 
 // The instructions cover each kind of flow, and use few registers so that they often meet.
 table Sample | op: Op {
@@ -14,9 +14,9 @@ table Sample | op: Op {
 }
 
 type Few = Register where it < 4
-data Line { sample: Sample, registers: [Few; 3], target: Place }
+data Line { sample: Sample, registers: [Few; 3], target: Target }
 
-fn routine_of(lines: [Line], ranges: [(Place, Place, Place)]) -> Routine {
+fn routine_of(lines: [Line], ranges: [(Target, Target, Target)]) -> Routine {
   size = u32(lines.size)
   code = lines.map(line => {
     [a, b, c] = line.registers
@@ -56,7 +56,7 @@ fn is_read_later(routine: Routine, from: Size, register: Register) -> Bool {
 
 test "a register is live exactly when some path reads it" (
   lines: List<Line>,
-  ranges: List<(Place, Place, Place)>,
+  ranges: List<(Target, Target, Target)>,
 ) {
   routine = routine_of(lines, ranges)
   targets = error_targets(routine)
@@ -68,7 +68,7 @@ test "a register is live exactly when some path reads it" (
   }
 }
 
-test "an error goes to the first handler that covers it" (ranges: List<(Place, Place, Place)>) {
+test "an error goes to the first handler that covers it" (ranges: List<(Target, Target, Target)>) {
   routine =
     routine_of(List.filled(12, Line { sample: :div, registers: [0, 0, 0], target: 0 }), ranges)
   for at, target in error_targets(routine) {

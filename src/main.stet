@@ -30,11 +30,11 @@ type Command =
   | show(program: cli.File)  // print a program as assembly
   | run(program: cli.File, input: List<i32>, RunOptions)  // run a program, and print its output
   // say where each ROUTINE:OFFSET of a build came from
-  | where(program: cli.File, recipes: cli.File, build: cli.File, place: Places)
+  | where(program: cli.File, recipes: cli.File, build: cli.File, place: PlaceArguments)
   // say what takes a build's bytes
   | explain(program: cli.File, recipes: cli.File, generation: Text)
 
-type Places = List<Text> where it.size > 0
+type PlaceArguments = List<Text> where it.size > 0
 
 data BuildOptions {
   out: cli.File,          // the folder that gets GENERATION.tbc for each generation
@@ -64,14 +64,14 @@ fn read_source(file: cli.File) -> Source {
       fail BadInput { message: "{path}: damaged at byte {e.offset}: {e.problem.message}" }
     }
 
-    return Source { program: take loaded.program, places: :offsets(take loaded.offsets) }
+    return Source { program: take loaded.program, numbering: :offsets(take loaded.offsets) }
   }
 
   text = bytes.utf8() else fail BadInput { message: "{path}: it's neither bytecode nor text" }
   (program, lines) = assembly.parse_with_lines(text) catch e { fail bad_syntax(path, e) }
 
   // A place has the name as it was given, where a Path would drop a "./" in the middle.
-  Source { program, places: :lines("{system.unquoted_line(file.text())}", lines) }
+  Source { program, numbering: :lines("{system.unquoted_line(file.text())}", lines) }
 }
 
 // This tries the recipes too.

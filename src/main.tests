@@ -996,7 +996,7 @@ test "where names just one twin only if the places show that it's that one" (see
     write_file("t.table", "generation g\n{Op.all.map(op => op.name).join(" ")}")
     expect run_command("build p.asm t.table -o out").exit_code == 0
     (parsed, lines) = assembly.parse_with_lines(assembly.print(program))
-    given = Source { program: parsed, places: :lines("p.asm", lines) }
+    given = Source { program: parsed, numbering: :lines("p.asm", lines) }
     expect run_command("where p.asm t.table out/g.tbc {places.join(" ")}") == printed(
       List.filled_by(positions.size, i => twin_lines(given, positions[i], positions.get(i + 1)))
     )

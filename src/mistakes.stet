@@ -34,10 +34,10 @@ pub fn find(known: Catalog) -> List<Mistake> {
 fn mistake_in(recipe: Recipe, heading: Heading) -> Mistake? {
   if heading.is_trusted { return none }
   difference = try trial.first_difference(recipe)
-  Mistake { line: heading.line, message: explain(recipe, heading.operands, difference) }
+  Mistake { line: heading.line, message: message_for(recipe, heading.operands, difference) }
 }
 
-fn explain(recipe: Recipe, names: [Text], difference: Difference) -> Text {
+fn message_for(recipe: Recipe, names: [Text], difference: Difference) -> Text {
   given = conditions(recipe, names, difference)
   opening = if given.is_empty() { "" } else { "with {listed(given)}, " }
   "this recipe for {recipe.op} is wrong: {opening}it {deeds(difference.of_recipe.behavior, names)}"

@@ -5,14 +5,14 @@ import ./helper
 import ./layout
 import ./recipe { Recipe }
 import ./refit
-import ./rewrite { Place, Survey }
+import ./rewrite { Missing, Survey }
 
 // All that doesn't depend on which helpers there are.
 pub type Planner {
   pub readonly program: read Program,
   pub readonly surveys: List<Survey>,
   graph: Frozen<Graph>,
-  places_by_node: List<Size>,
+  count_by_node: List<Size>,  // How many of the program's instructions each node is the site of.
   kept_bytes: Size,  // Those of the instructions that the generation has, with short jumps.
 
   // A helper may only call those before it, so helpers never call each other in a circle.
@@ -23,10 +23,10 @@ pub type Planner {
   claim @helper_graph.supported == @graph.supported
   claim @surveys.size == @program.routines.size
   claim every i, survey in @surveys { survey.is_of(@program.routines[i], @graph.supported) }
-  claim every node, places in @places_by_node {
-    if places > 0 {
+  claim every node, count in @count_by_node {
+    if count > 0 {
       any survey in @surveys {
-        any place in survey.places { place.placement.node == node }
+        any lacked in survey.missing { lacked.site_ref.node == node }
       }
     }
   }
@@ -79,13 +79,13 @@ pub fn Planner.new(program: Program, supported: Ops, recipes: [Recipe]) -> Plann
     surveys.push(rewrite.survey(edit graph, routine))
   }
 
-  var places_by_node = List<Size>.filled(graph.nodes.size, 0)
+  var count_by_node = List<Size>.filled(graph.nodes.size, 0)
   for survey in surveys {
-    for place in survey.places { places_by_node[place.placement.node] += 1 }
+    for lacked in survey.missing { count_by_node[lacked.site_ref.node] += 1 }
   }
 
   // Most choices of registers that are best with no helpers are best with any.
-  _ = refit.solve(edit graph, used_nodes(places_by_node), Ops {})
+  _ = refit.solve(edit graph, used_nodes(count_by_node), Ops {})
 
   var helper_graph = Graph(supported, recipes, program.routines.size)
   candidates = find_candidates(graph, edit helper_graph)
@@ -94,15 +94,15 @@ pub fn Planner.new(program: Program, supported: Ops, recipes: [Recipe]) -> Plann
     program,
     surveys,
     graph: Frozen.of(graph),
-    places_by_node,
+    count_by_node,
     kept_bytes,
     candidates,
     helper_graph: Frozen.of(helper_graph),
   }
 }
 
-fn used_nodes(places_by_node: [Size]) -> List<u32> {
-  List.filled_by(places_by_node.size, node => u32(node)).filter(node => places_by_node[node] > 0)
+fn used_nodes(count_by_node: [Size]) -> List<u32> {
+  List.filled_by(count_by_node.size, node => u32(node)).filter(node => count_by_node[node] > 0)
 }
 
 // Each helper comes after all that it could call, as those reach fewer instructions than it does.
@@ -146,19 +146,19 @@ fn bytes_kept(routine: Routine, supported: Ops) -> Size {
 
 fn Candidate.size(self, supported: Ops, choices: [Choice?]) -> Size? {
   var size = bytes_kept(@routine, supported)
-  for place in @survey.places { size += (try choices[place.placement.node]).size }
+  for lacked in @survey.missing { size += (try choices[lacked.site_ref.node]).size }
   size
 }
 
-// Whether some place has no choice.
+// Whether some missing instruction has no choice.
 pub spec fn has_gap(surveys: [Survey], choices: [Choice?]) -> Bool {
   any survey in surveys {
-    any place in survey.places { is_gap(place, choices) }
+    any lacked in survey.missing { is_gap(lacked, choices) }
   }
 }
 
-pub spec fn is_gap(place: Place, choices: [Choice?]) -> Bool {
-  place.placement.node < choices.size and choices[place.placement.node] is none
+pub spec fn is_gap(lacked: Missing, choices: [Choice?]) -> Bool {
+  lacked.site_ref.node < choices.size and choices[lacked.site_ref.node] is none
 }
 
 pub fn Planner.plan(self, wanted: Ops, effort: Effort = :thorough) -> Plan {
@@ -180,7 +180,7 @@ pub fn Planner.plan(self, wanted: Ops, effort: Effort = :thorough) -> Plan {
     bodies.push(Body { candidate: index, choices })
   }
 
-  choices = solve(edit graph, used_nodes(@places_by_node), helpers, effort)
+  choices = solve(edit graph, used_nodes(@count_by_node), helpers, effort)
   least_size = @least_size(choices, helper_bytes)
   Plan { wanted, helpers, graph, helper_graph, choices, bodies, least_size }
 }
@@ -198,8 +198,8 @@ fn Planner.least_size(self, choices: [Choice?], helper_bytes: Size) -> Size? {
   claim if result is none { has_gap(@surveys, choices) }
 
   var total = @kept_bytes + helper_bytes
-  for node, places in @places_by_node {
-    if places > 0 { total += places * (try choices[node]).size }
+  for node, count in @count_by_node {
+    if count > 0 { total += count * (try choices[node]).size }
   }
 
   total

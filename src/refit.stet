@@ -80,7 +80,7 @@ fn Round.is_cramped(edit self, graph: Graph, node: u32) -> Bool {
   choice = @choices[node] else return true
   Expansion { steps, has_added_steps, .. } = graph.expansions[choice.expansion]
   found = has_added_steps
-    or steps.any(step => step.placement is some(part) and @is_cramped(graph, part.node))
+    or steps.any(step => step.site_ref is some(part) and @is_cramped(graph, part.node))
   @cramped[node] = found
   found
 }

@@ -50,7 +50,7 @@ pub spec fn Reason.is_true_of(self, op: Op, supported: Ops, recipes: [Recipe]) -
   }
 }
 
-pub fn explain(op: Op, supported: Ops, recipes: [Recipe]) -> Reason {
+pub fn reason_for(op: Op, supported: Ops, recipes: [Recipe]) -> Reason {
   claim result.is_true_of(op, supported, recipes)
 
   reachable = reachable_ops(supported, recipes)

@@ -2,7 +2,7 @@ import ./samples
 
 fn why_no_rem(lines: Str) -> Text {
   parsed = samples.catalog_of("generation g; add mov push; {lines}")
-  explain(:rem, parsed.generations[0].supported, parsed.recipes).message()
+  reason_for(:rem, parsed.generations[0].supported, parsed.recipes).message()
 }
 
 test why_no_rem {

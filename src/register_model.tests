@@ -288,7 +288,7 @@ test "nor does one with any set of helpers" (seed: u32) {
   planned = planner.plan(Ops { bits: rng.next() & rng.next() })
   model.helpers = planned.helpers
   for i, place in places {
-    node = planner.surveys[i].places[0].placement.node
+    node = planner.surveys[i].missing[0].site_ref.node
     expect (place, planned.choices[node]?.size) == (place, model.smallest(place))
   }
 }

@@ -1,32 +1,34 @@
 // Writes a routine out with its missing instructions expanded, and its jumps and handlers repaired.
 import ./bytecode { Handler, Instruction, Ops, Register, Routine, uses_only }
-import ./chains { Choice, Graph, Placement }
+import ./chains { Choice, Graph, SiteRef }
 import ./layout
 import ./liveness { FlowGraph, is_error_target }
 import ./registers { no_registers }
 
 // What has to be known about a routine before its expansions are chosen.
 pub data Survey {
-  places: List<Place>,  // One for each instruction that the generation lacks, in order.
+  missing: List<Missing>,  // In order.
   error_targets: List<u32?>,
 }
 
-pub data Place { at: u32, placement: Placement }
+// An instruction that the generation lacks, by its position in the routine's code.
+pub data Missing { at: u32, site_ref: SiteRef }
 
-pub fn Survey.nodes(self) -> List<u32> { @places.map(place => place.placement.node) }
+pub fn Survey.nodes(self) -> List<u32> { @missing.map(lacked => lacked.site_ref.node) }
 
-// Whether the place's site needs each register that the routine can go on to read, by any way out.
-spec fn knows_needs(graph: Graph, flow: FlowGraph, place: Place) -> Bool {
-  Place { at, placement } = place
-  if at >= flow.code.size or at >= flow.error_targets.size or placement.node >= graph.nodes.size {
+// Whether the instruction's site needs each register that the routine can go on to read, by any way
+// out.
+spec fn knows_needs(graph: Graph, flow: FlowGraph, lacked: Missing) -> Bool {
+  Missing { at, site_ref } = lacked
+  if at >= flow.code.size or at >= flow.error_targets.size or site_ref.node >= graph.nodes.size {
     return false
   }
 
   Instruction { op, target, .. } = flow.code[at]
-  needs = graph.nodes[placement.node].site.needs
+  needs = graph.nodes[site_ref.node].site.needs
   every own: Register {
     every steps: Size {
-      real = placement.registers[own]
+      real = site_ref.registers[own]
       (if op.flow.continues and flow.is_read_within([no_registers], at + 1, real, steps) {
         needs.next.has(own)
       })
@@ -42,13 +44,13 @@ spec fn knows_needs(graph: Graph, flow: FlowGraph, place: Place) -> Bool {
   }
 }
 
-// Whether the places are those of the instructions that the generation lacks.
+// Whether `missing` has just the instructions that the generation lacks.
 pub spec fn Survey.is_of(self, routine: Routine, supported: Ops) -> Bool {
-  (every place in @places {
-    place.at < routine.code.size and not supported.has(routine.code[place.at].op)
+  (every lacked in @missing {
+    lacked.at < routine.code.size and not supported.has(routine.code[lacked.at].op)
   })
     and every at, instruction in routine.code {
-      supported.has(instruction.op) or any place in @places { place.at == at }
+      supported.has(instruction.op) or any lacked in @missing { lacked.at == at }
     }
 }
 
@@ -56,27 +58,31 @@ pub fn survey(edit graph: Graph, routine: Routine) -> Survey {
   claim graph.extends(old graph) and result.is_of(routine, graph.supported)
   claim result.error_targets.size == routine.code.size
   claim every at, target in result.error_targets { is_error_target(routine.handlers, at, target) }
-  claim every place in result.places {
-    knows_needs(graph, FlowGraph { code: routine.code, error_targets: result.error_targets }, place)
+  claim every lacked in result.missing {
+    knows_needs(
+      graph,
+      FlowGraph { code: routine.code, error_targets: result.error_targets },
+      lacked,
+    )
   }
 
   error_targets = liveness.error_targets(routine)
   flow = FlowGraph { code: routine.code, error_targets }
   live = flow.live([no_registers])
-  var places = List<Place>()
+  var missing = List<Missing>()
   for at, instruction in routine.code {
-    invariant every place in places { knows_needs(graph, flow, place) }
-    invariant every place in places {
-      place.at < at and not graph.supported.has(routine.code[place.at].op)
+    invariant every lacked in missing { knows_needs(graph, flow, lacked) }
+    invariant every lacked in missing {
+      lacked.at < at and not graph.supported.has(routine.code[lacked.at].op)
     }
 
     if graph.supported.has(instruction.op) { continue }
     number_size = layout.number_size(instruction.op, instruction.number)
-    placement = graph.add(instruction, number_size, flow.needs(live, at))
-    places.push(Place { at: u32(at), placement })
+    site_ref = graph.add(instruction, number_size, flow.needs(live, at))
+    missing.push(Missing { at: u32(at), site_ref })
   }
 
-  Survey { places, error_targets }
+  Survey { missing, error_targets }
 }
 
 // Until the end, targets are labels. The first labels are the original routine's positions.
@@ -124,7 +130,8 @@ spec fn is_span_of(
     }
 }
 
-// Every place has to have a choice. `helpers` has the position of each opcode's helper, if any.
+// Every missing instruction has to have a choice. `helpers` has the position of each opcode's
+// helper, if any.
 pub fn expand(
   routine: Routine,
   surveyed: Survey,
@@ -142,7 +149,7 @@ pub fn expand(
     if graph.supported.has(instruction.op) {
       writer.code.push(instruction)
     } else {
-      writer.replace(instruction, surveyed.places[replaced].placement, surveyed.error_targets[at])
+      writer.replace(instruction, surveyed.missing[replaced].site_ref, surveyed.error_targets[at])
       replaced += 1
     }
   }
@@ -176,12 +183,12 @@ spec fn Writer.extends(self, earlier: Writer) -> Bool {
 fn Writer.mark(edit self, label: Size) { @positions[label] = u32(@code.size) }
 
 // `on_error` is the label where the instruction's errors go.
-fn Writer.replace(edit self, instruction: Instruction, placement: Placement, on_error: u32?) {
+fn Writer.replace(edit self, instruction: Instruction, site_ref: SiteRef, on_error: u32?) {
   claim @graph.supported == old @graph.supported
   claim if uses_only(old @code, @graph.supported) { uses_only(@code, @graph.supported) }
   claim @extends(old self)
 
-  choice = @choices[placement.node] else panic("a chosen expansion's parts have choices too")
+  choice = @choices[site_ref.node] else panic("a chosen expansion's parts have choices too")
   if choice.size == 0 { return }  // There can be exponentially many empty steps.
 
   expansion = @graph.expansions[choice.expansion]
@@ -192,7 +199,7 @@ fn Writer.replace(edit self, instruction: Instruction, placement: Placement, on_
   for at, step in expansion.steps {
     @mark(first_label + at)
     if step.instruction.is_idle_move() { continue }
-    var real = step.instruction.renamed(placement.registers)
+    var real = step.instruction.renamed(site_ref.registers)
     match step.number {
       :own => {}
       :inherited => real.number = instruction.number
@@ -215,15 +222,15 @@ fn Writer.replace(edit self, instruction: Instruction, placement: Placement, on_
       continue
     }
 
-    part = step.placement else panic("a step that the generation lacks has a placement")
+    part = step.site_ref else panic("a step that the generation lacks refers to its site")
     var registers = part.registers
-    for edit register in registers { register = placement.registers[register] }
+    for edit register in registers { register = site_ref.registers[register] }
     var step_on_error = on_error
     if expansion.cleanup is some(cleanup) and cleanup.start <= at < cleanup.end {
       step_on_error = first_label + cleanup.target
     }
 
-    @replace(real, Placement { node: part.node, registers }, step_on_error)
+    @replace(real, SiteRef { node: part.node, registers }, step_on_error)
   }
 
   @mark(first_label + step_count)

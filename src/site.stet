@@ -1,5 +1,6 @@
-// Places where an instruction has to be replaced. Two places that differ only in the names of their
-// registers are the same site, so even a huge program has few, and each is solved once.
+// A site is an instruction that has to be replaced, with what's needed after it. Two that differ
+// only in the names of their registers are the same site, so even a huge program has few, and each
+// is solved once.
 import ./bytecode { Instruction, Register, Renaming, register_count }
 import ./liveness { Needs }
 import ./registers { Registers, no_registers, written_by }

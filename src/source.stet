@@ -1,15 +1,15 @@
 // A program, and where each of its instructions is in the file that it came from.
 import ./bytecode { Position, Program }
 
-pub data Source { program: Program, places: Places }
+pub data Source { program: Program, numbering: Numbering }
 
-// Each has a list for each routine, with an item for each instruction.
-pub type Places = lines(file: Text, List<List<Int>>) | offsets(List<List<u32>>)
+// The line or the offset of each instruction of each routine.
+pub type Numbering = lines(file: Text, List<List<Int>>) | offsets(List<List<u32>>)
 
 // FILE:LINE in assembly, and ROUTINE:OFFSET in bytecode.
 pub fn Source.place(self, position: Position) -> Text {
   Position { routine, at } = position
-  match @places {
+  match @numbering {
     :lines(file, lines) => "{file}:{lines[routine][at]}"
     :offsets(offsets) => "{routine}:{offsets[routine][at]}"
   }

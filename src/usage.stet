@@ -37,6 +37,6 @@ fn Walk.visit(edit self, node: u32) {
   for step in expansion.steps {
     if step.instruction.op is :push { @borrows = true }
     if step.number is :helper { @used.add(:helper(@graph.nodes[node].site.instruction.op)) }
-    if step.placement is some(part) { @visit(part.node) }
+    if step.site_ref is some(part) { @visit(part.node) }
   }
 }

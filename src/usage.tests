@@ -9,7 +9,7 @@ fn used_by(source: Str, lines: Str, helpers: [Op] = []) -> Text {
   planner = Planner(program, known.generations[0].supported, known.recipes)
   var wanted = Ops {}
   for op in helpers { wanted.add(op) }
-  node = planner.surveys[0].places[0].placement.node
+  node = planner.surveys[0].missing[0].site_ref.node
   planned = planner.plan(wanted)
   text(planned.graph, planned.choices, [node], known)
 }

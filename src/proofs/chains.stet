@@ -30,7 +30,7 @@ spec fn Graph.is_tallied(
 
 proof fn nothing_settled(steps: [Step], settled: [Choice?]) {
   require every choice in settled { choice is none }
-  claim unsized_count(steps, settled) == steps.count(step => step.placement is not none)
+  claim unsized_count(steps, settled) == steps.count(step => step.site_ref is not none)
   claim parts_size(steps, settled) == 0
 }
 

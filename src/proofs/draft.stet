@@ -21,7 +21,7 @@ spec fn code_of(draft: Draft) -> [Instruction] { draft.steps.map(step => step.in
 
 proof fn way_out_keeps(
   draft: Draft,
-  place: Place,
+  replaced: Replaced,
   at: Int,
   stack: [Register],
   exit: Int,
@@ -31,17 +31,19 @@ proof fn way_out_keeps(
 ) {
   require 0 <= exit <= 2 and is_way_out(code_of(draft), at, stack, exit)
   require every register: Register {
-    if spoiled.has(register) and place.needs_at(exit, has_failed, register) { stack.has(register) }
+    if spoiled.has(register) and replaced.needs_at(exit, has_failed, register) {
+      stack.has(register)
+    }
   }
 
-  claim draft.keeps_from(place, at, stack, spoiled, has_failed, steps)
+  claim draft.keeps_from(replaced, at, stack, spoiled, has_failed, steps)
   decreases steps
 
   if steps > 0 and stack.last() is some(top) {
     rest = stack[..stack.size - 1]
     way_out_keeps(
       draft,
-      place,
+      replaced,
       at + 1,
       rest,
       exit,
@@ -64,13 +66,13 @@ spec fn is_end_of_body(code: [Instruction], at: Int, borrowed: [Register], op: O
 // What `wrap` makes.
 spec fn is_wrapped(
   draft: Draft,
-  place: Place,
+  replaced: Replaced,
   body: [Instruction],
   assignment: Assignment,
 ) -> Bool {
   code = code_of(draft)
   borrowed = assignment.borrowed
-  op = place.instruction.op
+  op = replaced.instruction.op
   start = borrowed.size
   end = start + body.size
   end <= code.size
@@ -80,14 +82,14 @@ spec fn is_wrapped(
       or (end < code.size
         and code[end].op is :mov
         and op.has_result
-        and code[end].registers[0] == place.instruction.registers[0]
+        and code[end].registers[0] == replaced.instruction.registers[0]
         and is_way_out(code, end + 1, borrowed, 0)))
     and if draft.cleanup is some(cleanup) {
       cleanup.start == start
         and cleanup.end == end
         and is_way_out(code, cleanup.target, borrowed, 2)
     } else {
-      place.needs.error is none
+      replaced.needs.error is none
         or borrowed.is_empty()
         or every step in body { not step.op.can_fail }
     }
@@ -119,7 +121,7 @@ spec fn is_placed(
 // Whether all that's spoiled will be restored, or is needed by nothing within reach of `at`.
 spec fn is_harmless(
   spoiled: Registers,
-  place: Place,
+  replaced: Replaced,
   borrowed: [Register],
   body: [Instruction],
   at: Int,
@@ -127,24 +129,24 @@ spec fn is_harmless(
 ) -> Bool {
   every register: Register {
     if spoiled.has(register) and not borrowed.has(register) {
-      not outlasts(place.instruction, place.needs, register)
-        and not (handler_needs(place.needs, register) and may_fail(body, at, steps))
+      not outlasts(replaced.instruction, replaced.needs, register)
+        and not (handler_needs(replaced.needs, register) and may_fail(body, at, steps))
     }
   }
 }
 
 proof fn end_of_body_keeps(
   draft: Draft,
-  place: Place,
+  replaced: Replaced,
   body: [Instruction],
   assignment: Assignment,
   spoiled: Registers,
   steps: Int,
 ) {
-  require is_wrapped(draft, place, body, assignment)
-  require is_harmless(spoiled, place, assignment.borrowed, body, body.size, steps)
+  require is_wrapped(draft, replaced, body, assignment)
+  require is_harmless(spoiled, replaced, assignment.borrowed, body, body.size, steps)
   claim draft.keeps_from(
-    place,
+    replaced,
     assignment.borrowed.size + body.size,
     assignment.borrowed,
     spoiled,
@@ -156,32 +158,32 @@ proof fn end_of_body_keeps(
   code = code_of(draft)
   end = borrowed.size + body.size
   if is_way_out(code, end, borrowed, 0) {
-    way_out_keeps(draft, place, end, borrowed, 0, spoiled, false, steps)
+    way_out_keeps(draft, replaced, end, borrowed, 0, spoiled, false, steps)
   } else if is_way_out(code, end, borrowed, 1) {
-    way_out_keeps(draft, place, end, borrowed, 1, spoiled, false, steps)
+    way_out_keeps(draft, replaced, end, borrowed, 1, spoiled, false, steps)
   } else if is_way_out(code, end, borrowed, 2) {
-    way_out_keeps(draft, place, end, borrowed, 2, spoiled, false, steps)
+    way_out_keeps(draft, replaced, end, borrowed, 2, spoiled, false, steps)
   } else if end < code.size {
     moved = spoiled.union(written_by(code[end]))
-    way_out_keeps(draft, place, end + 1, borrowed, 0, moved, false, steps - 1)
+    way_out_keeps(draft, replaced, end + 1, borrowed, 0, moved, false, steps - 1)
   }
 }
 
 proof fn body_keeps(
   draft: Draft,
-  place: Place,
+  replaced: Replaced,
   body: [Instruction],
   assignment: Assignment,
   at: Int,
   spoiled: Registers,
   steps: Size,
 ) {
-  require is_wrapped(draft, place, body, assignment) and 0 <= at <= body.size
+  require is_wrapped(draft, replaced, body, assignment) and 0 <= at <= body.size
   require every step in body { step.op is not :push | :pop }
-  require spares_needs(body, assignment, place.instruction, place.needs)
-  require is_harmless(spoiled, place, assignment.borrowed, body, at, steps)
+  require spares_needs(body, assignment, replaced.instruction, replaced.needs)
+  require is_harmless(spoiled, replaced, assignment.borrowed, body, at, steps)
   claim draft.keeps_from(
-    place,
+    replaced,
     assignment.borrowed.size + at,
     assignment.borrowed,
     spoiled,
@@ -193,26 +195,26 @@ proof fn body_keeps(
   borrowed = assignment.borrowed
   code = code_of(draft)
   if at == body.size {
-    end_of_body_keeps(draft, place, body, assignment, spoiled, steps)
+    end_of_body_keeps(draft, replaced, body, assignment, spoiled, steps)
   } else if steps > 0 {
     step = body[at]
     placed = code[borrowed.size + at]
     if step.op.flow.continues {
       written = spoiled.union(written_by(placed))
-      body_keeps(draft, place, body, assignment, at + 1, written, steps - 1)
+      body_keeps(draft, replaced, body, assignment, at + 1, written, steps - 1)
     }
 
     if step.op.flow.jumps {
       if step.target <= body.size {
-        body_keeps(draft, place, body, assignment, step.target, spoiled, steps - 1)
+        body_keeps(draft, replaced, body, assignment, step.target, spoiled, steps - 1)
       } else if is_way_out(code, placed.target, borrowed, 1) {
-        way_out_keeps(draft, place, placed.target, borrowed, 1, spoiled, false, steps - 1)
+        way_out_keeps(draft, replaced, placed.target, borrowed, 1, spoiled, false, steps - 1)
       }
     }
 
-    if step.op.can_fail and place.needs.error is not none {
+    if step.op.can_fail and replaced.needs.error is not none {
       if draft.cleanup is some(cleanup) {
-        way_out_keeps(draft, place, cleanup.target, borrowed, 2, spoiled, true, steps - 1)
+        way_out_keeps(draft, replaced, cleanup.target, borrowed, 2, spoiled, true, steps - 1)
       }
     }
   }
@@ -220,23 +222,23 @@ proof fn body_keeps(
 
 proof fn pushes_keep(
   draft: Draft,
-  place: Place,
+  replaced: Replaced,
   body: [Instruction],
   assignment: Assignment,
   at: Int,
   steps: Size,
 ) {
-  require is_wrapped(draft, place, body, assignment) and 0 <= at <= assignment.borrowed.size
+  require is_wrapped(draft, replaced, body, assignment) and 0 <= at <= assignment.borrowed.size
   require every step in body { step.op is not :push | :pop }
-  require spares_needs(body, assignment, place.instruction, place.needs)
-  claim draft.keeps_from(place, at, assignment.borrowed[..at], no_registers, false, steps)
+  require spares_needs(body, assignment, replaced.instruction, replaced.needs)
+  claim draft.keeps_from(replaced, at, assignment.borrowed[..at], no_registers, false, steps)
   decreases steps
 
   borrowed = assignment.borrowed
   if at == borrowed.size {
-    body_keeps(draft, place, body, assignment, 0, no_registers, steps)
+    body_keeps(draft, replaced, body, assignment, 0, no_registers, steps)
   } else if steps > 0 {
-    pushes_keep(draft, place, body, assignment, at + 1, steps - 1)
+    pushes_keep(draft, replaced, body, assignment, at + 1, steps - 1)
   }
 }
 
