@@ -6,7 +6,7 @@ import ./bytecode { Instruction, Op, Ops, Program, Register, Routine }
 import ./image
 import ./machine
 import ./recipe { Recipe }
-import ./samples
+import ./samples { outputs }
 
 // Whether some chain leads from each instruction to those in `known`. No chain has to be longer
 // than there are instructions.
@@ -117,14 +117,13 @@ test "with no recipe, only an idle move is built, whichever registers are in use
   operands: List<[Register; 4]> = [[1, 1, 1, 1], [1, 2, 1, 1], [0, 1, 2, 3]]
   for registers in operands {
     for in_use in [0, 2, 16] {
-      outputs =
-        List.filled_by(in_use, i => Instruction { op: :output, registers: [u8(i), 0, 0, 0] })
+      reads = List.filled_by(in_use, i => Instruction { op: :output, registers: [u8(i), 0, 0, 0] })
       var first = Instruction { op, target: u32(op.flow.jumps) }
       first.registers[..op.registers()].copy_from(registers[..op.registers()])
-      program = Program { routines: [Routine { name: "main", code: [first] + outputs }] }
+      program = Program { routines: [Routine { name: "main", code: [first] + reads }] }
       is_idle = op is :mov and registers[0] == registers[1]
       expect checked_build(program, supported, []).map(built => copy built.routines[0].code)
-        == if is_idle { outputs } else { none }
+        == if is_idle { reads } else { none }
     }
   }
 }
@@ -138,9 +137,8 @@ const without_jmp = "generation g; input output ret li lt add sub div jz jnz pus
 
 test "the jumps that an expansion adds are replaced too, on every way out" {
   inputs = List.filled_by(16, i => "input r{i}").join(";")
-  outputs = List.filled_by(15, i => "output r{i + 1}").join(";")
   line = each("jlt r0 r1 away", "handle at after away; at: check r0 r1; after:")
-  source = "{inputs}; {line}; output r1; away: {outputs}"
+  source = "{inputs}; {line}; output r1; away: {outputs(first: 1)}"
   table = samples.catalog_of(without_jmp)
   program = samples.program_of(source)
   rebuilt = checked_build(program, table.generations[0].supported, table.recipes)

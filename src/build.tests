@@ -1,6 +1,8 @@
 import random
 import ./machine
-import ./samples { catalog_of, edge_values, example_catalog, expect_same_runs, program_of }
+import ./samples {
+  catalog_of, edge_values, example_catalog, expect_same_runs, outputs, program_of, short_mul,
+}
 
 // Returns the build as a terminal would load it, having checked that it can.
 fn built(program: Program, supported: Ops, recipes: [Recipe]) -> Program {
@@ -101,9 +103,8 @@ test "bad recipes don't matter if the program doesn't need them" {
 
 test "a build is refused rather than overwrite a value" {
   lines = "generation g; li sub output; recipe neg d a; li t 0; sub d t a"
-  outputs = List.filled_by(16, register => "output r{register}")
-  expect built_for_table("neg r0 r0; {outputs[..15].join(";")}", lines) succeeds
-  expect built_for_table("neg r0 r0; {outputs.join(";")}", lines) fails :unbuildable([
+  expect built_for_table("neg r0 r0; {outputs(last: 14)}", lines) succeeds
+  expect built_for_table("neg r0 r0; {outputs()}", lines) fails :unbuildable([
     Obstacle { op: :neg, reason: :no_room(_), .. },
   ])
 }
@@ -111,17 +112,15 @@ test "a build is refused rather than overwrite a value" {
 test "nothing is borrowed or refused where the result and the scratch can change places" {
   lines = "generation g; clear mov jge sub output {each("", "push pop")}"
     + "; recipe abs d a; clear zero; mov d a; jge d zero done; sub d zero d; done:"
-  outputs = List.filled_by(15, i => "output r{i + 1}").join(";")
-  expect built_for_table("abs r1 r0; {outputs}", lines)
-    == program_of("clear r1; jge r0 r1 done; sub r0 r1 r0; done: mov r1 r0; {outputs}")
+  expect built_for_table("abs r1 r0; {outputs(first: 1)}", lines)
+    == program_of("clear r1; jge r0 r1 done; sub r0 r1 r0; done: mov r1 r0; {outputs(first: 1)}")
 }
 
 test "a step that ignores its input takes whichever register suits its own recipe" {
   lines = "generation g; band add sub output; recipe clear d; bxor d unset unset"
     + "; recipe bxor d a b; band t a b; add t t t; sub t a t; add d t b"
-  outputs = List.filled_by(16, register => "output r{register}").join(";")
-  expect built_for_table("clear r0; {outputs}", lines)
-    == program_of("band r0 r1 r1; add r0 r0 r0; sub r0 r1 r0; add r0 r0 r1; {outputs}")
+  expect built_for_table("clear r0; {outputs()}", lines)
+    == program_of("band r0 r1 r1; add r0 r0 r0; sub r0 r1 r0; add r0 r0 r1; {outputs()}")
 }
 
 // Recipes in which each instruction takes 30 of the next.
@@ -147,16 +146,13 @@ fn helpers_used(source: Str, lines: Str) -> Text {
   Op.all.filter(op => made.helpers.has(op)).map(op => op.name).join(" ")
 }
 
-// In place this takes 6 bytes. A call takes 4, and the helper 6 + 2 for its ret + 2 for its header.
-const short_mul = "generation g; add ret call2; recipe mul d a b; add d a b; add d d d"
-
 test "a helper is used from the first place where it saves a byte, and not for a tie" {
-  expect helpers_used("mul r0 r1 r2;".repeat(5), short_mul) == ""
-  expect helpers_used("mul r0 r1 r2;".repeat(6), short_mul) == "mul"
+  expect helpers_used("mul r0 r1 r2;".repeat(5), short_mul()) == ""
+  expect helpers_used("mul r0 r1 r2;".repeat(6), short_mul()) == "mul"
 }
 
 test "a helper that seems to pay is dropped if its real position makes calls longer" {
-  lines = "{short_mul}; recipe bor d a b; add d a b; add d d d"
+  lines = "{short_mul()}; recipe bor d a b; add d a b; add d d d"
   source = "mul r0 r1 r2; bor r0 r1 r2;".repeat(6)
   others = List.filled_by(126, i => "routine other{i}").join(";")
   expect helpers_used(source, lines) == "mul bor"
@@ -164,7 +160,8 @@ test "a helper that seems to pay is dropped if its real position makes calls lon
 }
 
 test "a generation that can't call or can't return gets no helpers" {
-  expect helpers_used("mul r0 r1 r2;".repeat(50), short_mul.replace(each("ret", "call2"), "")) == ""
+  expect helpers_used("mul r0 r1 r2;".repeat(50), short_mul().replace(each("ret", "call2"), ""))
+    == ""
 }
 
 test "helpers that call helpers bring an enormous expansion down to size" {

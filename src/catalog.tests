@@ -1,15 +1,14 @@
 import ./recipe { kept_for_handler }
-
-fn parse_lines(source: Str) -> Catalog { parse(source.replace(";", "\n")) }
+import ./samples { catalog_of }
 
 test "a generation lists instructions and earlier generations" {
-  catalog = parse_lines("generation old; add sub; li; generation new; old mul")
+  catalog = catalog_of("generation old; add sub; li; generation new; old mul")
   expect catalog.generations.map(each_one => Op.all.filter(op => each_one.supported.has(op)))
     == [[:li, :add, :sub], [:li, :add, :sub, :mul]]
 }
 
 test "a recipe's names become variables, exits and inherited numbers" {
-  [only] = parse_lines(
+  [only] = catalog_of(
     "generation g; recipe jeqi a k to; li t k; jz t skip; jeq a t to; skip:"
   ).recipes else panic("there's one recipe")
 
@@ -23,15 +22,15 @@ test "a recipe's names become variables, exits and inherited numbers" {
 
 test "a result that's written early conflicts with later inputs, and with a handler's values" {
   source = "generation g; recipe rem d a b; mov d a; div t d b; mul t t b; sub d d t"
-  conflicts = parse_lines(source).recipes[0].conflicts
+  conflicts = catalog_of(source).recipes[0].conflicts
   expect not conflicts[0].has(1) and conflicts[0].has(2) and conflicts[0].has(3)
   expect conflicts[0].has(kept_for_handler) and not conflicts[3].has(kept_for_handler)
 }
 
 test "a trusted recipe is like any other, apart from its heading" {
   source = "generation g; recipe jeqi a k to; li t k; jeq a t to; recipe nop"
-  marked = parse_lines(source.replace("recipe jeqi", "trusted recipe jeqi"))
-  expect marked.recipes == parse_lines(source).recipes
+  marked = catalog_of(source.replace("recipe jeqi", "trusted recipe jeqi"))
+  expect marked.recipes == catalog_of(source).recipes
   expect marked.headings == [
     Heading { line: 2, operands: ["a", "k", "to"], is_trusted: true },
     Heading { line: 5, operands: [], is_trusted: false },
@@ -39,12 +38,12 @@ test "a trusted recipe is like any other, apart from its heading" {
 }
 
 test "a generation may be called trusted" {
-  catalog = parse_lines("generation trusted; add; generation new; trusted mul; trusted")
+  catalog = catalog_of("generation trusted; add; generation new; trusted mul; trusted")
   expect Op.all.filter(op => catalog.generations[1].supported.has(op)) == [:add, :mul]
 }
 
 fn error_of(source: Str) -> Text {
-  _ = parse_lines(source) catch e { return "{e.line}: {e.message}" }
+  _ = catalog_of(source) catch e { return "{e.line}: {e.message}" }
   "none"
 }
 
@@ -80,9 +79,7 @@ test "a recipe has at most 15 registers" {
     == "16: a recipe can't have more than 15 registers"
 }
 
-const example_table: [u8] = embed "../examples/terminals.table"
-
 test "the example table has four generations, and the newest understands everything" {
-  generations = parse(example_table.utf8_lossy()).generations
+  generations = samples.example_catalog().generations
   expect generations.size == 4 and Op.all.all(op => generations[3].supported.has(op))
 }

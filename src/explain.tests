@@ -2,7 +2,7 @@ import random
 import ./assembly
 import ./bytecode { Ops }
 import ./image
-import ./samples
+import ./samples { nested_mul, outputs, short_mul }
 import ./twins
 
 fn lines_for(text: Str, supported: Ops, known: Catalog) -> List<Text> {
@@ -46,16 +46,13 @@ test "each kept routine lists its own twins, in the program's order" {
   ]
 }
 
-// In place, mul takes 6 bytes. A call takes 4, and the helper 10.
-const short_mul = "generation g; add li ret call2; recipe mul d a b; add d a b; add d d d"
-
 test "a helper's line counts its calls, and not a constant that's its position" {
-  expect explained("li r0 1; {"mul r0 r1 r2;".repeat(6)}", short_mul).last()
+  expect explained("li r0 1; {"mul r0 r1 r2;".repeat(6)}", short_mul(also: "li")).last()
     == "routine 1, helper mul: 10 bytes, 6 calls, saves 2 bytes, mul@3"
 }
 
 test "what a helper saves counts the size fields and the jumps that would grow" {
-  lines = short_mul.replace("li", "jmp")
+  lines = short_mul(also: "jmp")
   expect explained("jmp end; {"mul r0 r1 r2;".repeat(11)} end:", lines).last()
     == "routine 1, helper mul: 10 bytes, 11 calls, saves 13 bytes, mul@3"
   expect explained("mul r0 r1 r2;".repeat(1000), lines).last()
@@ -65,9 +62,7 @@ test "what a helper saves counts the size fields and the jumps that would grow" 
 }
 
 test "calls from other helpers count, and those helpers stay when one is left out" {
-  lines = "generation g; add ret call2; recipe bor d a b; add d a b; add d d d; add d d d"
-    + "; recipe mul d a b; bor d a b; bor d d d; bor d d d"
-  expect explained("mul r0 r1 r2;".repeat(4), lines)[5..] == [
+  expect explained("mul r0 r1 r2;".repeat(4), nested_mul)[5..] == [
     "routine 1, helper bor: 13 bytes, 3 calls, saves 2 bytes, bor@3",
     "routine 2, helper mul: 16 bytes, 4 calls, saves 16 bytes, mul@7, helper bor",
   ]
@@ -75,8 +70,7 @@ test "calls from other helpers count, and those helpers stay when one is left ou
 
 test "a helper is needed if there's no register for the instruction in place" {
   lines = "generation g; li sub output ret call1; recipe neg d a; li t 0; sub d t a"
-  outputs = List.filled_by(16, register => "output r{register}").join(";")
-  expect explained("neg r0 r0; {outputs}", lines).last()
+  expect explained("neg r0 r0; {outputs()}", lines).last()
     == "routine 1, helper neg: 10 bytes, 1 call, needed, neg@3"
 }
 

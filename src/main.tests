@@ -5,7 +5,7 @@ import server/scenarios {
   CommandResult, main_host, read_file, read_file_bytes, run_command, write_file,
 }
 import ./bytecode { Op, Position }
-import ./samples
+import ./samples { example_table, outputs, short_mul }
 import ./slips
 
 fn with_tool(scene: fn()) { scenarios.run(main, autostart: false, scene) }
@@ -100,12 +100,11 @@ test "a program may be bytecode" with scenarios {
 }
 
 const bill: [u8] = embed "../examples/bill.asm"
-const terminals: [u8] = embed "../examples/terminals.table"
 
 test "every generation's build of the example prints the same bills" with scenarios {
   with_tool(() => {
     write_file("bill.asm", bill)
-    write_file("terminals.table", terminals)
+    write_file("terminals.table", example_table)
     expect run_command("build bill.asm terminals.table -o out").exit_code == 0
     for name in ["bill.asm", "out/gen1.tbc", "out/gen2.tbc", "out/gen3.tbc", "out/gen4.tbc"] {
       expect run_command("run {name} 4 1250 3 475 2").stdout == "3450\n345\n248\n3353\n838\n1\n"
@@ -169,10 +168,10 @@ test "a build changes the chosen generations' files, and nothing else on the dis
   folder = each("out", "new/folder")
   only = each("", "--only gen2", "--only gen4 --only gen1")
   program = assembly.parse(bill.utf8_lossy())
-  known = catalog.parse(terminals.utf8_lossy())
+  known = samples.example_catalog()
   with_tool(() => {
     write_file("bill.asm", bill)
-    write_file("terminals.table", terminals)
+    write_file("terminals.table", example_table)
     for name in ["gen1.tbc", "gen2.tbc", "notes"] { write_file("out/{name}", "old") }
     var expected = files_on_disk()
     for generation in known.generations {
@@ -347,7 +346,7 @@ test "a recipe is refused if it fails where its instruction doesn't" with scenar
 }
 
 test "a div that takes its sign from the wrong register is refused" with scenarios {
-  table = terminals.utf8_lossy().replace("jge sign, zero, done", "jge sign, t, done")
+  table = example_table.utf8_lossy().replace("jge sign, zero, done", "jge sign, t, done")
   with_tool(() => {
     write_file("bill.asm", bill)
     write_file("t.table", table)
@@ -406,12 +405,11 @@ test "a right recipe that's too slow is refused, unless it's trusted" with scena
 }
 
 test "a chain of recipes that fits the one free register needs no move or push" with scenarios {
-  outputs = List.filled_by(15, register => "output r{register}").join(";")
   table = "generation bare; input output li add sub; generation stack; bare push pop"
     + "; generation moves; bare mov; recipe neg d, a; li d, 0; sub d, d, a"
     + "; recipe bnot d, a; neg t, a; li m, -1; add d, t, m"
   with_tool(() => {
-    expect build_lines("input r0; bnot r0, r0; {outputs}", table) == printed([
+    expect build_lines("input r0; bnot r0, r0; {outputs(last: 14)}", table) == printed([
       "bare: 51 bytes, 1 instruction replaced, no helpers",
       "stack: 51 bytes, 1 instruction replaced, no helpers",
       "moves: 51 bytes, 1 instruction replaced, no helpers",
@@ -691,8 +689,7 @@ test "explain describes the build of assembly or of bytecode, and writes nothing
 }
 
 test "explain lists expansions that are empty, and those that borrow" with scenarios {
-  outputs = List.filled_by(16, register => "output r{register}").join(";")
-  program = "input r0; mov r1, r1; check r0, r1; neg r0, r0; {outputs}"
+  program = "input r0; mov r1, r1; check r0, r1; neg r0, r0; {outputs()}"
   table = "generation old; input output li sub push pop;"
     + "; recipe neg d, a; clear zero; sub d, zero, a;"
     + "; recipe clear d; li d, 0;; trusted recipe check a, b"
@@ -710,10 +707,9 @@ test "explain lists expansions that are empty, and those that borrow" with scena
 }
 
 test "explain says that a helper is needed if no register is free" with scenarios {
-  outputs = List.filled_by(16, register => "output r{register}").join(";")
   table = "generation old; output li sub call1 ret;; recipe neg d, a; li zero, 0; sub d, zero, a"
   with_tool(() => {
-    expect build_lines("neg r0, r0; {outputs}", table).exit_code == 0
+    expect build_lines("neg r0, r0; {outputs()}", table).exit_code == 0
     expect run_command("explain p.asm t.table old") == printed([
       "old: 52 bytes, 1 instruction replaced, helpers for neg",
       "routine 0, main: 37 bytes",
@@ -872,7 +868,7 @@ test "routines that differ in one thing are all built" with scenarios {
 }
 
 test "a dropped twin's instructions neither count nor pay for a helper" with scenarios {
-  table = "generation g; add ret call2; trusted recipe mul d a b; add d a b; add d d d"
+  table = short_mul().replace("recipe", "trusted recipe")
   (four, six) = ("mul r0 r1 r2;".repeat(4), "mul r0 r1 r2;".repeat(6))
   copies = List.filled_by(1000, i => "routine copy{i}; {four}").join("")
   with_tool(() => {

@@ -5,7 +5,7 @@ import ./build
 import ./bytecode { Op, Ops }
 import ./image
 import ./plan { Planner }
-import ./samples
+import ./samples { outputs_of, pick }
 import ./size_model { short_sizes }
 
 const always_there: [Op] = [:li, :add, :add, :check, :jlt]
@@ -159,8 +159,6 @@ fn Model.by_homes(edit self, way: Way, place: Place, homes: [Int]) -> Int? {
 
 // ## Drawing tables and places, and writing them as text
 
-fn pick<T: Copy>(edit rng: Rng, choices: [T]) -> T { choices[rng.below(choices.size)] }
-
 fn random_way(edit rng: Rng, op: Op, plain: [Op], earlier: [Op]) -> Way {
   first_scratch = op.registers()
   names = first_scratch + 1 + rng.below(3)
@@ -218,7 +216,7 @@ fn Place.source(self, line: Str) -> Text {
   others = List.filled_by(16, i => i)[@visible()..].map(it => it)
   var text = "at: {line}"
   for (label, needed) in [("after", @next), ("to", @jump), ("failed", @error else [])] {
-    text.add("; {label}: {(needed + others).map(it => "output r{it};").join("")} halt")
+    text.add("; {label}: {outputs_of(needed + others)}; halt")
   }
 
   if @error is none { text } else { "handle at to failed; {text}" }

@@ -6,7 +6,7 @@ import ./catalog { Catalog }
 import ./machine
 import ./recipe { Recipe }
 
-const example_table: [u8] = embed "../examples/terminals.table"
+pub const example_table: [u8] = embed "../examples/terminals.table"
 
 pub fn example_catalog() -> Catalog { catalog.parse(example_table.utf8_lossy()) }
 
@@ -16,6 +16,24 @@ pub fn catalog_of(source: Str) -> Catalog { catalog.parse(source.replace(";", "\
 pub fn program_of(source: Str) -> Program {
   assembly.parse("routine main\n{source.replace(";", "\n")}")
 }
+
+// Lines that read these registers, so that none of them is free for scratch.
+pub fn outputs_of(registers: [Int]) -> Text { registers.map(it => "output r{it}").join(";") }
+
+pub fn outputs(first: Int = 0, last: Int = 15) -> Text {
+  outputs_of(List.filled_by(last + 1 - first, i => first + i))
+}
+
+// In place, this mul takes 6 bytes. A call takes 4, and the helper 10 with its ret and its header.
+// The generation `also` has these instructions.
+pub fn short_mul(also: Str = "") -> Text {
+  "generation g; add ret call2 {also}; recipe mul d a b; add d a b; add d d d"
+}
+
+// Four of this mul pay for a helper, which calls one for bor.
+pub const nested_mul = "generation g; add ret call2"
+  + "; recipe bor d a b; add d a b; add d d d; add d d d"
+  + "; recipe mul d a b; bor d a b; bor d d d; bor d d d"
 
 // True recipes for what every generation of the example has. Most of them need scratch.
 pub fn basic_recipes() -> List<Recipe> {
@@ -32,6 +50,8 @@ pub fn basic_recipes() -> List<Recipe> {
       + "; recipe lt d a b; li d 1; jlt a b done; clear d; done:"
   ).recipes
 }
+
+pub fn pick<T: Copy>(edit rng: Rng, choices: [T]) -> T { choices[rng.below(choices.size)] }
 
 pub const edge_values: [i32] = [0, 1, -1, 2, 7, -100, 33, 2147483647, -2147483648]
 

@@ -3,7 +3,7 @@
 import random { Rng }
 import ./build
 import ./image
-import ./samples
+import ./samples { outputs_of }
 
 // A recipe for `div`. Variable 0 is the result, 1 and 2 are the inputs, and the rest are scratch.
 const variable_count = 6
@@ -99,7 +99,7 @@ fn built(lines: [Line], place: Place) -> (Int, Int)? {
   table = samples.catalog_of(source)
   program = samples.program_of(
     "handle at after failed; at: div {place.operands.map(it => "r{it}").join(" ")}"
-      + "; after: {outputs(place.kept)}; halt; failed: {outputs(place.for_handler)}"
+      + "; after: {outputs_of(place.kept)}; halt; failed: {outputs_of(place.for_handler)}"
   )
 
   made = build.make(program, table.generations[0].supported, table.recipes) catch :unbuildable(_) {
@@ -109,8 +109,6 @@ fn built(lines: [Line], place: Place) -> (Int, Int)? {
   code = image.decode(made.bytes).routines[0].code
   (code.count(it => it.op is :push), code.count(it => it.op is :mov))
 }
-
-fn outputs(registers: [Int]) -> Text { registers.map(it => "output r{it}").join(";") }
 
 test "a recipe borrows as few registers as it can, and is refused only if it can't fit" (
   seed: u32,

@@ -9,6 +9,7 @@ import ./build
 import ./bytecode { Op, Program }
 import ./catalog
 import ./image
+import ./samples { pick }
 
 const always_there = "li add store input output"
 const lacked: [Op] = [:mul, :bor, :div, :rem, :check, :addi, :muli, :jlt, :jge]
@@ -187,8 +188,6 @@ fn smallest_in_any_order(ways: [Way], means: Means, places: [Place], helpers: [O
 }
 
 // ## Drawing tables and programs, and writing them as text
-
-fn pick<T: Copy>(edit rng: Rng, choices: [T]) -> T { choices[rng.below(choices.size)] }
 
 fn random_constant(edit rng: Rng, op: Op) -> Constant? {
   if op.number is :constant and rng.chance(0.6) { none } else { pick(edit rng, Constant.all) }

@@ -1,7 +1,7 @@
 import random { Rng }
 import ./bytecode { Program }
 import ./machine
-import ./samples
+import ./samples { nested_mul, outputs }
 
 // The origin of each instruction of the build, with a | between routines.
 fn origins(source: Str, lines: Str) -> Text {
@@ -31,15 +31,13 @@ test "an instruction that comes to nothing is the origin of nothing" {
 test "pushes, pops and the tidying up after an error belong to the instruction" {
   lines = "generation g; push pop mov jmp output div mul sub"
     + "; recipe rem d a b; div t a b; mul t t b; sub d a t"
-  outputs = List.filled_by(16, i => "output r{i}").join(";")
-  found = origins("handle a b b; a: rem r1 r1 r2; b: {outputs}", lines)
+  found = origins("handle a b b; a: rem r1 r1 r2; b: {outputs()}", lines)
   expect found.starts_with("0 0 0 0 0 0 0 0 1 2 ")
 }
 
 test "each helper is known by its place in the file, which isn't that in the summary" {
-  lines = "generation g; add ret call2; recipe bor d a b; add d a b; add d d d; add d d d"
-    + "; recipe mul d a b; bor d a b; bor d d d; bor d d d"
-  expect origins("mul r0 r1 r2;".repeat(4), lines) == "0 1 2 3 | bor bor bor bor | mul mul mul mul"
+  expect origins("mul r0 r1 r2;".repeat(4), nested_mul)
+    == "0 1 2 3 | bor bor bor bor | mul mul mul mul"
 }
 
 // Returns the origins of the places that each failed run of a random build listed.

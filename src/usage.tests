@@ -1,6 +1,6 @@
 import ./bytecode { Ops }
 import ./plan { Planner }
-import ./samples
+import ./samples { outputs }
 
 // What a program's first missing instruction uses, if there are these helpers.
 fn used_by(source: Str, lines: Str, helpers: [Op] = []) -> Text {
@@ -39,9 +39,8 @@ test "the moves and jumps that the tool adds have their recipes named" {
   lines = "generation g; push pop output band div li jz; recipe mov d a; band d a a"
     + "; recipe jmp to; li z 0; jz z to; recipe rem d a b; div d a b; div d d a"
     + "; recipe check a b; div t a b; div u b a; div t t u; div t t a"
-  outputs = List.filled_by(15, i => "output r{i + 1}").join(";")
-  expect used_by("rem r0 r0 r1; {outputs}", lines) == ", rem@8, mov@3, borrows"
-  expect used_by("handle a b b; a: check r0 r1; b: {outputs}", lines)
+  expect used_by("rem r0 r0 r1; {outputs(first: 1)}", lines) == ", rem@8, mov@3, borrows"
+  expect used_by("handle a b b; a: check r0 r1; b: {outputs(first: 1)}", lines)
     == ", check@11, jmp@5, borrows"
 }
 
