@@ -139,10 +139,10 @@ test "the jumps that an expansion adds are replaced too, on every way out" {
   inputs = List.filled_by(16, i => "input r{i}").join(";")
   line = each("jlt r0 r1 away", "handle at after away; at: check r0 r1; after:")
   source = "{inputs}; {line}; output r1; away: {outputs(first: 1)}"
-  table = samples.catalog_of(without_jmp)
+  setup = samples.setup_of(without_jmp)
   program = samples.program_of(source)
-  rebuilt = checked_build(program, table.generations[0].supported, table.recipes)
-    else panic("it was refused")
+  rebuilt =
+    checked_build(program, setup.supported, setup.known.recipes) else panic("it was refused")
 
   expect rebuilt.routines[0].code.any(it => it.op is :push)
   var input = List.filled_by(16, i => i32(100 + i))

@@ -1,22 +1,21 @@
 import random
 import ./machine
 import ./samples {
-  catalog_of, edge_values, example_catalog, expect_same_runs, outputs, program_of, short_mul,
+  Setup, edge_values, example_catalog, expect_same_runs, outputs, program_of, setup_of, short_mul,
 }
 
 // Returns the build as a terminal would load it, having checked that it can.
-fn built(program: Program, supported: Ops, recipes: [Recipe]) -> Program {
-  loaded = image.decode(make(program, supported, recipes).bytes)
+fn built(program: Program, setup: Setup) -> Program {
+  loaded = image.decode(setup.make(program).bytes)
   for routine in loaded.routines {
-    expect routine.code.all(instruction => supported.has(instruction.op))
+    expect routine.code.all(instruction => setup.supported.has(instruction.op))
   }
 
   loaded
 }
 
 fn built_for_table(source: Str, lines: Str) -> Program {
-  parsed = catalog_of(lines)
-  built(program_of(source), parsed.generations[0].supported, parsed.recipes)
+  built(program_of(source), setup_of(lines))
 }
 
 test "jumps and handlers follow the code that they belong to" {
@@ -55,7 +54,6 @@ test "a generation that understands everything gets the program unchanged" (seed
 }
 
 test "each of the example's instructions gives the same answers on the oldest terminal" {
-  example = example_catalog()
   op = each(Op.all.filter(op => op.number is :absent and op.inputs > 0))
   var operands = List.filled_by(op.registers(), i => "r{i + 1 - Int(op.has_result)}")
   if op.flow.jumps { operands.push("skip") }
@@ -74,17 +72,16 @@ test "each of the example's instructions gives the same answers on the oldest te
 
   expected = machine.run(original, input, 10_000)
   expect expected.ending == :finished
-  rebuilt = built(original, example.generations[0].supported, example.recipes)
+  rebuilt = built(original, samples.oldest_example())
   expect machine.run(rebuilt, input, 1_000_000) == expected
 }
 
 test "a build of any program does what the program does" (seed: u32) {
   var rng = random.new(seed)
-  example = example_catalog()
   for _ in 0..5 {
     original = samples.random_program(edit rng, Op.all)
-    supported = samples.random_support(edit rng, example.generations[0].supported)
-    expect_same_runs(edit rng, original, built(original, supported, example.recipes))
+    setup = samples.random_setup(edit rng)
+    expect_same_runs(edit rng, original, built(original, setup))
   }
 }
 
@@ -141,8 +138,7 @@ test "an expansion that no terminal could hold is refused before it's written ou
 }
 
 fn helpers_used(source: Str, lines: Str) -> Text {
-  parsed = catalog_of(lines)
-  made = make(program_of(source), parsed.generations[0].supported, parsed.recipes)
+  made = setup_of(lines).make(program_of(source))
   Op.all.filter(op => made.helpers.has(op)).map(op => op.name).join(" ")
 }
 
@@ -189,11 +185,10 @@ test "helpers never call each other in a circle" {
 
 test "each helper makes the file smaller, and so do all of them together" (seed: u32) {
   var rng = random.new(seed)
-  example = example_catalog()
   program = samples.random_program(edit rng, Op.all)
-  supported = samples.random_support(edit rng, example.generations[0].supported)
-  made = make(program, supported, example.recipes)
-  planner = Planner(program, supported, example.recipes)
+  setup = samples.random_setup(edit rng)
+  made = setup.make(program)
+  planner = setup.planner(program)
   expect planner.plan(made.helpers).could_fit(made.bytes.size)
   for op in Op.all.filter(op => made.helpers.has(op)) {
     for fewer in [made.helpers.toggled(op), Ops {}] {

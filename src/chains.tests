@@ -1,7 +1,7 @@
 import random
 import ./bytecode { Register }
-import ./catalog
 import ./registers { Registers }
+import ./samples
 
 // The size of the smallest expansion for the first generation in a table.
 fn smallest(
@@ -10,8 +10,8 @@ fn smallest(
   registers: [Register; 4] = [0, 1, 2, 0],
   needs: Needs = Needs {},
 ) -> Int? {
-  parsed = catalog.parse(source.replace(";", "\n"))
-  var graph = Graph(parsed.generations[0].supported, parsed.recipes, 1)
+  setup = samples.setup_of(source)
+  var graph = Graph(setup.supported, setup.known.recipes, 1)
   site_ref = graph.add(Instruction { op, registers }, 0, needs)
   graph.solve(Ops {})[site_ref.node]?.size
 }

@@ -1,28 +1,26 @@
 import random
 import ./assembly
-import ./bytecode { Ops }
 import ./image
-import ./samples { nested_mul, outputs, short_mul }
+import ./samples { Setup, nested_mul, outputs, short_mul }
 import ./twins
 
-fn lines_for(text: Str, supported: Ops, known: Catalog) -> List<Text> {
+fn lines_for(text: Str, setup: Setup) -> List<Text> {
   (program, numbers) = assembly.parse_with_lines(text)
   merged = twins.merge(program)
-  made = build.make(merged.program(), supported, known.recipes)
-  traced = Trace(made, merged, known.recipes)
+  made = setup.make(merged.program())
+  traced = Trace(made, merged, setup.known.recipes)
   var lines = List<Text>()
   each_line(
     traced,
     Source { program, numbering: :lines("p", numbers) },
-    known,
+    setup.known,
     line => lines.push(line),
   )
   lines
 }
 
 fn explained(source: Str, lines: Str) -> List<Text> {
-  known = samples.catalog_of(lines)
-  lines_for("routine main; {source}".replace(";", "\n"), known.generations[0].supported, known)
+  lines_for("routine main; {source}".replace(";", "\n"), samples.setup_of(lines))
 }
 
 test "a long jump counts for its instruction, and a handler for its routine" {
@@ -89,13 +87,12 @@ fn number_before(line: Str, noun: Str) -> Int {
 // file, and each line must account for all the bytes up to that.
 test "the lines account for every byte and every call of any build" (seed: u32) {
   var rng = random.new(seed)
-  example = samples.example_catalog()
   program = samples.random_program(edit rng, Op.all)
-  supported = samples.random_support(edit rng, example.generations[0].supported)
-  made = build.make(program, supported, example.recipes)
+  setup = samples.random_setup(edit rng)
+  made = setup.make(program)
   file = image.load(made.bytes)
   shown = assembly.print(file.program)
-  lines = lines_for(assembly.print(program), supported, example)
+  lines = lines_for(assembly.print(program), setup)
   var next = 0, total = 5
   for i, built in file.program.routines {
     heading = lines[next]
@@ -116,7 +113,7 @@ test "the lines account for every byte and every call of any build" (seed: u32) 
     var at = 0
     offsets = file.offsets[i]
     for instruction in program.routines[i].code {
-      if supported.has(instruction.op) {
+      if setup.supported.has(instruction.op) {
         expect (built.code[at].op, built.code[at].registers)
           == (instruction.op, instruction.registers)
         at += 1

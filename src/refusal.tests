@@ -1,8 +1,8 @@
 import ./samples
 
 fn why_no_rem(lines: Str) -> Text {
-  parsed = samples.catalog_of("generation g; add mov push; {lines}")
-  reason_for(:rem, parsed.generations[0].supported, parsed.recipes).message()
+  setup = samples.setup_of("generation g; add mov push; {lines}")
+  reason_for(:rem, setup.supported, setup.known.recipes).message()
 }
 
 test why_no_rem {

@@ -1,10 +1,8 @@
 // Finds a place's smallest chain by trying every register for every name of every recipe, at every
 // depth, and compares real builds with that. The tool only sees its tables and programs as text.
 import random { Rng }
-import ./build
 import ./bytecode { Op, Ops }
 import ./image
-import ./plan { Planner }
 import ./samples { outputs_of, pick }
 import ./size_model { short_sizes }
 
@@ -224,11 +222,8 @@ fn Place.source(self, line: Str) -> Text {
 
 // The bytes that the tool gives the place, with short jumps, unless it's refused.
 fn built_size(table: Str, place: Place) -> Int? {
-  known = samples.catalog_of(table)
   program = samples.program_of(place.source(place.line()))
-  made = build.make(program, known.generations[0].supported, known.recipes) catch :unbuildable(_) {
-    return none
-  }
+  made = samples.setup_of(table).make(program) catch :unbuildable(_) { return none }
 
   short_sizes(image.decode(made.bytes))[0] - short_sizes(samples.program_of(place.source("")))[0]
 }
@@ -278,11 +273,11 @@ test "nor does one with any set of helpers" (seed: u32) {
   set_time_limit(120s)
   var rng = random.new(seed)
   var model = random_model(edit rng, always_there)
-  known = samples.catalog_of(model.source().replace("halt", "halt call3 ret"))
+  setup = samples.setup_of(model.source().replace("halt", "halt call3 ret"))
   places = List.filled_by(12, _ => random_place(edit rng))
   routines = List.filled_by(places.size, i => "{places[i].source(places[i].line())}; routine f{i}")
   program = samples.program_of(routines.join(";"))
-  planner = Planner(program, known.generations[0].supported, known.recipes)
+  planner = setup.planner(program)
   planned = planner.plan(Ops { bits: rng.next() & rng.next() })
   model.helpers = planned.helpers
   for i, place in places {

@@ -1,9 +1,11 @@
 // Tables and programs for other modules' tests.
 import random { Rng }
 import ./assembly
+import ./build { Build }
 import ./bytecode { Handler, Instruction, Op, Ops, Program, Routine, register_count }
 import ./catalog { Catalog }
 import ./machine
+import ./plan { Planner }
 import ./recipe { Recipe }
 
 pub const example_table: [u8] = embed "../examples/terminals.table"
@@ -15,6 +17,25 @@ pub fn catalog_of(source: Str) -> Catalog { catalog.parse(source.replace(";", "\
 
 pub fn program_of(source: Str) -> Program {
   assembly.parse("routine main\n{source.replace(";", "\n")}")
+}
+
+// A generation's instructions, and the table whose recipes it's built with.
+pub data Setup { supported: Ops, known: Catalog }
+
+fn first_generation(take known: Catalog) -> Setup {
+  Setup { supported: known.generations[0].supported, known }
+}
+
+pub fn setup_of(source: Str) -> Setup { first_generation(catalog_of(source)) }
+
+pub fn oldest_example() -> Setup { first_generation(example_catalog()) }
+
+pub fn Setup.make(self, program: Program) -> Build {
+  build.make(program, @supported, @known.recipes)
+}
+
+pub fn Setup.planner(self, program: Program) -> Planner {
+  Planner(program, @supported, @known.recipes)
 }
 
 // Lines that read these registers, so that none of them is free for scratch.
@@ -68,15 +89,15 @@ pub fn expect_same_runs(edit rng: Rng, original: Program, rebuilt: Program) {
   }
 }
 
-// The oldest generation's instructions, and some others.
-pub fn random_support(edit rng: Rng, oldest: Ops) -> Ops {
-  var supported = oldest
+// The example's oldest generation, with some other instructions too.
+pub fn random_setup(edit rng: Rng) -> Setup {
+  var setup = oldest_example()
   share = rng.float() * rng.float()
   for op in Op.all {
-    if rng.chance(share) { supported.add(op) }
+    if rng.chance(share) { setup.supported.add(op) }
   }
 
-  supported
+  setup
 }
 
 pub fn random_program(edit rng: Rng, ops: [Op]) -> Program {

@@ -1,7 +1,6 @@
 // Compares real builds with the best of all ways to give a recipe its registers. Unlike those of
 // the size model, these recipes finish with their inputs and their scratch at any point.
 import random { Rng }
-import ./build
 import ./image
 import ./samples { outputs_of }
 
@@ -96,15 +95,12 @@ fn built(lines: [Line], place: Place) -> (Int, Int)? {
     source.add("; {head} v{line.first} v{line.second}")
   }
 
-  table = samples.catalog_of(source)
   program = samples.program_of(
     "handle at after failed; at: div {place.operands.map(it => "r{it}").join(" ")}"
       + "; after: {outputs_of(place.kept)}; halt; failed: {outputs_of(place.for_handler)}"
   )
 
-  made = build.make(program, table.generations[0].supported, table.recipes) catch :unbuildable(_) {
-    return none
-  }
+  made = samples.setup_of(source).make(program) catch :unbuildable(_) { return none }
 
   code = image.decode(made.bytes).routines[0].code
   (code.count(it => it.op is :push), code.count(it => it.op is :mov))

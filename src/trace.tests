@@ -6,10 +6,10 @@ import ./samples { nested_mul, outputs }
 // The origin of each instruction of the build, with a | between routines.
 fn origins(source: Str, lines: Str) -> Text {
   program = samples.program_of(source)
-  known = samples.catalog_of(lines)
+  setup = samples.setup_of(lines)
   merged = twins.merge(program)
-  made = build.make(merged.program(), known.generations[0].supported, known.recipes)
-  traced = Trace(made, merged, known.recipes)
+  made = setup.make(merged.program())
+  traced = Trace(made, merged, setup.known.recipes)
   routines = List.filled_by(traced.file.offsets.size, routine => {
     found = List.filled_by(made.bytes.size, offset => traced.origin(routine, offset))
     found
@@ -42,11 +42,10 @@ test "each helper is known by its place in the file, which isn't that in the sum
 
 // Returns the origins of the places that each failed run of a random build listed.
 fn checked_failures(edit rng: Rng, program: Program) -> List<List<Origin>> {
-  example = samples.example_catalog()
-  supported = samples.random_support(edit rng, example.generations[0].supported)
+  setup = samples.random_setup(edit rng)
   merged = twins.merge(program)
-  made = build.make(merged.program(), supported, example.recipes)
-  traced = Trace(made, merged, example.recipes)
+  made = setup.make(merged.program())
+  traced = Trace(made, merged, setup.known.recipes)
   loaded = image.load(made.bytes)
   var failures = List<List<Origin>>()
   for _ in 0..6 {

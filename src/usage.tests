@@ -1,17 +1,16 @@
 import ./bytecode { Ops }
-import ./plan { Planner }
 import ./samples { outputs }
 
 // What a program's first missing instruction uses, if there are these helpers.
 fn used_by(source: Str, lines: Str, helpers: [Op] = []) -> Text {
-  known = samples.catalog_of(lines)
+  setup = samples.setup_of(lines)
   program = samples.program_of(source)
-  planner = Planner(program, known.generations[0].supported, known.recipes)
+  planner = setup.planner(program)
   var wanted = Ops {}
   for op in helpers { wanted.add(op) }
   node = planner.surveys[0].missing[0].site_ref.node
   planned = planner.plan(wanted)
-  text(planned.graph, planned.choices, [node], known)
+  text(planned.graph, planned.choices, [node], setup.known)
 }
 
 test "each recipe is named once, before those for its steps" {
