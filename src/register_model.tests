@@ -1,5 +1,11 @@
-// Finds a place's smallest chain by trying every register for every name of every recipe, at every
-// depth, and compares real builds with that. The tool only sees its tables and programs as text.
+// One of three models, beside borrowing_model.tests and size_model.tests. It finds a place's
+// smallest chain by trying every register for every name of every recipe, at every depth, and
+// compares the tool's sizes with that. Its recipes finish with their inputs and their scratch at
+// any point.
+//
+// So it catches a choice of registers that suits a recipe but not its steps' own recipes, which is
+// what refit.stet is for. Its recipes have no circles, labels or long constants, and it doesn't
+// judge which helpers are chosen. It takes none of its rules from the tool.
 import random { Rng }
 import ./bytecode { Op, Ops }
 import ./image

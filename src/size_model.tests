@@ -1,8 +1,10 @@
-// Works out the smallest builds from the rules alone, and compares real files with them. It shares
-// no code with the tool, which only sees its tables and programs as text.
+// One of three models, beside borrowing_model.tests and register_model.tests. It works out the
+// smallest builds from the rules alone, and compares real files with them.
 //
-// That's possible since these recipes keep their inputs and all their scratch in use to the end. So
-// all that matters of a place is how many registers are free, and not which.
+// So it catches miscounted bytes, a wrong choice among recipes that may lead in circles, and a
+// helper that doesn't pay. It can't tell which register is best. Its recipes keep their inputs and
+// all their scratch in use to the end, so all that matters of a place is how many registers are
+// free. It takes none of its rules from the tool.
 import random { Rng }
 import ./assembly
 import ./build

@@ -1,5 +1,9 @@
-// Compares real builds with the best of all ways to give a recipe its registers. Unlike those of
-// the size model, these recipes finish with their inputs and their scratch at any point.
+// The smallest of three models, beside register_model.tests and size_model.tests. It tries every
+// way to give one recipe its registers, and compares the pushes and moves in real builds with the
+// best. No step is replaced in turn, and no bytes are counted.
+//
+// So it catches a push, a move or a refusal that one recipe didn't need. If it fails along with the
+// register model, the fault shows without any chain. It takes none of its rules from the tool.
 import random { Rng }
 import ./image
 import ./samples { outputs_of }
