@@ -7,16 +7,32 @@ import server/scenarios {
 import ./bytecode { Op, Position }
 import ./samples { example_table, outputs, short_mul }
 import ./slips
+import ./commands/programs {
+  bill, build_spare, build_voids, handled_rem, spare_program, twins_table, void_program,
+}
 
-fn with_tool(scene: fn()) { scenarios.run(main, autostart: false, scene) }
+pub fn with_tool(scene: fn()) { scenarios.run(main, autostart: false, scene) }
 
-fn failure(exit_code: u8, message: Str) -> CommandResult {
+pub fn printed(lines: [Text]) -> CommandResult {
+  CommandResult { stdout: lines.map(line => "{line}\n").join("") }
+}
+
+pub fn failure(exit_code: u8, message: Str) -> CommandResult {
   CommandResult { exit_code, stderr: "backport: {message}\n" }
 }
 
-fn unhandled(error: Int, places: [Text]) -> CommandResult {
+pub fn unhandled(error: Int, places: [Text]) -> CommandResult {
   lines = places.map(place => "\n  at {place}").join("")
   failure(1, "the program didn't handle error {error}{lines}")
+}
+
+pub fn files_on_disk() -> Map<Text, List<u8>> { main_host().edit_disk(disk => copy disk.files) }
+
+// Builds p.asm with t.table. Their lines are separated by semicolons.
+pub fn build_lines(program: Str, table: Str, options: Str = "") -> CommandResult {
+  write_file("p.asm", "routine main; {program}".replace(";", "\n"))
+  write_file("t.table", table.replace(";", "\n"))
+  run_command("build p.asm t.table -o out {options}")
 }
 
 test "show prints a program, or says what's wrong with it" with scenarios {
@@ -99,8 +115,6 @@ test "a program may be bytecode" with scenarios {
   })
 }
 
-const bill: [u8] = embed "../examples/bill.asm"
-
 test "every generation's build of the example prints the same bills" with scenarios {
   with_tool(() => {
     write_file("bill.asm", bill)
@@ -161,8 +175,6 @@ test "mistakes in a build's arguments" with scenarios {
       == failure(2, "out/new.tbc: a build would overwrite this input")
   })
 }
-
-fn files_on_disk() -> Map<Text, List<u8>> { main_host().edit_disk(disk => copy disk.files) }
 
 test "a build changes the chosen generations' files, and nothing else on the disk" with scenarios {
   folder = each("out", "new/folder")
@@ -306,13 +318,6 @@ test "so does one that fills the disk after 200 builds" with scenarios {
   })
 }
 
-// Builds p.asm with t.table. Their lines are separated by semicolons.
-fn build_lines(program: Str, table: Str, options: Str = "") -> CommandResult {
-  write_file("p.asm", "routine main; {program}".replace(";", "\n"))
-  write_file("t.table", table.replace(";", "\n"))
-  run_command("build p.asm t.table -o out {options}")
-}
-
 fn expect_bad_table(result: CommandResult, message: Str) {
   expect result == failure(2, message)
   expect not io.exists("out")
@@ -445,9 +450,6 @@ test "a refusal names the circle that its recipes lead in" with scenarios {
   })
 }
 
-const handled_rem = "handle start, end, failed; li r0, 42; input r1; input r2"
-  + "; start:; rem r0, r1, r2; end:; output r0; halt; failed:; output r0"
-
 test "a handler finds its register as it was, though the recipe writes its result early"
     with scenarios {
   table = "generation old; halt input output li mov sub mul div;"
@@ -539,53 +541,6 @@ test "a recipe is refused just if a program could tell it from its instruction" 
       expect result.exit_code == 2 and not io.exists("out")
     }
   })
-}
-
-const spare_program = """
-  routine main
-    input r1
-    input r2
-    call2 r1, r1, r2, spare
-    output r1
-
-  routine spare
-    rem r2, r0, r1
-    rem r2, r2, r0
-    rem r0, r1, r2
-    ret r0
-  """
-
-const spare_table = """
-  generation old
-    input output sub mul div call3 ret
-
-  recipe clear d
-    sub d, d, d
-
-  recipe call2 d, a, b, f
-    clear zero
-    call3 d, a, b, zero, f
-
-  recipe rem d, a, b
-    div t, a, b
-    mul t, t, b
-    sub d, a, t
-
-  generation new
-    old call2 rem
-  """
-
-fn printed(lines: [Text]) -> CommandResult {
-  CommandResult { stdout: lines.map(line => "{line}\n").join("") }
-}
-
-fn build_spare() {
-  write_file("p.asm", spare_program)
-  write_file("t.table", spare_table)
-  expect run_command("build p.asm t.table -o out") == printed([
-    "old: 49 bytes, 4 instructions replaced, helpers for rem",
-    "new: 30 bytes, 0 instructions replaced, no helpers",
-  ])
 }
 
 test "where leads from a build's error back to the program, and writes nothing" with scenarios {
@@ -735,62 +690,6 @@ test "bad files, wrong recipes and refusals are reported as a build reports them
     expect run_command("where p.asm t.table out/old.tbc 0:0") == expected
     expect run_command("explain p.asm t.table old") == expected
   })
-}
-
-const void_program = """
-  routine main
-    input r1
-    call1 r2, r1, void_food
-    output r2
-    call1 r2, r1, void_drink
-    output r2
-    call1 r2, r1, double
-    output r2
-
-  routine void_food
-    neg r0, r0
-    ret r0
-
-  routine void_drink
-    neg r0, r0  # The same as for food, so far.
-    ret r0
-
-  routine double
-    li r1, 0
-    max r0, r0, r1
-    add r0, r0, r0
-    ret r0
-  """
-
-const twins_table = """
-  generation old
-    input output li add sub lt jz jmp call1 call2 ret
-
-  generation new
-    old neg max
-
-  recipe neg d, a
-    li zero, 0
-    sub d, zero, a
-
-  recipe max d, a, b
-    lt less, a, b
-    li zero, 0
-    jz less, first
-    add d, b, zero
-    jmp done
-  first:
-    add d, a, zero
-  done:
-  """
-
-fn build_voids() {
-  write_file("p.asm", void_program)
-  write_file("t.table", twins_table)
-  expect run_command("build p.asm t.table -o out") == printed([
-    "old: 61 bytes, 2 instructions replaced, no helpers, 1 twin dropped",
-    "new: 43 bytes, 0 instructions replaced, no helpers, 1 twin dropped",
-  ])
 }
 
 test "a build has a copied routine only once, and does what the program does" with scenarios {
