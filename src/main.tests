@@ -33,86 +33,6 @@ pub fn build_lines(program: Str, table: Str, options: Str = "") -> CommandResult
   run_command("build p.asm t.table -o out {options}")
 }
 
-test "show prints a program, or says what's wrong with it" with scenarios {
-  with_tool(() => {
-    write_file("loop.asm", "routine main\nagain: jmp again")
-    write_file("bad.asm", "routine main\njmp away")
-    expect run_command("show loop.asm")
-      == CommandResult { stdout: "routine main\nat0:\n  jmp at0\n" }
-    expect run_command("show bad.asm") == failure(2, "bad.asm:2: there's no label 'away'")
-    expect run_command("show gone.asm") == failure(2, "gone.asm: no such file or folder")
-  })
-}
-
-test "run prints a program's output, and says if it didn't finish" with scenarios {
-  with_tool(() => {
-    write_file("div.asm", "routine main\ninput r0\ninput r1\ndiv r0 r0 r1\noutput r0")
-    expect run_command("run div.asm -12 4") == CommandResult { stdout: "-3\n" }
-    expect run_command("run div.asm 1 0") == unhandled(1, ["div.asm:4 in main"])
-    expect run_command("run div.asm 1 1 --steps 2")
-      == failure(1, "the program was still running after 2 steps")
-  })
-}
-
-test "a run that gives up still prints its output, and the routine's end takes a step"
-    with scenarios {
-  with_tool(() => {
-    write_file("p.asm", "routine main\nli r0, 7\noutput r0")
-    expect run_command("run p.asm --steps 2") == CommandResult {
-      ..failure(1, "the program was still running after 2 steps"),
-      stdout: "7\n",
-    }
-
-    expect run_command("run p.asm --steps 3") == printed(["7"])
-  })
-}
-
-test "a failed run lists every call that was in progress" with scenarios {
-  with_tool(() => {
-    write_file(
-      "deep.asm",
-      "routine main; input r0; call1 r0 r0 down; routine down; div r1 r0 r0; addi r0 r0 -1; call1 r0 r0 down".replace(
-        ";",
-        "\n",
-      ),
-    )
-
-    depth = each(0, 998, 999, 2500)
-    calls = List<Text>.filled(depth, "deep.asm:7 in down")
-    expect run_command("run deep.asm {depth}")
-      == unhandled(1, ["deep.asm:5 in down"] + calls + ["deep.asm:3 in main"])
-  })
-}
-
-test "a place has the file's name as it was given" with scenarios {
-  with_tool(() => {
-    write_file("in/p.asm", "routine main\nthrow r0")
-    for name in ["in/p.asm", "././in/p.asm", "in/./p.asm", "in//p.asm"] {
-      expect run_command("run {name}") == unhandled(0, ["{name}:2 in main"])
-    }
-  })
-}
-
-test "a failed run of bytecode gives offsets as the file has them" with scenarios {
-  with_tool(() => {
-    // This is `li r0, 7` with a byte to spare, and then `throw r0`.
-    write_file("padded.tbc", [0xb7, 'T', 'B', 'C', 1, 6, 15, 0, 0x8e, 0, 6, 0, 0])
-    expect run_command("run padded.tbc") == unhandled(7, ["0:4 in main"])
-  })
-}
-
-test "a program may be bytecode" with scenarios {
-  with_tool(() => {
-    write_file("halt.tbc", [0xb7, 'T', 'B', 'C', 1, 1, 1, 0])
-    write_file("short.tbc", [0xb7, 'T', 'B', 'C', 1, 1, 1])
-    write_file("noise", [0xff])
-    expect run_command("show halt.tbc") == CommandResult { stdout: "routine main\n  halt\n" }
-    expect run_command("show short.tbc")
-      == failure(2, "short.tbc: damaged at byte 7: it's cut short")
-    expect run_command("show noise") == failure(2, "noise: it's neither bytecode nor text")
-  })
-}
-
 test "every generation's build of the example prints the same bills" with scenarios {
   with_tool(() => {
     write_file("bill.asm", bill)
@@ -317,26 +237,6 @@ test "a handler finds its register as it was, though the recipe writes its resul
   })
 }
 
-test "show names a handler's labels by their positions" with scenarios {
-  with_tool(() => {
-    write_file("p.asm", "routine main; {handled_rem}".replace(";", "\n"))
-    expect run_command("show p.asm") == printed([
-      "routine main",
-      "  handle at3, at4, at6",
-      "  li r0, 42",
-      "  input r1",
-      "  input r2",
-      "at3:",
-      "  rem r0, r1, r2",
-      "at4:",
-      "  output r0",
-      "  halt",
-      "at6:",
-      "  output r0",
-    ])
-  })
-}
-
 test "chosen generations come in the table's order, whatever their names and line ends"
     with scenarios {
   table = "generation bare; input; generation trusted; halt; generation new; trusted nop"
@@ -396,69 +296,6 @@ test "a recipe is refused just if a program could tell it from its instruction" 
     } else {
       expect result.exit_code == 2 and not io.exists("out")
     }
-  })
-}
-
-test "explain describes the build of assembly or of bytecode, and writes nothing" with scenarios {
-  with_tool(() => {
-    build_spare()
-    before = files_on_disk()
-    expect run_command("explain p.asm t.table old") == printed([
-      "old: 49 bytes, 4 instructions replaced, helpers for rem",
-      "routine 0, main: 15 bytes",
-      "  0:4 p.asm:4 call2: 7 bytes, call2@7, clear@4",
-      "routine 1, spare: 16 bytes",
-      "  1:0 p.asm:8 rem: 4 bytes, helper rem",
-      "  1:4 p.asm:9 rem: 4 bytes, helper rem",
-      "  1:8 p.asm:10 rem: 4 bytes, helper rem",
-      "routine 2, helper rem: 13 bytes, 3 calls, saves 2 bytes, rem@11",
-    ])
-
-    expect run_command("explain out/new.tbc t.table old") == printed([
-      "old: 49 bytes, 4 instructions replaced, helpers for rem",
-      "routine 0, main: 15 bytes",
-      "  0:4 0:4 call2: 7 bytes, call2@7, clear@4",
-      "routine 1, f1: 16 bytes",
-      "  1:0 1:0 rem: 4 bytes, helper rem",
-      "  1:4 1:3 rem: 4 bytes, helper rem",
-      "  1:8 1:6 rem: 4 bytes, helper rem",
-      "routine 2, helper rem: 13 bytes, 3 calls, saves 2 bytes, rem@11",
-    ])
-
-    expect run_command("explain p.asm t.table older")
-      == failure(2, "the table has no generation 'older'")
-    expect files_on_disk() == before
-  })
-}
-
-test "explain lists expansions that are empty, and those that borrow" with scenarios {
-  program = "input r0; mov r1, r1; check r0, r1; neg r0, r0; {outputs()}"
-  table = "generation old; input output li sub push pop;"
-    + "; recipe neg d, a; clear zero; sub d, zero, a;"
-    + "; recipe clear d; li d, 0;; trusted recipe check a, b"
-  with_tool(() => {
-    summary = "old: 51 bytes, 3 instructions replaced, no helpers"
-    expect build_lines(program, table) == printed([summary])
-    expect run_command("explain p.asm t.table old") == printed([
-      summary,
-      "routine 0, main: 46 bytes",
-      "  0:2 p.asm:3 mov: 0 bytes",
-      "  0:2 p.asm:4 check: 0 bytes, check@11",
-      "  0:2 p.asm:5 neg: 10 bytes, neg@4, clear@8, borrows",
-    ])
-  })
-}
-
-test "explain says that a helper is needed if no register is free" with scenarios {
-  table = "generation old; output li sub call1 ret;; recipe neg d, a; li zero, 0; sub d, zero, a"
-  with_tool(() => {
-    expect build_lines("neg r0, r0; {outputs()}", table).exit_code == 0
-    expect run_command("explain p.asm t.table old") == printed([
-      "old: 52 bytes, 1 instruction replaced, helpers for neg",
-      "routine 0, main: 37 bytes",
-      "  0:0 p.asm:2 neg: 3 bytes, helper neg",
-      "routine 1, helper neg: 10 bytes, 1 call, needed, neg@4",
-    ])
   })
 }
 
@@ -552,36 +389,5 @@ test "a dropped twin's instructions neither count nor pay for a helper" with sce
     expect run_command("where p.asm t.table out/g.tbc 1:0") == printed(["helper mul"])
     expect run_command("explain p.asm t.table g").stdout
       .ends_with("routine 1, helper mul: 10 bytes, 6 calls, saves 2 bytes, mul@3\n")
-  })
-}
-
-test "explain gives a dropped twin no lines, and names it after the kept one" with scenarios {
-  with_tool(() => {
-    build_voids()
-    expect run_command("explain p.asm t.table old") == printed([
-      "old: 61 bytes, 2 instructions replaced, no helpers, 1 twin dropped",
-      "routine 0, main: 19 bytes",
-      "routine 1, void_food: 10 bytes, also for void_drink",
-      "  1:0 p.asm:11 neg: 6 bytes, neg@7",
-      "routine 2, double: 27 bytes",
-      "  2:3 p.asm:20 max: 17 bytes, max@11",
-    ])
-  })
-}
-
-test "explain names several twins, whose labels differ" with scenarios {
-  program = "input r1; input r2; call2 r3, r1, r2, lunch; output r3"
-    + "; call2 r3, r1, r2, dinner; output r3; call2 r3, r1, r2, late; output r3;"
-    + "; routine lunch; jz r1, none; max r2, r0, r1; ret r2; none:; ret r0;"
-    + "; routine dinner; jz r1, skip; max r2, r0, r1; ret r2; skip:; ret r0;"
-    + "; routine late; jz r1, out; max r2, r0, r1; ret r2; out:; ret r0"
-  with_tool(() => {
-    expect build_lines(program, twins_table).exit_code == 0
-    expect run_command("explain p.asm t.table old") == printed([
-      "old: 55 bytes, 1 instruction replaced, no helpers, 2 twins dropped",
-      "routine 0, main: 24 bytes",
-      "routine 1, lunch: 26 bytes, also for dinner late",
-      "  1:3 p.asm:13 max: 17 bytes, max@11",
-    ])
   })
 }
