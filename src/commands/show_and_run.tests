@@ -1,6 +1,6 @@
 // `show` and `run`, which take a program just as it is.
 import server/scenarios { CommandResult, run_command, write_file }
-import ../main { failure, printed, unhandled, with_tool }
+import ../main { build_lines, failure, printed, unhandled, with_tool }
 import ./programs { handled_rem }
 
 test "show prints a program, or says what's wrong with it" with scenarios {
@@ -43,6 +43,14 @@ test "a program may be bytecode" with scenarios {
     expect run_command("show short.tbc")
       == failure(2, "short.tbc: damaged at byte 7: it's cut short")
     expect run_command("show noise") == failure(2, "noise: it's neither bytecode nor text")
+  })
+}
+
+test "show reports a missing file, though a build has nearly its name" with scenarios {
+  with_tool(() => {
+    expect build_lines("halt", "generation old; halt").exit_code == 0
+    expect run_command("show out/old.tbc.old")
+      == failure(2, "out/old.tbc.old: no such file or folder")
   })
 }
 
