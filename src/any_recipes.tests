@@ -211,7 +211,9 @@ fn build_without(edit rng: Rng, lacking: [Op]) -> Program? {
   rebuilt
 }
 
-test "nor does one if moves and jumps are replaced too, or nothing can be borrowed" (seed: u32) {
+test "needed values are kept if moves and jumps are replaced, or nothing can be borrowed" (
+  seed: u32,
+) {
   var rng = random.new(seed)
   lacking = [Op.mov, :jmp].filter(_ => rng.chance(0.6))
     + [Op.li, :jz, :push, :pop].filter(_ => rng.chance(0.2))
@@ -223,7 +225,7 @@ fn has_constant(program: Program, constant: i32) -> Bool {
 }
 
 // The programs and the random recipes have no jmp, so each one here was added by an expansion.
-test "those draws do replace added jumps and moves, and are both built and refused" {
+test "the random builds that lack jmp or mov replace it, and some that lack pop are refused" {
   var rng = random.new(1)
   lacking = each(Op.jmp, :mov, :pop)
   builds = List.filled_by(30, _ => build_without(edit rng, [lacking])).filter_map(it => it)

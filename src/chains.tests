@@ -66,7 +66,7 @@ fn plain_smallest(recipes: [PlainRecipe], op: Op, above: [Op]) -> Int? {
   sizes.min()
 }
 
-test "the choice is the smallest of all chains, in any table" (seed: u32) {
+test "the chain that's chosen is the smallest of all, in any table" (seed: u32) {
   var rng = random.new(seed), source = "generation g; add", recipes = List<PlainRecipe>()
   for _ in 0..14 {
     op = binary[1 + rng.below(binary.size - 1)]

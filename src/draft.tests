@@ -36,7 +36,7 @@ test "with no register to spare, the result's own serves as scratch" {
   expect fitted(negate, "neg r0 r1", Needs { next: everything }) == "clear r0; sub r0 r0 r1"
 }
 
-test "failing that, a register is borrowed" {
+test "a register is borrowed if none is spare, not even the result's" {
   expect fitted(negate, "neg r0 r0", Needs { next: everything })
     == "push r1; clear r1; sub r0 r1 r0; pop r1"
 }

@@ -85,7 +85,7 @@ fn number_before(line: Str, noun: Str) -> Int {
 
 // Walks through the program and the build together. What the generation has must come next in the
 // file, and each line must account for all the bytes up to that.
-test "the lines account for every byte and every call of any build" (seed: u32) {
+test "explain's lines account for every byte and every call of any build" (seed: u32) {
   var rng = random.new(seed)
   program = samples.random_program(edit rng, Op.all)
   setup = samples.random_setup(edit rng)

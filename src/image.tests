@@ -18,7 +18,7 @@ const sample_bytes: [u8] = [
   0, 0,
 ]
 
-test "the format, worked by hand" {
+test "a file has the bytes that were worked out by hand, and reads back" {
   expect encode(assembly.parse(sample)) == sample_bytes
   expect decode(sample_bytes) == assembly.parse(sample)
 }

@@ -27,7 +27,7 @@ test "jumps are as short as a plain search makes them" (seed: u32) {
   expect offsets(code) == plain_offsets(code)
 }
 
-test "jumps at the edge of each size" {
+test "a jump at the edge of each size is as short as it can be" {
   gap = each(60, 61, 62, 63, 64, 65, 8186, 8187, 8188, 8189, 8190)
   nops = List.filled(gap, Instruction { op: :nop })
   code = [Instruction { op: :jmp, target: u32(gap + 1) }] + nops + [Instruction { op: :jmp }]

@@ -27,7 +27,7 @@ pub fn build_lines(program: Str, table: Str, options: Str = "") -> CommandResult
   run_command("build p.asm t.table -o out {options}")
 }
 
-test "bad files, wrong recipes and refusals are reported as a build reports them" with scenarios {
+test "where and explain report bad files, wrong recipes and refusals as build does" with scenarios {
   (name, contents, exit_code) = each(
     ("p.asm", "halt", 2),
     ("t.table", "generation new", 2),

@@ -63,7 +63,7 @@ test "a recipe may take 10,000 steps, however it ends, and no more" {
 
 const required: [i32] = [0, 1, -1, 2, 7, -7, 31, 32, 100, 65535, 65536, 2147483647, -2147483648]
 
-test "a recipe that's wrong for just one combination of the ticket's values is refused" {
+test "a recipe that's wrong for just one combination of the 13 samples is refused" {
   for a in required {
     for b in required {
       source = "muli d a k; muli d a k; li b k; jeqi a {a} x; jmp ok; x: jeqi b {b} y; jmp ok"
@@ -77,7 +77,7 @@ test "a recipe that's wrong for just one combination of the ticket's values is r
   }
 }
 
-test "so is one that's wrong for just one of them as an answer" {
+test "a recipe that's wrong only when it reads one of the 13 samples is refused" {
   head = each("input d", "load d a", "caught d", "call1 d a f")
   for answer in required {
     expect verdict("{head}; {head}; jeqi d {answer} x; jmp ok; x: halt; ok:")
@@ -120,7 +120,7 @@ test "an instruction of one value is tried on each of 40 numbers" {
   for a in forty { expect verdict(wrong_only_for(op, [[a]])).contains("= {a}") }
 }
 
-test "one of two values is tried on every combination of them" {
+test "sub and muli are tried on every pair of the 40 numbers" {
   op = each(Op.sub, :muli)
   for a in forty {
     for b in forty {
@@ -129,7 +129,7 @@ test "one of two values is tried on every combination of them" {
   }
 }
 
-test "that goes for every such instruction" (seed: u32) {
+test "every instruction of two values is tried on any pair of the 40 numbers" (seed: u32) {
   var rng = random.new(seed)
   (a, b) = (forty[rng.below(40)], forty[rng.below(40)])
   for op in taking(2) {
@@ -137,7 +137,7 @@ test "that goes for every such instruction" (seed: u32) {
   }
 }
 
-test "one of three values is still tried on just 13" {
+test "an instruction of three values isn't tried on numbers beyond the 13 samples" {
   op = each(taking(3))
   expect verdict(wrong_only_for(op, [[3, 0, 0], [0, 3, 0], [0, 0, 3]])) == "right"
 }
@@ -148,7 +148,7 @@ test "a recipe that the 13 samples refuse is reported by one of those, whatever 
     .starts_with("with a = 0 and a routine that returns 100,")
 }
 
-test "the smaller numbers are tried with every answer, and with a call that fails" {
+test "numbers beyond the 13 samples are tried with every answer, and with a call that fails" {
   expect verdict("load d a; load d a; jeqi a 3 x; jmp ok; x: jeqi d 100 y; jmp ok; y: halt; ok:")
     .starts_with("with a = 3 and 100 at address 3,")
   expect verdict("call1 d a f; jeqi a 3 x; call1 d a f; jmp ok; x: store a a; call1 d a f; ok:")

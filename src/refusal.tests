@@ -11,7 +11,7 @@ test why_no_rem {
   "recipe rem d a b; rem d b a"            => "its recipes are circular (rem -> rem)"
 }
 
-test "the chain passes over steps that can be built, and may lead into a circle" {
+test "a refusal's chain passes over steps that can be built, and may lead into a circle" {
   lines = "recipe rem d a b; sub d a b; div d d b; recipe sub d a b; add d a b"
     + "; recipe div d a b; mul d a b; recipe mul d a b; div d a b"
   expect why_no_rem(lines) == "its recipes are circular (rem -> div -> mul -> div)"

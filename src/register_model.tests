@@ -257,7 +257,9 @@ test "no choice of registers makes a chain smaller, or fits one that's refused" 
   }
 }
 
-test "nor does one where recipes have moves, unless it makes those idle" (seed: u32) {
+test "with moves in recipes, no choice of registers does better unless it makes those idle" (
+  seed: u32,
+) {
   set_time_limit(120s)
   var rng = random.new(seed)
   var lucky = random_model(edit rng, always_there + [:mov, :mov])
@@ -275,7 +277,7 @@ test "nor does one where recipes have moves, unless it makes those idle" (seed: 
   }
 }
 
-test "nor does one with any set of helpers" (seed: u32) {
+test "with any set of helpers, no choice of registers makes a chain smaller" (seed: u32) {
   set_time_limit(120s)
   var rng = random.new(seed)
   var model = random_model(edit rng, always_there)

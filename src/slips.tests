@@ -148,7 +148,7 @@ pub fn Drawn.runs_alike(self, first: Program, second: Program) -> Bool {
   true
 }
 
-test "the draws are often right and often wrong" {
+test "recipes with random slips are often right and often wrong" {
   var rng = random.new(1)
   right = List.filled_by(100, _ => draw(edit rng)).count(drawn => drawn.is_right())
   expect 20 <= right <= 80

@@ -75,7 +75,7 @@ test "a build's error leads back to the places that the program's does" (seed: u
   _ = checked_failures(edit rng, copied)
 }
 
-test "those draws do fail in nested helpers, and in nested calls" {
+test "the random programs do fail in nested helpers, and in nested calls" {
   var rng = random.new(1)
   var failures = List<List<Origin>>()
   for _ in 0..40 {
@@ -87,7 +87,7 @@ test "those draws do fail in nested helpers, and in nested calls" {
   expect failures.any(found => found.count(it => it is :instruction(_)) > 2)
 }
 
-test "and they fail in dropped twins that were called by dropped twins" {
+test "the random programs with copies do fail in dropped twins that dropped twins called" {
   var rng = random.new(1)
   var most_dropped = 0
   for _ in 0..40 {

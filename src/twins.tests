@@ -9,14 +9,14 @@ fn kept_of(source: Str) -> Text {
   merge(program).program().routines.map(routine => copy routine.name).join(" ")
 }
 
-test "names, labels, comments and spacing don't count" {
+test "routines are twins whatever their names, labels, comments and spacing" {
   expect kept_of(
     "halt; routine a; handle x y y; x: li r1, 5; jz r0, x; y:"
       + "; routine b;; spare: top:   li r1 +5  # The same.; jz r0 top; end:; handle top end end"
   ) == "main a"
 }
 
-test "any other difference counts" {
+test "routines that differ in an instruction or a handler aren't twins" {
   body = "handle a b c; handle a c c; a: li r1 5; b: jz r0 c; c: call1 r0 r2 main; madd r0 r1 r2 r3"
   (part, other) = each(
     ("li r1", "li r2"),
@@ -58,7 +58,7 @@ test "calls follow their routines, and a constant that looks like one stays" {
   )
 }
 
-test "in bytecode, a padded number doesn't count" {
+test "routines in bytecode are twins even if one pads a number" {
   // Both routines are `li r0, 7`.
   program = image.decode([0xb7, 'T', 'B', 'C', 2, 4, 15, 0, 0x8e, 0, 0, 3, 15, 0, 0x0e, 0])
   expect merge(program).dropped() == 1

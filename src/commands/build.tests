@@ -78,7 +78,7 @@ fn write_small_inputs() {
   )
 }
 
-test "mistakes in a build's arguments" with scenarios {
+test "build refuses an unknown generation, a bad table, and overwriting its input" with scenarios {
   with_tool(() => {
     write_small_inputs()
     expect run_command("build p.asm t -o out --only newer")

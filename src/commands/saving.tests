@@ -95,7 +95,7 @@ test "whatever is in whichever build's place, no file is written or replaced" wi
   })
 }
 
-test "a disk that fills before any build is replaced leaves them all" with scenarios {
+test "a disk that fills before any build is replaced leaves all the old ones" with scenarios {
   hindered = each(0..3)
   with_tool(() => {
     write_old_builds(3)
