@@ -1,105 +1,57 @@
 # backport
 
-Rewrites new bytecode for older order terminals. You give it a program, and a table of what each
-generation understands, with recipes that express some instructions through others. It chains the
-recipes, finds scratch registers, chooses between expanding in place and calling a shared helper,
-and writes a build for each generation, with its jumps and handler ranges repaired.
+`backport` lets one program run on several generations of order terminal, though the older ones lack
+some of its instructions. You give it the program and a table. The table says what each generation
+understands, and has recipes that express some instructions through others.
 
-    $ stet build && cp tmp/main tmp/backport && PATH=$PWD/tmp:$PATH
+The tool writes a compact build for each generation. It replaces each missing instruction with a
+chain of recipes, finds scratch registers for them, and repairs the jumps and error handlers around
+them. Where it saves bytes, it puts a chain in a shared helper routine and calls that.
+
+[How sure it is](#how-sure-it-is) says what's proved and what's only tested, and the
+[known limits](#known-limits) follow it.
+
+## Building a program
+Compile the tool first. Run these, and all the examples below, from the project's top folder.
+
+    stet build
+    cp tmp/main tmp/backport
+    PATH=$PWD/tmp:$PATH
+
+This builds a program that prints a restaurant bill, for four generations:
+
     $ backport build examples/bill.asm examples/terminals.table -o tmp/builds
     gen1: 371 bytes, 14 instructions replaced, helpers for check addc abs mul div percent bxor
     gen2: 331 bytes, 13 instructions replaced, helpers for check addc abs mul div percent
     gen3: 186 bytes, 8 instructions replaced, helpers for check addc percent
     gen4: 109 bytes, 0 instructions replaced, no helpers
+
+Each build is saved as GENERATION.tbc, and `--only gen2` would build just that one. A program may be
+assembly or bytecode, and `backport show FILE` prints either as assembly.
+
+`run` tries a program or a build on a reference terminal, which has every instruction. The numbers
+that follow are the program's input. Here four guests order three of one item and two of another:
+
     $ backport run tmp/builds/gen1.tbc 4 1250 3 475 2 | paste -s -d " " -
     3450 345 248 3353 838 1
-    $ backport show tmp/builds/gen1.tbc    # prints it as assembly
 
-A program may be assembly or bytecode (.tbc). `--only gen2` builds just that generation. `run` uses
-a reference terminal that has every instruction, and gives the program the numbers that follow.
+If recipes are missing or circular, the build is refused and nothing is written:
 
-If recipes are missing or circular, nothing is written, and the message is like this:
-
-    backport: old: can't build mul (instruction 1 of main, p.asm:2): its recipes are circular (mul -> div -> mul)
+    $ backport build examples/negate.asm examples/circular.table -o tmp/refused
+    backport: old: can't build neg (instruction 2 of main, examples/negate.asm:5): its recipes are circular (neg -> sub -> neg)
 
 The exit code is 1 for a refused build or a run that fails, and 2 for a bad argument or file.
 
 If something in any build's place can't be replaced, such as a folder, a link or a read-only file,
 no build is saved. If a save fails for another reason, the old builds are as they were, unless the
-message says otherwise:
-
-    backport: out/g252.tbc: the disk is full; some builds may have been replaced, and others not
-
-## Copied routines
-Two routines are twins if they have the same instructions in the same order, with the same
-registers, constants, jump targets and called routines, and the same handlers in the same order.
-Their names, labels, comments and spacing don't count. Calls have to name the very same routine, so
-calling two twins doesn't make the callers twins.
-
-A build keeps the first of each set of twins, and the others' calls go to that one. Later routines
-move up. The summary counts replaced instructions only in the routines that are kept:
-
-    old: 61 bytes, 2 instructions replaced, no helpers, 1 twin dropped
-
-Places in a build use the build's positions, and names and places in your program stay as it has
-them. `show` and `run` take a program just as it is.
-
-## Tracing a build
-A place in assembly is `FILE:LINE`. In bytecode it's `ROUTINE:OFFSET`: the routine's position, and
-the offset of an instruction's first byte in that routine's code as the file has it, both from 0.
-
-If an error isn't handled, `run` lists the instruction that raised it, and then each call that was
-in progress, innermost first. `where` leads from places in a build back to the program:
-
-    $ backport run out/old.tbc 12 4
-    backport: the program didn't handle error 1
-      at 2:0 in f2
-      at 1:8 in f1
-      at 0:7 in main
-    $ backport where p.asm t.table out/old.tbc 2:0 1:8 0:7
-    helper rem
-    p.asm:10 in spare
-    p.asm:4 in main
-
-All of an expansion belongs to the instruction that it replaces. The build's name has to be
-GENERATION.tbc, its bytes just what the program and the table build now, and each place one where an
-instruction starts. Otherwise `where` prints no place, and exits with 2.
-
-Twins share their code, so **give `where` an error's places together, in the order that `run` lists
-them.** If the next place is a call of one of the twins, it names that twin. Otherwise a place in
-the first routine names just that, since a run starts there. Any other names all of its twins, in
-your program's order:
-
-    p.asm:9 in lunch, or p.asm:13 in dinner, or p.asm:17 in late
-
-`explain` says where a build's bytes go:
-
-    $ backport explain p.asm t.table old
-    old: 49 bytes, 4 instructions replaced, helpers for rem
-    routine 0, main: 15 bytes
-      0:4 p.asm:4 call2: 7 bytes, call2@7, clear@4
-    routine 1, spare: 16 bytes
-      1:0 p.asm:8 rem: 4 bytes, helper rem
-      1:4 p.asm:9 rem: 4 bytes, helper rem
-      1:8 p.asm:10 rem: 4 bytes, helper rem
-    routine 2, helper rem: 13 bytes, 3 calls, saves 2 bytes, rem@11
-
-- A routine's bytes include its size field and its handlers. With the header, they make up the file.
-- A dropped twin has no lines. It's named after the one that's kept, as in
-  `routine 1, lunch: 26 bytes, also for dinner late`.
-- A replaced instruction has its place in the build, its place in the program, and its bytes of
-  code. Then come the recipes that it uses, each with its line in the table, and the helpers that it
-  calls, in order of first use. Last comes `borrows`, if it pushes a register.
-- A helper has the number of instructions that call it, how much larger the file would be with just
-  the other helpers, and what its body uses. It's `needed` if that file can't be built or is too
-  large for a terminal.
-
-Neither command writes a file. Both treat bad files, wrong recipes and refusals as `build --only`
-does.
+message ends with "some builds may have been replaced, and others not".
 
 ## Programs
+This program reads a number and prints its negative:
+
+    $ cat examples/negate.asm
     routine main
-      handle start, end, failed   # An error from start up to end goes to failed.
+      handle start, end, failed  # An error from start up to end goes to failed.
     start:
       input r1
       neg r1, r1
@@ -136,14 +88,20 @@ Below, `d` is the result's register, `a`, `b` and `c` are read, and `k` is a con
 | `throw a`, `caught d`, `halt` | Raise error a, read the latest error's code, or end the run |
 
 ## Tables
+This table is enough to build that program for two generations:
+
+    $ cat examples/negate.table
     generation old
       halt input output caught li add sub
     generation new
-      old neg        # All that old has, and neg.
+      old neg  # This has all that old has, and neg.
 
     recipe neg d, a
       li zero, 0
       sub d, zero, a
+    $ backport build examples/negate.asm examples/negate.table -o tmp/negate
+    old: 25 bytes, 1 instruction replaced, no helpers
+    new: 21 bytes, 0 instructions replaced, no helpers
 
 A recipe names its instruction's operands. Any other name is a scratch register, and it may have
 labels. It can't change its inputs, and has to set a register before reading it, though `sub t, t, t`
@@ -162,7 +120,8 @@ result had to be built elsewhere, that takes a `mov`.
 `build` first tries every recipe on the reference terminal, even one that no build needs. If any
 differs from its instruction, nothing is written, the exit code is 2, and each gets one line:
 
-    backport: t.table:9: this recipe for jnz is wrong: with a = 1, it goes on, but jnz jumps
+    $ backport build examples/negate.asm examples/wrong.table -o tmp/refused
+    backport: examples/wrong.table:5: this recipe for neg is wrong: with a = 1, it sets d to 1, but neg sets d to -1
 
 - The inputs and the constant take every combination of 0, 1, -1, 2, 7, -7, 31, 32, 100, 65535,
   65536, 2147483647 and -2147483648, so a table always gets the same verdict.
@@ -181,12 +140,83 @@ tried with the real one. If it raises an error where its instruction never could
 end of a `jmp`, `throw` or `halt`, needed registers may be overwritten too. The build still has only
 its generation's instructions.
 
+## Copied routines
+Two routines are twins if they have the same instructions in the same order, with the same
+registers, constants, jump targets and called routines, and the same handlers in the same order.
+Their names, labels, comments and spacing don't count. Calls have to name the very same routine, so
+calling two twins doesn't make the callers twins.
+
+A build keeps the first of each set of twins, and the others' calls go to that one. Later routines
+move up. The summary counts replaced instructions only in the routines that are kept. In this
+program, `dinner` is a twin of `lunch`:
+
+    $ backport build examples/split.asm examples/terminals.table -o tmp/split --only gen2
+    gen2: 157 bytes, 2 instructions replaced, helpers for abs div, 1 twin dropped
+
+Places in a build use the build's positions, and names and places in your program stay as it has
+them. `show` and `run` take a program just as it is.
+
+## Tracing a build
+A place in assembly is `FILE:LINE`. In bytecode it's `ROUTINE:OFFSET`: the routine's position, and
+the offset of an instruction's first byte in that routine's code as the file has it, both from 0.
+
+If an error isn't handled, `run` lists the instruction that raised it, and then each call that was
+in progress, innermost first. `where` leads from places in a build back to the program. Here the
+build from above divides dinner's bill among no guests:
+
+    $ backport run tmp/split/gen2.tbc 1000 3 500 0
+    333
+    1
+    backport: the program didn't handle error 1
+      at 3:6 in f3
+      at 1:0 in f1
+      at 0:12 in main
+    $ backport where examples/split.asm examples/terminals.table tmp/split/gen2.tbc 3:6 1:0 0:12
+    helper div
+    examples/split.asm:22 in dinner
+    examples/split.asm:12 in main
+
+All of an expansion belongs to the instruction that it replaces. The build's name has to be
+GENERATION.tbc, its bytes just what the program and the table build now, and each place one where an
+instruction starts. Otherwise `where` prints no place, and exits with 2.
+
+Twins share their code, so **give `where` an error's places together, in the order that `run` lists
+them.** If the next place is a call of one of the twins, it names that twin. Otherwise a place in
+the first routine names just that, since a run starts there. Any other names all of its twins, in
+your program's order:
+
+    $ backport where examples/split.asm examples/terminals.table tmp/split/gen2.tbc 1:0
+    examples/split.asm:15 in lunch, or examples/split.asm:22 in dinner
+
+`explain` says where a build's bytes go:
+
+    $ backport explain examples/split.asm examples/terminals.table gen2
+    gen2: 157 bytes, 2 instructions replaced, helpers for abs div, 1 twin dropped
+    routine 0, main: 18 bytes
+    routine 1, lunch: 43 bytes, also for dinner
+      1:0 examples/split.asm:15 div: 4 bytes, helper div
+      1:6 examples/split.asm:17 rem: 33 bytes, rem@157, helper div, mul@106, clear@23
+    routine 2, helper abs: 18 bytes, 2 calls, saves 2 bytes, abs@99, clear@23, jge@232
+    routine 3, helper div: 73 bytes, 2 calls, saves 58 bytes, div@129, helper abs, clear@23, jlt@228, jge@232
+
+- A routine's bytes include its size field and its handlers. With the header, they make up the file.
+- A dropped twin has no lines. It's named after the one that's kept, following `also for`.
+- A replaced instruction has its place in the build, its place in the program, and its bytes of
+  code. Then come the recipes that it uses, each with its line in the table, and the helpers that it
+  calls, in order of first use. Last comes `borrows`, if it pushes a register.
+- A helper has the number of instructions that call it, how much larger the file would be with just
+  the other helpers, and what its body uses. It's `needed` if that file can't be built or is too
+  large for a terminal.
+
+Neither command writes a file. Both treat bad files, wrong recipes and refusals as `build --only`
+does.
+
 ## How sure it is
 `stet prove` checks the proofs. They start from the program and the table as they were read, and
 suppose that the tool doesn't crash or run forever.
 
 **This is proved:**
-- A build that loads has only instructions that its generation understands.
+- If the reference terminal loads a build, it finds only that generation's instructions.
 - A recipe that's been fitted to a place leaves each needed register alone or restores it, on every
   way out, provided that it fails and jumps only where its instruction can.
 - Of the expansions that the tool has listed for a place, it picks the smallest.
@@ -229,3 +259,10 @@ suppose that the tool doesn't crash or run forever.
   take time that's exponential in its names, and a thousand long recipes that all lead to each other
   take most of a minute. Time also grows with the square of the size for jumps that push each other
   out of range in turn, and for a `run` that raises many errors among many handlers.
+
+## Finding your way in the code
+- src/main.stet has the commands. A build goes through twins, build, plan, chains, rewrite, image and
+  save, in that order. The top of src/refit.stet says how registers are chosen.
+- `stet test --scripts` runs the tests. Each module's are beside it, and the commands' are in
+  src/commands. The top of each src/*_model.tests says what that model catches.
+- NOTES.md has the rules that must always hold, and the finer ones that this page leaves out.
