@@ -261,8 +261,8 @@ suppose that the tool doesn't crash or run forever.
   out of range in turn, and for a `run` that raises many errors among many handlers.
 
 ## Finding your way in the code
-- src/main.stet has the commands. A build goes through twins, build, plan, chains, rewrite, image and
-  save, in that order. The top of src/refit.stet says how registers are chosen.
+- src/main.stet has the commands. A build goes through the modules twins, build, plan, chains,
+  rewrite, image and save. The top of src/refit.stet says how registers are chosen.
 - `stet test --scripts` runs the tests. Each module's are beside it, and the commands' are in
   src/commands. The top of each src/*_model.tests says what that model catches.
 - NOTES.md has the rules that must always hold, and the finer ones that this page leaves out.

@@ -4,9 +4,8 @@
 // All the choices that borrow as many registers have as many values live at a step. So all that can
 // change a step's bytes is which register its result has, and that comes down to a `Case`.
 import ./bytecode { Register, Renaming }
-import ./chains
-import ./registers { Registers, only }
 import ./layout
+import ./registers { Registers, only }
 
 // The variables that a step writes and reads. Its bytes may also differ if its result is in one of
 // the `watched` registers, such as those that a handler reads.

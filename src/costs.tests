@@ -1,5 +1,4 @@
 import ./bytecode { register_count }
-import ./layout
 
 // Variable 0 is the result, 1, 4 and 6 are the inputs, and r9 is watched.
 const sample = StepVariables { result: 0, inputs: Registers { bits: 0b101_0010 }, watched: only(9) }

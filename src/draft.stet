@@ -7,7 +7,7 @@ import ./bytecode { Handler, Instruction, Op, Register, Renaming, register_count
 import ./coloring { Goal }
 import ./liveness { FlowGraph, Needs }
 import ./recipe { NumberSource, Recipe, may_fail }
-import ./registers { Registers, no_registers, only, read_by, reads, writes, written_by }
+import ./registers { Registers, no_registers, only, reads, writes, written_by }
 import ./scratch { Assignment, handler_needs, outlasts, spares_needs }
 
 // As in a recipe, `steps.size` is the next instruction and `steps.size + 1` the jump's target.

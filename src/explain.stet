@@ -1,6 +1,6 @@
 // Says where the bytes of a build go, a routine at a time.
 import ./build
-import ./bytecode { Op, Position, Program }
+import ./bytecode { Position, Program }
 import ./catalog { Catalog }
 import ./source { Source }
 import ./trace { Trace }

@@ -1,5 +1,6 @@
 import random
 import ./assembly
+import ./bytecode { Op }
 import ./image
 import ./samples { Setup, nested_mul, outputs, short_mul }
 import ./twins
